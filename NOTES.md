@@ -1,0 +1,48 @@
+# Notes
+
+## Open questions about the spec
+
+- **How many points is anything worth?** The spec says what players score for, but not how much. Today a player gets 2 points for each rival whose average wiggle is lower than theirs, 1 for each whose average is exactly equal, and 3 for each ruler that they guess. The most points wins, and a tie is a shared win.
+- **Is the longest ruler meant to be the strongest?** One push can move ruler 4's average by 2/3, and ruler 1's by only 1/6. That follows from the spec, so it stays. To soften it, a right guess is worth more than out-wiggling a rival, and the sea is shallow enough that a long ruler soon runs out of room.
+- **May two players hold the same ruler?** The spec says "a different secret ruler", so they may not, and a game has two to four players.
+- **What does "measures the coast each way" mean?** It's taken to mean once with each ruler. Every ruler starts at the first point and ends at the last, and its average is its wiggle divided by the number of gaps that it spans: 12, 6, 4 or 3.
+
+## Rules that must always hold
+
+Who may see and do what:
+
+- A visitor who hasn't signed in sees only how to play.
+- Anyone signed in who has a game's link or code may watch it, and may take a free seat before it starts. Nobody can list other people's games.
+- Nobody is put in a game by someone else. Before the start a player may leave, and only the host may remove someone or add a computer player.
+- Only the host starts the game, and the players don't change after that.
+- The host may call off an unfinished game. Another player may do so only after a day in which nothing has happened.
+
+Secrets:
+
+- Everyone is dealt a different ruler, and keeps it for the whole game.
+- Nobody learns another player's ruler or guesses until all guesses are locked. That includes the host, onlookers and computer players. A game that's called off never reveals them.
+
+Play:
+
+- Players take turns, and nobody moves for anyone else.
+- A turn pushes one of the thirteen points in or out by one step. The coast changes in no other way, and no move is taken back or made twice.
+- Nobody may undo the previous move.
+- Everyone gets exactly eight turns.
+- Guesses are locked only after the eighth round, only by their owner, and only once.
+- A game that's finished or called off never changes.
+
+Scores:
+
+- A ruler's wiggle is the sum of the differences between the successive points that it checks.
+- Averages are compared without rounding.
+
+## Other rules that a user would notice
+
+- A point is always 1 to 7 steps out to sea. There's no passing.
+- The host chooses the starting shore. On each one, all four rulers have the same average wiggle.
+- The first player is drawn at random, and turns then go round in the order that people sat down.
+- Only the very last move is protected, so an earlier one may be reversed.
+- All four measurements show throughout the game, since anyone could work them out from the chart.
+- A player guesses a ruler for every rival. They may name one ruler for several rivals, but not their own.
+- A move from a screen that's behind is refused, even if it would be legal now.
+- The host can't leave a game, but can call it off. Someone who was removed can sit down again if they still have the link.
