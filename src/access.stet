@@ -1,10 +1,76 @@
 // Who may see and do what. Queries and mutations get their rows from these functions, and don't
 // test the user themselves.
+import calls
 import server/backend { User }
-import ./game { Game }
+import ../share/limits { max_players }
+import ./game { Game, Stage }
 import ./state { State }
+
+// Anyone who has a game's code may watch it.
+pub fn game_to_watch(db: State, code: Str) -> Game {
+  db.games.get(code) else fail calls.not_found("There's no game with that code.")
+}
 
 // The games in which the user has a seat, by code.
 pub fn games_of(db: State, user: User) -> Map<Text, Game> {
   db.games.all_with_key(it => it.player, user.id).to_map()
+}
+
+// `arrange` is adding a computer player, removing a player or starting.
+pub type Action = join | leave | arrange
+
+// Returns the game if the user may do `action` to it now. Otherwise the page shows why they may
+// not.
+pub fn game_for(db: State, user: User, code: Str, action: Action) -> Game {
+  saved = game_to_watch(db, code)
+  if refusal(saved, user, action) is some(reason) { fail calls.forbidden(reason) }
+  saved
+}
+
+// The page offers just these.
+pub fn allowed_actions(saved: Game, user: User) -> List<Action> {
+  Action.all.filter(action => refusal(saved, user, action) is none)
+}
+
+type Role = host | player | onlooker
+
+fn role_in(saved: Game, user: User) -> Role {
+  if saved.seat_of(user.id) is none { return :onlooker }
+  if saved.host_id == user.id { :host } else { :player }
+}
+
+fn refusal(saved: Game, user: User, action: Action) -> Str? {
+  if refusal_for_role(action, role_in(saved, user), saved.stage()) is some(reason) { return reason }
+  if action is :join and saved.players.size == max_players { return "This game is full." }
+  none
+}
+
+// The first row that matches wins.
+table refusal_for_role(action: Action, role: Role, stage: Stage) -> Str? {
+  _                  | _                | :called_off => "This game has been called off."
+  :join              | :host or :player | _           => "You're already in this game."
+  :join              | :onlooker        | :gathering  => none
+  :join              | :onlooker        | _           => "This game has already started."
+  _                  | :onlooker        | _           => "You aren't playing in this game."
+  :leave             | :host            | _           => "The host can't leave, but can call the game off."
+  :leave             | :player          | :gathering  => none
+  :arrange           | :player          | _           => "Only the host can do that."
+  :arrange           | :host            | :gathering  => none
+  :leave or :arrange | _                | _           => "This game has already started."
+}
+
+pub fn game_to_call_off(db: State, user: User, code: Str, now: Moment) -> Game {
+  saved = game_to_watch(db, code)
+  if call_off_refusal(saved, user, now) is some(reason) { fail calls.forbidden(reason) }
+  saved
+}
+
+pub fn call_off_refusal(saved: Game, user: User, now: Moment) -> Str? {
+  if saved.is_over() { return "This game is already over." }
+  match role_in(saved, user) {
+    :host => none
+    :player if now >= saved.stalls_at() => none
+    :player => "Only the host can call a game off, until nothing has happened in it for a day."
+    :onlooker => "You aren't playing in this game."
+  }
 }

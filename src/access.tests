@@ -1,6 +1,7 @@
 import server/access_test { Customer }
 import server/scenarios
 import ./account { joined }
+import ./lobby { gathered, start_game }
 import ./main { play }
 
 // This fails if a user can see or change what's another's. It finds each export by itself, and
@@ -10,6 +11,11 @@ test "each route keeps users apart" with scenarios {
   access_test.run(play, set_up_users, [
     :shared("/_calls/account/join"),
     :shared("/_calls/reset/*"),
+
+    // A game's code is its invitation, so whoever has it may watch or sit down.
+    :shared_input("/_calls/board/*", "code"),
+    :shared_input("/_calls/lobby/join", "code"),
+    :grants_access("/_calls/lobby/join"),
   ])
 }
 
@@ -17,5 +23,9 @@ test "each route keeps users apart" with scenarios {
 fn set_up_users(name: Str) -> Customer {
   (user, signed_out) = (joined(name), joined("old-{name}"))
   expect signed_out.post("/_calls/sign_out", "").status() == 204
-  Customer { people: [user], refused: [(signed_out, "/_calls/account/my_name")] }
+  friend = joined("friend-{name}")
+  friend.send(Server.lobby.leave(gathered([user, friend])))
+  _ = gathered([user, friend])
+  start_game(user, gathered([user, friend]))
+  Customer { people: [user, friend], refused: [(signed_out, "/_calls/account/my_name")] }
 }

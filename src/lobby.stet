@@ -1,21 +1,26 @@
-// Setting a game up.
-import calls
+// Setting a game up, starting it, and calling it off.
+import calls { Seen }
 import server/backend { After, Tx, User }
+import server/private_rows { Private }
 import ../share/codes
-import ./game { Game }
+import ../share/limits { Seat, max_players, min_players }
+import ../share/shores { Shore }
+import ./access
+import ./game { Bot, Game, Player }
+import ./secrets { Deal }
 import ./state { State }
 
 // Returns the new game's code.
-export mutation create(_user: User) -> After<NewGame, Text> {
-  After(NewGame { code: random_code() })
+export mutation create(_user: User, shore: Shore) -> After<NewGame, Text> {
+  After(NewGame { code: random_code(), shore })
 }
 
-data NewGame { code: Text }
+data NewGame { code: Text, shore: Shore }
 
 NewGame is backend.Change {
   fn save(self, user: User, edit db: State, edit tx: Tx) -> Text {
     if db.games.has(@code) { fail calls.invalid("That didn't work. Please try again.") }
-    db.games.insert(@code, Game(user.id, tx.now))
+    db.games.insert(@code, Game(user.id, @shore, tx.now))
     @code
   }
 }
@@ -24,4 +29,52 @@ fn random_code() -> Text {
   var code = ""
   for _ in 0..codes.code_size { code.push(codes.alphabet[Random.below(codes.alphabet.size)]) }
   code
+}
+
+export mutation join(user: User, edit db: State, edit tx: Tx, code: Text) {
+  saved = access.game_for(db, user, code, :join)
+  db.save_game(code, saved.with_player(:person(user.id)), tx.now)
+}
+
+export mutation leave(user: User, edit db: State, edit tx: Tx, code: Text) {
+  saved = access.game_for(db, user, code, :leave)
+  db.save_game(code, saved.without_player(:person(user.id)), tx.now)
+}
+
+export mutation add_computer(user: User, edit db: State, edit tx: Tx, code: Text) {
+  saved = access.game_for(db, user, code, :arrange)
+  if saved.players.size == max_players { fail calls.invalid("This game is full.") }
+  bot = Bot.all.first_where(it => not saved.players.has(:computer(it)))
+    else panic("there's a bot for each seat but the host's")
+  db.save_game(code, saved.with_player(:computer(bot)), tx.now)
+}
+
+export mutation remove(user: User, edit db: State, edit tx: Tx, code: Text, player: Player) {
+  saved = access.game_for(db, user, code, :arrange)
+  if player == :person(saved.host_id) { fail calls.invalid("The host can't be removed.") }
+  db.save_game(code, saved.without_player(player), tx.now)
+}
+
+// The host passes the players that they saw, so that the game can't start without a friend who has
+// just left, or with a stranger who has just sat down.
+export mutation start(_user: User, code: Text, players: Seen<List<Player>>) -> After<Start, ()> {
+  first_seat = Seat(Random.below(players.value.size.clamp(1, max_players)))
+  After(Start { code, players, first_seat, deal: secrets.shuffled_deal() })
+}
+
+data Start { code: Text, players: Seen<List<Player>>, first_seat: Seat, deal: Deal }
+
+Start is backend.Change {
+  fn save(self, user: User, edit db: State, edit tx: Tx) {
+    saved = access.game_for(db, user, @code, :arrange)
+    @players.check_unchanged(saved.players, "Someone has just joined or left. Check who's playing.")
+    if saved.players.size < min_players { fail calls.invalid("It takes two to play.") }
+    db.deals.insert(@code, Private(@code, @deal))
+    db.save_game(@code, Game { ..saved, first_seat: @first_seat }, tx.now)
+  }
+}
+
+export mutation call_off(user: User, edit db: State, edit tx: Tx, code: Text) {
+  saved = access.game_to_call_off(db, user, code, tx.now)
+  db.save_game(code, Game { ..saved, is_called_off: true }, tx.now)
 }

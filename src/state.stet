@@ -1,9 +1,12 @@
 // What the server saves, and the rules that it follows. Rows are held in memory, and each change is
 // synced to a log on disk before the reply is sent.
 import server/members
+import server/private_rows { Private }
 import server/saved_state
 import server/store
 import ./game { Game }
+import ./game_rules
+import ./secrets { Deal }
 
 // A form shows the message that follows each `where`.
 pub type UserName = Text
@@ -23,9 +26,16 @@ pub type State {
   // By user id. Show these to others, and not email addresses.
   pub names: store.Table<Text, UserName> = store.Table(),
   pub games: store.Table<Text, Game, store.InMemory, GameIndexes> = store.Table(),  // by code
+
+  // A secret belongs to its game, whose code is its key. access.stet says who may look inside.
+  pub deals: store.Table<Text, Private<Deal>> = store.Table(),
 }
 
 pub State is store.Tables
+
+pub fn State.save_game(edit self, code: Str, changed: Game, now: Moment) {
+  @games.put(code, Game { ..changed, changed_at: now })
+}
 
 pub const database = saved_state.Database<State>.new()
 
@@ -38,16 +48,45 @@ pub State is saved_state.Stored {
   keeps_members = true
   keeps_jobs = true
 
-  // This runs after every change, whichever mutation, job or sign-up made it. If a rule is broken,
-  // nothing is saved. To add a rule, copy one of these, and test it in state.tests.
+  // This runs after every change. If a rule is broken, nothing is saved.
   fn rules(before: State, after: State, edit tx: saved_state.Tx) {
-    // A new table won't compile until it's listed here. Give it a rule, or write `name: _`.
-    State { names, games } = after
+    State { names, games, deals } = after
+    user_id = copy tx.user_id
 
-    only_own_name = names.all_changes(before.names, (member_id, _, _) => member_id == tx.user_id)
+    only_own_name = names.all_changes(before.names, (id, _, _) => id == user_id)
     tx.guard_rule("nobody sets someone else's name", only_own_name)
 
-    is_host = games.all_new_values(before.games, saved => saved.host_id, id => id == tx.user_id)
-    tx.guard_rule("nobody hosts a game in someone else's name", is_host)
+    has_host = games.all_changes(before.games, (_, was, is_now) => match (was, is_now) {
+      (none, some(created)) => game_rules.begins_with_its_host(created, user_id)
+      (some(earlier), some(later)) => game_rules.keeps_its_setup(earlier, later)
+      (_, none) => false
+    })
+
+    tx.guard_rule("a game begins with just its host, and keeps its host and shore", has_host)
+
+    by_consent =
+      all_edits(before, after, (a, b) => game_rules.seats_change_by_consent(a, b, user_id))
+    tx.guard_rule("seats change only before the start, and by consent", by_consent)
+
+    host_starts = all_edits(before, after, (a, b) => game_rules.is_started_by_host(a, b, user_id))
+    tx.guard_rule("only the host starts a game", host_starts)
+
+    fair_end =
+      all_edits(before, after, (a, b) => game_rules.is_called_off_fairly(a, b, user_id, tx.now))
+    tx.guard_rule("only the host calls a game off, unless it has stalled", fair_end)
+
+    stays_over = all_edits(before, after, game_rules.stays_over)
+    tx.guard_rule("a game that's over never changes", stays_over)
+
+    dealt_once = deals.all_old_rows(before.deals, _ => false)
+    tx.guard_rule("everyone keeps the ruler that they were dealt", dealt_once)
   }
+}
+
+// Tests each game that was edited, as it was before and as it is after.
+fn all_edits(before: State, after: State, holds: fn(Game, Game) -> Bool) -> Bool {
+  after.games.all_changes(before.games, (_, was, is_now) => match (was, is_now) {
+    (some(earlier), some(later)) => holds(earlier, later)
+    else => true
+  })
 }

@@ -1,22 +1,73 @@
 // These tests break each rule in `State.rules` on purpose. The mutations never do, so nothing else
 // would notice if a rule were weakened or removed.
+import ./game { Player }
 
-// Returns whether the rules let `user_id` make this edit.
-fn is_allowed(user_id: Str, make_edit: fn(edit State)) -> Bool {
-  before = State {}
-  var after = copy before, tx = saved_state.fake_tx(user_id, Moment.epoch())
+const ann = Player.person("ann")
+const bo = Player.person("bo")
+const cy = Player.person("cy")
+
+fn gathering() -> Game { Game("ann", :long_strand, Moment.epoch()).with_player(bo) }
+fn started() -> Game { Game { ..gathering(), first_seat: 0 } }
+
+// Returns whether the rules let `user_id` make this edit to a State that has one game.
+fn allows_edit(user_id: Str, saved: Game, make_edit: fn(edit State), later: Duration = 0s) -> Bool {
+  var before = State {}
+  before.games.insert("CODE", saved)
+  before.deals.insert("CODE", Private("CODE", Deal { rulers: [:one, :two, :three, :four] }))
+  var after = copy before, tx = saved_state.fake_tx(user_id, Moment.epoch() + later)
   make_edit(edit after)
   saved_state.run_rules(before, after, edit tx)
-  tx.broken_rule is none  // It's an Error, whose text() is the rule's message, or else its name.
+  tx.broken_rule is none
+}
+
+fn allows(user_id: Str, before: Game, after: Game, later: Duration = 0s) -> Bool {
+  allows_edit(user_id, before, db => db.games.put("CODE", after), later: later)
 }
 
 test "nobody sets someone else's name" {
-  expect is_allowed("ann", current => current.names.put("ann", "Ann"))
-  expect not is_allowed("bo", current => current.names.put("ann", "Ann"))
+  expect allows_edit("ann", gathering(), db => db.names.put("ann", "Ann"))
+  expect not allows_edit("bo", gathering(), db => db.names.put("ann", "Ann"))
 }
 
-test "nobody hosts a game in someone else's name" {
-  anns_game = Game("ann", Moment.epoch())
-  expect is_allowed("ann", current => current.games.put("CODE", anns_game))
-  expect not is_allowed("bo", current => current.games.put("CODE", anns_game))
+test "a game begins with just its host, and keeps its host and shore" {
+  anns_game = Game("ann", :the_teeth, Moment.epoch())
+  expect allows_edit("ann", gathering(), db => db.games.put("NEW", anns_game))
+  expect not allows_edit("bo", gathering(), db => db.games.put("NEW", anns_game))
+  expect not allows_edit("ann", gathering(), db => db.games.put("NEW", gathering()))
+  expect not allows_edit("ann", gathering(), db => db.games.remove("CODE"))
+  expect not allows("bo", gathering(), Game { ..gathering(), host_id: "bo" })
+  expect not allows("ann", gathering(), Game { ..gathering(), shore: :the_teeth })
+}
+
+test "seats change only before the start, and by consent" {
+  expect allows("cy", gathering(), gathering().with_player(cy))
+  expect not allows("ann", gathering(), gathering().with_player(cy))
+  expect allows(each("ann", "bo"), gathering(), gathering().without_player(bo))
+  expect not allows("bo", gathering(), gathering().without_player(ann))
+  expect allows("ann", gathering(), gathering().with_player(:computer(:gull)))
+  expect not allows("bo", gathering(), gathering().with_player(:computer(:gull)))
+  expect not allows("cy", started(), started().with_player(cy))
+  expect not allows("ann", started(), Game { ..started(), players: [bo, ann] })
+}
+
+test "only the host starts a game" {
+  expect allows("ann", gathering(), started())
+  expect not allows("bo", gathering(), started())
+  expect not allows("ann", gathering().without_player(bo), started().without_player(bo))
+  expect not allows("ann", started(), Game { ..started(), first_seat: each(none, some(1)) })
+}
+
+test "only the host calls a game off, unless it has stalled, and then it stays over" {
+  called_off = Game { ..started(), is_called_off: true }
+  expect allows("ann", started(), called_off)
+  expect not allows("bo", started(), called_off, later: 24h - 1s)
+  expect allows("bo", started(), called_off, later: 24h)
+  expect not allows("cy", started(), called_off, later: 24h)
+  expect not allows("ann", called_off, started())
+}
+
+test "everyone keeps the ruler that they were dealt" {
+  swapped = Private("CODE", Deal { rulers: [:two, :one, :three, :four] })
+  expect not allows_edit("ann", started(), db => db.deals.put("CODE", swapped))
+  expect not allows_edit("ann", started(), db => db.deals.remove("CODE"))
 }

@@ -9,7 +9,9 @@ view HomeScreen() at "/" in Layout {
 
   <header>
     <h1>"Your games"</h1>
-    <button class="primary" on.click={_ = await Server.lobby.create()}>"Host a game"</button>
+    <button class="primary" on.click={_ = await Server.lobby.create(:lantern_head)}>
+      "Host a game"
+    </button>
     <button on.click={Server.sign_out("/")}>"Sign out"</button>
   </header>
   <ul class="list">

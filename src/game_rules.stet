@@ -1,0 +1,43 @@
+// How a saved game may change. `State.rules` tests these on every change, whichever mutation or job
+// made it. They don't use the checks that the mutations do, so that one slip can't defeat both.
+import ../share/limits { min_players }
+import ./game { Game }
+
+pub fn begins_with_its_host(created: Game, user_id: Str) -> Bool {
+  created.host_id == user_id
+    and created.players == [:person(user_id)]
+    and created.first_seat is none
+}
+
+pub fn keeps_its_setup(before: Game, after: Game) -> Bool {
+  after.host_id == before.host_id and after.shore == before.shore
+}
+
+pub fn seats_change_by_consent(before: Game, after: Game, user_id: Str) -> Bool {
+  if after.players == before.players { return true }
+  is_host = before.host_id == user_id
+  before.first_seat is none
+    and after.players.all(player => {
+      before.players.has(player)
+        or player == :person(user_id)
+        or (is_host and player is :computer(_))
+    })
+    and before.players.all(player => {
+      after.players.has(player) or player == :person(user_id) or is_host
+    })
+}
+
+pub fn is_started_by_host(before: Game, after: Game, user_id: Str) -> Bool {
+  after.first_seat == before.first_seat
+    or (before.first_seat is none
+      and before.host_id == user_id
+      and after.players.size >= min_players)
+}
+
+pub fn is_called_off_fairly(before: Game, after: Game, user_id: Str, now: Moment) -> Bool {
+  after.is_called_off == before.is_called_off
+    or before.host_id == user_id
+    or (before.players.has(:person(user_id)) and now >= before.changed_at + 24h)
+}
+
+pub fn stays_over(before: Game, after: Game) -> Bool { not before.is_over() or after == before }

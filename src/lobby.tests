@@ -1,0 +1,127 @@
+import calls { ExportCall }
+import tasks
+import server/scenarios { TestClient, anonymous, wait }
+import ./account { joined }
+import ./board
+import ./main { play }
+import ./games
+
+with scenarios
+
+// Returns the code of a game that the first of these people hosts, and the others have joined.
+pub fn gathered(people: [TestClient], shore: Shore = :long_strand) -> Text {
+  code = people[0].send(Server.lobby.create(shore))
+  for guest in people[1..] { guest.send(Server.lobby.join(code)) }
+  code
+}
+
+pub fn players_in(viewer: TestClient, code: Str) -> List<Player> {
+  viewer.send(Server.board.show(code)).seats.map(it => it.player)
+}
+
+pub fn start_game(host: TestClient, code: Str) {
+  host.send(Server.lobby.start(code, Seen.of(players_in(host, code))))
+}
+
+// Returns what the person is told, or "" if the call goes through.
+pub fn refusal(person: TestClient, call: ExportCall<()>) -> Text {
+  person.send(call) catch error { return error.message }
+  ""
+}
+
+fn names_in(viewer: TestClient, code: Str) -> List<Text> {
+  viewer.send(Server.board.show(code)).seats.map(it => it.name)
+}
+
+test "people join and leave, and the host adds and removes players" {
+  play(() => {
+    (ann, bo, cy) = (joined("Ann"), joined("Bo"), joined("Cy"))
+    code = gathered([ann, bo, cy])
+    expect refusal(bo, Server.lobby.join(code)) == "You're already in this game."
+    ann.send(Server.lobby.add_computer(code))
+    expect names_in(bo, code) == ["Ann", "Bo", "Cy", "Gull"]
+    expect refusal(ann, Server.lobby.add_computer(code)) == "This game is full."
+
+    bo.send(Server.lobby.leave(code))
+    ann.send(Server.lobby.remove(code, players_in(ann, code)[1]))
+    ann.send(Server.lobby.add_computer(code))
+    expect names_in(bo, code) == ["Ann", "Gull", "Puffin"]
+    expect bo.send(Server.games.mine()).is_empty()
+  })
+}
+
+test "only the host arranges a game, and the host stays in it" {
+  play(() => {
+    (ann, bo, cy) = (joined("Ann"), joined("Bo"), joined("Cy"))
+    code = gathered([ann, bo])
+    players = players_in(ann, code)
+    for call in [
+      Server.lobby.add_computer(code),
+      Server.lobby.remove(code, players[1]),
+      Server.lobby.start(code, Seen.of(players)),
+    ] {
+      expect refusal(bo, call) == "Only the host can do that."
+      expect refusal(cy, call) == "You aren't playing in this game."
+      expect anonymous().send(call) fails e and e.kind is :signed_out
+    }
+
+    expect refusal(ann, Server.lobby.leave(code))
+      == "The host can't leave, but can call the game off."
+    expect refusal(ann, Server.lobby.remove(code, players[0])) == "The host can't be removed."
+    expect refusal(cy, Server.lobby.join("22222222")) == "There's no game with that code."
+  })
+}
+
+test "a game starts with the two or more players that its host saw, and they then stay" {
+  play(() => {
+    (ann, bo, cy) = (joined("Ann"), joined("Bo"), joined("Cy"))
+    code = gathered([ann])
+    start_alone = Server.lobby.start(code, Seen.of(players_in(ann, code)))
+    expect refusal(ann, start_alone) == "It takes two to play."
+    bo.send(Server.lobby.join(code))
+    expect refusal(ann, start_alone) == "Someone has just joined or left. Check who's playing."
+
+    start_game(ann, code)
+    players = players_in(ann, code)
+    too_late = "This game has already started."
+    expect refusal(cy, Server.lobby.join(code)) == too_late
+    expect refusal(bo, Server.lobby.leave(code)) == too_late
+    expect refusal(ann, Server.lobby.remove(code, players[1])) == too_late
+    expect refusal(ann, Server.lobby.start(code, Seen.of(players))) == too_late
+  })
+}
+
+test "five people race for three seats, and exactly three get one" {
+  play(() => {
+    simulate(only: [], () => {
+      ann = joined("Ann")
+      code = gathered([ann])
+      guests = ["Bo", "Cy", "Di", "Ed", "Flo"].map(name => joined(name))
+      answers = tasks.map_index(guests.size, i => refusal(guests[i], Server.lobby.join(code)))
+      expect answers.sorted() == ["", "", "", "This game is full.", "This game is full."]
+      expect players_in(ann, code).size == 4
+    })
+  })
+}
+
+test "the host may call a game off at any time, and a player after a quiet day" {
+  play(() => {
+    (ann, bo, cy) = (joined("Ann"), joined("Bo"), joined("Cy"))
+    (first, second) = (gathered([ann, bo]), gathered([ann, bo]))
+    ann.send(Server.lobby.call_off(first))
+    expect refusal(cy, Server.lobby.join(first)) == "This game has been called off."
+    expect refusal(ann, Server.lobby.call_off(first)) == "This game is already over."
+
+    wait(2h)
+    start_game(ann, second)
+    wait(23h)
+    expect not bo.send(Server.board.may_call_off(second))
+    expect refusal(bo, Server.lobby.call_off(second))
+      .starts_with("Only the host can call a game off")
+    wait(61m)
+    expect bo.send(Server.board.may_call_off(second))
+    expect refusal(cy, Server.lobby.call_off(second)) == "You aren't playing in this game."
+    bo.send(Server.lobby.call_off(second))
+    expect ann.send(Server.board.show(second)).stage is :called_off
+  })
+}

@@ -1,0 +1,13 @@
+// What's saved about a game that stays hidden until it's finished.
+import ../share/limits { max_players }
+import ../share/rulers { Ruler }
+
+// The four rulers, shuffled. Each player holds the one at their seat, so no two hold the same.
+pub data Deal { rulers: List<Ruler> }
+  where rulers.size == max_players and Ruler.all.all(ruler => rulers.has(ruler))
+
+pub fn shuffled_deal() -> Deal {
+  var rulers: List<Ruler> = Ruler.all
+  for last in 1..rulers.size { rulers.swap(last, Random.below(last + 1)) }
+  Deal { rulers }
+}
