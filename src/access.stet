@@ -2,7 +2,9 @@
 // test the user themselves.
 import calls
 import server/backend { User }
+import server/private_rows
 import ../share/limits { max_players }
+import ../share/rulers { Ruler }
 import ./game { Game, Stage }
 import ./state { State }
 
@@ -17,7 +19,7 @@ pub fn games_of(db: State, user: User) -> Map<Text, Game> {
 }
 
 // `arrange` is adding a computer player, removing a player or starting.
-pub type Action = join | leave | arrange
+pub type Action = join | leave | arrange | push
 
 // Returns the game if the user may do `action` to it now. Otherwise the page shows why they may
 // not.
@@ -42,6 +44,7 @@ fn role_in(saved: Game, user: User) -> Role {
 fn refusal(saved: Game, user: User, action: Action) -> Str? {
   if refusal_for_role(action, role_in(saved, user), saved.stage()) is some(reason) { return reason }
   if action is :join and saved.players.size == max_players { return "This game is full." }
+  if action is :push and saved.turn() != saved.seat_of(user.id) { return "It isn't your turn." }
   none
 }
 
@@ -57,6 +60,9 @@ table refusal_for_role(action: Action, role: Role, stage: Stage) -> Str? {
   :arrange           | :player          | _           => "Only the host can do that."
   :arrange           | :host            | :gathering  => none
   :leave or :arrange | _                | _           => "This game has already started."
+  :push              | _                | :gathering  => "This game hasn't started yet."
+  :push              | _                | :shaping    => none
+  :push              | _                | _           => "All eight rounds have been played."
 }
 
 pub fn game_to_call_off(db: State, user: User, code: Str, now: Moment) -> Game {
@@ -73,4 +79,13 @@ pub fn call_off_refusal(saved: Game, user: User, now: Moment) -> Str? {
     :player => "Only the host can call a game off, until nothing has happened in it for a day."
     :onlooker => "You aren't playing in this game."
   }
+}
+
+// ## Secrets
+
+// An onlooker has no ruler, and nor does anyone before the start.
+pub fn own_ruler(db: State, user: User, code: Str) -> Ruler? {
+  seat = try (try db.games.get(code)).seat_of(user.id)
+  stored = try db.deals.get(code)
+  (try stored.read(private_rows.read_as(code))).rulers[seat]
 }

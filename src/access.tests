@@ -3,6 +3,7 @@ import server/scenarios
 import ./account { joined }
 import ./lobby { gathered, start_game }
 import ./main { play }
+import ./turns { out, pushing }
 
 // This fails if a user can see or change what's another's. It finds each export by itself, and
 // what's meant to be shared is listed here.
@@ -25,7 +26,13 @@ fn set_up_users(name: Str) -> Customer {
   expect signed_out.post("/_calls/sign_out", "").status() == 204
   friend = joined("friend-{name}")
   friend.send(Server.lobby.leave(gathered([user, friend])))
-  _ = gathered([user, friend])
-  start_game(user, gathered([user, friend]))
+  waiting = gathered([user, friend])
+  user.send(Server.lobby.add_computer(waiting))
+  user.send(Server.lobby.remove(waiting, :computer(:gull)))
+  code = gathered([user, friend])
+  start_game(user, code)
+
+  // Every set-up has to send the same requests, and the first player is drawn, so both try.
+  for person in [copy user, copy friend] { _ = person.post_call(pushing(code, 0, out(0))) }
   Customer { people: [user, friend], refused: [(signed_out, "/_calls/account/my_name")] }
 }

@@ -1,6 +1,8 @@
 // One game, as a player or an onlooker is shown it.
 import server/backend { Now, User }
+import ../share/coast { Coast, Push }
 import ../share/limits { Seat }
+import ../share/rulers { Ruler }
 import ../share/shores { Shore }
 import ./access { Action }
 import ./account
@@ -9,12 +11,18 @@ import ./state { State }
 
 pub data Sitter { player: Player, name: Text, is_host: Bool }
 
+pub data Move { seat: Seat, push: Push }
+
 pub data Board {
   code: Text,
   stage: Stage,
   shore: Shore,
   seats: List<Sitter>,
+  coast: Coast,
+  moves: List<Move>,
+  turn: Seat?,
   my_seat: Seat?,  // An onlooker has none.
+  my_ruler: Ruler?,
   actions: List<Action>,
 }
 
@@ -25,7 +33,14 @@ export query show(user: User, db: State, code: Text) -> Board {
     stage: saved.stage(),
     shore: saved.shore,
     seats: saved.players.map(player => sitter(db, saved, player)),
+    coast: saved.coast,
+    moves: List.filled_by(saved.moves.size, at => Move {
+      seat: saved.mover(at),
+      push: saved.moves[at],
+    }),
+    turn: saved.turn(),
     my_seat: saved.seat_of(user.id),
+    my_ruler: access.own_ruler(db, user, code),
     actions: access.allowed_actions(saved, user),
   }
 }

@@ -1,5 +1,7 @@
 // One game, as it's saved. Everything here may be shown to anyone who has the game's code.
-import ../share/limits { Seat, max_players }
+import calls
+import ../share/coast { Coast, Push }
+import ../share/limits { Seat, max_players, rounds }
 import ../share/shores { Shore }
 
 pub table Bot | title: Str {
@@ -10,24 +12,27 @@ pub table Bot | title: Str {
 
 pub type Player = person(id: Text) | computer(Bot)
 
-pub type Stage = gathering | shaping | called_off
+pub type Stage = gathering | shaping | guessing | called_off
 
 pub data Game {
   host_id: Text,
   shore: Shore,
   players: List<Player>,     // by seat
   first_seat: Seat? = none,  // This is drawn when the game starts.
+  coast: Coast,
+  moves: List<Push> = [],
   is_called_off: Bool = false,
   changed_at: Moment,
-} where 1 <= players.size <= max_players
+} where 1 <= players.size <= max_players and moves.size <= rounds * players.size
 
 pub fn Game.new(host_id: Str, shore: Shore, now: Moment) -> Game {
-  Game { host_id, shore, players: [:person(host_id)], changed_at: now }
+  Game { host_id, shore, players: [:person(host_id)], coast: shore.coast(), changed_at: now }
 }
 
 pub fn Game.stage(self) -> Stage {
   if @is_called_off { return :called_off }
-  if @first_seat is none { :gathering } else { :shaping }
+  if @first_seat is none { return :gathering }
+  if @moves.size < rounds * @players.size { :shaping } else { :guessing }
 }
 
 pub fn Game.is_over(self) -> Bool { @stage() is :called_off }
@@ -36,6 +41,31 @@ pub fn Game.seat_of(self, user_id: Str) -> Seat? {
   claim if result is some(seat) { @players.get(seat) == some(:person(user_id)) }
 
   Seat.of(try @players.find(:person(user_id)))
+}
+
+// The seat that makes a move, where the game's first move is number 0.
+pub fn Game.mover(self, number: Size) -> Seat { ((@first_seat else 0) + number) % @players.size }
+
+// Whose turn it is, while the coast is being shaped.
+pub fn Game.turn(self) -> Seat? {
+  if @stage() is :shaping { @mover(@moves.size) } else { none }
+}
+
+// Everyone gets exactly eight turns, and never two in a row.
+pub proof fn turns_are_shared(saved: Game, seat: Seat, number: Size) {
+  require 2 <= saved.players.size and seat < saved.players.size and number < 32
+  claim range_list(0, rounds * saved.players.size).count(move => saved.mover(move) == seat) == 8
+  claim saved.mover(number) != saved.mover(number + 1)
+}
+
+// Fails with the reason if the push isn't allowed. The caller has checked whose turn it is.
+pub fn Game.after_push(self, push: Push) -> Game {
+  claim succeeds == (coast.push_refusal(@coast, @moves.last(), push) is none)
+  require @stage() is :shaping
+
+  if coast.push_refusal(@coast, @moves.last(), push) is some(reason) { fail calls.invalid(reason) }
+  shaped = coast.pushed(@coast, push) else panic("a push that's allowed stays on the chart")
+  Game { ..self, coast: shaped, moves: @moves + [push] }
 }
 
 pub fn Game.with_player(self, player: Player) -> Game {

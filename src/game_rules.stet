@@ -1,12 +1,15 @@
 // How a saved game may change. `State.rules` tests these on every change, whichever mutation or job
 // made it. They don't use the checks that the mutations do, so that one slip can't defeat both.
+import ../share/coast
 import ../share/limits { min_players }
-import ./game { Game }
+import ./game { Game, Player }
 
 pub fn begins_with_its_host(created: Game, user_id: Str) -> Bool {
   created.host_id == user_id
     and created.players == [:person(user_id)]
     and created.first_seat is none
+    and created.coast == created.shore.coast()
+    and created.moves.is_empty()
 }
 
 pub fn keeps_its_setup(before: Game, after: Game) -> Bool {
@@ -32,6 +35,32 @@ pub fn is_started_by_host(before: Game, after: Game, user_id: Str) -> Bool {
     or (before.first_seat is none
       and before.host_id == user_id
       and after.players.size >= min_players)
+}
+
+pub fn coast_changes_by_one_push(before: Game, after: Game) -> Bool {
+  if after.moves == before.moves { return after.coast == before.coast }
+  push = after.moves.last() else return false
+  after.moves == before.moves + [push] and coast.pushed(before.coast, push) == after.coast
+}
+
+pub fn is_moved_in_turn(before: Game, after: Game, user_id: Str) -> Bool {
+  if after.moves == before.moves { return true }
+  first_seat = before.first_seat else return false
+  acts_for(user_id, before.players[(first_seat + before.moves.size) % before.players.size])
+}
+
+pub fn leaves_previous_move(before: Game, after: Game) -> Bool {
+  if after.moves == before.moves { return true }
+  (some(previous), some(push)) = (before.moves.last(), after.moves.last()) else return true
+  push.point != previous.point or push.direction == previous.direction
+}
+
+// A computer player's moves are made by a job, which has no user.
+fn acts_for(user_id: Str, player: Player) -> Bool {
+  match player {
+    :person(id) => id == user_id
+    :computer(_) => user_id == ""
+  }
 }
 
 pub fn is_called_off_fairly(before: Game, after: Game, user_id: Str, now: Moment) -> Bool {

@@ -6,6 +6,7 @@ import ./account_mail
 import ./board
 import ./games
 import ./lobby
+import ./turns
 import ./reset
 import ./state { database }
 
@@ -18,6 +19,7 @@ pub fn add(edit router: backend.Router) {
   games.add_routes(edit router)
   lobby.add_routes(edit router)
   reset.add_routes(edit router)
+  turns.add_routes(edit router)
   backend.add_sign_out(edit router, database)
   router.background(() => account_mail.send_codes(database))
   router.background(() => account_mail.send_links(database))

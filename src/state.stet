@@ -71,6 +71,15 @@ pub State is saved_state.Stored {
     host_starts = all_edits(before, after, (a, b) => game_rules.is_started_by_host(a, b, user_id))
     tx.guard_rule("only the host starts a game", host_starts)
 
+    one_push = all_edits(before, after, game_rules.coast_changes_by_one_push)
+    tx.guard_rule("the coast changes only by one recorded push at a time", one_push)
+
+    in_turn = all_edits(before, after, (a, b) => game_rules.is_moved_in_turn(a, b, user_id))
+    tx.guard_rule("only the player whose turn it is can move", in_turn)
+
+    no_undoing = all_edits(before, after, game_rules.leaves_previous_move)
+    tx.guard_rule("nobody undoes the previous move", no_undoing)
+
     fair_end =
       all_edits(before, after, (a, b) => game_rules.is_called_off_fairly(a, b, user_id, tx.now))
     tx.guard_rule("only the host calls a game off, unless it has stalled", fair_end)

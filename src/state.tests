@@ -1,5 +1,6 @@
 // These tests break each rule in `State.rules` on purpose. The mutations never do, so nothing else
 // would notice if a rule were weakened or removed.
+import ../share/coast { Push }
 import ./game { Player }
 
 const ann = Player.person("ann")
@@ -55,6 +56,41 @@ test "only the host starts a game" {
   expect not allows("bo", gathering(), started())
   expect not allows("ann", gathering().without_player(bo), started().without_player(bo))
   expect not allows("ann", started(), Game { ..started(), first_seat: each(none, some(1)) })
+}
+
+const out = Push { point: 4, direction: :seaward }
+const back = Push { point: 4, direction: :inland }
+
+// Makes a move without any of the mutation's checks.
+fn forced(saved: Game, push: Push) -> Game {
+  Game { ..saved, coast: coast.pushed(saved.coast, push) else never, moves: saved.moves + [push] }
+}
+
+test "the coast changes only by one recorded push at a time" {
+  moved = forced(started(), out)
+  expect allows("ann", started(), moved)
+  expect not allows("ann", started(), Game { ..moved, moves: [] })
+  expect not allows("ann", started(), Game { ..moved, coast: started().coast })
+  expect not allows("ann", started(), Game { ..moved, moves: [back] })
+  expect not allows("ann", started(), forced(moved, out))
+  expect not allows(each("ann", "bo"), moved, started())
+}
+
+test "only the player whose turn it is can move" {
+  moved = forced(started(), out)
+  expect not allows(each("bo", "cy", ""), started(), moved)
+  expect not allows("ann", moved, forced(moved, out))
+  expect not allows("ann", gathering(), forced(gathering(), out))
+
+  gulls_turn = Game { ..moved, players: [ann, :computer(:gull)] }
+  expect allows("", gulls_turn, forced(gulls_turn, out))
+  expect not allows("ann", gulls_turn, forced(gulls_turn, out))
+}
+
+test "nobody undoes the previous move" {
+  moved = forced(started(), out)
+  expect allows("bo", moved, forced(moved, out))
+  expect not allows("bo", moved, forced(moved, back))
 }
 
 test "only the host calls a game off, unless it has stalled, and then it stays over" {
