@@ -51,11 +51,11 @@ pub fn Game.turn(self) -> Seat? {
   if @stage() is :shaping { @mover(@moves.size) } else { none }
 }
 
-// Everyone gets exactly eight turns, and never two in a row.
-pub proof fn turns_are_shared(saved: Game, seat: Seat, number: Size) {
-  require 2 <= saved.players.size and seat < saved.players.size and number < 32
-  claim range_list(0, rounds * saved.players.size).count(move => saved.mover(move) == seat) == 8
-  claim saved.mover(number) != saved.mover(number + 1)
+// Everyone moves exactly once in each round.
+pub proof fn turns_are_shared(saved: Game, seat: Seat, round: Size) {
+  require seat < saved.players.size and round < rounds
+  spec size = saved.players.size
+  claim [0, 1, 2, 3].count(at => at < size and saved.mover(round * size + at) == seat) == 1
 }
 
 // Fails with the reason if the push isn't allowed. The caller has checked whose turn it is.

@@ -11,3 +11,8 @@ pub fn shuffled_deal() -> Deal {
   for last in 1..rulers.size { rulers.swap(last, Random.below(last + 1)) }
   Deal { rulers }
 }
+
+// What one player kept hidden. `guesses` has a ruler for each seat but their own.
+pub data Hand { ruler: Ruler, guesses: List<Ruler?> }
+
+pub fn Hand.guess_about(self, seat: Size) -> Ruler? { try @guesses.get(seat) }
