@@ -2,10 +2,10 @@
 // test the user themselves.
 import calls
 import server/backend { User }
-import server/private_rows
-import ../share/limits { max_players }
-import ../share/rulers { Ruler }
+import server/private_rows { Reader }
+import ../share/limits { Seat, max_players }
 import ./game { Game, Stage }
+import ./secrets { Hand }
 import ./state { State }
 
 // Anyone who has a game's code may watch it.
@@ -19,7 +19,7 @@ pub fn games_of(db: State, user: User) -> Map<Text, Game> {
 }
 
 // `arrange` is adding a computer player, removing a player or starting.
-pub type Action = join | leave | arrange | push
+pub type Action = join | leave | arrange | push | guess
 
 // Returns the game if the user may do `action` to it now. Otherwise the page shows why they may
 // not.
@@ -45,24 +45,31 @@ fn refusal(saved: Game, user: User, action: Action) -> Str? {
   if refusal_for_role(action, role_in(saved, user), saved.stage()) is some(reason) { return reason }
   if action is :join and saved.players.size == max_players { return "This game is full." }
   if action is :push and saved.turn() != saved.seat_of(user.id) { return "It isn't your turn." }
+  if action is :guess and saved.seat_of(user.id) is some(seat) and saved.locked.has(seat) {
+    return "Your guesses are already locked."
+  }
+
   none
 }
 
 // The first row that matches wins.
 table refusal_for_role(action: Action, role: Role, stage: Stage) -> Str? {
-  _                  | _                | :called_off => "This game has been called off."
-  :join              | :host or :player | _           => "You're already in this game."
-  :join              | :onlooker        | :gathering  => none
-  :join              | :onlooker        | _           => "This game has already started."
-  _                  | :onlooker        | _           => "You aren't playing in this game."
-  :leave             | :host            | _           => "The host can't leave, but can call the game off."
-  :leave             | :player          | :gathering  => none
-  :arrange           | :player          | _           => "Only the host can do that."
-  :arrange           | :host            | :gathering  => none
-  :leave or :arrange | _                | _           => "This game has already started."
-  :push              | _                | :gathering  => "This game hasn't started yet."
-  :push              | _                | :shaping    => none
-  :push              | _                | _           => "All eight rounds have been played."
+  _                  | _                | :called_off            => "This game has been called off."
+  :join              | :host or :player | _                      => "You're already in this game."
+  :join              | :onlooker        | :gathering             => none
+  :join              | :onlooker        | _                      => "This game has already started."
+  _                  | :onlooker        | _                      => "You aren't playing in this game."
+  :leave             | :host            | _                      => "The host can't leave, but can call the game off."
+  :leave             | :player          | :gathering             => none
+  :arrange           | :player          | _                      => "Only the host can do that."
+  :arrange           | :host            | :gathering             => none
+  :leave or :arrange | _                | _                      => "This game has already started."
+  :push              | _                | :gathering             => "This game hasn't started yet."
+  :push              | _                | :shaping               => none
+  :push              | _                | _                      => "All eight rounds have been played."
+  :guess             | _                | :gathering or :shaping => "Guessing begins after the eighth round."
+  :guess             | _                | :guessing              => none
+  :guess             | _                | _                      => "Your guesses are already locked."
 }
 
 pub fn game_to_call_off(db: State, user: User, code: Str, now: Moment) -> Game {
@@ -83,9 +90,32 @@ pub fn call_off_refusal(saved: Game, user: User, now: Moment) -> Str? {
 
 // ## Secrets
 
-// An onlooker has no ruler, and nor does anyone before the start.
-pub fn own_ruler(db: State, user: User, code: Str) -> Ruler? {
+// An onlooker has no hand, and nor does anyone before the start. Its guesses are empty until
+// they're locked.
+pub fn own_hand(db: State, user: User, code: Str) -> Hand? {
   seat = try (try db.games.get(code)).seat_of(user.id)
-  stored = try db.deals.get(code)
-  (try stored.read(private_rows.read_as(code))).rulers[seat]
+  hand_at(db, private_rows.read_as(code), seat)
+}
+
+// Every seat's hand, once all guesses are locked.
+pub fn revealed_hands(db: State, code: Str) -> List<Hand>? {
+  claim if result is not none {
+    db.games.row(code) is some(stored)
+      and not stored.is_called_off
+      and every seat in 0..stored.players.size { stored.locked.has(seat) }
+  }
+
+  saved = try db.games.get(code)
+  if saved.stage() is not :finished { return none }
+  reader = private_rows.read_as(code)
+  saved.seats()
+    .map(seat => hand_at(db, reader, seat) else panic("the game was dealt as it started"))
+}
+
+// The reader's owner is the game's code.
+pub fn hand_at(db: State, reader: Reader, seat: Seat) -> Hand? {
+  deal = try db.deals.get(reader.owner)
+  ruler = (try deal.read(reader)).rulers[seat]
+  locked = db.guesses.get((reader.owner, seat)) else return Hand { ruler, guesses: [] }
+  Hand { ruler, guesses: (try locked.read(reader)).rulers }
 }

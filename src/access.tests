@@ -1,5 +1,6 @@
 import server/access_test { Customer }
 import server/scenarios
+import ../share/rulers { Ruler }
 import ./account { joined }
 import ./lobby { gathered, start_game }
 import ./main { play }
@@ -32,7 +33,17 @@ fn set_up_users(name: Str) -> Customer {
   code = gathered([user, friend])
   start_game(user, code)
 
-  // Every set-up has to send the same requests, and the first player is drawn, so both try.
-  for person in [copy user, copy friend] { _ = person.post_call(pushing(code, 0, out(0))) }
+  // Every set-up has to send the same requests, and the deal is random. So each player tries each
+  // move and two guesses, and just one of each goes through.
+  for number in 0..16 {
+    for person in [copy user, copy friend] {
+      _ = person.post_call(pushing(code, number, out(number % 13)))
+    }
+  }
+
+  for ruler in [Ruler.one, :two] {
+    _ = user.post_call(Server.turns.lock_guesses(code, [none, ruler]))
+  }
+
   Customer { people: [user, friend], refused: [(signed_out, "/_calls/account/my_name")] }
 }

@@ -2,14 +2,15 @@
 import server/backend { Now, User }
 import ../share/coast { Coast, Push }
 import ../share/limits { Seat }
-import ../share/rulers { Ruler }
 import ../share/shores { Shore }
 import ./access { Action }
 import ./account
 import ./game { Game, Player, Stage }
+import ./scoring { Standing }
+import ./secrets { Hand }
 import ./state { State }
 
-pub data Sitter { player: Player, name: Text, is_host: Bool }
+pub data Sitter { player: Player, name: Text, is_host: Bool, has_locked: Bool }
 
 pub data Move { seat: Seat, push: Push }
 
@@ -22,7 +23,8 @@ pub data Board {
   moves: List<Move>,
   turn: Seat?,
   my_seat: Seat?,  // An onlooker has none.
-  my_ruler: Ruler?,
+  my_hand: Hand?,
+  standings: List<Standing>,  // by seat, and empty until the game is finished
   actions: List<Action>,
 }
 
@@ -32,7 +34,7 @@ export query show(user: User, db: State, code: Text) -> Board {
     code,
     stage: saved.stage(),
     shore: saved.shore,
-    seats: saved.players.map(player => sitter(db, saved, player)),
+    seats: saved.seats().map(seat => sitter(db, saved, seat)),
     coast: saved.coast,
     moves: List.filled_by(saved.moves.size, at => Move {
       seat: saved.mover(at),
@@ -40,7 +42,8 @@ export query show(user: User, db: State, code: Text) -> Board {
     }),
     turn: saved.turn(),
     my_seat: saved.seat_of(user.id),
-    my_ruler: access.own_ruler(db, user, code),
+    my_hand: access.own_hand(db, user, code),
+    standings: scoring.standings(saved.coast, access.revealed_hands(db, code) else []),
     actions: access.allowed_actions(saved, user),
   }
 }
@@ -50,8 +53,14 @@ export query may_call_off(user: User, db: State, now: Now, code: Text) -> Bool {
   access.call_off_refusal(access.game_to_watch(db, code), user, now) is none
 }
 
-fn sitter(db: State, saved: Game, player: Player) -> Sitter {
-  Sitter { player, name: name_of(db, player), is_host: player == :person(saved.host_id) }
+fn sitter(db: State, saved: Game, seat: Seat) -> Sitter {
+  player = saved.players[seat]
+  Sitter {
+    player,
+    name: name_of(db, player),
+    is_host: player == :person(saved.host_id),
+    has_locked: saved.locked.has(seat),
+  }
 }
 
 pub fn name_of(db: State, player: Player) -> Text {

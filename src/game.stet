@@ -12,7 +12,7 @@ pub table Bot | title: Str {
 
 pub type Player = person(id: Text) | computer(Bot)
 
-pub type Stage = gathering | shaping | guessing | called_off
+pub type Stage = gathering | shaping | guessing | finished | called_off
 
 pub data Game {
   host_id: Text,
@@ -21,6 +21,7 @@ pub data Game {
   first_seat: Seat? = none,  // This is drawn when the game starts.
   coast: Coast,
   moves: List<Push> = [],
+  locked: List<Int> = [],  // the seats whose guesses are in
   is_called_off: Bool = false,
   changed_at: Moment,
 } where 1 <= players.size <= max_players and moves.size <= rounds * players.size
@@ -30,12 +31,20 @@ pub fn Game.new(host_id: Str, shore: Shore, now: Moment) -> Game {
 }
 
 pub fn Game.stage(self) -> Stage {
+  // The secrets come out at this stage, so it must never be reached while a guess is still open.
+  claim if result is :finished {
+    every seat in 0..@players.size { @locked.has(seat) }
+  }
+
   if @is_called_off { return :called_off }
   if @first_seat is none { return :gathering }
-  if @moves.size < rounds * @players.size { :shaping } else { :guessing }
+  if @moves.size < rounds * @players.size { return :shaping }
+  if @seats().all(seat => @locked.has(seat)) { :finished } else { :guessing }
 }
 
-pub fn Game.is_over(self) -> Bool { @stage() is :called_off }
+pub fn Game.seats(self) -> List<Seat> { List.filled_by(@players.size, seat => Seat(seat)) }
+
+pub fn Game.is_over(self) -> Bool { @stage() is :finished | :called_off }
 
 pub fn Game.seat_of(self, user_id: Str) -> Seat? {
   claim if result is some(seat) { @players.get(seat) == some(:person(user_id)) }
@@ -54,6 +63,7 @@ pub fn Game.turn(self) -> Seat? {
 // Everyone moves exactly once in each round.
 pub proof fn turns_are_shared(saved: Game, seat: Seat, round: Size) {
   require seat < saved.players.size and round < rounds
+
   spec size = saved.players.size
   claim [0, 1, 2, 3].count(at => at < size and saved.mover(round * size + at) == seat) == 1
 }

@@ -1,7 +1,7 @@
 // How a saved game may change. `State.rules` tests these on every change, whichever mutation or job
 // made it. They don't use the checks that the mutations do, so that one slip can't defeat both.
 import ../share/coast
-import ../share/limits { min_players }
+import ../share/limits { min_players, rounds }
 import ./game { Game, Player }
 
 pub fn begins_with_its_host(created: Game, user_id: Str) -> Bool {
@@ -10,6 +10,7 @@ pub fn begins_with_its_host(created: Game, user_id: Str) -> Bool {
     and created.first_seat is none
     and created.coast == created.shore.coast()
     and created.moves.is_empty()
+    and created.locked.is_empty()
 }
 
 pub fn keeps_its_setup(before: Game, after: Game) -> Bool {
@@ -53,6 +54,25 @@ pub fn leaves_previous_move(before: Game, after: Game) -> Bool {
   if after.moves == before.moves { return true }
   (some(previous), some(push)) = (before.moves.last(), after.moves.last()) else return true
   push.point != previous.point or push.direction == previous.direction
+}
+
+pub fn may_lock(before: Game, seat: Int, user_id: Str) -> Bool {
+  player = before.players.get(seat) else return false
+  acts_for(user_id, player)
+    and before.moves.size == rounds * before.players.size
+    and not before.locked.has(seat)
+}
+
+// `has_guesses` says whether a seat's guesses have been saved.
+pub fn locks_only_with_guesses(
+  before: Game,
+  after: Game,
+  user_id: Str,
+  has_guesses: fn(Int) -> Bool,
+) -> Bool {
+  if after.locked == before.locked { return true }
+  seat = after.locked.last() else return false
+  after.locked == before.locked + [seat] and may_lock(before, seat, user_id) and has_guesses(seat)
 }
 
 // A computer player's moves are made by a job, which has no user.

@@ -17,7 +17,7 @@ import ./routes
 import ./state { database }
 
 // Only these can look inside a saved secret.
-claim never uses private_rows.read_as except [access.own_ruler]
+claim never uses private_rows.read_as except [access.own_hand, access.revealed_hands]
 
 fn main() {
   system.private_file_modes()  // so that this machine's other users can't read what it saves

@@ -12,7 +12,10 @@ pub fn shuffled_deal() -> Deal {
   Deal { rulers }
 }
 
-// What one player kept hidden. `guesses` has a ruler for each seat but their own.
+// A ruler for each seat, and none for the guesser's own.
+pub data Guesses { rulers: List<Ruler?> }
+
+// What one player kept hidden.
 pub data Hand { ruler: Ruler, guesses: List<Ruler?> }
 
 pub fn Hand.guess_about(self, seat: Size) -> Ruler? { try @guesses.get(seat) }

@@ -6,7 +6,7 @@ import server/saved_state
 import server/store
 import ./game { Game }
 import ./game_rules
-import ./secrets { Deal }
+import ./secrets { Deal, Guesses }
 
 // A form shows the message that follows each `where`.
 pub type UserName = Text
@@ -27,14 +27,27 @@ pub type State {
   pub names: store.Table<Text, UserName> = store.Table(),
   pub games: store.Table<Text, Game, store.InMemory, GameIndexes> = store.Table(),  // by code
 
-  // A secret belongs to its game, whose code is its key. access.stet says who may look inside.
+  // A secret belongs to its game, by its code. access.stet says who may look inside.
   pub deals: store.Table<Text, Private<Deal>> = store.Table(),
+  pub guesses: store.Table<(Text, Int), Private<Guesses>> = store.Table(),  // by code and seat
 }
 
 pub State is store.Tables
 
 pub fn State.save_game(edit self, code: Str, changed: Game, now: Moment) {
   @games.put(code, Game { ..changed, changed_at: now })
+}
+
+pub fn State.lock_guesses(
+  edit self,
+  code: Str,
+  saved: Game,
+  seat: Int,
+  rulers: Guesses,
+  now: Moment,
+) {
+  @guesses.insert((code, seat), Private(code, rulers))
+  @save_game(code, Game { ..saved, locked: saved.locked + [seat] }, now)
 }
 
 pub const database = saved_state.Database<State>.new()
@@ -50,7 +63,7 @@ pub State is saved_state.Stored {
 
   // This runs after every change. If a rule is broken, nothing is saved.
   fn rules(before: State, after: State, edit tx: saved_state.Tx) {
-    State { names, games, deals } = after
+    State { names, games, deals, guesses } = after
     user_id = copy tx.user_id
 
     only_own_name = names.all_changes(before.names, (id, _, _) => id == user_id)
@@ -89,6 +102,21 @@ pub State is saved_state.Stored {
 
     dealt_once = deals.all_old_rows(before.deals, _ => false)
     tx.guard_rule("everyone keeps the ruler that they were dealt", dealt_once)
+
+    own_guesses = guesses.all_changes(before.guesses, ((code, seat), earlier, _) => {
+      earlier is none
+        and before.games.get(code) is some(saved)
+        and game_rules.may_lock(saved, seat, user_id)
+    })
+
+    tx.guard_rule("a player saves their own guesses, once, after the last round", own_guesses)
+
+    own_lock = games.all_changes(before.games, (code, was, is_now) => {
+      (some(earlier), some(later)) = (was, is_now) else return true
+      game_rules.locks_only_with_guesses(earlier, later, user_id, seat => guesses.has((code, seat)))
+    })
+
+    tx.guard_rule("a seat is locked only by its player's guesses, and stays locked", own_lock)
   }
 }
 

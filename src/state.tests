@@ -93,6 +93,42 @@ test "nobody undoes the previous move" {
   expect not allows("bo", moved, forced(moved, back))
 }
 
+fn played_out() -> Game { Game { ..started(), moves: List.filled(16, out) } }
+
+// Returns whether the rules let `user_id` lock in guesses for a seat.
+fn allows_lock(user_id: Str, saved: Game, seat: Int) -> Bool {
+  allows_edit(
+    user_id,
+    saved,
+    db => db.lock_guesses("CODE", saved, seat, Guesses { rulers: [] }, Moment.epoch()),
+  )
+}
+
+test "a player saves their own guesses, once, after the last round" {
+  expect allows_lock("bo", played_out(), 1)
+  expect not allows_lock(each("ann", "cy", ""), played_out(), 1)
+  expect not allows_lock("bo", Game { ..started(), moves: List.filled(15, out) }, 1)
+
+  other_guesses = Private("CODE", Guesses { rulers: [:one, none] })
+  expect not allows_edit("ann", played_out(), db => db.guesses.put(("CODE", 1), other_guesses))
+  expect not allows_edit(
+    "bo",
+    Game { ..played_out(), locked: [1] },
+    db => db.guesses.put(("CODE", 1), other_guesses),
+  )
+}
+
+test "a seat is locked only by its player's guesses, and stays locked" {
+  locked = Game { ..played_out(), locked: [1] }
+  expect not allows(each("ann", "bo"), played_out(), locked)
+  expect not allows(each("ann", "bo"), locked, played_out())
+}
+
+test "a finished game never changes" {
+  finished = Game { ..played_out(), locked: [1, 0] }
+  expect not allows("ann", finished, Game { ..finished, is_called_off: true })
+}
+
 test "only the host calls a game off, unless it has stalled, and then it stays over" {
   called_off = Game { ..started(), is_called_off: true }
   expect allows("ann", started(), called_off)

@@ -43,8 +43,9 @@ pub fn pushing(code: Str, moves_seen: Int, push: Push) -> ExportCall<()> {
 test "everyone is dealt a different ruler, and an onlooker none" {
   play(() => {
     (code, people) = started(["Ann", "Bo", "Cy", "Di"].map(name => joined(name)))
-    expect people.map(it => board_of(it, code).my_ruler?.stride else 0).sorted() == [1, 2, 3, 4]
-    expect board_of(joined("Ed"), code).my_ruler is none
+    expect people.map(it => board_of(it, code).my_hand?.ruler.stride else 0).sorted()
+      == [1, 2, 3, 4]
+    expect board_of(joined("Ed"), code).my_hand is none
   })
 }
 
@@ -53,7 +54,7 @@ test "the host doesn't always go first, or always get the same ruler" {
     people = [joined("Ann"), joined("Bo"), joined("Cy")]
     boards = List.filled_by(30, _ => board_of(people[0], started(people).0))
     expect Set.of(boards.map(it => it.turn)).size == 3
-    expect Set.of(boards.map(it => it.my_ruler)).size == 4
+    expect Set.of(boards.map(it => it.my_hand?.ruler)).size == 4
   })
 }
 

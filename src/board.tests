@@ -1,0 +1,121 @@
+// What's hidden until all guesses are locked, and what's shown then.
+import calls { ExportCall }
+import tasks
+import server/scenarios { TestClient, anonymous }
+import server/two_worlds
+import ../share/rulers { Ruler }
+import ./account { joined }
+import ./lobby { refusal }
+import ./main { play }
+import ./turns { board_of, play_out, started }
+
+with scenarios
+
+pub fn ruler_of(player: TestClient, code: Str) -> Ruler {
+  board_of(player, code).my_hand?.ruler else never
+}
+
+// Returns a game whose rounds have all been played.
+fn played_out(people: [TestClient]) -> Text {
+  (code, _) = started(people)
+  play_out(people, code)
+  code
+}
+
+// Guesses that every rival holds the same ruler: the first, second or third that isn't the
+// player's.
+pub fn guessing(player: TestClient, code: Str, choice: Int = 0) -> ExportCall<()> {
+  shown = board_of(player, code)
+  ruler = Ruler.all.filter(it => it != shown.my_hand?.ruler)[choice]
+  guesses =
+    List.filled_by(shown.seats.size, seat => if seat == shown.my_seat { none } else { some(ruler) })
+  Server.turns.lock_guesses(code, guesses)
+}
+
+test "the rulers and the scores come out with the last guess, and not before" {
+  play(() => {
+    (ann, bo, onlooker) = (joined("Ann"), joined("Bo"), joined("Cy"))
+    code = played_out([ann, bo])
+    rulers = [ruler_of(ann, code), ruler_of(bo, code)]
+    ann.send(Server.turns.lock_guesses(code, [none, rulers[1]]))
+    for viewer in [copy ann, copy bo, copy onlooker] {
+      shown = board_of(viewer, code)
+      expect shown.standings.is_empty() and shown.seats.map(it => it.has_locked) == [true, false]
+    }
+
+    wrong = Ruler.all.first_where(it => not rulers.has(it)) else never
+    bo.send(Server.turns.lock_guesses(code, [wrong, none]))
+    standings = board_of(onlooker, code).standings
+    expect standings.map(it => it.hand.ruler) == rulers
+    expect standings.map(it => it.hand.guesses) == [[none, rulers[1]], [wrong, none]]
+    expect standings.map(it => it.score.guess_points) == [3, 0]
+    expect refusal(ann, Server.lobby.call_off(code)) == "This game is already over."
+  })
+}
+
+test "a player guesses once, for every rival, after the last round" {
+  play(() => {
+    (ann, bo, cy) = (joined("Ann"), joined("Bo"), joined("Cy"))
+    (code, _) = started([ann, bo, cy])
+    expect refusal(ann, guessing(ann, code)) == "Guessing begins after the eighth round."
+    play_out([ann, bo, cy], code)
+    expect refusal(joined("Di"), guessing(ann, code)) == "You aren't playing in this game."
+
+    (own, other) = (ruler_of(ann, code), ruler_of(bo, code))
+    incomplete: List<List<Ruler?>> = [
+      [],
+      [none, other],
+      [none, other, none],
+      [other, other, other],
+      [none, other, other, other],
+    ]
+    for guesses in incomplete {
+      expect refusal(ann, Server.turns.lock_guesses(code, guesses))
+        == "Guess one ruler for each of your rivals."
+    }
+
+    expect refusal(ann, Server.turns.lock_guesses(code, [none, other, own]))
+      .starts_with("You hold that ruler")
+    ann.send(guessing(ann, code))
+    expect refusal(ann, guessing(ann, code, 1)) == "Your guesses are already locked."
+  })
+}
+
+test "when everyone locks in at once, every guess counts" {
+  play(() => {
+    people = [joined("Ann"), joined("Bo"), joined("Cy")]
+    code = played_out(people)
+    calls = people.map(person => guessing(person, code))
+    simulate(only: [], () => {
+      expect tasks.map_index(3, seat => refusal(people[seat], calls[seat])) == ["", "", ""]
+      expect board_of(people[0], code).standings.map(it => it.hand.guesses.size) == [3, 3, 3]
+    })
+  })
+}
+
+test "calling a game off reveals nothing" {
+  play(() => {
+    (ann, bo) = (joined("Ann"), joined("Bo"))
+    code = played_out([ann, bo])
+    bo.send(guessing(bo, code))
+    ann.send(Server.lobby.call_off(code))
+    expect board_of(ann, code).standings.is_empty()
+    expect refusal(ann, guessing(ann, code)) == "This game has been called off."
+  })
+}
+
+// This plays a scene twice, with different guesses, and then tries every route as each outsider.
+test "nobody can tell what a player has guessed while a guess is still open" {
+  set_time_limit(5m)
+  two_worlds.run(play, worlds => {
+    (ann, bo, cy, onlooker) = (joined("Ann"), joined("Bo"), joined("Cy"), joined("Di"))
+    code = played_out([ann, bo, cy])
+    (first, second) = (guessing(bo, code, 0), guessing(bo, code, 1))
+    _ = worlds.secretly_either(
+      owner: bo,
+      outsiders: [ann, onlooker, anonymous()],
+      () => bo.post_call(first),
+      () => bo.post_call(second),
+    )
+  })
+}
