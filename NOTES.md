@@ -45,4 +45,5 @@ Scores:
 - All four measurements show throughout the game, since anyone could work them out from the chart.
 - A player guesses a ruler for every rival. They may name one ruler for several rivals, but not their own.
 - A move from a screen that's behind is refused, even if it would be legal now.
+- The host may fill seats with computer players. Each waits a second and a half before it acts, and sometimes bluffs.
 - The host can't leave a game, but can call it off. Someone who was removed can sit down again if they still have the link.

@@ -1,6 +1,7 @@
 // One game, as a player or an onlooker is shown it.
 import server/backend { Now, User }
-import ../share/coast { Coast, Push }
+import ../share/coast { Coast }
+import ../share/history { Move }
 import ../share/limits { Seat }
 import ../share/shores { Shore }
 import ./access { Action }
@@ -11,8 +12,6 @@ import ./secrets { Hand }
 import ./state { State }
 
 pub data Sitter { player: Player, name: Text, is_host: Bool, has_locked: Bool }
-
-pub data Move { seat: Seat, push: Push }
 
 pub data Board {
   code: Text,
@@ -36,10 +35,7 @@ export query show(user: User, db: State, code: Text) -> Board {
     shore: saved.shore,
     seats: saved.seats().map(seat => sitter(db, saved, seat)),
     coast: saved.coast,
-    moves: List.filled_by(saved.moves.size, at => Move {
-      seat: saved.mover(at),
-      push: saved.moves[at],
-    }),
+    moves: saved.history(),
     turn: saved.turn(),
     my_seat: saved.seat_of(user.id),
     my_hand: access.own_hand(db, user, code),

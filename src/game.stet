@@ -1,6 +1,6 @@
 // One game, as it's saved. Everything here may be shown to anyone who has the game's code.
-import calls
 import ../share/coast { Coast, Push }
+import ../share/history { Move }
 import ../share/limits { Seat, max_players, rounds }
 import ../share/shores { Shore }
 
@@ -60,6 +60,19 @@ pub fn Game.turn(self) -> Seat? {
   if @stage() is :shaping { @mover(@moves.size) } else { none }
 }
 
+pub fn Game.history(self) -> List<Move> {
+  List.filled_by(@moves.size, number => Move { seat: @mover(number), push: @moves[number] })
+}
+
+// Whether the game can't go on until this seat has moved or guessed.
+pub fn Game.waits_for(self, seat: Seat) -> Bool {
+  @turn() == seat or (@stage() is :guessing and not @locked.has(seat))
+}
+
+pub fn Game.waiting_computer(self) -> Seat? {
+  @seats().first_where(seat => @players[seat] is :computer(_) and @waits_for(seat))
+}
+
 // Everyone moves exactly once in each round.
 pub proof fn turns_are_shared(saved: Game, seat: Seat, round: Size) {
   require seat < saved.players.size and round < rounds
@@ -68,12 +81,13 @@ pub proof fn turns_are_shared(saved: Game, seat: Seat, round: Size) {
   claim [0, 1, 2, 3].count(at => at < size and saved.mover(round * size + at) == seat) == 1
 }
 
-// Fails with the reason if the push isn't allowed. The caller has checked whose turn it is.
-pub fn Game.after_push(self, push: Push) -> Game {
-  claim succeeds == (coast.push_refusal(@coast, @moves.last(), push) is none)
-  require @stage() is :shaping
+pub fn Game.push_refusal(self, push: Push) -> Str? {
+  coast.push_refusal(@coast, @moves.last(), push)
+}
 
-  if coast.push_refusal(@coast, @moves.last(), push) is some(reason) { fail calls.invalid(reason) }
+pub fn Game.after_push(self, push: Push) -> Game {
+  require @stage() is :shaping and @push_refusal(push) is none
+
   shaped = coast.pushed(@coast, push) else panic("a push that's allowed stays on the chart")
   Game { ..self, coast: shaped, moves: @moves + [push] }
 }

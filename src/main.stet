@@ -13,11 +13,16 @@ import server/http
 import server/private_rows
 import server/saved_state
 import ./access
+import ./computer_players
 import ./routes
 import ./state { database }
 
 // Only these can look inside a saved secret.
-claim never uses private_rows.read_as except [access.own_hand, access.revealed_hands]
+claim never uses private_rows.read_as except [
+  access.own_hand,
+  access.revealed_hands,
+  computer_players.add_job,
+]
 
 fn main() {
   system.private_file_modes()  // so that this machine's other users can't read what it saves

@@ -12,12 +12,19 @@ import ./secrets { Deal, Guesses }
 pub type UserName = Text
   where not it.is_blank() and it.char_count() <= 30, "Enter a name of up to 30 characters."
 
-pub data GameIndexes { player: store.Index<Text> }
+// A computer player waits this long, so that people can follow each move.
+const thinking_time = 1.5s
+
+pub data GameIndexes { player: store.Index<Text>, computer_is_due: store.Due }
 
 pub GameIndexes is store.Indexes<Text, Game> {
   fn add_keys(edit self, _code: Text, saved: Game) {
     for player in saved.players {
       if player is :person(id) { @player.add(id) }
+    }
+
+    if saved.waiting_computer() is not none {
+      @computer_is_due.add(saved.changed_at + thinking_time)
     }
   }
 }

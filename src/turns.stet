@@ -22,6 +22,7 @@ export mutation push(
     saved.moves.size,
     "The coast has changed since you saw it. Take another look.",
   )
+  if saved.push_refusal(push) is some(reason) { fail calls.invalid(reason) }
   db.save_game(code, saved.after_push(push), tx.now)
 }
 
