@@ -10,4 +10,11 @@ pub fn spaced(code: Str) -> Text {
   "{half} {code[half.size..]}"
 }
 
+// Reads a code as someone typed it, or from a link that they pasted.
+pub fn read(typed: Str) -> Text {
+  (whole, after_slash) = typed.cut_last('/')
+  (after_slash else whole).trim().upper_ascii().replace(" ", "").replace("-", "")
+}
+
+expect read(each(" kxmp 7r4d ", "KXMP-7R4D", "https://example.com/games/KXMP7R4D")) == "KXMP7R4D"
 expect spaced("KXMP7R4D") == "KXMP 7R4D"

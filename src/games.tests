@@ -9,7 +9,8 @@ test "a newcomer hosts a game, which nobody else is shown" with test_tabs {
   play(() => {
     tab = open_tab("/")
     join_by_form(tab, "Ann")
-    tab.click("Host a game")
+    tab.click("Create game")
+    tab.click("Games")
     expect tab.count(css("main li")) == 1
     expect joined("Bo").send(Server.games.mine()).is_empty()
   })

@@ -1,42 +1,44 @@
 // A user's own account.
 import ../../src/account
-import ./layout { Field, Layout }
+import ./layout { Field, Shell }
 
-view AccountScreen() at "/account" in Layout {
+view AccountScreen() at "/account" in Shell {
   live name = await Server.account.my_name()
   var is_changed = false
 
   <title>"Your account"</title>
-  <nav class="row">
-    <a href="/">"Back"</a>
-  </nav>
-  <h1>{@name}</h1>
-  <form
-    class="card"
-    on.submit={
-      @is_changed = false
-      await Server.account.change_password(form)
-      form.reset()
-      @is_changed = true
-    }
-  >
-    <Field
-      label="Current password"
-      name="old_password"
-      type="password"
-      required
-      autocomplete="current-password"
-    />
-    <Field
-      label="New password"
-      name="new_password"
-      type="password"
-      required
-      autocomplete="new-password"
-    />
-    <button class="primary">"Change password"</button>
-    <p role="status">
-      if @is_changed { "Your password has been changed." }
-    </p>
-  </form>
+  <main class="flow narrow">
+    <header>
+      <h1>{@name}</h1>
+      <button on.click={Server.sign_out("/")}>"Sign out"</button>
+    </header>
+    <form
+      class="card"
+      on.submit={
+        @is_changed = false
+        await Server.account.change_password(form)
+        form.reset()
+        @is_changed = true
+      }
+    >
+      <Field
+        label="Current password"
+        name="old_password"
+        type="password"
+        required
+        autocomplete="current-password"
+      />
+      <Field
+        label="New password"
+        name="new_password"
+        type="password"
+        required
+        autocomplete="new-password"
+      />
+      <button class="primary">"Change password"</button>
+      <p role="status">
+        if @is_changed { "Your password has been changed." }
+      </p>
+    </form>
+  </main>
 }

@@ -1,20 +1,19 @@
-// The first screen, with a person's own games.
+// The first screen, with a person's own games and the ways into a new one.
 import ../../share/codes
 import ../../src/games
-import ./layout { Layout }
-import ../../src/lobby
+import ./layout { Shell }
+import ./new_game { CodeForm, HostForm }
 
-view HomeScreen() at "/" in Layout {
+view HomeScreen() at "/" in Shell {
   live mine = await Server.games.mine()
 
-  <header>
+  <main class="flow">
     <h1>"Your games"</h1>
-    <button class="primary" on.click={_ = await Server.lobby.create(:lantern_head)}>
-      "Host a game"
-    </button>
-    <button on.click={Server.sign_out("/")}>"Sign out"</button>
-  </header>
-  <ul class="list">
-    for listed in @mine { <li>{codes.spaced(listed.code)}</li> }
-  </ul>
+    <ul class="list">
+      for listed in @mine {
+        <li><a href="/games/{listed.code}">{codes.spaced(listed.code)}</a></li>
+      }
+    </ul>
+    <div class="new-game"><HostForm/><CodeForm/></div>
+  </main>
 }

@@ -1,0 +1,44 @@
+// One game, at whichever stage it has reached.
+import widgets/dialog
+import ../../src/board { Board }
+import ../../src/lobby
+import ./layout { Shell }
+import ./lobby_view { LobbyView }
+import ./wording
+
+view GameScreen(code: Text) at "/games/{code}" in Shell {
+  live shown = await Server.board.show(code)
+  live may_call_off = await Server.board.may_call_off(code)
+
+  <title>"{wording.headline(@shown)} · {@shown.shore.title}"</title>
+  <main class="flow">
+    <header>
+      <hgroup>
+        <h1 aria-live="polite">{wording.headline(@shown)}</h1>
+        <p>{@shown.shore.title}</p>
+      </hgroup>
+    </header>
+    if @shown.stage is :gathering { <LobbyView shown={@shown}/> }
+    if @may_call_off { <CallOffButton code={code}/> }
+  </main>
+}
+
+view CallOffButton(code: Str) {
+  <p>
+    <button
+      class="link muted"
+      on.click={
+        is_sure = await dialog.confirm(
+          "Call off this game?",
+          detail: "It ends for everyone. Nobody scores, and the rulers stay secret.",
+          accept: "Call it off",
+          decline: "Keep playing",
+          is_destructive: true,
+        )
+        if is_sure { await Server.lobby.call_off(code) }
+      }
+    >
+      "Call off this game"
+    </button>
+  </p>
+}

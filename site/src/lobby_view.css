@@ -1,0 +1,10 @@
+.lobby { display: grid; grid-template-columns: repeat(auto-fit, minmax(min(20rem, 100%), 1fr)); gap: 1rem }
+.lobby > .stack { align-content: start }
+li { min-height: 3.5rem }
+li > div { overflow-wrap: anywhere }
+.empty-seat { width: 2rem; height: 2rem; border: 2px dashed var(--border); border-radius: 50% }
+
+.invitation { padding: 0; overflow: hidden; text-align: center }
+.invitation .picture { height: 13rem }
+.invitation .stack { justify-items: center; align-items: center; padding: 1.25rem; --gap: 0.6rem }
+.code { font-size: 2.25rem; font-weight: 600; letter-spacing: 0.12em; line-height: 1.2 }
