@@ -4,7 +4,7 @@ pub const point_count = 13
 pub const nearest = 1
 pub const farthest = 7
 
-// Points are counted from the west, and the page calls them A to M.
+// Points are counted from the west, and the page gives each a letter.
 pub type Point = Int where 0 <= it < point_count, "The coast has no such point."
 
 // How many steps out to sea a point is.
@@ -19,7 +19,8 @@ pub table Direction | step: Int | word: Str {
 
 pub data Push { point: Point, direction: Direction }
 
-pub fn letter(point: Point) -> Text { "{Char(u8('A' + point))}" }
+// There's no I, which would read as a word or a number.
+pub fn letter(point: Point) -> Text { "{Char("ABCDEFGHJKLMN"[point])}" }
 
 pub fn Push.undoes(self, earlier: Push) -> Bool {
   @point == earlier.point and @direction != earlier.direction

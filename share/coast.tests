@@ -3,7 +3,7 @@ const edges: Coast = [1, 7, 4, 4, 4, 4, 4, 4, 4, 4, 4, 4, 4]
 fn out(point: Point) -> Push { Push { point, direction: :seaward } }
 fn back(point: Point) -> Push { Push { point, direction: :inland } }
 
-expect letter(0) == "A" and letter(12) == "M"
+expect letter(0) == "A" and letter(12) == "N"
 
 test "a push moves one point by one step" {
   expect pushed(edges, out(0)) == some([2, 7, 4, 4, 4, 4, 4, 4, 4, 4, 4, 4, 4])

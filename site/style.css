@@ -8,12 +8,12 @@
   --background: light-dark(#faf6ec, #0f171c);
   --card: light-dark(#fffdf8, #17232a);
 
-  --deep-sea: light-dark(#8cc6dc, #0b3348);
-  --near-sea: light-dark(#bfe4ea, #14506a);
+  --sea: light-dark(#5aa9c4, #0b3348);
+  --shallows: light-dark(#b2e6e4, #1d6a80);
   --foam: light-dark(#ffffff, #7cc4d6);
   --sand: light-dark(#f3dfa9, #9c8a5b);
   --grass: light-dark(#b9cf8f, #3d5a3a);
-  --hills: light-dark(#a5c27f, #334f33);
+  --trees: light-dark(#9bba76, #2f4a2f);
   --ink: light-dark(#17384a, #eaf4f6);
 }
 

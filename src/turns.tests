@@ -2,6 +2,7 @@ import calls { ExportCall }
 import tasks
 import server/scenarios { TestClient, kill, start }
 import ../share/coast { Point }
+import ../share/shores { Shore }
 import ./account { joined }
 import ./board { Board }
 import ./lobby { gathered, refusal, start_game }
@@ -15,8 +16,8 @@ pub fn back(point: Point) -> Push { Push { point, direction: :inland } }
 pub fn board_of(viewer: TestClient, code: Str) -> Board { viewer.send(Server.board.show(code)) }
 
 // Returns a new game's code, and its players in the order that they'll move.
-pub fn started(people: [TestClient]) -> (Text, List<TestClient>) {
-  code = gathered(people)
+pub fn started(people: [TestClient], shore: Shore = :long_strand) -> (Text, List<TestClient>) {
+  code = gathered(people, shore)
   start_game(people[0], code)
   first = board_of(people[0], code).turn else never
   (code, List.filled_by(people.size, at => copy people[(first + at) % people.size]))

@@ -1,9 +1,10 @@
 // One game, at whichever stage it has reached.
 import widgets/dialog
-import ../../src/board { Board }
+import ../../src/board
 import ../../src/lobby
 import ./layout { Shell }
 import ./lobby_view { LobbyView }
+import ./play_view { PlayView }
 import ./wording
 
 view GameScreen(code: Text) at "/games/{code}" in Shell {
@@ -15,10 +16,14 @@ view GameScreen(code: Text) at "/games/{code}" in Shell {
     <header>
       <hgroup>
         <h1 aria-live="polite">{wording.headline(@shown)}</h1>
-        <p>{@shown.shore.title}</p>
+        <p>{wording.subtitle(@shown)}</p>
       </hgroup>
     </header>
-    if @shown.stage is :gathering { <LobbyView shown={@shown}/> }
+    if @shown.stage is :gathering {
+      <LobbyView shown={@shown}/>
+    } else {
+      <PlayView shown={@shown}/>
+    }
     if @may_call_off { <CallOffButton code={code}/> }
   </main>
 }

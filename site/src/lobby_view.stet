@@ -64,12 +64,13 @@ view SeatRow(shown: Board, sitter: Sitter, is_mine: Bool) {
 view NextStep(shown: Board) {
   live players = shown.seats.map(it => it.player)
 
+  fn start() {
+    // allow(unchecked-edit): the host is watching the seats fill up.
+    await Server.lobby.start(shown.code, Seen.of(@players))
+  }
+
   if shown.actions.has(:arrange) {
-    <button
-      class="primary"
-      disabled={@players.size < min_players}
-      on.click={await Server.lobby.start(shown.code, Seen.of(@players))}
-    >
+    <button class="primary" disabled={@players.size < min_players} on.click={await start()}>
       "Deal rulers and start"
     </button>
     if @players.size < min_players { <p class="muted">"It takes two to play."</p> }

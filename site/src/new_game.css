@@ -1,5 +1,5 @@
 form { align-content: start }
-footer { justify-content: space-between; align-items: center }
+footer p { align-self: center }
 
 .shores { display: grid; grid-template-columns: repeat(4, 1fr); gap: 0.75rem; padding: 0; border: 0 }
 .shores label { position: relative; display: grid; grid-template-columns: 1fr; gap: 0.4rem; cursor: pointer }

@@ -2,17 +2,18 @@ svg {
   display: block;
   width: 100%;
   height: 100%;
-  background: linear-gradient(var(--deep-sea), var(--near-sea) 85%);
+  background: var(--sea);
 }
 
 path { stroke-linejoin: round }
-.shallows { fill: none; stroke: var(--foam); stroke-opacity: 0.18 }
-.far { stroke-width: 130 }
-.near { stroke-width: 66 }
-.surf { fill: none; stroke: var(--foam); stroke-width: 14 }
-.sand { fill: var(--sand) }
+.wave { fill: none; stroke: var(--foam); stroke-opacity: 0.4; stroke-width: 3 }
+.shallows { fill: none; stroke: var(--shallows); stroke-opacity: 0.45 }
+.far { stroke-width: 150 }
+.near { stroke-width: 84 }
+.surf { fill: none; stroke: var(--foam); stroke-width: 34 }
+.sand { fill: none; stroke: var(--sand); stroke-width: 26 }
 .grass { fill: var(--grass) }
-.hills { fill: var(--hills) }
+.tree { fill: var(--trees) }
 
 @media (prefers-reduced-motion: no-preference) {
   path { transition: d 0.45s ease }

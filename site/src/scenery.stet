@@ -12,12 +12,27 @@ pub view Scenery(shape: Coast) {
   live land = outline(shape)
 
   <svg viewBox="0 0 {width} {height}" preserveAspectRatio="none" aria-hidden="true">
+    <defs>
+      <pattern id="waves" width="260" height="200" patternUnits="userSpaceOnUse">
+        <path
+          class="wave"
+          d="M 20 30 q 12 18 24 0 q 12 18 24 0 M 150 130 q 12 18 24 0 q 12 18 24 0"
+        />
+      </pattern>
+      <pattern id="woods" width="300" height="200" patternUnits="userSpaceOnUse">
+        <path
+          class="tree"
+          d="M 80 50 l 11 -32 l 11 32 Z M 104 62 l 9 -26 l 9 26 Z M 200 110 l 10 -30 l 10 30 Z"
+        />
+      </pattern>
+    </defs>
+    <rect width={width} height={height} fill="url(#waves)"/>
     <path class="shallows far" d={@land}/>
     <path class="shallows near" d={@land}/>
     <path class="surf" d={@land}/>
+    <path class="grass" d={@land}/>
+    <path d={@land} fill="url(#woods)"/>
     <path class="sand" d={@land}/>
-    <path class="grass" d={@land} transform="translate(0 38)"/>
-    <path class="hills" d={@land} transform="translate(0 330) scale(1 0.68)"/>
   </svg>
 }
 

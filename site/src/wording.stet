@@ -1,12 +1,41 @@
 // The sentences that say how a game stands.
+import ../../share/coast
+import ../../share/history { Move }
+import ../../share/limits { Seat, rounds }
 import ../../src/board { Board }
 
 pub fn headline(shown: Board) -> Text {
   match shown.stage {
     :gathering => "{host_name(shown)}'s game"
+    :shaping if shown.turn == shown.my_seat => "Your turn"
+    :shaping => "{shown.seats[shown.turn else 0].name}'s turn"
     :called_off => "This game was called off"
-    else => "This game has started"
+    else => "The coast is settled"
   }
 }
 
+pub fn subtitle(shown: Board) -> Text {
+  var parts: List<Text> = [shown.shore.title]
+  if shown.stage is :shaping {
+    parts.push("Round {shown.moves.size / shown.seats.size + 1} of {rounds}")
+  }
+
+  if shown.my_seat is none and shown.stage is not :gathering { parts.push("You're watching") }
+  parts.join(" · ")
+}
+
 pub fn host_name(shown: Board) -> Text { shown.seats.first_where(it => it.is_host)?.name else "" }
+
+pub fn last_move(shown: Board) -> Text {
+  move = shown.moves.last() else return "Nobody has moved yet."
+  "{described(shown, move)}."
+}
+
+pub fn described(shown: Board, move: Move) -> Text {
+  "{subject(shown, move.seat)} pushed {coast.letter(move.push.point)} {move.push.direction.word}"
+}
+
+// What to call a player at the start of a sentence.
+pub fn subject(shown: Board, seat: Seat) -> Text {
+  if seat == shown.my_seat { "You" } else { shown.seats[seat].name }
+}

@@ -1,0 +1,100 @@
+// A game that has started: the chart, and beside it what the person can do.
+import calls { Seen }
+import icons { Icon }
+import ../../share/coast { Point }
+import ../../share/rulers { Ruler }
+import ../../src/board { Board }
+import ../../src/turns
+import ./chart { Chart, PointPicker }
+import ./push_buttons { PushButtons }
+import ./tapes { Tapes }
+import ./wording
+
+pub view PlayView(shown: Board) {
+  var point: Point? = none
+  var chosen_ruler: Ruler? = none
+
+  // This is for playing in one room, where a rival could glance at the screen.
+  var is_covered = false
+
+  live own_ruler = if @is_covered { none } else { shown.my_hand?.ruler }
+  live laid = if @chosen_ruler is none { @own_ruler } else { @chosen_ruler }
+  live last_push = shown.moves.last()?.push
+  live is_shaping = shown.stage is :shaping and shown.my_seat is not none
+
+  <div class="play">
+    <div class="column">
+      <Chart shape={shown.coast} ruler={@laid} last_push={@last_push}>
+        if @is_shaping {
+          <PointPicker shape={shown.coast} last_push={@last_push} chosen={edit @point}/>
+        }
+      </Chart>
+      <div class="later">
+        <Tapes
+          shape={shown.coast}
+          laid={@laid}
+          holders={marked_yours(@own_ruler)}
+          on.lay={@chosen_ruler = value}
+        />
+      </div>
+    </div>
+    <div class="column">
+      if @is_shaping { <TurnCard shown={shown} point={edit @point}/> }
+      if shown.my_hand is not none {
+        <SecretCard
+          ruler={@own_ruler}
+          on.toggle={(@is_covered, @chosen_ruler) = (not @is_covered, none)}
+        />
+      }
+    </div>
+  </div>
+}
+
+fn marked_yours(ruler: Ruler?) -> Map<Ruler, Text> {
+  var holders = Map<Ruler, Text>()
+  if ruler is some(own) { holders[own] = "Yours" }
+  holders
+}
+
+view TurnCard(shown: Board, edit point: Point?) {
+  live is_my_turn = shown.actions.has(:push)
+
+  <div class="card turn" class.mine={@is_my_turn}>
+    <p class="last-move" role="status">{wording.last_move(shown)}</p>
+    if @point is some(chosen) {
+      <PushButtons
+        shape={shown.coast}
+        last_push={shown.moves.last()?.push}
+        point={chosen}
+        may_push={@is_my_turn}
+        on.push={
+          // allow(unchecked-edit): the player is watching the moves being made.
+          await Server.turns.push(shown.code, Seen.of(shown.moves.size), value)
+          if @point == value.point { @point = none }
+        }
+      />
+    } else if @is_my_turn {
+      <p class="hint"><Icon name={icons.pointer}/>"Pick a point on the chart to push."</p>
+    } else {
+      <p class="hint muted">"While you wait, pick a point to see what pushing it would do."</p>
+    }
+  </div>
+}
+
+// `ruler` is none while it's covered.
+view SecretCard(ruler: Ruler?, on.toggle) {
+  <div class="card secret ruler-{ruler?.stride else 0}">
+    <div>
+      <small>"Your secret ruler"</small>
+      if ruler is some(own) {
+        <p><strong>{own.title()}</strong>" checks {own.checks}"</p>
+      } else {
+        <p>"Covered up"</p>
+      }
+    </div>
+    <button class="ghost small" on.click={on.toggle()}>
+      <Icon name={if ruler is none { icons.eye } else { icons.eye_off }}/>
+      if ruler is none { "Show" } else { "Cover" }
+    </button>
+  </div>
+}

@@ -1,0 +1,6 @@
+.pushes { display: grid; gap: 0.5rem }
+.push { display: grid; grid-template-columns: 7.6rem minmax(0, 1fr); gap: 0.4rem; align-items: center }
+.push p { font-size: 0.82rem; line-height: 1.25 }
+button { padding-inline: 0.5rem; white-space: nowrap }
+button:enabled { border-color: var(--primary); background: var(--primary); color: var(--primary-foreground) }
+button:enabled:hover { filter: brightness(1.15) }

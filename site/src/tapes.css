@@ -1,0 +1,61 @@
+.tapes { display: grid; gap: 0.15rem; direction: ltr }
+
+/* A tape's marks line up with the chart's points, the first of which is half a column in. */
+.tape {
+  display: grid;
+  grid-template-columns: minmax(0, 1fr);
+  gap: 0.2rem;
+  width: 100%;
+  padding: 0.3rem calc(100% / 26) 0.45rem;
+  border-radius: var(--radius);
+}
+
+.tape:hover { background: color-mix(in srgb, var(--ruler) 6%, transparent) }
+.tape[aria-pressed=true] { background: color-mix(in srgb, var(--ruler) 11%, transparent) }
+
+.caption { display: flex; align-items: center; gap: 0.6rem; font-size: 0.875rem; line-height: 1.3; white-space: nowrap }
+.caption > strong { color: var(--ruler) }
+.sum { margin-inline-start: auto }
+.average { font-size: 1.05rem; white-space: nowrap }
+.fraction { word-spacing: -0.15em }
+sup, sub { position: static; font-size: 0.72em; line-height: 0 }
+sup { vertical-align: 0.35em }
+sub { vertical-align: -0.1em }
+
+.holder {
+  overflow: hidden;
+  padding: 0 0.55rem;
+  border-radius: 1rem;
+  background: var(--ruler);
+  color: var(--card);
+  font-size: 0.8rem;
+  font-weight: 600;
+  text-overflow: ellipsis;
+}
+
+.gaps { display: flex; gap: 2px; padding: 0 2px; background: var(--ruler); border-radius: 3px; overflow: hidden }
+
+.gaps span {
+  flex: 1;
+  background: color-mix(in srgb, var(--ruler) 20%, var(--card));
+  font-size: 0.78rem;
+  font-weight: 600;
+  line-height: 1.25rem;
+  text-align: center;
+}
+
+.gains { display: inline-grid; grid-template-columns: repeat(4, minmax(2.9rem, 1fr)); gap: 0.2rem }
+
+.gain {
+  padding: 0.1rem 0;
+  border-radius: 0.35rem;
+  background: color-mix(in srgb, var(--ruler) 13%, var(--card));
+  color: var(--ruler);
+  font-size: 0.82rem;
+  text-align: center;
+  white-space: nowrap;
+}
+
+.gain small { color: inherit; font-size: 0.68rem }
+.gain.unmoved { background: none; color: var(--muted-foreground) }
+.gain.unmoved b { font-weight: 400 }
