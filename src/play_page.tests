@@ -2,9 +2,9 @@
 import test_tabs { BrowserTab, css }
 import server/scenarios { TestClient, becomes_true, wait }
 import ./account { joined }
-import ./board { ruler_of }
+import ./board { guessing, ruler_of }
 import ./main { play }
-import ./turns { back, board_of, out, started, take_turn }
+import ./turns { back, board_of, out, play_out, started, take_turn }
 
 with scenarios, test_tabs
 
@@ -108,5 +108,51 @@ test "a push that arrives a round late is refused, and the player is told" {
     )
     wait(10s)
     expect board_of(people[1], code).moves.size == 2
+  })
+}
+
+test "the clues credit each push to its player, and the log has the newest first" {
+  play(() => {
+    (ann, bo) = (joined("Ann"), joined("Bo"))
+    (code, people) = started([ann, bo])
+    tab = open_game(joined("Cy"), code)
+    expect tab.is_visible("Each push will be listed here.")
+    for push in [back(4), out(3), back(4), out(12), out(1), out(4)] {
+      take_turn(people, code, push)
+    }
+
+    expect becomes_true(2s, () => tab.is_visible("Moves (6)"))
+
+    (first, second) = (name_of(people[0]), name_of(people[1]))
+    rows = if first == "Ann" { "+6 +4 0 +4 +1 −1 +3 −1" } else { "+1 −1 +3 −1 +6 +4 0 +4" }
+    expect tab.texts(css(".players .name")) == ["Ann", "Bo"]
+    expect tab.texts(css(".players .gain b")).join(" ") == rows
+    expect tab.texts(css(".who:has(.doing) .name")) == [first]
+    expect tab.texts(css(".move"))[..2] == ["{second} pushed E out", "{first} pushed B out"]
+    expect tab.texts(css(".moves .gain b"))[..8].join(" ") == "−2 −2 0 −2 +2 0 0 0"
+  })
+}
+
+test "a player guesses each rival's ruler, and then waits for the rest" {
+  play(() => {
+    (ann, bo, cy) = (joined("Ann"), joined("Bo"), joined("Cy"))
+    (code, _) = started([ann, bo, cy])
+    play_out([ann, bo, cy], code)
+    (anns, bos, cys) =
+      (ruler_of(ann, code).stride, ruler_of(bo, code).stride, ruler_of(cy, code).stride)
+
+    tab = open_game(bo, code)
+    expect tab.is_disabled("Ann holds ruler {bos}") and not tab.is_visible("Point A")
+    tab.click("Ann holds ruler {cys}")
+    expect tab.is_disabled("Lock in guesses")
+    tab.click("Cy holds ruler {anns}")
+    tab.click("Lock in guesses")
+    expect tab.texts(css(".locked"))
+      == ["You guessed that Ann holds ruler {cys}.", "You guessed that Cy holds ruler {anns}."]
+    expect tab.has_text(css("main"), "Waiting for Ann and Cy.")
+
+    cy.send(guessing(cy, code))
+    expect becomes_true(2s, () => tab.has_text(css("main"), "Waiting for Ann."))
+    expect tab.texts(css(".who small")) == ["Guessing", "Locked in", "Locked in"]
   })
 }

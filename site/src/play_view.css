@@ -2,7 +2,7 @@
 .column { display: grid; grid-template-columns: minmax(0, 1fr); gap: 0.6rem }
 
 .card { padding: 0.75rem 0.9rem }
-.turn { display: grid; grid-template-rows: auto 1fr; gap: 0.6rem; min-height: 9rem }
+.turn { display: grid; grid-template-rows: auto 1fr; gap: 0.6rem; min-height: 9.75rem }
 .turn.mine { border-color: var(--primary-text); box-shadow: 0 0 0 1px var(--primary-text) }
 .last-move { font-weight: 600; overflow-wrap: anywhere }
 .hint { display: flex; align-items: center; gap: 0.5rem }
@@ -13,6 +13,6 @@
 /* In one column, the buttons come straight after the chart. */
 @media (max-width: 60rem) {
   .play { grid-template-columns: minmax(0, 1fr) }
-  .column { display: contents }
+  .play > .column { display: contents }
   .later { order: 1 }
 }

@@ -6,6 +6,8 @@ import ../../share/rulers { Ruler }
 import ../../src/board { Board }
 import ../../src/turns
 import ./chart { Chart, PointPicker }
+import ./clues { MoveLog, PlayerClues }
+import ./guess_card { GuessForm, WaitingForGuesses }
 import ./push_buttons { PushButtons }
 import ./tapes { Tapes }
 import ./wording
@@ -17,7 +19,8 @@ pub view PlayView(shown: Board) {
   // This is for playing in one room, where a rival could glance at the screen.
   var is_covered = false
 
-  live own_ruler = if @is_covered { none } else { shown.my_hand?.ruler }
+  live own_hand = if @is_covered { none } else { shown.my_hand }
+  live own_ruler = @own_hand?.ruler
   live laid = if @chosen_ruler is none { @own_ruler } else { @chosen_ruler }
   live last_push = shown.moves.last()?.push
   live is_shaping = shown.stage is :shaping and shown.my_seat is not none
@@ -39,13 +42,20 @@ pub view PlayView(shown: Board) {
       </div>
     </div>
     <div class="column">
-      if @is_shaping { <TurnCard shown={shown} point={edit @point}/> }
+      if @is_shaping {
+        <TurnCard shown={shown} point={edit @point}/>
+      } else if shown.actions.has(:guess) {
+        <GuessForm shown={shown} own_ruler={@own_ruler}/>
+      } else if shown.stage is :guessing {
+        <WaitingForGuesses shown={shown} guesses={@own_hand?.guesses else []}/>
+      }
       if shown.my_hand is not none {
         <SecretCard
           ruler={@own_ruler}
           on.toggle={(@is_covered, @chosen_ruler) = (not @is_covered, none)}
         />
       }
+      <div class="later column"><PlayerClues shown={shown}/><MoveLog shown={shown}/></div>
     </div>
   </div>
 }

@@ -17,7 +17,6 @@
 .caption > strong { color: var(--ruler) }
 .sum { margin-inline-start: auto }
 .average { font-size: 1.05rem; white-space: nowrap }
-.fraction { word-spacing: -0.15em }
 sup, sub { position: static; font-size: 0.72em; line-height: 0 }
 sup { vertical-align: 0.35em }
 sub { vertical-align: -0.1em }

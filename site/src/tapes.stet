@@ -34,7 +34,10 @@ pub view Average(twelfths: Int) {
     for part in rulers.as_fraction(twelfths).words().list().map(word => Text(word)) {
       (above, below) = part.cut('/')
       if below is some(denominator) {
-        <span class="fraction">" "<sup>{above}</sup>"/"<sub>{denominator}</sub></span>
+        " "
+        <sup>{above}</sup>
+        "/"
+        <sub>{denominator}</sub>
       } else {
         {part}
       }

@@ -9,6 +9,7 @@ pub fn headline(shown: Board) -> Text {
     :gathering => "{host_name(shown)}'s game"
     :shaping if shown.turn == shown.my_seat => "Your turn"
     :shaping => "{shown.seats[shown.turn else 0].name}'s turn"
+    :guessing if shown.actions.has(:guess) => "Whose ruler is which?"
     :called_off => "This game was called off"
     else => "The coast is settled"
   }
@@ -38,4 +39,10 @@ pub fn described(shown: Board, move: Move) -> Text {
 // What to call a player at the start of a sentence.
 pub fn subject(shown: Board, seat: Seat) -> Text {
   if seat == shown.my_seat { "You" } else { shown.seats[seat].name }
+}
+
+// Joins names as in "Ann, Bo and Cy".
+pub fn listed(names: [Text]) -> Text {
+  if names.size <= 1 { return names.join("") }
+  "{names[..names.size - 1].join(", ")} and {names[names.size - 1]}"
 }
