@@ -25,6 +25,17 @@
 
 .brand { font-family: var(--font-heading); white-space: nowrap }
 
+/* A game has its chart in one column, and its cards in another. */
+.play { display: grid; grid-template-columns: minmax(0, 1fr) 22.5rem; gap: 0.75rem 1.25rem; align-items: start }
+.play .column { display: grid; grid-template-columns: minmax(0, 1fr); gap: 0.6rem }
+
+/* With room for only one column, the buttons come straight after the chart. */
+@media (max-width: 60rem) {
+  .play { grid-template-columns: minmax(0, 1fr) }
+  .play > .column { display: contents }
+  .play .later { order: 1 }
+}
+
 .sign-in { width: 100%; max-width: 24rem; margin-inline: auto }
 .signed-out { visibility: hidden }
 .sign-in-again { width: 26rem; border: 0; background: none; box-shadow: none }

@@ -1,10 +1,12 @@
 // One game, at whichever stage it has reached.
 import widgets/dialog
-import ../../src/board
+import ../../src/board { Board }
 import ../../src/lobby
+import ./chart { Chart }
 import ./layout { Shell }
 import ./lobby_view { LobbyView }
 import ./play_view { PlayView }
+import ./results_view { ResultsView }
 import ./wording
 
 view GameScreen(code: Text) at "/games/{code}" in Shell {
@@ -19,13 +21,19 @@ view GameScreen(code: Text) at "/games/{code}" in Shell {
         <p>{wording.subtitle(@shown)}</p>
       </hgroup>
     </header>
-    if @shown.stage is :gathering {
-      <LobbyView shown={@shown}/>
-    } else {
-      <PlayView shown={@shown}/>
+    match @shown.stage {
+      :gathering => <LobbyView shown={@shown}/>
+      :shaping | :guessing => <PlayView shown={@shown}/>
+      :finished => <ResultsView shown={@shown}/>
+      :called_off => <CalledOff shown={@shown}/>
     }
     if @may_call_off { <CallOffButton code={code}/> }
   </main>
+}
+
+view CalledOff(shown: Board) {
+  <p>"Nobody scored, and the rulers stay secret. " <a href="/">"Go to your games"</a></p>
+  <Chart shape={shown.coast} ruler={none} last_push={none}></Chart>
 }
 
 view CallOffButton(code: Str) {

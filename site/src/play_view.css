@@ -1,6 +1,3 @@
-.play { display: grid; grid-template-columns: minmax(0, 1fr) 22.5rem; gap: 0.75rem 1.25rem; align-items: start }
-.column { display: grid; grid-template-columns: minmax(0, 1fr); gap: 0.6rem }
-
 .card { padding: 0.75rem 0.9rem }
 .turn { display: grid; grid-template-rows: auto 1fr; gap: 0.6rem; min-height: 9.75rem }
 .turn.mine { border-color: var(--primary-text); box-shadow: 0 0 0 1px var(--primary-text) }
@@ -9,10 +6,3 @@
 
 .secret { display: flex; align-items: center; justify-content: space-between; gap: 0.5rem }
 .secret strong { color: var(--ruler) }
-
-/* In one column, the buttons come straight after the chart. */
-@media (max-width: 60rem) {
-  .play { grid-template-columns: minmax(0, 1fr) }
-  .play > .column { display: contents }
-  .later { order: 1 }
-}

@@ -10,8 +10,28 @@ pub fn headline(shown: Board) -> Text {
     :shaping if shown.turn == shown.my_seat => "Your turn"
     :shaping => "{shown.seats[shown.turn else 0].name}'s turn"
     :guessing if shown.actions.has(:guess) => "Whose ruler is which?"
+    :guessing => "The coast is settled"
+    :finished => verdict(shown)
     :called_off => "This game was called off"
-    else => "The coast is settled"
+  }
+}
+
+fn verdict(shown: Board) -> Text {
+  var winners = List<Text>()
+  for seat, standing in shown.standings {
+    if not standing.is_winner { continue }
+    if seat == shown.my_seat {
+      winners.insert(0, "You")
+    } else {
+      winners.push(shown.seats[seat].name)
+    }
+  }
+
+  if winners.size > 1 { return "{listed(winners)} share the win" }
+  if shown.my_seat is some(seat) and shown.standings[seat].is_winner {
+    "You win!"
+  } else {
+    "{winners[0]} wins"
   }
 }
 

@@ -1,0 +1,98 @@
+// The end of a game, through the page. Every figure here was worked out by hand.
+import test_tabs { BrowserTab, css }
+import server/scenarios { TestClient, becomes_true, wait }
+import ../share/rulers { Ruler }
+import ./account { joined }
+import ./board { ruler_of }
+import ./main { play }
+import ./play_page { markers, name_of, open_game }
+import ./turns { back, out, play_out, started, take_turn }
+
+with scenarios, test_tabs
+
+// Four people play on Lantern Head, and leave the averages at 2 1/12, 1 5/6, 1 3/4 and 2 1/3. They
+// are returned in the order of their rulers.
+fn game_of_four() -> (Text, List<TestClient>) {
+  (code, people) = started(["Ann", "Bo", "Cy", "Di"].map(name => joined(name)), :lantern_head)
+  for push in [out(4), back(3), out(8), out(12)] { take_turn(people, code, push) }
+  play_out(people, code)
+  (code, people.sorted_by(person => ruler_of(person, code).stride))
+}
+
+// `strides` has the guess about the holder of each ruler, in order.
+fn guess(player: TestClient, code: Str, by_ruler: [TestClient], strides: [Int]) {
+  var guesses: List<Ruler?> = List.filled(by_ruler.size, none)
+  for place, rival in by_ruler {
+    seat = turns.board_of(rival, code).my_seat else never
+    guesses[seat] = Ruler.all.first_where(it => it.stride == strides[place])
+  }
+
+  player.send(Server.turns.lock_guesses(code, guesses))
+}
+
+fn column(tab: BrowserTab, number: Int) -> List<Text> {
+  tab.texts(css("tbody tr > :nth-child({number})"))
+}
+
+test "the last guess brings everyone the scores, with the winner first" {
+  play(() => {
+    (code, holders) = game_of_four()
+    names = holders.map(it => name_of(it))
+    (winner, loser) = (open_game(holders[0], code), open_game(holders[2], code))
+    guess(holders[0], code, holders, [0, 2, 3, 4])
+    guess(holders[1], code, holders, [1, 0, 4, 3])
+    guess(holders[2], code, holders, [2, 1, 0, 1])
+    wait(2s)
+    expect not loser.is_visible("Scores")
+    guess(holders[3], code, holders, [2, 2, 2, 0])
+
+    expect becomes_true(
+      2s,
+      () => winner.is_visible("You win!") and loser.is_visible("{names[0]} wins"),
+    )
+    expect loser.texts(css(".player strong")) == [names[0], names[3], names[1], "You"]
+    expect column(loser, 2) == ["Ruler 1", "Ruler 4", "Ruler 2", "Ruler 3"]
+    expect column(loser, 3) == ["2 1/12", "2 1/3", "1 5/6", "1 3/4"]
+    expect column(loser, 4) == ["4", "6", "2", "0"]
+    expect column(loser, 6) == ["9", "3", "3", "0"]
+    expect column(loser, 7) == ["13", "9", "5", "0"]
+    expect loser.texts(css("tbody tr:nth-of-type(2) .guess")).sorted()
+      == ["Right: {names[1]} 2", "Wrong: {names[0]} 2", "Wrong: You 2"].sorted()
+    expect loser.texts(css(".holder")) == [names[0], names[1], "Yours", names[3]]
+  })
+}
+
+test "players who tie share the win" {
+  play(() => {
+    (code, holders) = game_of_four()
+    guess(holders[0], code, holders, [0, 3, 2, 2])
+    guess(holders[1], code, holders, [3, 0, 1, 1])
+    guess(holders[2], code, holders, [1, 2, 0, 1])
+    guess(holders[3], code, holders, [2, 1, 1, 0])
+    tab = open_game(holders[3], code)
+    expect tab.texts(css("h1")) == ["You and {name_of(holders[2])} share the win"]
+    expect column(tab, 7) == ["6", "6", "4", "2"] and tab.count(css(".player .badge")) == 2
+  })
+}
+
+test "the replay shows the coast after any move, and leaves the scores alone" {
+  play(() => {
+    (code, holders) = game_of_four()
+    for place, holder in holders {
+      guess(holder, code, holders, List.filled_by(4, at => if at == place { 0 } else { at + 1 }))
+    }
+
+    tab = open_game(holders[0], code)
+    expect markers(tab) == "2 6 5 4 4 2 6 3 6 4 2 4 3"
+    tab.type("Moves made", "2")
+    expect markers(tab) == "2 6 5 4 4 2 6 3 5 4 2 4 2"
+      and tab.has_text(css(".replay"), "Move 2 of 32")
+    expect tab.texts(css(".sum"))[3] == "wiggle 6 ÷ 3 = 2" and column(tab, 3)[0] == "2 1/3"
+
+    tab.type("Moves made", "32")
+    tab.click("Replay")
+    expect markers(tab) == "2 6 5 5 3 2 6 3 5 4 2 4 2"
+    wait(1m)
+    expect markers(tab) == "2 6 5 4 4 2 6 3 6 4 2 4 3" and tab.is_visible("Replay")
+  })
+}
