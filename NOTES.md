@@ -46,4 +46,5 @@ Scores:
 - A player guesses a ruler for every rival. They may name one ruler for several rivals, but not their own.
 - A move from a screen that's behind is refused, even if it would be legal now.
 - The host may fill seats with computer players. Each waits a second and a half before it acts, and sometimes bluffs.
+- After a finished game, the first player to press Play again hosts the next, on the same shore and with the same computer players. The others join it by pressing that too.
 - The host can't leave a game, but can call it off. Someone who was removed can sit down again if they still have the link.

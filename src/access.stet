@@ -18,8 +18,17 @@ pub fn games_of(db: State, user: User) -> Map<Text, Game> {
   db.games.all_with_key(it => it.player, user.id).to_map()
 }
 
+// The game that follows this one and its code, while it's still gathering. That code is an
+// invitation, so only this game's players get it.
+pub fn open_rematch(db: State, user: User, code: Str) -> (Text, Game)? {
+  if (try db.games.get(code)).seat_of(user.id) is none { return none }
+  next_code = try db.rematches.get(code)
+  next = try db.games.get(next_code)
+  if next.stage() is :gathering { (next_code, next) } else { none }
+}
+
 // `arrange` is adding a computer player, removing a player or starting.
-pub type Action = join | leave | arrange | push | guess
+pub type Action = join | leave | arrange | push | guess | play_again
 
 // Returns the game if the user may do `action` to it now. Otherwise the page shows why they may
 // not.
@@ -70,6 +79,8 @@ table refusal_for_role(action: Action, role: Role, stage: Stage) -> Str? {
   :guess             | _                | :gathering or :shaping => "Guessing begins after the eighth round."
   :guess             | _                | :guessing              => none
   :guess             | _                | _                      => "Your guesses are already locked."
+  :play_again        | _                | :finished              => none
+  :play_again        | _                | _                      => "This game isn't finished yet."
 }
 
 pub fn game_to_call_off(db: State, user: User, code: Str, now: Moment) -> Game {

@@ -5,6 +5,7 @@ import ./account { joined }
 import ./lobby { gathered, start_game }
 import ./main { play }
 import ./turns { out, pushing }
+import ./rematch
 
 // This fails if a user can see or change what's another's. It finds each export by itself, and
 // what's meant to be shared is listed here.
@@ -43,7 +44,9 @@ fn set_up_users(name: Str) -> Customer {
 
   for ruler in [Ruler.one, :two] {
     _ = user.post_call(Server.turns.lock_guesses(code, [none, ruler]))
+    _ = friend.post_call(Server.turns.lock_guesses(code, [ruler, none]))
   }
 
+  _ = user.send(Server.rematch.play_again(code))
   Customer { people: [user, friend], refused: [(signed_out, "/_calls/account/my_name")] }
 }

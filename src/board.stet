@@ -25,6 +25,7 @@ pub data Board {
   my_hand: Hand?,
   standings: List<Standing>,  // by seat, and empty until the game is finished
   actions: List<Action>,
+  rematch_host: Text?,  // the name of whoever has asked to play again
 }
 
 export query show(user: User, db: State, code: Text) -> Board {
@@ -41,6 +42,8 @@ export query show(user: User, db: State, code: Text) -> Board {
     my_hand: access.own_hand(db, user, code),
     standings: scoring.standings(saved.coast, access.revealed_hands(db, code) else []),
     actions: access.allowed_actions(saved, user),
+    rematch_host: access.open_rematch(db, user, code)
+      .map(((_, next)) => account.name_of(db, next.host_id)),
   }
 }
 

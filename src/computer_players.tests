@@ -8,7 +8,7 @@ import ./turns { back, board_of, out, take_turn }
 
 with scenarios
 
-fn against_computers(host: TestClient, count: Int) -> Text {
+pub fn against_computers(host: TestClient, count: Int) -> Text {
   code = gathered([host])
   for _ in 0..count { host.send(Server.lobby.add_computer(code)) }
   start_game(host, code)
@@ -16,7 +16,7 @@ fn against_computers(host: TestClient, count: Int) -> Text {
 }
 
 // Waits for the player's turn, and makes a push that's allowed.
-fn push_when_due(player: TestClient, code: Str) {
+pub fn push_when_due(player: TestClient, code: Str) {
   expect becomes_true(10s, () => board_of(player, code).actions.has(:push))
   shown = board_of(player, code)
   push = [out(1), back(1), out(7), back(7)].first_where(

@@ -6,7 +6,8 @@ import ./game { Game, Player }
 
 pub fn begins_with_its_host(created: Game, user_id: Str) -> Bool {
   created.host_id == user_id
-    and created.players == [:person(user_id)]
+    and created.players.first() == some(:person(user_id))
+    and created.players.all(player => player == :person(user_id) or player is :computer(_))
     and created.first_seat is none
     and created.coast == created.shore.coast()
     and created.moves.is_empty()

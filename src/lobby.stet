@@ -19,13 +19,18 @@ data NewGame { code: Text, shore: Shore }
 
 NewGame is backend.Change {
   fn save(self, user: User, edit db: State, edit tx: Tx) -> Text {
-    if db.games.has(@code) { fail calls.invalid("That didn't work. Please try again.") }
-    db.games.insert(@code, Game(user.id, @shore, tx.now))
+    add_game(edit db, @code, Game(user.id, @shore, tx.now))
     @code
   }
 }
 
-fn random_code() -> Text {
+pub fn add_game(edit db: State, code: Str, created: Game) {
+  // The code was drawn at random, so another try will get a different one.
+  if db.games.has(code) { fail calls.invalid("That didn't work. Please try again.") }
+  db.games.insert(code, created)
+}
+
+pub fn random_code() -> Text {
   var code = ""
   for _ in 0..codes.code_size { code.push(codes.alphabet[Random.below(codes.alphabet.size)]) }
   code

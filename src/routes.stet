@@ -8,6 +8,7 @@ import ./computer_players
 import ./games
 import ./lobby
 import ./turns
+import ./rematch
 import ./reset
 import ./state { database }
 
@@ -19,6 +20,7 @@ pub fn add(edit router: backend.Router) {
   board.add_routes(edit router)
   games.add_routes(edit router)
   lobby.add_routes(edit router)
+  rematch.add_routes(edit router)
   reset.add_routes(edit router)
   turns.add_routes(edit router)
   backend.add_sign_out(edit router, database)

@@ -33,6 +33,8 @@ pub type State {
   // By user id. Show these to others, and not email addresses.
   pub names: store.Table<Text, UserName> = store.Table(),
   pub games: store.Table<Text, Game, store.InMemory, GameIndexes> = store.Table(),  // by code
+  // the next game's code, by the last one's
+  pub rematches: store.Table<Text, Text> = store.Table(),
 
   // A secret belongs to its game, by its code. access.stet says who may look inside.
   pub deals: store.Table<Text, Private<Deal>> = store.Table(),
@@ -70,7 +72,7 @@ pub State is saved_state.Stored {
 
   // This runs after every change. If a rule is broken, nothing is saved.
   fn rules(before: State, after: State, edit tx: saved_state.Tx) {
-    State { names, games, deals, guesses } = after
+    State { names, games, rematches, deals, guesses } = after
     user_id = copy tx.user_id
 
     only_own_name = names.all_changes(before.names, (id, _, _) => id == user_id)
@@ -82,7 +84,7 @@ pub State is saved_state.Stored {
       (_, none) => false
     })
 
-    tx.guard_rule("a game begins with just its host, and keeps its host and shore", has_host)
+    tx.guard_rule("a game begins with nobody but its host, and keeps its host and shore", has_host)
 
     by_consent =
       all_edits(before, after, (a, b) => game_rules.seats_change_by_consent(a, b, user_id))
@@ -106,6 +108,12 @@ pub State is saved_state.Stored {
 
     stays_over = all_edits(before, after, game_rules.stays_over)
     tx.guard_rule("a game that's over never changes", stays_over)
+
+    by_a_player = rematches.all_changes(before.rematches, (code, _, _) => {
+      before.games.get(code) is some(saved) and saved.players.has(:person(user_id))
+    })
+
+    tx.guard_rule("only a game's players say which game follows it", by_a_player)
 
     dealt_once = deals.all_old_rows(before.deals, _ => false)
     tx.guard_rule("everyone keeps the ruler that they were dealt", dealt_once)

@@ -30,7 +30,7 @@ test "nobody sets someone else's name" {
   expect not allows_edit("bo", gathering(), db => db.names.put("ann", "Ann"))
 }
 
-test "a game begins with just its host, and keeps its host and shore" {
+test "a game begins with nobody but its host, and keeps its host and shore" {
   anns_game = Game("ann", :the_teeth, Moment.epoch())
   expect allows_edit("ann", gathering(), db => db.games.put("NEW", anns_game))
   expect not allows_edit("bo", gathering(), db => db.games.put("NEW", anns_game))
@@ -142,4 +142,9 @@ test "everyone keeps the ruler that they were dealt" {
   swapped = Private("CODE", Deal { rulers: [:two, :one, :three, :four] })
   expect not allows_edit("ann", started(), db => db.deals.put("CODE", swapped))
   expect not allows_edit("ann", started(), db => db.deals.remove("CODE"))
+}
+
+test "only a game's players say which game follows it" {
+  expect allows_edit("bo", played_out(), db => db.rematches.put("CODE", "NEXT"))
+  expect not allows_edit("cy", played_out(), db => db.rematches.put("CODE", "NEXT"))
 }

@@ -1,7 +1,9 @@
 // One game, at whichever stage it has reached.
+import router
 import widgets/dialog
 import ../../src/board { Board }
 import ../../src/lobby
+import ../../src/rematch
 import ./chart { Chart }
 import ./layout { Shell }
 import ./lobby_view { LobbyView }
@@ -20,6 +22,7 @@ view GameScreen(code: Text) at "/games/{code}" in Shell {
         <h1 aria-live="polite">{wording.headline(@shown)}</h1>
         <p>{wording.subtitle(@shown)}</p>
       </hgroup>
+      if @shown.actions.has(:play_again) { <PlayAgain shown={@shown}/> }
     </header>
     match @shown.stage {
       :gathering => <LobbyView shown={@shown}/>
@@ -29,6 +32,23 @@ view GameScreen(code: Text) at "/games/{code}" in Shell {
     }
     if @may_call_off { <CallOffButton code={code}/> }
   </main>
+}
+
+view PlayAgain(shown: Board) {
+  <div class="row">
+    <p role="status">
+      if shown.rematch_host is some(name) { "{name} wants to play again." }
+    </p>
+    <button
+      class="primary"
+      on.click={
+        next = await Server.rematch.play_again(shown.code)
+        router.push("/games/{next}")
+      }
+    >
+      "Play again"
+    </button>
+  </div>
 }
 
 view CalledOff(shown: Board) {

@@ -1,0 +1,72 @@
+import tasks
+import test_tabs
+import server/scenarios { TestClient, becomes_true, wait }
+import ./account { joined }
+import ./board { guessing }
+import ./computer_players { against_computers, push_when_due }
+import ./main { play }
+import ./play_page { open_game }
+import ./turns { board_of, play_out, started }
+
+with scenarios
+
+pub fn finished(people: [TestClient]) -> Text {
+  (code, _) = started(people, :the_teeth)
+  play_out(people, code)
+  for person in people { person.send(guessing(person, code)) }
+  code
+}
+
+test "one player asks for another game, and the other is invited to it" with test_tabs {
+  play(() => {
+    (ann, bo) = (joined("Ann"), joined("Bo"))
+    code = finished([ann, bo])
+    (anns, bos) = (open_game(ann, code), open_game(bo, code))
+    bos.click("Play again")
+    expect bos.title() == "Bo's game · The Teeth"
+    expect becomes_true(2s, () => anns.is_visible("Bo wants to play again."))
+    wait(1s)
+    anns.click("Play again")
+    expect anns.address() == bos.address() and anns.is_visible("Waiting for Bo to start.")
+  })
+}
+
+test "players who all ask at once end up in one game" {
+  play(() => {
+    people = [joined("Ann"), joined("Bo"), joined("Cy")]
+    code = finished(people)
+    simulate(only: [], () => {
+      next = tasks.map_index(3, seat => people[seat].send(Server.rematch.play_again(code)))
+      expect Set.of(next).size == 1 and board_of(people[0], next[0]).seats.size == 3
+    })
+  })
+}
+
+test "only a finished game's players are offered another, and a new one if that's called off" {
+  play(() => {
+    (ann, bo, cy) = (joined("Ann"), joined("Bo"), joined("Cy"))
+    expect ann.send(Server.rematch.play_again(started([ann, bo]).0)) fails e
+      and e.message == "This game isn't finished yet."
+
+    code = finished([ann, bo])
+    next = ann.send(Server.rematch.play_again(code))
+    expect ann.send(Server.rematch.play_again(code)) == next
+    expect cy.send(Server.rematch.play_again(code)) fails e and e.kind is :forbidden
+    expect board_of(cy, code).rematch_host is none
+
+    ann.send(Server.lobby.call_off(next))
+    expect bo.send(Server.rematch.play_again(code)) != next
+  })
+}
+
+test "computer players come along to the next game" {
+  play(() => {
+    ann = joined("Ann")
+    code = against_computers(ann, 2)
+    for _ in 0..8 { push_when_due(ann, code) }
+    wait(20s)
+    ann.send(guessing(ann, code))
+    next = ann.send(Server.rematch.play_again(code))
+    expect board_of(ann, next).seats.map(it => it.name) == ["Ann", "Gull", "Puffin"]
+  })
+}
