@@ -20,10 +20,11 @@ pub data Board {
   seats: List<Sitter>,
   coast: Coast,
   moves: List<Move>,
+  round: Int,
   turn: Seat?,
   my_seat: Seat?,  // An onlooker has none.
   my_hand: Hand?,
-  standings: List<Standing>,  // by seat, and empty until the game is finished
+  standings: List<Standing>,  // by seat
   actions: List<Action>,
   rematch_host: Text?,  // the name of whoever has asked to play again
 }
@@ -37,10 +38,11 @@ export query show(user: User, db: State, code: Text) -> Board {
     seats: saved.seats().map(seat => sitter(db, saved, seat)),
     coast: saved.coast,
     moves: saved.history(),
+    round: saved.round(),
     turn: saved.turn(),
     my_seat: saved.seat_of(user.id),
     my_hand: access.own_hand(db, user, code),
-    standings: scoring.standings(saved.coast, access.revealed_hands(db, code) else []),
+    standings: standings(db, code, saved),
     actions: access.allowed_actions(saved, user),
     rematch_host: access.open_rematch(db, user, code)
       .map(((_, next)) => account.name_of(db, next.host_id)),
@@ -50,6 +52,11 @@ export query show(user: User, db: State, code: Text) -> Board {
 // This is apart from `show` because a query that takes the time is run every few seconds.
 export query may_call_off(user: User, db: State, now: Now, code: Text) -> Bool {
   access.call_off_refusal(access.game_to_watch(db, code), user, now) is none
+}
+
+// This is empty until the game is finished.
+pub fn standings(db: State, code: Str, saved: Game) -> List<Standing> {
+  scoring.standings(saved.coast, access.revealed_hands(db, code) else [])
 }
 
 fn sitter(db: State, saved: Game, seat: Seat) -> Sitter {

@@ -55,6 +55,9 @@ pub fn Game.seat_of(self, user_id: Str) -> Seat? {
 // The seat that makes a move, where the game's first move is number 0.
 pub fn Game.mover(self, number: Size) -> Seat { ((@first_seat else 0) + number) % @players.size }
 
+// The first round is 1.
+pub fn Game.round(self) -> Int { min(@moves.size / @players.size + 1, rounds) }
+
 // Whose turn it is, while the coast is being shaped.
 pub fn Game.turn(self) -> Seat? {
   if @stage() is :shaping { @mover(@moves.size) } else { none }

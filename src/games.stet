@@ -1,13 +1,60 @@
 // The list of a person's own games.
 import server/backend { User }
+import ../share/coast { Coast }
+import ../share/limits { Seat }
+import ../share/shores { Shore }
 import ./access
+import ./board
+import ./game { Game, Stage }
+import ./scoring { Standing }
 import ./state { State }
 
-pub data ListedGame { key code: Text, changed_at: Moment }
+pub data Outcome { is_winner: Bool, points: Int, right_guesses: Int }
 
-// The game in which something happened last comes first.
+pub data ListedGame {
+  key code: Text,
+  shore: Shore,
+  coast: Coast,
+  stage: Stage,
+  round: Int,
+  rivals: List<Text>,
+  waits_for_me: Bool,
+  outcome: Outcome?,  // Only a finished game has one.
+  changed_at: Moment,
+}
+
+// The game in which something happened last comes first. One that was called off before it started
+// isn't worth listing.
 export query mine(user: User, db: State) -> List<ListedGame> {
-  listed = access.games_of(db, user)
-    .map((code, saved) => ListedGame { code, changed_at: saved.changed_at })
-  listed.sorted_by(it => it.changed_at).reversed()
+  var games = List<ListedGame>()
+  for code, saved in access.games_of(db, user) {
+    if saved.is_called_off and saved.first_seat is none { continue }
+    seat = saved.seat_of(user.id) else panic("the index finds only their own games")
+    games.push(listed(db, code, saved, seat))
+  }
+
+  games.sorted_by(it => it.changed_at).reversed()
+}
+
+fn listed(db: State, code: Str, saved: Game, seat: Seat) -> ListedGame {
+  rivals = saved.players.filter(player => player != saved.players[seat])
+  ListedGame {
+    code,
+    shore: saved.shore,
+    coast: saved.coast,
+    stage: saved.stage(),
+    round: saved.round(),
+    rivals: rivals.map(player => board.name_of(db, player)),
+    waits_for_me: saved.waits_for(seat),
+    outcome: board.standings(db, code, saved).get(seat).map(standing => outcome_of(standing)),
+    changed_at: saved.changed_at,
+  }
+}
+
+fn outcome_of(standing: Standing) -> Outcome {
+  Outcome {
+    is_winner: standing.is_winner,
+    points: standing.score.total,
+    right_guesses: standing.score.right_guesses,
+  }
 }

@@ -1,17 +1,63 @@
 import test_tabs { css, open_tab }
-import server/scenarios
+import server/scenarios { becomes_true, wait }
 import ./account { join_by_form, joined }
+import ./board { guessing, ruler_of }
+import ./lobby { gathered }
 import ./main { play }
+import ./results_page { column, game_of_four, guess }
+import ./turns { out, play_out, started, take_turn }
 
-with scenarios
+with scenarios, test_tabs
 
-test "a newcomer hosts a game, which nobody else is shown" with test_tabs {
+test "a newcomer has no games until they host one, which nobody else is shown" {
   play(() => {
     tab = open_tab("/")
     join_by_form(tab, "Ann")
+    expect tab.is_visible("You have none under way. Host one, or join a friend's.")
     tab.click("Create game")
     tab.click("Games")
-    expect tab.count(css("main li")) == 1
+    expect tab.texts(css(".game strong, .game .badge")) == ["Just you so far", "Not started"]
     expect joined("Bo").send(Server.games.mine()).is_empty()
+  })
+}
+
+test "the games that wait for someone come first, and then the most recent" {
+  play(() => {
+    (shaping, people) = started([joined("Ann"), joined("Bo")])
+    for _ in 0..2 { take_turn(people, shaping, out(6)) }
+    (guessed, _) = started(people)
+    play_out(people, guessed)
+    people[0].send(guessing(people[0], guessed))
+    wait(1m)
+    _ = gathered([people[0], joined("Cy"), joined("Di")])
+    people[0].send(Server.lobby.call_off(gathered(people)))
+
+    (first, second) = (people[0].open_tab("/"), people[1].open_tab("/"))
+    expect first.texts(css(".game .badge"))
+      == ["Your turn, round 2 of 8", "Not started", "Waiting for guesses"]
+    expect first.texts(css(".game strong"))[1] == "With Cy and Di"
+      and not first.is_visible("Past games")
+    expect second.texts(css(".game .badge")) == ["Time to guess", "Round 2 of 8"]
+
+    take_turn(people, shaping, out(0))
+    expect becomes_true(2s, () => second.is_visible("Your turn, round 2 of 8"))
+  })
+}
+
+test "a person's record counts finished games, and not one that was called off" {
+  play(() => {
+    (code, holders) = game_of_four()
+    guess(holders[0], code, holders, [0, 2, 3, 4])
+    guess(holders[1], code, holders, [1, 0, 4, 3])
+    guess(holders[2], code, holders, [2, 1, 0, 1])
+    guess(holders[3], code, holders, [2, 1, 1, 0])
+    wait(1m)
+    holders[0].send(Server.lobby.call_off(started(holders).0))
+
+    (winner, loser) = (holders[0].open_tab("/"), holders[1].open_tab("/"))
+    expect winner.texts(css(".stats dd")) == ["1", "1", "3 of 3"]
+    expect column(winner, 3) == ["Called off", "Won"] and column(winner, 4).last() == "13"
+    expect loser.texts(css(".stats dd")) == ["1", "0", "1 of 3"]
+    expect column(loser, 3) == ["Called off", "Lost"] and column(loser, 4).last() == "5"
   })
 }

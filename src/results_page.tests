@@ -12,7 +12,7 @@ with scenarios, test_tabs
 
 // Four people play on Lantern Head, and leave the averages at 2 1/12, 1 5/6, 1 3/4 and 2 1/3. They
 // are returned in the order of their rulers.
-fn game_of_four() -> (Text, List<TestClient>) {
+pub fn game_of_four() -> (Text, List<TestClient>) {
   (code, people) = started(["Ann", "Bo", "Cy", "Di"].map(name => joined(name)), :lantern_head)
   for push in [out(4), back(3), out(8), out(12)] { take_turn(people, code, push) }
   play_out(people, code)
@@ -20,7 +20,7 @@ fn game_of_four() -> (Text, List<TestClient>) {
 }
 
 // `strides` has the guess about the holder of each ruler, in order.
-fn guess(player: TestClient, code: Str, by_ruler: [TestClient], strides: [Int]) {
+pub fn guess(player: TestClient, code: Str, by_ruler: [TestClient], strides: [Int]) {
   var guesses: List<Ruler?> = List.filled(by_ruler.size, none)
   for place, rival in by_ruler {
     seat = turns.board_of(rival, code).my_seat else never
@@ -30,7 +30,7 @@ fn guess(player: TestClient, code: Str, by_ruler: [TestClient], strides: [Int]) 
   player.send(Server.turns.lock_guesses(code, guesses))
 }
 
-fn column(tab: BrowserTab, number: Int) -> List<Text> {
+pub fn column(tab: BrowserTab, number: Int) -> List<Text> {
   tab.texts(css("tbody tr > :nth-child({number})"))
 }
 

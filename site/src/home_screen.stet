@@ -1,19 +1,62 @@
 // The first screen, with a person's own games and the ways into a new one.
-import ../../share/codes
-import ../../src/games
+import widgets/relative_time { RelativeTime }
+import ../../share/limits { rounds }
+import ../../src/games { ListedGame }
 import ./layout { Shell }
 import ./new_game { CodeForm, HostForm }
+import ./past_games { PastGames }
+import ./scenery { Scenery }
+import ./wording
 
 view HomeScreen() at "/" in Shell {
   live mine = await Server.games.mine()
+  live current =
+    @mine.filter(it => it.stage is not :finished | :called_off).sorted_by(it => not it.waits_for_me)
+  live past = @mine.filter(it => it.stage is :finished | :called_off)
 
   <main class="flow">
-    <h1>"Your games"</h1>
-    <ul class="list">
-      for listed in @mine {
-        <li><a href="/games/{listed.code}">{codes.spaced(listed.code)}</a></li>
+    <hgroup>
+      <h1>"Your games"</h1>
+      if @current.is_empty() {
+        <p>"You have none under way. Host one, or join a friend's."</p>
       }
-    </ul>
+    </hgroup>
+    if not @current.is_empty() {
+      <ul class="current">
+        for listed in @current { <li><GameCard listed={listed}/></li> }
+      </ul>
+    }
     <div class="new-game"><HostForm/><CodeForm/></div>
+    if not @past.is_empty() { <PastGames past={@past}/> }
   </main>
+}
+
+view GameCard(listed: ListedGame) {
+  <a class="card game" class.waiting={listed.waits_for_me} href="/games/{listed.code}">
+    <span class="picture"><Scenery shape={listed.coast}/></span>
+    <span class="about">
+      <strong>
+        if listed.rivals.is_empty() {
+          "Just you so far"
+        } else {
+          "With {wording.listed(listed.rivals)}"
+        }
+      </strong>
+      <small class="muted">
+        "{listed.shore.title} · "
+        <RelativeTime at={listed.changed_at} is_past={true}/>
+      </small>
+      <span class="badge" class.primary={listed.waits_for_me}>{progress(listed)}</span>
+    </span>
+  </a>
+}
+
+fn progress(listed: ListedGame) -> Text {
+  match (listed.stage, listed.waits_for_me) {
+    (:gathering, _) => "Not started"
+    (:shaping, true) => "Your turn, round {listed.round} of {rounds}"
+    (:shaping, false) => "Round {listed.round} of {rounds}"
+    (_, true) => "Time to guess"
+    (_, false) => "Waiting for guesses"
+  }
 }

@@ -1,5 +1,4 @@
 form { align-content: start }
-footer p { align-self: center }
 
 .shores { display: grid; grid-template-columns: repeat(4, 1fr); gap: 0.75rem; padding: 0; border: 0 }
 .shores label { position: relative; display: grid; grid-template-columns: 1fr; gap: 0.4rem; cursor: pointer }
@@ -8,7 +7,7 @@ footer p { align-self: center }
 input:checked + .picture { outline: 3px solid var(--primary-text); outline-offset: 2px }
 input:focus-visible + .picture { outline-style: dashed }
 
-.code { font-size: 1.25rem; letter-spacing: 0.15em; text-align: center; text-transform: uppercase }
+.code { height: 3rem; font-size: 1.25rem; letter-spacing: 0.15em; text-align: center; text-transform: uppercase }
 
 @media (max-width: 40rem) {
   .shores { grid-template-columns: repeat(2, 1fr) }

@@ -16,6 +16,9 @@ pub view HostForm() {
     }
   >
     <h2>"Host a game"</h2>
+    <p class="muted">
+      "Pick a shore, and then invite up to three friends or add computer players."
+    </p>
     <fieldset class="shores" aria-label="Starting shore">
       for choice in Shore.all {
         <label>
@@ -25,10 +28,7 @@ pub view HostForm() {
         </label>
       }
     </fieldset>
-    <footer>
-      <p class="muted">"Pick a shore, and then invite friends or add computer players."</p>
-      <button class="primary">"Create game"</button>
-    </footer>
+    <button class="primary">"Create game"</button>
   </form>
 }
 

@@ -37,9 +37,7 @@ fn verdict(shown: Board) -> Text {
 
 pub fn subtitle(shown: Board) -> Text {
   var parts: List<Text> = [shown.shore.title]
-  if shown.stage is :shaping {
-    parts.push("Round {shown.moves.size / shown.seats.size + 1} of {rounds}")
-  }
+  if shown.stage is :shaping { parts.push("Round {shown.round} of {rounds}") }
 
   if shown.my_seat is none and shown.stage is not :gathering { parts.push("You're watching") }
   parts.join(" · ")
