@@ -57,7 +57,7 @@ test "the last guess brings everyone the scores, with the winner first" {
     expect column(loser, 6) == ["9", "3", "3", "0"]
     expect column(loser, 7) == ["13", "9", "5", "0"]
     expect loser.texts(css("tbody tr:nth-of-type(2) .guess")).sorted()
-      == ["Right: {names[1]} 2", "Wrong: {names[0]} 2", "Wrong: You 2"].sorted()
+      == ["Right: {names[1]}: R2", "Wrong: {names[0]}: R2", "Wrong: You: R2"].sorted()
     expect loser.texts(css(".holder")) == [names[0], names[1], "Yours", names[3]]
   })
 }

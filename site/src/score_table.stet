@@ -4,6 +4,7 @@ import fields
 import icons { Icon }
 import extra/data_table
 import ../../share/limits { Seat }
+import ../../share/rulers { Ruler }
 import ../../src/board { Board }
 import ./tapes { Average }
 import ./wording
@@ -11,10 +12,9 @@ import ./wording
 data ScoreRow {
   seat: Seat,
   name: Text,
-  ruler: Int,
+  ruler: Ruler,
   average: Int,
   wiggle_points: Int,
-  guesses: Int,
   guess_points: Int,
   total: Int,
 }
@@ -26,10 +26,9 @@ fn score_row(shown: Board, seat: Seat) -> ScoreRow {
   ScoreRow {
     seat,
     name: wording.subject(shown, seat),
-    ruler: ruler.stride,
+    ruler,
     average: ruler.average_twelfths(shown.coast),
     wiggle_points: score.wiggle_points,
-    guesses: score.right_guesses,
     guess_points: score.guess_points,
     total: score.total,
   }
@@ -42,18 +41,17 @@ pub view ScoreTable(shown: Board) {
     data_table.column("ruler", "Ruler"),
     data_table.column("average", "Average wiggle", numeric: true),
     data_table.column("wiggle_points", "Wiggle points", numeric: true),
-    data_table.column("guesses", "Guesses", sortable: false),
+    data_table.column("guesses", "Guesses", has_data: false),
     data_table.column("guess_points", "Guess points", numeric: true),
     data_table.column("total", "Total", numeric: true),
   ]
-  live table =
-    data_table.table(@rows, row => "{row.seat}", @columns, default_sort: "-total", is_paged: false)
+  live table = data_table.table(@rows, row => "{row.seat}", @columns, default_sort: "-total")
 
   <data_table.Table table={@table} label="Scores">
     view cell(row, field) {
       match field {
         "name" => <PlayerName shown={shown} seat={row.seat}/>
-        "ruler" => <span class="held ruler-{row.ruler}">"Ruler {row.ruler}"</span>
+        "ruler" => <span class="held ruler-{row.ruler.stride}">{row.ruler.title()}</span>
         "average" => <Average twelfths={row.average}/>
         "guesses" => <GuessList shown={shown} seat={row.seat}/>
         "total" => <strong class="total">{row.total}</strong>
@@ -83,7 +81,7 @@ view GuessList(shown: Board, seat: Seat) {
         <span class="sr-only">
           if is_right { "Right: " } else { "Wrong: " }
         </span>
-        "{wording.subject(shown, Seat(rival))} {ruler.stride}"
+        "{wording.subject(shown, Seat(rival))}: R{ruler.stride}"
       </span>
     }
   </span>
