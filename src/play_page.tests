@@ -1,5 +1,5 @@
 // Shaping the coast through the page. Every figure here was worked out by hand.
-import test_tabs { BrowserTab, css }
+import test_tabs { BrowserTab, css, open_tab }
 import server/scenarios { TestClient, becomes_true, wait }
 import ./account { joined }
 import ./board { guessing, ruler_of }
@@ -154,5 +154,24 @@ test "a player guesses each rival's ruler, and then waits for the rest" {
     cy.send(guessing(cy, code))
     expect becomes_true(2s, () => tab.has_text(css("main"), "Waiting for Ann."))
     expect tab.texts(css(".who small")) == ["Guessing", "Locked in", "Locked in"]
+  })
+}
+
+test "a hidden tab's title says when it's your turn" {
+  play(() => {
+    (code, people) = started([joined("Ann"), joined("Bo")])
+    tab = open_game(people[1], code)
+    tab.hide()
+    take_turn(people, code, out(0))
+    expect becomes_true(20s, () => tab.title() == "Your turn · Long Strand")
+  })
+}
+
+test "a visitor can practice, under the same rule against undoing" {
+  play(() => {
+    tab = open_tab("/")
+    tab.click("Push G out")
+    expect markers(tab) == "6 2 2 3 4 6 3 5 3 4 4 2 6" and tab.is_disabled("Push G in")
+    expect tab.texts(css(".sum"))[2] == "wiggle 6 ÷ 4 = 1 1/2"
   })
 }

@@ -1,5 +1,6 @@
 // One game, at whichever stage it has reached.
 import router
+import tab
 import widgets/dialog
 import ../../src/board { Board }
 import ../../src/lobby
@@ -14,6 +15,16 @@ import ./wording
 view GameScreen(code: Text) at "/games/{code}" in Shell {
   live shown = await Server.board.show(code)
   live may_call_off = await Server.board.may_call_off(code)
+
+  // A hidden tab doesn't follow changes, but its title should still say when it's your turn.
+  task refresh_title {
+    run while not tab.visible and @shown.stage is not :finished | :called_off
+
+    loop {
+      await sleep(15s)
+      Server.refresh()
+    }
+  }
 
   <title>"{wording.headline(@shown)} · {@shown.shore.title}"</title>
   <main class="flow">

@@ -36,6 +36,10 @@ pub view Shell(children: view()) in Layout {
           <Icon name={icons.map}/>
           "Games"
         </a>
+        <a href="/how-to-play" aria-current={if router.segments() == ["how-to-play"] { "page" }}>
+          <Icon name={icons.compass}/>
+          "How to play"
+        </a>
       </nav>
       <a class="button ghost" href="/account" aria-label="Your account">
         <Avatar name={@name}/>

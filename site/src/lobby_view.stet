@@ -8,6 +8,7 @@ import ../../share/codes
 import ../../share/limits { max_players, min_players }
 import ../../src/board { Board, Sitter }
 import ../../src/lobby
+import ./how_to_play { RuleSteps }
 import ./scenery { Scenery }
 import ./wording
 
@@ -35,6 +36,7 @@ pub view LobbyView(shown: Board) {
     </div>
     <Invitation shown={shown}/>
   </div>
+  <RuleSteps/>
 }
 
 view SeatRow(shown: Board, sitter: Sitter, is_mine: Bool) {

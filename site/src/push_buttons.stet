@@ -21,6 +21,6 @@ pub view PushButtons(shape: Coast, last_push: Push?, point: Point, may_push: Boo
         }
       </div>
     }
-    <small class="muted">"R1 to R4 show what would happen to each ruler's wiggle."</small>
+    <small class="muted">"R1 to R4 show how each ruler's wiggle would change."</small>
   </div>
 }

@@ -58,3 +58,7 @@ sub { vertical-align: -0.1em }
 .gain small { color: inherit; font-size: 0.68rem }
 .gain.unmoved { background: none; color: var(--muted-foreground) }
 .gain.unmoved b { font-weight: 400 }
+
+@media (max-width: 24rem) {
+  .gains { grid-template-columns: repeat(4, minmax(2.45rem, 1fr)); gap: 0.1rem }
+}

@@ -1,0 +1,22 @@
+.steps {
+  display: grid;
+  grid-template-columns: repeat(auto-fit, minmax(min(14rem, 100%), 1fr));
+  gap: 1.25rem 2rem;
+  margin-top: 1.75rem;
+  padding: 0;
+  list-style: none;
+  counter-reset: step;
+}
+
+.steps li { margin: 0; counter-increment: step }
+.steps h2 { margin: 0 0 0.3rem; font-size: 1.05rem }
+.steps p { color: var(--muted-foreground) }
+
+.steps h2::before {
+  content: counter(step);
+  margin-inline-end: 0.5rem;
+  color: var(--primary-text);
+  font: 700 1.5rem var(--font-heading);
+}
+
+.card { padding: 0.9rem }
