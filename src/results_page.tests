@@ -51,11 +51,11 @@ test "the last guess brings everyone the scores, with the winner first" {
       () => winner.is_visible("You win!") and loser.is_visible("{names[0]} wins"),
     )
     expect loser.texts(css(".player strong")) == [names[0], names[3], names[1], "You"]
-    expect column(loser, 2) == ["Ruler 1", "Ruler 4", "Ruler 2", "Ruler 3"]
-    expect column(loser, 3) == ["2 1/12", "2 1/3", "1 5/6", "1 3/4"]
-    expect column(loser, 4) == ["4", "6", "2", "0"]
+    expect column(loser, 3) == ["Ruler 1", "Ruler 4", "Ruler 2", "Ruler 3"]
+    expect column(loser, 4) == ["2 1/12", "2 1/3", "1 5/6", "1 3/4"]
+    expect column(loser, 5) == ["4", "6", "2", "0"]
     expect column(loser, 6) == ["9", "3", "3", "0"]
-    expect column(loser, 7) == ["13", "9", "5", "0"]
+    expect column(loser, 2) == ["13", "9", "5", "0"]
     expect loser.texts(css("tbody tr:nth-of-type(2) .guess")).sorted()
       == ["Right: {names[1]}: R2", "Wrong: {names[0]}: R2", "Wrong: You: R2"].sorted()
     expect loser.texts(css(".holder")) == [names[0], names[1], "Yours", names[3]]
@@ -71,7 +71,7 @@ test "players who tie share the win" {
     guess(holders[3], code, holders, [2, 1, 1, 0])
     tab = open_game(holders[3], code)
     expect tab.texts(css("h1")) == ["You and {name_of(holders[2])} share the win"]
-    expect column(tab, 7) == ["6", "6", "4", "2"] and tab.count(css(".player .badge")) == 2
+    expect column(tab, 2) == ["6", "6", "4", "2"] and tab.count(css(".player .badge")) == 2
   })
 }
 
@@ -87,7 +87,7 @@ test "the replay shows the coast after any move, and leaves the scores alone" {
     tab.type("Moves made", "2")
     expect markers(tab) == "2 6 5 4 4 2 6 3 5 4 2 4 2"
       and tab.has_text(css(".replay"), "Move 2 of 32")
-    expect tab.texts(css(".sum"))[3] == "wiggle 6 ÷ 3 = 2" and column(tab, 3)[0] == "2 1/3"
+    expect tab.texts(css(".sum"))[3] == "wiggle 6 ÷ 3 = 2" and column(tab, 4)[0] == "2 1/3"
 
     tab.type("Moves made", "32")
     tab.click("Replay")

@@ -1,4 +1,5 @@
-.player { display: inline-flex; align-items: center; gap: 0.5rem; overflow-wrap: anywhere }
+.player, .guesses { white-space: normal }
+.player { display: inline-flex; align-items: center; gap: 0.5rem }
 .badge { flex: none }
 .held { color: var(--ruler); font-weight: 650; white-space: nowrap }
 .total { font-size: 1.25rem }

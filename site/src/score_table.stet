@@ -38,12 +38,12 @@ pub view ScoreTable(shown: Board) {
   live rows = List.filled_by(shown.standings.size, seat => score_row(shown, Seat(seat)))
   live columns = [
     data_table.column("name", "Player"),
+    data_table.column("total", "Total", numeric: true),
     data_table.column("ruler", "Ruler"),
     data_table.column("average", "Average wiggle", numeric: true),
     data_table.column("wiggle_points", "Wiggle points", numeric: true),
-    data_table.column("guesses", "Guesses", has_data: false),
     data_table.column("guess_points", "Guess points", numeric: true),
-    data_table.column("total", "Total", numeric: true),
+    data_table.column("guesses", "Guesses", has_data: false),
   ]
   live table = data_table.table(@rows, row => "{row.seat}", @columns, default_sort: "-total")
 
