@@ -31,10 +31,12 @@ pub fn Game.new(host_id: Str, shore: Shore, now: Moment) -> Game {
 }
 
 pub fn Game.stage(self) -> Stage {
-  // The secrets come out at this stage, so it must never be reached while a guess is still open.
-  claim if result is :finished {
-    every seat in 0..@players.size { @locked.has(seat) }
-  }
+  // The secrets come out once a game is finished, and both the code and its rules ask this.
+  spec is_all_locked = every seat in 0..@players.size { @locked.has(seat) }
+  spec is_played_out = @first_seat is not none and @moves.size == 8 * @players.size
+  claim (result is :finished) == (is_played_out and is_all_locked and not @is_called_off)
+  claim (result is :guessing) == (is_played_out and not is_all_locked and not @is_called_off)
+  claim (result is :called_off) == @is_called_off
 
   if @is_called_off { return :called_off }
   if @first_seat is none { return :gathering }

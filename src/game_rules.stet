@@ -1,5 +1,5 @@
-// How a saved game may change. `State.rules` tests these on every change, whichever mutation or job
-// made it. They don't use the checks that the mutations do, so that one slip can't defeat both.
+// How a saved game may change. rules.stet holds every change to these.
+// They don't use the checks that the mutations do, so that one slip can't defeat both.
 import ../share/coast
 import ../share/limits { min_players, rounds }
 import ./game { Game, Player }
