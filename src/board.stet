@@ -9,7 +9,7 @@ import ./account
 import ./game { Game, Player, Stage }
 import ./scoring { Standing }
 import ./secrets { Hand }
-import ./state { State }
+import ./state { Names, State }
 
 pub data Sitter { player: Player, name: Text, is_host: Bool, has_locked: Bool }
 
@@ -35,7 +35,7 @@ export query show(user: User, db: State, code: Text) -> Board {
     code,
     stage: saved.stage(),
     shore: saved.shore,
-    seats: saved.seats().map(seat => sitter(db, saved, seat)),
+    seats: sitters(db.names, saved),
     coast: saved.coast,
     moves: saved.history(),
     round: saved.round(),
@@ -45,7 +45,7 @@ export query show(user: User, db: State, code: Text) -> Board {
     standings: standings(db, code, saved),
     actions: access.allowed_actions(saved, user),
     rematch_host: access.open_rematch(db, user, code)
-      .map(((_, next)) => account.name_of(db, next.host_id)),
+      .map(((_, next)) => account.name_of(db.names, next.host_id)),
   }
 }
 
@@ -59,19 +59,18 @@ pub fn standings(db: State, code: Str, saved: Game) -> List<Standing> {
   scoring.standings(saved.coast, access.revealed_hands(db, code) else [])
 }
 
-fn sitter(db: State, saved: Game, seat: Seat) -> Sitter {
-  player = saved.players[seat]
-  Sitter {
-    player,
-    name: name_of(db, player),
-    is_host: player == :person(saved.host_id),
+fn sitters(names: Names, saved: Game) -> List<Sitter> {
+  saved.seats().map(seat => Sitter {
+    player: saved.players[seat],
+    name: name_of(names, saved.players[seat]),
+    is_host: saved.players[seat] == :person(saved.host_id),
     has_locked: saved.locked.has(seat),
-  }
+  })
 }
 
-pub fn name_of(db: State, player: Player) -> Text {
+pub fn name_of(names: Names, player: Player) -> Text {
   match player {
-    :person(id) => account.name_of(db, id)
+    :person(id) => account.name_of(names, id)
     :computer(bot) => bot.title
   }
 }

@@ -44,7 +44,7 @@ fn listed(db: State, code: Str, saved: Game, seat: Seat) -> ListedGame {
     coast: saved.coast,
     stage: saved.stage(),
     round: saved.round(),
-    rivals: rivals.map(player => board.name_of(db, player)),
+    rivals: rivals.map(player => board.name_of(db.names, player)),
     waits_for_me: saved.waits_for(seat),
     outcome: board.standings(db, code, saved).get(seat).map(standing => outcome_of(standing)),
     changed_at: saved.changed_at,

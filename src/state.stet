@@ -12,6 +12,9 @@ import ./secrets { Deal, Guesses }
 pub type UserName = Text
   where not it.is_blank() and it.char_count() <= 30, "Enter a name of up to 30 characters."
 
+// By user id. Show these to others, and not email addresses.
+pub type Names = store.Table<Text, UserName>
+
 // A computer player waits this long, so that people can follow each move.
 const thinking_time = 1.5s
 
@@ -30,8 +33,7 @@ pub GameIndexes is store.Indexes<Text, Game> {
 }
 
 pub type State {
-  // By user id. Show these to others, and not email addresses.
-  pub names: store.Table<Text, UserName> = store.Table(),
+  pub names: Names = store.Table(),
   pub games: store.Table<Text, Game, store.InMemory, GameIndexes> = store.Table(),  // by code
 
   // The next game's code, by the last one's.
