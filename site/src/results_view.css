@@ -4,3 +4,9 @@
 .replay > * { margin: 0 }
 .replay input { width: 100% }
 .replay p { grid-column: 1 / -1; overflow-wrap: anywhere }
+
+/* This lets all of the table's columns fit on a tablet. */
+@media (min-width: 40rem) and (max-width: 68rem) {
+  .scores :global(th), .scores :global(td) { padding-inline: 0.35rem !important }
+  .scores :global(th *) { white-space: normal }
+}
