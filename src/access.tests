@@ -1,4 +1,5 @@
 import server/access_test { Customer }
+import server/request_search
 import server/scenarios
 import ../share/rulers { Ruler }
 import ./account { joined }
@@ -20,6 +21,12 @@ test "each route keeps users apart" with scenarios {
     :shared_input("/_calls/lobby/join", "code"),
     :grants_access("/_calls/lobby/join"),
   ])
+}
+
+// This sends made-up requests, moves the clock and restarts the server.
+test "no request panics or breaks a rule" (seed: request_search.Seed) with scenarios {
+  set_time_limit(5m)
+  request_search.run(play, seed, set_up_users)
 }
 
 // This is called for each of two users, on one server.
