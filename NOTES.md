@@ -3,7 +3,7 @@
 ## Open questions about the spec
 
 - **How many points is anything worth?** The spec says what players score for, but not how much. Today a player gets 2 points for each rival whose average wiggle is lower than theirs, 1 for each whose average is exactly equal, and 3 for each ruler that they guess. The most points wins, and a tie is a shared win.
-- **Is the longest ruler meant to be the strongest?** One push can move ruler 4's average by 2/3, and ruler 1's by only 1/6. That follows from the spec, so it stays. To soften it, a right guess is worth more than out-wiggling a rival, and the sea is shallow enough that a long ruler soon runs out of room.
+- **Is the longest ruler meant to be the strongest?** One push can move ruler 4's average by 2/3, and ruler 1's by only 1/6. That follows from the spec, so it stays. A long ruler is just as easy for rivals to spoil, though, and soon runs out of sea, and a right guess is worth more than out-wiggling a rival.
 - **May two players hold the same ruler?** The spec says "a different secret ruler", so they may not, and a game has two to four players.
 - **What does "measures the coast each way" mean?** It's taken to mean once with each ruler. Every ruler starts at the first point and ends at the last, and its average is its wiggle divided by the number of gaps that it spans: 12, 6, 4 or 3.
 
@@ -27,7 +27,7 @@ Play:
 - Players take turns, and nobody moves for anyone else.
 - A turn pushes one of the thirteen points in or out by one step. The coast changes in no other way, and no move is taken back or made twice.
 - Nobody may undo the previous move.
-- Everyone gets exactly eight turns.
+- Everyone gets exactly eight turns, unless the game is called off.
 - Guesses are locked only after the eighth round, only by their owner, and only once.
 - A game that's finished or called off never changes.
 
@@ -47,4 +47,6 @@ Scores:
 - A move from a screen that's behind is refused, even if it would be legal now.
 - The host may fill seats with computer players. Each waits a second and a half before it acts, and sometimes bluffs.
 - After a finished game, the first player to press Play again hosts the next, on the same shore and with the same computer players. The others join it by pressing that too.
+- Players who share a name are numbered, as in "Sam (2)".
+- A game that's called off counts in nobody's record, and isn't listed at all if it never started.
 - The host can't leave a game, but can call it off. Someone who was removed can sit down again if they still have the link.

@@ -62,13 +62,20 @@ pub fn standings(db: State, code: Str, saved: Game) -> List<Standing> {
 fn sitters(names: Names, saved: Game) -> List<Sitter> {
   saved.seats().map(seat => Sitter {
     player: saved.players[seat],
-    name: name_of(names, saved.players[seat]),
+    name: name_at(names, saved, seat),
     is_host: saved.players[seat] == :person(saved.host_id),
     has_locked: saved.locked.has(seat),
   })
 }
 
-pub fn name_of(names: Names, player: Player) -> Text {
+// Players who share a name are numbered, so that a guess can't be made about the wrong one.
+pub fn name_at(names: Names, saved: Game, seat: Seat) -> Text {
+  name = name_of(names, saved.players[seat])
+  namesakes = saved.players[..seat].count(earlier => name_of(names, earlier) == name)
+  if namesakes == 0 { name } else { "{name} ({namesakes + 1})" }
+}
+
+fn name_of(names: Names, player: Player) -> Text {
   match player {
     :person(id) => account.name_of(names, id)
     :computer(bot) => bot.title

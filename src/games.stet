@@ -37,14 +37,14 @@ export query mine(user: User, db: State) -> List<ListedGame> {
 }
 
 fn listed(db: State, code: Str, saved: Game, seat: Seat) -> ListedGame {
-  rivals = saved.players.filter(player => player != saved.players[seat])
+  rivals = saved.seats().filter(other => other != seat)
   ListedGame {
     code,
     shore: saved.shore,
     coast: saved.coast,
     stage: saved.stage(),
     round: saved.round(),
-    rivals: rivals.map(player => board.name_of(db.names, player)),
+    rivals: rivals.map(rival => board.name_at(db.names, saved, rival)),
     waits_for_me: saved.waits_for(seat),
     outcome: board.standings(db, code, saved).get(seat).map(standing => outcome_of(standing)),
     changed_at: saved.changed_at,

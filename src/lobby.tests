@@ -50,6 +50,15 @@ test "people join and leave, and the host adds and removes players" {
   })
 }
 
+test "players who share a name can be told apart" {
+  play(() => {
+    host = joined("Gull")
+    code = gathered([host])
+    host.send(Server.lobby.add_computer(code))
+    expect names_in(host, code) == ["Gull", "Gull (2)"]
+  })
+}
+
 test "only the host arranges a game, and the host stays in it" {
   play(() => {
     (ann, bo, cy) = (joined("Ann"), joined("Bo"), joined("Cy"))
