@@ -67,6 +67,25 @@ test "each ruler shows its differences, its exact average and its line" {
   })
 }
 
+test "the markers and the beach are drawn at each point's distance, with the sea above" {
+  play(() => {
+    (code, people) = started([joined("Ann"), joined("Bo")], :lantern_head)
+    take_turn(people, code, out(1))
+    tab = open_game(people[0], code)
+    expect (tab.attribute(css(".sand"), "d") else never).starts_with(
+      "M -300 1200 V 580 H 50 C 90 580 110 80 150 80 C 190 80 210 280 250 280"
+    )
+
+    // A, B and C are 2, 7 and 5 steps out.
+    (chart, boxes) = (tab.bounding_box(css(".chart")), tab.bounding_boxes(css(".marker")))
+    for point, (x, y) in [(50.0, 580.0), (150.0, 80.0), (250.0, 280.0)] {
+      box = boxes[point]
+      expect (box.x + box.width / 2.0 - chart.x - chart.width * x / 1300.0).abs() < 1.0
+      expect (box.y + box.height / 2.0 - chart.y - chart.height * y / 820.0).abs() < 1.0
+    }
+  })
+}
+
 test "a player sees their own ruler, and can cover it up" {
   play(() => {
     (code, people) = started([joined("Ann"), joined("Bo")])
@@ -154,6 +173,8 @@ test "a player guesses each rival's ruler, and then waits for the rest" {
     cy.send(guessing(cy, code))
     expect becomes_true(2s, () => tab.has_text(css("main"), "Waiting for Ann."))
     expect tab.texts(css(".who small")) == ["Guessing", "Locked in", "Locked in"]
+    tab.click("Cover")
+    expect tab.count(css(".locked")) == 0
   })
 }
 
