@@ -6,7 +6,7 @@ A game for two to four friends, who shape one coastline and each measure it with
     stet test           # needs Node 22.15 or later, and Chromium
     stet prove
 
-It needs no settings. Create an account with the code that the server prints in place of mail, host a game, and send its link to a friend or add a computer player.
+It needs no settings. Create an account with the code that `stet run` prints in place of mail, host a game, and send its link to a friend or add a computer player. A built server needs the mail settings below before anyone can join, or SMTP=log to try it on your own machine.
 
 ## What's proved
 
