@@ -18,9 +18,8 @@ type Comparison = higher | equal | lower
 
 // How the first ruler's average wiggle compares with the second's.
 fn compare(shape: Coast, first: Ruler, second: Ruler) -> Comparison {
-  // Multiplying out the two fractions compares them with nothing rounded.
-  spec lead = first.wiggle(shape) * second.gaps - second.wiggle(shape) * first.gaps
-  claim (result is :higher) == (lead > 0) and (result is :equal) == (lead == 0)
+  claim (result is :higher) == (lead(shape, first, second) > 0)
+  claim (result is :equal) == (lead(shape, first, second) == 0)
 
   (ours, theirs) = (first.average_twelfths(shape), second.average_twelfths(shape))
   if ours > theirs { :higher } else if ours == theirs { :equal } else { :lower }
@@ -29,6 +28,7 @@ fn compare(shape: Coast, first: Ruler, second: Ruler) -> Comparison {
 // `hands` has each seat's.
 fn score(shape: Coast, hands: [Hand], seat: Size) -> Score {
   require seat < hands.size <= max_players
+  claim is_right_score(result, shape, hands, seat)
 
   own = hands[seat]
   rivals = List.filled_by(hands.size, other => other).filter(other => other != seat)
@@ -50,7 +50,7 @@ pub fn standings(shape: Coast, hands: [Hand]) -> List<Standing> {
   require hands.size <= max_players
   claim result.size == hands.size
   claim every seat, standing in result {
-    standing.hand == hands[seat] and standing.score == score(shape, hands, seat)
+    standing.hand == hands[seat] and is_right_score(standing.score, shape, hands, seat)
   }
 
   claim every standing in result {
@@ -63,4 +63,50 @@ pub fn standings(shape: Coast, hands: [Hand]) -> List<Standing> {
     score: scores[seat],
     is_winner: scores.all(other => other.total <= scores[seat].total),
   })
+}
+
+// ## What the scores have to be
+
+// Multiplying out the two averages' fractions compares them with nothing rounded.
+spec fn lead(shape: Coast, first: Ruler, second: Ruler) -> Int {
+  opaque
+  first.wiggle(shape) * second.gaps - second.wiggle(shape) * first.gaps
+}
+
+// The amounts are written out as NOTES.md gives them, so that a slip in points.stet is caught too.
+pub spec fn is_right_score(scored: Score, shape: Coast, hands: [Hand], seat: Int) -> Bool {
+  own = hands.get(seat) else return false
+  scored.rivals_beaten == count_rivals(hands, seat, (_, it) => lead(shape, own.ruler, it) > 0)
+    and scored.rivals_matched
+      == count_rivals(hands, seat, (_, it) => lead(shape, own.ruler, it) == 0)
+    and scored.right_guesses
+      == count_rivals(hands, seat, (at, it) => own.guesses.get(at) == some(some(it)))
+    and scored.wiggle_points == 2 * scored.rivals_beaten + scored.rivals_matched
+    and scored.guess_points == 3 * scored.right_guesses
+    and scored.total == scored.wiggle_points + scored.guess_points
+}
+
+// `counts` is given each rival's seat and ruler.
+spec fn count_rivals(hands: [Hand], seat: Int, counts: fn(Int, Ruler) -> Bool) -> Int {
+  [0, 1, 2, 3].count(at => at != seat and at < hands.size and counts(at, hands[at].ruler))
+}
+
+// A higher average always earns more than a lower one, and equal averages earn the same, wherever
+// their players sit.
+pub proof fn higher_average_earns_more(shape: Coast, hands: [Hand], seat: Size, rival: Size) {
+  require seat < hands.size <= max_players and rival < hands.size
+
+  spec ahead = lead(shape, hands[seat].ruler, hands[rival].ruler)
+  spec margin = score(shape, hands, seat).wiggle_points - score(shape, hands, rival).wiggle_points
+  claim (margin > 0) == (ahead > 0) and (margin == 0) == (ahead == 0)
+
+  // Against each player in turn, whoever is ahead does at least as well.
+  prove every at in 0..hands.size {
+    ours = lead(shape, hands[seat].ruler, hands[at].ruler)
+    theirs = lead(shape, hands[rival].ruler, hands[at].ruler)
+    (ahead < 0 or ours.clamp(-1, 1) >= theirs.clamp(-1, 1))
+      and (ahead > 0 or ours.clamp(-1, 1) <= theirs.clamp(-1, 1))
+  }
+
+  prove (margin > 0) == (ahead > 0) and (margin == 0) == (ahead == 0) by { cases hands.size }
 }
