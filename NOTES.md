@@ -15,7 +15,7 @@ Who may see and do what:
 - Anyone signed in who has a game's link or code may watch it, and may take a free seat before it starts. Nobody can list other people's games.
 - Nobody is put in a game by someone else. Before the start a player may leave, and only the host may remove someone or add a computer player.
 - Only the host starts the game, and the players don't change after that.
-- The host may call off an unfinished game. Another player may do so only after a day in which nothing has happened.
+- The host may call off an unfinished game. Another player may do so only after a day in which nothing has happened. That day is counted from the last real change to the game.
 
 Secrets:
 

@@ -84,6 +84,16 @@ fn acts_for(user_id: Str, player: Player) -> Bool {
   }
 }
 
+// A quiet day is counted from `changed_at`, so it can't be backdated to call a game off early, or
+// renewed with nothing happening to keep one going. `before` is none for a new game.
+pub fn is_stamped_truly(before: Game?, after: Game, now: Moment) -> Bool {
+  if before is some(earlier) and after == (Game { ..earlier, changed_at: after.changed_at }) {
+    return after.changed_at == earlier.changed_at
+  }
+
+  after.changed_at == now
+}
+
 pub fn is_called_off_fairly(before: Game, after: Game, user_id: Str, now: Moment) -> Bool {
   after.is_called_off == before.is_called_off
     or before.host_id == user_id

@@ -57,6 +57,7 @@ export mutation add_computer(user: User, edit db: State, edit tx: Tx, code: Text
 export mutation remove(user: User, edit db: State, edit tx: Tx, code: Text, player: Player) {
   saved = access.game_for(db, user, code, :arrange)
   if player == :person(saved.host_id) { fail calls.invalid("The host can't be removed.") }
+  if not saved.players.has(player) { return }  // They've just left, so nothing happens.
   db.save_game(code, saved.without_player(player), tx.now)
 }
 

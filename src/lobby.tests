@@ -134,3 +134,16 @@ test "the host may call a game off at any time, and a player after a quiet day" 
     expect ann.send(Server.board.show(second)).stage is :called_off
   })
 }
+
+test "removing someone who has already left doesn't start the quiet day again" {
+  play(() => {
+    (ann, bo, cy) = (joined("Ann"), joined("Bo"), joined("Cy"))
+    code = gathered([ann, bo, cy])
+    remove_cy = Server.lobby.remove(code, players_in(ann, code)[2])
+    cy.send(Server.lobby.leave(code))
+    wait(23h)
+    ann.send(remove_cy)
+    wait(61m)
+    expect bo.send(Server.board.may_call_off(code))
+  })
+}

@@ -71,6 +71,14 @@ pub fn for_secrets(before: State, after: State, edit tx: saved_state.Tx) {
 }
 
 pub fn for_ending(before: State, after: State, edit tx: saved_state.Tx) {
+  true_time = after.games.all_changes(before.games, (_, was, is_now) => {
+    later = is_now else return true
+    game_rules.is_stamped_truly(was, later, tx.now)
+  })
+
+  kept_true_time = tx.keeps_rule("a game's time is when something last happened in it", true_time)
+  proved require kept_true_time
+
   fair_end =
     all_edits(before, after, (a, b) => game_rules.is_called_off_fairly(a, b, tx.user_id, tx.now))
   kept_fair_end = tx.keeps_rule("only the host calls a game off, unless it has stalled", fair_end)

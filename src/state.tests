@@ -22,7 +22,12 @@ fn allows_edit(user_id: Str, saved: Game, make_edit: fn(edit State), later: Dura
 }
 
 fn allows(user_id: Str, before: Game, after: Game, later: Duration = 0s) -> Bool {
-  allows_edit(user_id, before, db => db.games.put("CODE", after), later: later)
+  allows_edit(
+    user_id,
+    before,
+    db => db.save_game("CODE", after, Moment.epoch() + later),
+    later: later,
+  )
 }
 
 test "nobody sets someone else's name" {
@@ -122,6 +127,19 @@ test "a seat is locked only by its player's guesses, and stays locked" {
   locked = Game { ..played_out(), locked: [1] }
   expect not allows(each("ann", "bo"), played_out(), locked)
   expect not allows(each("ann", "bo"), locked, played_out())
+}
+
+test "a game's time is when something last happened in it" {
+  (now, joined) = (Moment.epoch() + 5h, gathering().with_player(cy))
+  created = Game("cy", :the_teeth, now)
+  for wrong in [Moment.epoch(), now - 24h, now - 1ms, now + 1ms] {
+    expect not allows_edit("cy", gathering(), db => db.save_game("CODE", joined, wrong), later: 5h)
+    expect not allows_edit("cy", gathering(), db => db.save_game("NEW", created, wrong), later: 5h)
+  }
+
+  expect allows("cy", gathering(), joined, later: 5h)
+  expect allows_edit("cy", gathering(), db => db.save_game("NEW", created, now), later: 5h)
+  expect not allows(each("ann", "bo"), started(), started(), later: 5h)
 }
 
 test "a finished game never changes" {
