@@ -14,12 +14,13 @@ Who may see and do what:
 - A visitor who hasn't signed in sees only how to play.
 - Anyone signed in who has a game's link or code may watch it, and may take a free seat before it starts. Nobody can list other people's games.
 - Nobody is put in a game by someone else. Before the start a player may leave, and only the host may remove someone or add a computer player.
+- Nobody holds two seats, and the host keeps the first.
 - Only the host starts the game, and the players don't change after that.
 - The host may call off an unfinished game. Another player may do so only after a day in which nothing has happened. That day is counted from the last real change to the game.
 
 Secrets:
 
-- Everyone is dealt a different ruler, and keeps it for the whole game.
+- Everyone is dealt a different ruler as the game starts, and keeps it for the whole game.
 - Nobody learns another player's ruler or guesses until all guesses are locked. That includes the host, onlookers and computer players. A game that's called off never reveals them.
 
 Play:

@@ -50,6 +50,7 @@ pub fn Game.is_over(self) -> Bool { @stage() is :finished | :called_off }
 
 pub fn Game.seat_of(self, user_id: Str) -> Seat? {
   claim if result is some(seat) { @players.get(seat) == some(:person(user_id)) }
+  claim (result is none) == (not @players.has(:person(user_id)))
 
   Seat.of(try @players.find(:person(user_id)))
 }
@@ -98,10 +99,16 @@ pub fn Game.after_push(self, push: Push) -> Game {
 }
 
 pub fn Game.with_player(self, player: Player) -> Game {
+  claim if @players.all_distinct(it => it) and not @players.has(player) {
+    result.players.all_distinct(it => it)
+  }
+
   Game { ..self, players: @players + [player] }
 }
 
 pub fn Game.without_player(self, player: Player) -> Game {
+  claim if @players.all_distinct(it => it) { result.players.all_distinct(it => it) }
+
   Game { ..self, players: @players.filter(other => other != player) }
 }
 

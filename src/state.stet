@@ -5,6 +5,7 @@ import server/private_rows { Private }
 import server/saved_state
 import server/store
 import ./game { Game }
+import ./invariants
 import ./rules
 import ./secrets { Deal, Guesses }
 
@@ -86,5 +87,18 @@ pub State is saved_state.Stored {
     rules.for_moves(before, after, edit tx)
     rules.for_secrets(before, after, edit tx)
     rules.for_ending(before, after, edit tx)
+
+    // No mutation or job can break an invariant either.
+    if not tx.skips_proof {
+      proved require if invariants.is_valid(before) { invariants.is_valid(after) }
+    }
+  }
+
+  fn invariants(before: State, after: State, edit checks: saved_state.Checks) {
+    invariants.for_seats(before, after, edit checks)
+    invariants.for_deals(before, after, edit checks)
+    proved require if invariants.is_valid(before) and checks.have_passed() {
+      invariants.is_valid(after)
+    }
   }
 }

@@ -1,5 +1,5 @@
-// These tests break each rule in `State.rules` on purpose. The mutations never do, so nothing else
-// would notice if a rule were weakened or removed. Each names the rule that has to object, or a
+// These tests break each rule and invariant on purpose. The mutations never do, so nothing else
+// would notice if one were weakened or removed. Each names the rule that has to object, or a
 // neighbor could hide that.
 import ../share/coast { Push }
 import ./game { Player }
@@ -197,4 +197,31 @@ test "only a game's players say which game follows it" {
   expect edit_breaks("bo", played_out(), db => db.rematches.put("CODE", "NEXT")) is none
   expect edit_breaks("cy", played_out(), db => db.rematches.put("CODE", "NEXT"))
     == "only a game's players say which game follows it"
+}
+
+test "the host keeps the first seat" {
+  rule = "the host keeps the first seat"
+  expect breaks("ann", gathering(), gathering().without_player(ann)) == rule
+  expect breaks(each("ann", "bo"), gathering(), Game { ..gathering(), players: [bo, ann] }) == rule
+}
+
+test "nobody holds two seats" {
+  rule = "nobody holds two seats"
+  expect breaks("ann", gathering(), gathering().with_player(each(ann, bo))) == rule
+  expect breaks("ann", gathering(), gathering().with_player(gull).with_player(gull)) == rule
+  twice = Game("cy", :the_teeth, Moment.epoch()).with_player(cy)
+  expect edit_breaks("cy", gathering(), db => db.games.put("NEW", twice)) == rule
+}
+
+test "a game is dealt exactly as it starts" {
+  rule = "a game is dealt exactly as it starts"
+  expect edit_breaks("ann", gathering(), db => db.games.put("CODE", started())) == rule
+  expect edit_breaks("ann", gathering(), db => db.deals.put("CODE", deal())) == rule
+
+  anothers = Private("OTHER", Deal { rulers: [:one, :two, :three, :four] })
+  expect edit_breaks("ann", gathering(), db => db.deals.put("OTHER", anothers)) == rule
+  expect edit_breaks("ann", gathering(), db => {
+    db.games.put("CODE", started())
+    db.deals.put("CODE", anothers)
+  }) == rule
 }
