@@ -29,7 +29,7 @@ Play:
 - A turn pushes one of the thirteen points in or out by one step. The coast changes in no other way, and no move is taken back or made twice.
 - Nobody may undo the previous move.
 - Everyone gets exactly eight turns, unless the game is called off.
-- Guesses are locked only after the eighth round, only by their owner, and only once.
+- Guesses are locked only after the eighth round, only by their owner, and only once. They name a ruler for every rival, and never the guesser's own.
 - A game that's finished or called off never changes.
 
 Scores:
@@ -44,7 +44,7 @@ Scores:
 - The first player is drawn at random, and turns then go round in the order that people sat down.
 - Only the very last move is protected, so an earlier one may be reversed.
 - All four measurements show throughout the game, since anyone could work them out from the chart.
-- A player guesses a ruler for every rival. They may name one ruler for several rivals, but not their own.
+- A player may name one ruler for several rivals.
 - A move from a screen that's behind is refused, even if it would be legal now.
 - The host may fill seats with computer players. Each waits a second and a half before it acts, and sometimes bluffs.
 - After a finished game, the first player to press Play again hosts the next, on the same shore and with the same computer players. The others join it by pressing that too.

@@ -18,11 +18,12 @@ import ./routes
 import ./secrecy  // so that its claims are proved
 import ./state { database }
 
-// Only these can look inside a saved secret.
+// Only these can look inside a saved secret. The invariants only say whether a change may be saved.
 claim never uses private_rows.read_as except [
   access.own_hand,
   access.revealed_hands,
   computer_players.add_job,
+  state.State.invariants,
 ]
 
 fn main() {

@@ -97,6 +97,7 @@ pub State is saved_state.Stored {
   fn invariants(before: State, after: State, edit checks: saved_state.Checks) {
     invariants.for_seats(before, after, edit checks)
     invariants.for_deals(before, after, edit checks)
+    invariants.for_guesses(before, after, edit checks)
     proved require if invariants.is_valid(before) and checks.have_passed() {
       invariants.is_valid(after)
     }

@@ -2,6 +2,7 @@
 // would notice if one were weakened or removed. Each names the rule that has to object, or a
 // neighbor could hide that.
 import ../share/coast { Push }
+import ../share/rulers { Ruler }
 import ./game { Player }
 
 const ann = Player.person("ann")
@@ -224,4 +225,33 @@ test "a game is dealt exactly as it starts" {
     db.games.put("CODE", started())
     db.deals.put("CODE", anothers)
   }) == rule
+}
+
+test "saved guesses name a ruler for each rival, and never the guesser's own" {
+  rule = "saved guesses name a ruler for each rival, and never the guesser's own"
+  expect lock_breaks("bo", played_out(), guesses: Guesses { rulers: [:four, none] }) is none
+  wrong: List<List<Ruler?>> = [
+    [],
+    [:one],
+    [none, none],
+    [none, :one],
+    [:one, :three],
+    [:one, none, :three],
+    [:two, none],
+  ]
+  for rulers in wrong {
+    expect lock_breaks("bo", played_out(), guesses: Guesses { rulers }) == rule
+  }
+
+  // Bo couldn't be shown guesses that belong to another game.
+  expect edit_breaks("bo", played_out(), db => {
+    db.games.put("CODE", Game { ..played_out(), locked: [1] })
+    db.guesses.put(("CODE", 1), Private("OTHER", Guesses { rulers: [:one, none] }))
+  }) == rule
+}
+
+test "a seat is locked exactly when its guesses are saved" {
+  guesses = Private("CODE", Guesses { rulers: [:one, none] })
+  expect edit_breaks("bo", played_out(), db => db.guesses.put(("CODE", 1), guesses))
+    == "a seat is locked exactly when its guesses are saved"
 }

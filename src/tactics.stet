@@ -42,6 +42,9 @@ fn worth_to(ruler: Ruler, shape: Coast, push: Push) -> Int {
 
 // Guesses that each rival holds the ruler whose average their moves have helped most.
 pub fn choose_guesses(saved: Game, seat: Seat, own: Ruler) -> List<Ruler?> {
+  claim result.size == saved.players.size
+  claim every other, guess in result { (guess is none) == (other == seat) and guess != own }
+
   (start, moves) = (saved.shore.coast(), saved.history())
   saved.seats().map(rival => {
     if rival == seat { return none }

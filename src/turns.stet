@@ -46,5 +46,6 @@ export mutation lock_guesses(
     fail calls.invalid("You hold that ruler yourself, so none of your rivals can.")
   }
 
+  prove every other, guess in rulers { (guess is none) == (other == seat) }
   db.lock_guesses(code, saved, seat, Guesses { rulers }, tx.now)
 }
