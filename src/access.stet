@@ -13,9 +13,9 @@ pub fn game_to_watch(db: State, code: Str) -> Game {
   db.games.get(code) else fail calls.not_found("There's no game with that code.")
 }
 
-// The games in which the user has a seat, by code.
-pub fn games_of(db: State, user: User) -> Map<Text, Game> {
-  db.games.all_with_key(it => it.player, user.id).to_map()
+// The games in which the user has a seat, each with its code.
+pub fn games_of(db: State, user: User) -> List<(Text, Game)> {
+  db.games.all_with_key(it => it.player, user.id).to_list()
 }
 
 // The game that follows this one and its code, while it's still gathering. That code is an
@@ -104,6 +104,9 @@ pub fn call_off_refusal(saved: Game, user: User, now: Moment) -> Str? {
 // An onlooker has no hand, and nor does anyone before the start. Its guesses are empty until
 // they're locked.
 pub fn own_hand(db: State, user: User, code: Str) -> Hand? {
+  spec own_seat = db.games.row(code)?.players.find(:person(user.id))
+  claim result == if own_seat is some(at) { db.saved_hand(code, at) } else { none }
+
   seat = try (try db.games.get(code)).seat_of(user.id)
   hand_at(db, private_rows.read_as(code), seat)
 }
@@ -114,6 +117,12 @@ pub fn revealed_hands(db: State, code: Str) -> List<Hand>? {
     db.games.row(code) is some(stored)
       and not stored.is_called_off
       and every seat in 0..stored.players.size { stored.locked.has(seat) }
+  }
+
+  claim (result is not none) == (db.games.row(code)?.stage() == some(:finished))
+  claim if result is some(hands) {
+    db.games.row(code)?.players.size == hands.size
+      and every seat, hand in hands { db.saved_hand(code, seat) == hand }
   }
 
   saved = try db.games.get(code)

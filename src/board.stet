@@ -30,6 +30,9 @@ pub data Board {
 }
 
 export query show(user: User, db: State, code: Text) -> Board {
+  claim succeeds == db.games.has(code)
+  claim if succeeds { are_right_standings(result.standings, db, code) }
+
   saved = access.game_to_watch(db, code)
   Board {
     code,
@@ -56,7 +59,22 @@ export query may_call_off(user: User, db: State, now: Now, code: Text) -> Bool {
 
 // This is empty until the game is finished.
 pub fn standings(db: State, code: Str, saved: Game) -> List<Standing> {
+  claim if db.games.row(code) == saved { are_right_standings(result, db, code) }
+
   scoring.standings(saved.coast, access.revealed_hands(db, code) else [])
+}
+
+// A finished game is scored on its last coast, with the rulers that were dealt and the guesses that
+// were locked. No other game is scored.
+pub spec fn are_right_standings(shown: [Standing], db: State, code: Text) -> Bool {
+  saved = db.games.row(code) else return false
+  if saved.stage() is not :finished { return shown.is_empty() }
+  hands = shown.map(it => it.hand)
+  shown.size == saved.players.size and every seat, standing in shown {
+    db.saved_hand(code, seat) == standing.hand
+      and scoring.is_right_score(standing.score, saved.coast, hands, seat)
+      and standing.is_winner == every other in shown { other.score.total <= standing.score.total }
+  }
 }
 
 fn sitters(names: Names, saved: Game) -> List<Sitter> {

@@ -1,7 +1,6 @@
 // The list of a person's own games.
 import server/backend { User }
 import ../share/coast { Coast }
-import ../share/limits { Seat }
 import ../share/shores { Shore }
 import ./access
 import ./board
@@ -26,17 +25,21 @@ pub data ListedGame {
 // The game in which something happened last comes first. One that was called off before it started
 // isn't worth listing.
 export query mine(user: User, db: State) -> List<ListedGame> {
-  var games = List<ListedGame>()
-  for code, saved in access.games_of(db, user) {
-    if saved.is_called_off and saved.first_seat is none { continue }
-    seat = saved.seat_of(user.id) else panic("the index finds only their own games")
-    games.push(listed(db, code, saved, seat))
+  claim if succeeds {
+    every shown in result { is_own_game(shown, db, user.id) }
   }
 
-  games.sorted_by(it => it.changed_at).reversed()
+  access.games_of(db, user)
+    .filter(((_, saved)) => not saved.is_called_off or saved.first_seat is not none)
+    .map(((code, saved)) => listed(db, user, code, saved))
+    .sorted_by(it => it.changed_at)
+    .reversed()
 }
 
-fn listed(db: State, code: Str, saved: Game, seat: Seat) -> ListedGame {
+fn listed(db: State, user: User, code: Str, saved: Game) -> ListedGame {
+  claim if db.games.row(code) == saved { is_own_game(result, db, user.id) }
+
+  seat = saved.seat_of(user.id) else panic("the index finds only their own games")
   rivals = saved.seats().filter(other => other != seat)
   ListedGame {
     code,
@@ -57,4 +60,14 @@ fn outcome_of(standing: Standing) -> Outcome {
     points: standing.score.total,
     right_guesses: standing.score.right_guesses,
   }
+}
+
+// The user has a seat in this game, and its outcome is the one that its screen gives that seat.
+spec fn is_own_game(shown: ListedGame, db: State, user_id: Text) -> Bool {
+  saved = db.games.row(shown.code) else return false
+  seat = saved.players.find(:person(user_id)) else return false
+  standing = board.standings(db, shown.code, saved).get(seat)
+  shown.outcome?.is_winner == standing?.is_winner
+    and shown.outcome?.points == standing?.score.total
+    and shown.outcome?.right_guesses == standing?.score.right_guesses
 }

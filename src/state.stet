@@ -7,7 +7,7 @@ import server/store
 import ./game { Game }
 import ./invariants
 import ./rules
-import ./secrets { Deal, Guesses }
+import ./secrets { Deal, Guesses, Hand }
 
 // A form shows the message that follows each `where`.
 pub type UserName = Text
@@ -61,6 +61,17 @@ pub fn State.lock_guesses(
 ) {
   @guesses.insert((code, seat), Private(code, rulers))
   @save_game(code, Game { ..saved, locked: saved.locked + [seat] }, now)
+}
+
+// A seat's ruler and guesses, as they're saved. Only claims can use this.
+pub spec fn State.saved_hand(self, code: Text, seat: Int) -> Hand? {
+  reader = private_rows.read_as(code)
+  deal = try (try @deals.row(code)).read(reader)
+  ruler = try deal.rulers.get(seat)
+  match @guesses.row((code, seat)) {
+    some(stored) => Hand { ruler, guesses: (try stored.read(reader)).rulers }
+    none => Hand { ruler, guesses: [] }
+  }
 }
 
 pub const database = saved_state.Database<State>.new()
