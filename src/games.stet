@@ -36,7 +36,7 @@ export query mine(user: User, db: State) -> List<ListedGame> {
     .reversed()
 }
 
-fn listed(db: State, user: User, code: Str, saved: Game) -> ListedGame {
+pub fn listed(db: State, user: User, code: Str, saved: Game) -> ListedGame {
   claim if db.games.row(code) == saved { is_own_game(result, db, user.id) }
 
   seat = saved.seat_of(user.id) else panic("the index finds only their own games")
