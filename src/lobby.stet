@@ -15,9 +15,9 @@ export mutation create(_user: User, shore: Shore) -> After<NewGame, Text> {
   After(NewGame { code: random_code(), shore })
 }
 
-data NewGame { code: Text, shore: Shore }
+pub data NewGame { code: Text, shore: Shore }
 
-NewGame is backend.Change {
+pub NewGame is backend.Change {
   fn save(self, user: User, edit db: State, edit tx: Tx) -> Text {
     add_game(edit db, @code, Game(user.id, @shore, tx.now))
     @code
@@ -64,13 +64,17 @@ export mutation remove(user: User, edit db: State, edit tx: Tx, code: Text, play
 // The host passes the players that they saw, so that the game can't start without a friend who has
 // just left, or with a stranger who has just sat down.
 export mutation start(_user: User, code: Text, players: Seen<List<Player>>) -> After<Start, ()> {
-  first_seat = Seat(Random.below(players.value.size.clamp(1, max_players)))
-  After(Start { code, players, first_seat, deal: secrets.shuffled_deal() })
+  After(draw_lots(code, players))
 }
 
-data Start { code: Text, players: Seen<List<Player>>, first_seat: Seat, deal: Deal }
+fn draw_lots(code: Str, players: Seen<List<Player>>) -> Start {
+  first_seat = Seat(Random.below(players.value.size.clamp(1, max_players)))
+  Start { code, players, first_seat, deal: secrets.shuffled_deal() }
+}
 
-Start is backend.Change {
+pub data Start { code: Text, players: Seen<List<Player>>, first_seat: Seat, deal: Deal }
+
+pub Start is backend.Change {
   fn save(self, user: User, edit db: State, edit tx: Tx) {
     saved = access.game_for(db, user, @code, :arrange)
     @players.check_unchanged(saved.players, "Someone has just joined or left. Check who's playing.")

@@ -147,3 +147,15 @@ test "removing someone who has already left doesn't start the quiet day again" {
     expect bo.send(Server.board.may_call_off(code))
   })
 }
+
+// Everyone sees who goes first, and the proofs take that and the deal as they're drawn.
+test "who goes first says nothing about the deal" {
+  players = Seen.of(Bot.all.map(bot => Player.computer(bot)) + [Player.person("ann")])
+  var counts = Map<(Int, List<Int>), Int>()
+  for _ in 0..9_600 {
+    drawn = draw_lots("CODE", players)
+    counts.get_or_insert((drawn.first_seat, drawn.deal.rulers.map(it => it.stride)), 0) += 1
+  }
+
+  expect counts.size == 4 * 24 and counts.all((_, count) => 40 <= count <= 160)
+}

@@ -13,9 +13,12 @@ import server/http
 import server/private_rows
 import server/saved_state
 import ./access
+import ./board
 import ./computer_players
 import ./routes
-import ./secrecy  // so that its claims are proved
+import ./secrecy            // so that its claims are proved
+import ./secrecy_of_writes  // likewise
+import ./turns
 import ./state { database }
 
 // Only these can look inside a saved secret. The invariants only say whether a change may be saved.
@@ -25,6 +28,9 @@ claim never uses private_rows.read_as except [
   computer_players.add_job,
   state.State.invariants,
 ]
+
+// Any other export that's given a player's own hand needs a proof that it doesn't pass it on.
+claim never uses access.own_hand except [board.show, turns.lock_guesses]
 
 fn main() {
   system.private_file_modes()  // so that this machine's other users can't read what it saves

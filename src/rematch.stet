@@ -10,9 +10,9 @@ export mutation play_again(_user: User, code: Text) -> After<Rematch, Text> {
   After(Rematch { code, new_code: lobby.random_code() })
 }
 
-data Rematch { code: Text, new_code: Text }
+pub data Rematch { code: Text, new_code: Text }
 
-Rematch is backend.Change {
+pub Rematch is backend.Change {
   fn save(self, user: User, edit db: State, edit tx: Tx) -> Text {
     finished = access.game_for(db, user, @code, :play_again)
     if access.open_rematch(db, user, @code) is some((next_code, next)) {
