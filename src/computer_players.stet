@@ -20,7 +20,7 @@ pub fn add_job(edit router: backend.Router) {
   )
 }
 
-fn act(edit db: State, edit tx: Tx, reader: Reader) {
+pub fn act(edit db: State, edit tx: Tx, reader: Reader) {
   code = reader.owner
   saved = db.games.get(code) else panic("a game that's due is there")
   seat = saved.waiting_computer() else panic("a game is due only while it waits for a computer")

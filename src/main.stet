@@ -16,8 +16,9 @@ import ./access
 import ./board
 import ./computer_players
 import ./routes
-import ./secrecy            // so that its claims are proved
-import ./secrecy_of_writes  // likewise
+import ./secrecy  // so that its claims are proved, as with the next two
+import ./secrecy_of_computers
+import ./secrecy_of_writes
 import ./turns
 import ./state { database }
 
@@ -26,6 +27,14 @@ claim never uses private_rows.read_as except [
   access.own_hand,
   access.revealed_hands,
   computer_players.add_job,
+  state.State.invariants,
+]
+
+// The job only hands its Reader to `act`, which is what's proved not to cheat.
+claim never uses private_rows.Private.read except [
+  access.own_hand,
+  access.revealed_hands,
+  computer_players.act,
   state.State.invariants,
 ]
 

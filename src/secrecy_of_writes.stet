@@ -111,7 +111,7 @@ pub fn saves_no_secret_in_public(
   proof_only(have_same_public_rows(first, second))
 }
 
-spec fn have_same_public_rows(first: State, second: State) -> Bool {
+pub spec fn have_same_public_rows(first: State, second: State) -> Bool {
   // A new table won't compile until it's listed here.
   State { names, games, rematches, deals: _, guesses: _ } = first
   every key: Text {
