@@ -46,7 +46,12 @@ pub fn Game.stage(self) -> Stage {
 
 pub fn Game.seats(self) -> List<Seat> { List.filled_by(@players.size, seat => Seat(seat)) }
 
-pub fn Game.is_over(self) -> Bool { @stage() is :finished | :called_off }
+pub fn Game.is_over(self) -> Bool {
+  // Both the code and its rules ask this too.
+  claim result == (@is_called_off or @stage() is :finished)
+
+  @stage() is :finished | :called_off
+}
 
 pub fn Game.seat_of(self, user_id: Str) -> Seat? {
   claim if result is some(seat) { @players.get(seat) == some(:person(user_id)) }

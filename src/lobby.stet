@@ -37,6 +37,12 @@ pub fn random_code() -> Text {
 }
 
 export mutation join(user: User, edit db: State, edit tx: Tx, code: Text) {
+  spec earlier = old db.games.row(code)
+  claim succeeds == (earlier is some(was) and may_join(was, user.id))
+  claim if succeeds {
+    earlier is some(was) and db.games.row(code)?.players == was.players + [:person(user.id)]
+  }
+
   saved = access.game_for(db, user, code, :join)
   db.save_game(code, saved.with_player(:person(user.id)), tx.now)
 }
@@ -76,6 +82,13 @@ pub data Start { code: Text, players: Seen<List<Player>>, first_seat: Seat, deal
 
 pub Start is backend.Change {
   fn save(self, user: User, edit db: State, edit tx: Tx) {
+    spec earlier = old db.games.row(@code)
+    claim succeeds == (earlier is some(was) and may_start(was, user.id, @players.value))
+    claim if succeeds {
+      db.games.row(@code)?.first_seat == @first_seat
+        and db.deals.row(@code) == Private(@code, @deal)
+    }
+
     saved = access.game_for(db, user, @code, :arrange)
     @players.check_unchanged(saved.players, "Someone has just joined or left. Check who's playing.")
     if saved.players.size < min_players { fail calls.invalid("It takes two to play.") }
@@ -85,6 +98,33 @@ pub Start is backend.Change {
 }
 
 export mutation call_off(user: User, edit db: State, edit tx: Tx, code: Text) {
+  spec earlier = old db.games.row(code)
+  claim succeeds == (earlier is some(was) and may_call_off(was, user.id, tx.now))
+  claim if succeeds { db.games.row(code)?.is_called_off == true }
+
   saved = access.game_to_call_off(db, user, code, tx.now)
   db.save_game(code, Game { ..saved, is_called_off: true }, tx.now)
 }
+
+// ## What has to be accepted
+// The saved rules would all hold on a server that refused everything.
+
+spec fn may_join(saved: Game, user_id: Text) -> Bool {
+  is_open(saved) and saved.players.size < 4 and not saved.players.has(:person(user_id))
+}
+
+spec fn may_start(saved: Game, user_id: Text, seen: List<Player>) -> Bool {
+  is_open(saved)
+    and saved.host_id == user_id
+    and saved.players.has(:person(user_id))
+    and saved.players == seen
+    and saved.players.size >= 2
+}
+
+spec fn may_call_off(saved: Game, user_id: Text, now: Moment) -> Bool {
+  not saved.is_over()
+    and saved.players.has(:person(user_id))
+    and (saved.host_id == user_id or now >= saved.changed_at + 24h)
+}
+
+spec fn is_open(saved: Game) -> Bool { saved.first_seat is none and not saved.is_called_off }

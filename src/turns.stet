@@ -4,6 +4,8 @@ import server/backend { Tx, User }
 import ../share/coast { Push }
 import ../share/rulers { Ruler }
 import ./access
+import ./game { Game }
+import ./invariants
 import ./secrets { Guesses }
 import ./state { State }
 
@@ -17,6 +19,13 @@ export mutation push(
   moves: Seen<Int>,
   push: Push,
 ) {
+  spec earlier = old db.games.row(code)
+  claim succeeds
+    == (earlier is some(was) and was.moves.size == moves.value and may_push(was, user.id, push))
+  claim if succeeds {
+    earlier is some(was) and db.games.row(code)?.moves == was.moves + [push]
+  }
+
   saved = access.game_for(db, user, code, :push)
   moves.check_unchanged(
     saved.moves.size,
@@ -34,6 +43,15 @@ export mutation lock_guesses(
   code: Text,
   rulers: List<Ruler?>,
 ) {
+  spec own_seat = old db.games.row(code)?.players.find(:person(user.id))
+  claim if invariants.is_valid(old db) {
+    succeeds == (own_seat is some(at) and may_guess(old db, code, at, rulers))
+  }
+
+  claim if succeeds and invariants.is_valid(old db) {
+    own_seat is some(at) and db.saved_hand(code, at)?.guesses == rulers
+  }
+
   saved = access.game_for(db, user, code, :guess)
   seat = saved.seat_of(user.id) else panic("only a player may guess")
   is_complete = rulers.size == saved.players.size
@@ -48,4 +66,30 @@ export mutation lock_guesses(
 
   prove every other, guess in rulers { (guess is none) == (other == seat) }
   db.lock_guesses(code, saved, seat, Guesses { rulers }, tx.now)
+}
+
+// ## What has to be accepted
+// The saved rules would all hold on a server that refused everything.
+
+spec fn may_push(saved: Game, user_id: Text, push: Push) -> Bool {
+  first_seat = saved.first_seat else return false
+  (made, size) = (saved.moves.size, saved.players.size)
+  to = saved.coast[push.point] + if push.direction is :seaward { 1 } else { -1 }
+  undoes = saved.moves.last() is some(last)
+    and last.point == push.point
+    and last.direction != push.direction
+  not saved.is_called_off
+    and made < 8 * size
+    and saved.players.find(:person(user_id)) == (first_seat + made) % size
+    and 1 <= to <= 7
+    and not undoes
+}
+
+spec fn may_guess(db: State, code: Text, seat: Int, rulers: [Ruler?]) -> Bool {
+  (some(saved), some(hand)) = (db.games.row(code), db.saved_hand(code, seat)) else return false
+  not saved.is_called_off
+    and saved.moves.size == 8 * saved.players.size
+    and not saved.locked.has(seat)
+    and rulers.size == saved.players.size
+    and every other, guess in rulers { (guess is none) == (other == seat) and guess != hand.ruler }
 }
