@@ -1,12 +1,14 @@
+import json
 import server/access_test { Customer }
 import server/request_search
-import server/scenarios
+import server/scenarios { TestClient, checkpoint }
 import ../share/rulers { Ruler }
-import ./account { joined }
+import ./account { joined, mailed_code }
 import ./lobby { gathered, start_game }
 import ./main { play }
 import ./turns { out, pushing }
 import ./rematch
+import ./reset
 
 // This fails if a user can see or change what's another's. It finds each export by itself, and
 // what's meant to be shared is listed here.
@@ -33,6 +35,7 @@ test "no request panics or breaks a rule" (seed: request_search.Seed) with scena
 fn set_up_users(name: Str) -> Customer {
   (user, signed_out) = (joined(name), joined("old-{name}"))
   expect signed_out.post("/_calls/sign_out", "").status() == 204
+  offer_reset_code(user, "old-{name}")
   friend = joined("friend-{name}")
   friend.send(Server.lobby.leave(gathered([user, friend])))
   waiting = gathered([user, friend])
@@ -55,5 +58,17 @@ fn set_up_users(name: Str) -> Customer {
   }
 
   _ = user.send(Server.rematch.play_again(code))
-  Customer { people: [user, friend], refused: [(signed_out, "/_calls/account/my_name")] }
+
+  // Whoever isn't signed in is refused everything but the ways in.
+  closed = "/_calls/* except /_calls/account/join /_calls/account/sign_in /_calls/reset/* /_calls/session /_calls/sign_out"
+  Customer { people: [user, friend], refused: [(signed_out, closed)] }
+}
+
+// The search can't read mail, and a code that has been used is no good to it. So this shows it one
+// that stays live, since the password that goes with it is too short.
+fn offer_reset_code(sender: TestClient, name: Str) {
+  since = checkpoint()
+  sender.send(Server.reset.send_link("{name}@example.com"))
+  body = json.object().text("code", mailed_code(name, since)).text("password", "a").finish()
+  expect sender.post("/_calls/reset/set_password", body).status() == 400
 }

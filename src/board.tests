@@ -7,6 +7,7 @@ import ../share/rulers { Ruler }
 import ./account { joined }
 import ./lobby { refusal }
 import ./main { play }
+import ./reset { reset_password }
 import ./turns { board_of, play_out, started }
 
 with scenarios
@@ -117,5 +118,14 @@ test "nobody can tell what a player has guessed while a guess is still open" {
       () => bo.post_call(first),
       () => bo.post_call(second),
     )
+    reset_passwords([ann, onlooker, anonymous()])
   })
+}
+
+// two_worlds can't make up a code that works, so each outsider is given one for a spare account.
+fn reset_passwords(outsiders: [TestClient]) {
+  for number, outsider in outsiders {
+    _ = joined("spare-{number}")
+    reset_password(outsider, "spare-{number}")
+  }
 }
