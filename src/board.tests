@@ -1,12 +1,12 @@
 // What's hidden until all guesses are locked, and what's shown then.
-import calls { ExportCall }
+import calls { ExportCall, Seen }
 import tasks
 import server/scenarios { TestClient, anonymous }
 import server/two_worlds
 import ../share/rulers { Ruler }
 import ./account { joined }
-import ./lobby { refusal }
-import ./main { play }
+import ./lobby { gathered, players_in, refusal }
+import ./main { play, play_with_stacked_deck }
 import ./reset { reset_password }
 import ./turns { board_of, play_out, started }
 
@@ -118,6 +118,28 @@ test "nobody can tell what a player has guessed while a guess is still open" {
       () => bo.post_call(first),
       () => bo.post_call(second),
     )
+    reset_passwords([ann, onlooker, anonymous()])
+  })
+}
+
+// The same with different deals, in which Ann's ruler stays and Bo's doesn't.
+test "nobody can tell a rival's ruler while a guess is still open" {
+  set_time_limit(5m)
+  is_played_out = each(false, true)
+  two_worlds.run(play_with_stacked_deck, worlds => {
+    (ann, bo, onlooker) = (joined("Ann"), joined("Bo"), joined("Cy"))
+    code = gathered([ann, bo])
+    start = Server.lobby.start(code, Seen.of(players_in(ann, code)))
+
+    // Bo's try at starting is refused, but it uses up the first shuffle.
+    _ = worlds.secretly(owner: bo, outsiders: [ann, onlooker, anonymous()], () => {
+      expect refusal(bo, start) == "Only the host can do that."
+      bo.post_call(Server.board.show(code))
+    })
+
+    ann.send(start)
+    expect ruler_of(ann, code) is :one
+    if is_played_out { play_out([ann, bo], code) }
     reset_passwords([ann, onlooker, anonymous()])
   })
 }

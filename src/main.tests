@@ -2,13 +2,40 @@
 import server/scenarios
 import ./account { joined }  // so that stet eval has it
 
-// Starts the server and runs a scene. Put any settings that the server needs here, as in "LIMIT=5".
+// Starts the server and runs a scene.
 pub fn play(scene: fn()) {
-  settings: [Str] = [
+  with_settings(settings => scenarios.run(main, settings: settings, scene))
+}
+
+// Put any settings that the server needs here, as in "LIMIT=5".
+fn with_settings(run: fn([Str])) {
+  run([
     "SMTP={scenarios.mail_relay_address("smtp")}",
     "MAIL_FROM=app@example.com",
     "SITE_URL=https://app.example",
-  ]
+  ])
+}
 
-  scenarios.run(main, settings: settings, scene)
+// Stacks the deck. Only the shuffle and the choice of who goes first draw numbers this small.
+locked type Dealer { has_shuffled: Bool = false }
+
+Dealer is Random {
+  forward bytes
+
+  fn below(edit self, n: Int) -> Int {
+    match n {
+      1..=3 => n - 1
+      4 => if replace(edit @has_shuffled, true) { 1 } else { 3 }
+      else => Random.below(n)
+    }
+  }
+}
+
+fn main_with_dealer() -> u8 {
+  with Random = Dealer {} { main() }
+}
+
+// This server's first shuffle gives rulers 1, 2, 3 and 4, and every later one gives 1, 4, 3 and 2.
+pub fn play_with_stacked_deck(scene: fn()) {
+  with_settings(settings => scenarios.run(main_with_dealer, settings: settings, scene))
 }
