@@ -105,6 +105,25 @@ test "calling a game off reveals nothing" {
   })
 }
 
+test "when the last guess races a call-off, the rulers come out only if the guess won" {
+  play(() => {
+    (ann, bo) = (joined("Ann"), joined("Bo"))
+    code = played_out([ann, bo])
+    ann.send(guessing(ann, code))
+    last_guess = guessing(bo, code)
+    simulate(only: [], () => {
+      answers =
+        tasks.all(() => refusal(bo, last_guess), () => refusal(ann, Server.lobby.call_off(code)))
+      shown = board_of(bo, code)
+      if shown.stage is :finished {
+        expect answers == ("", "This game is already over.") and shown.standings.size == 2
+      } else {
+        expect answers == ("This game has been called off.", "") and shown.standings.is_empty()
+      }
+    })
+  })
+}
+
 // This plays a scene twice, with different guesses, and then tries every route as each outsider.
 test "nobody can tell what a player has guessed while a guess is still open" {
   set_time_limit(5m)
