@@ -10,35 +10,60 @@ It needs no settings. Create an account with the code that `stet run` prints in 
 
 ## What's proved
 
-For every mutation and job, including any that's added later (src/rules.stet):
+For every mutation and job, including any that's added later (src/rules.stet, src/invariants.stet):
 - Only the player whose turn it is can move, and nobody undoes the previous move.
 - The coast changes only by one recorded push of one point by one step, and no move is taken back.
-- Nobody is seated by someone else, only the host starts a game, and the players don't change after that.
-- Only the host calls a game off, unless it has been quiet for a day, and a game that's over never changes.
-- A deal never changes. A player saves only their own guesses, only once, and only after the last round.
+- Nobody is seated by someone else or holds two seats, and the host keeps the first. Only the host starts a game, and the players don't change after that.
+- Only the host calls a game off, unless it has been quiet for a day. That day can't be backdated, or started again when nothing has happened. A game that's over never changes.
+- A game is dealt exactly as it starts, and the deal never changes.
+- A player saves only their own guesses, only once, and only after the last round. They name a ruler for each rival and never the guesser's own, and a seat is locked exactly when they're saved.
 
-About secrets (src/secrecy.stet, src/access.stet):
-- Until a game is finished, what the server sends for its screen is the same whatever rulers the other players hold, and whatever they've guessed. A game is finished only when every guess is locked.
-- Only three functions can unlock a saved ruler or guess. One gives a player their own, one gives everyone's for a finished game, and one is the computer players' job. That the other replies and refusals give nothing away is only tested, and only for guesses.
+That the server does what it's asked (src/turns.stet, src/lobby.stet):
+- Joining, starting, pushing, locking in guesses and calling off are refused exactly when the rules say so. Otherwise the seat, the deal, the push, the guesses or the call-off is saved as it was given.
 
-About the game (share/, src/game.stet, src/scoring.stet):
-- Each ruler's wiggle is the sum that the brief describes, and two averages compare just as their exact fractions do. Turning those comparisons and the guesses into points is only tested.
-- The winners are exactly those with the most points.
+About secrets, until a game is finished, which it is only when every guess is locked (src/secrecy*.stet):
+- No query's reply or refusal depends on another player's ruler or guesses, and nor does that of any mutation of a game.
+- What those mutations save for everyone to see depends on no ruler or guess, not even the sender's own. None of them saves one secret in the place of another.
+- A computer player's pushes and guesses don't depend on any other seat's ruler or guesses.
+- The hand that a player is given is the one that's saved for their seat.
+- Only four functions can unlock a saved ruler or guess (src/main.stet). One gives a player their own, one gives everyone's for a finished game, one is the computer players' job, and one tests the rows before they're saved.
+
+About the scores (share/rulers.stet, src/scoring.stet, src/board.stet, src/games.stet):
+- Each ruler's wiggle is the sum that the brief describes, and two averages compare just as their exact fractions do.
+- A player gets 2 points for each rival with a lower average, 1 for each with the same, and 3 for each right guess. A higher average always earns more than a lower one, and the winners are exactly those with the most points.
+- The scores that the server sends, for a game's screen and for a person's list of games, come from the game's last coast, the rulers that were dealt and the guesses that were locked.
+
+About the game (share/, src/game.stet):
 - The turn comes to each player once in a round, and some push is always allowed. A push that stays on the chart is refused for undoing only if it would put the coast back as it was.
-- No two seats are dealt the same ruler, and no starting shore gives one ruler a higher average than another.
+- No starting shore gives one ruler a higher average than another.
 
-Each deal is checked for repeats as it's made, and the proofs take Stet's store on trust.
+### Where the proofs stop
+
+- They end at what the server's functions return. They take Stet's store, its sign-in and the machine's clock on trust, and say nothing about the page, how long a reply takes, or a call that panics.
+- The proofs about secrets name today's queries and the mutations of a game, so a new one has to be added to them. The mutations for accounts and passwords aren't among them.
+- They take the deal and the first player as they're drawn. A player's moves, and a computer player's, do hint at their own ruler, which is the game.
+- The rules take any change that has no signed-in user to be a computer player's.
+
+## What's checked as it runs
+
+- Each deal is checked to hold all four rulers, from which it's proved that no two seats share one. Each game is checked to have one to four players, and at most eight moves for each.
+- Each game in a person's list is checked to have a seat of theirs.
+- The saved rules are also checked at every change. Rows that another build saved are checked against src/invariants.stet as the server starts, and it won't start if one fails.
 
 ## What's only tested
 
-Everything on the page, whose figures and drawing are read back and compared with answers worked out by hand. That the server accepts what it should, and says why when it doesn't. That the deal is fair, and that computer players play sensibly. Races, lost replies, screens that are behind, crashes and restarts.
+- Everything on the page, whose figures and drawing are read back and compared with answers worked out by hand, and the rest of what a query sends, such as whose turn it is and which actions are offered.
+- That creating, leaving, removing, adding a computer player and playing again are accepted when they should be, and that a refusal says why.
+- That a visitor is refused everything but the ways to sign in, that no route of any kind gives away a ruler or a guess, and that no request panics. These tests find each route by themselves, so they cover a new one too.
+- That the deal is fair and has nothing to do with who goes first, and that computer players play sensibly.
+- Races, in a few orders each. Lost replies, screens that are behind, crashes and restarts.
 
 Nothing stops players from showing each other their rulers, or one person from sitting down with two accounts. Games are never deleted, and there's no limit on how many someone can create.
 
 ## Where things are
 
 - share/ has what both sides use: the coast, the rulers and the shores.
-- src/ is the server. Start with game.stet, then access.stet for who may see and do what, and rules.stet. The page's tests are src/*_page.tests and src/games.tests.
+- src/ is the server. Start with game.stet, then access.stet for who may see and do what, and rules.stet and invariants.stet for what may be saved. The page's tests are src/*_page.tests and src/games.tests.
 - site/src/ is the page, and game_screen.stet is its center.
 
 The page uses Stet's look, data_table, dialog, toasts, avatar, icons and relative_time. It leaves out tabs, since all four rulers show at once, and shortcuts, since the points are radio buttons and already take the arrow keys.

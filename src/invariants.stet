@@ -7,6 +7,7 @@ import ../share/rulers { Ruler }
 import ./game { Game, Player }
 import ./state { State }
 
+// These three are inline so that a proof can see what they've tested.
 pub inline fn for_seats(before: State, after: State, edit checks: saved_state.Checks) {
   host_sits = after.games.all_new_values(before.games, saved => saved, host_has_first_seat)
   checks.guard_rule("the host keeps the first seat", host_sits)
@@ -41,6 +42,7 @@ pub inline fn for_guesses(before: State, after: State, edit checks: saved_state.
   checks.guard_rule("a seat is locked exactly when its guesses are saved", locked)
 }
 
+// All of the above, for every row at once. state.stet proves that every change keeps this true.
 pub spec fn is_valid(db: State) -> Bool {
   every code: Text {
     is_dealt_if_started(db, code)

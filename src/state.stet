@@ -109,6 +109,8 @@ pub State is saved_state.Stored {
     invariants.for_seats(before, after, edit checks)
     invariants.for_deals(before, after, edit checks)
     invariants.for_guesses(before, after, edit checks)
+
+    // Those tests are enough, so a server never starts on rows that aren't valid.
     proved require if invariants.is_valid(before) and checks.have_passed() {
       invariants.is_valid(after)
     }
