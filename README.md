@@ -40,7 +40,7 @@ About the game (share/, src/game.stet):
 ### Where the proofs stop
 
 - They end at what the server's functions return. They take Stet's store, its sign-in and the machine's clock on trust, and say nothing about the page, how long a reply takes, or a call that panics.
-- The proofs about secrets name today's queries and the mutations of a game, so a new one has to be added to them. The mutations for accounts and passwords aren't among them.
+- The proofs about secrets name today's queries and the mutations of a game, so a new one has to be added to them, since even a locked row can be compared with `==`. The mutations for accounts and passwords aren't among them.
 - They take the deal and the first player as they're drawn. A player's moves, and a computer player's, do hint at their own ruler, which is the game.
 - The rules take any change that has no signed-in user to be a computer player's.
 
@@ -54,7 +54,7 @@ About the game (share/, src/game.stet):
 
 - Everything on the page, whose figures and drawing are read back and compared with answers worked out by hand, and the rest of what a query sends, such as whose turn it is and which actions are offered.
 - That creating, leaving, removing, adding a computer player and playing again are accepted when they should be, and that a refusal says why.
-- That a visitor is refused everything but the ways to sign in, that no route of any kind gives away a ruler or a guess, and that no request panics. These tests find each route by themselves, so they cover a new one too.
+- That a visitor is refused everything but the ways to sign in, that no query or mutation, for accounts too, gives away a ruler or a guess, and that no request panics. These tests find each route by themselves, so they cover a new one too.
 - That the deal is fair and has nothing to do with who goes first, and that computer players play sensibly.
 - Races, in a few orders each. Lost replies, screens that are behind, crashes and restarts.
 
