@@ -1,7 +1,7 @@
 import calls { ExportCall }
 import tasks
 import server/scenarios { TestClient, anonymous, wait }
-import ./account { joined }
+import ./account { joined, people_called }
 import ./board
 import ./main { play }
 import ./games
@@ -57,6 +57,31 @@ test "players who share a name can be told apart" {
     host.send(Server.lobby.add_computer(code))
     expect names_in(host, code) == ["Gull", "Gull (2)"]
   })
+}
+
+fn expect_names(typed: [Str], shown: List<Text>) {
+  play(() => {
+    people = people_called(typed)
+    expect names_in(people[0], gathered(people)) == shown
+  })
+}
+
+test "names that differ only in spaces, case or invisible characters are numbered" {
+  expect_names(
+    ["Sam Li", "Sam  Li ", "sam li", "Sam\u{ad} Li"],
+    ["Sam Li", "Sam Li (2)", "sam li (3)", "Sam\u{ad} Li (4)"],
+  )
+}
+
+test "a name that already has a number isn't given to someone else too" {
+  expect_names(["Sam (2)", "Sam", "Sam", "Sam (3)"], ["Sam (2)", "Sam", "Sam (3)", "Sam (3) (2)"])
+}
+
+test "no name passes for the viewer, shows as nothing or reads backward" {
+  expect_names(
+    ["You", "yours", "\u{200e}", "\u{202e}maS"],
+    ["You (2)", "yours (2)", "Someone", "maS"],
+  )
 }
 
 test "only the host arranges a game, and the host stays in it" {

@@ -1,7 +1,7 @@
 import tasks
 import test_tabs
 import server/scenarios { TestClient, becomes_true, wait }
-import ./account { joined }
+import ./account { joined, people_called }
 import ./board { guessing }
 import ./computer_players { against_computers, push_when_due }
 import ./main { play }
@@ -28,6 +28,15 @@ test "one player asks for another game, and the other is invited to it" with tes
     wait(1s)
     anns.click("Play again")
     expect anns.address() == bos.address() and anns.is_visible("Waiting for Bo to start.")
+  })
+}
+
+test "whoever asks for another game is named as they were in the last one" {
+  play(() => {
+    sams = people_called(["Sam", "Sam"])
+    code = finished(sams)
+    _ = sams[1].send(Server.rematch.play_again(code))
+    expect board_of(sams[0], code).rematch_host == "Sam (2)"
   })
 }
 
