@@ -7,6 +7,7 @@ import ../share/shores { Shore }
 import ./access { Action }
 import ./account
 import ./game { Game, Player, Stage }
+import ./names
 import ./scoring { Standing }
 import ./secrets { Hand }
 import ./state { Names, State }
@@ -32,6 +33,7 @@ pub data Board {
 export query show(user: User, db: State, code: Text) -> Board {
   claim succeeds == db.games.has(code)
   claim if succeeds { are_right_standings(result.standings, db, code) }
+  claim if succeeds { names.are_told_apart(result.seats.map(it => it.name)) }
 
   saved = access.game_to_watch(db, code)
   Board {
