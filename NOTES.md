@@ -48,6 +48,6 @@ Scores:
 - A move from a screen that's behind is refused, even if it would be legal now.
 - The host may fill seats with computer players. Each waits a second and a half before it acts, and sometimes bluffs.
 - After a finished game, the first player to press Play again hosts the next, on the same shore and with the same computer players. The others join it by pressing that too.
-- Players who share a name are numbered, as in "Sam (2)".
+- Players whose names look alike are numbered, as in "Sam (2)". Case, spacing and invisible characters don't make a name different, but accents and another alphabet's letters do. Anyone called "You" or "Yours" is numbered too, and an invisible name shows as "Someone".
 - A game that's called off counts in nobody's record, and isn't listed at all if it never started.
 - The host can't leave a game, but can call it off. Someone who was removed can sit down again if they still have the link.

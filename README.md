@@ -36,6 +36,7 @@ About the scores (share/rulers.stet, src/scoring.stet, src/board.stet, src/games
 About the game (share/, src/game.stet):
 - The turn comes to each player once in a round, and some push is always allowed. A push that stays on the chart is refused for undoing only if it would put the coast back as it was.
 - No starting shore gives one ruler a higher average than another.
+- No two seats on a game's screen are sent with names that look alike, and none with one that looks like "You" or "Yours" (src/names.stet). Which names look alike is only tested.
 
 ### Where the proofs stop
 

@@ -36,11 +36,12 @@ export query show(user: User, db: State, code: Text) -> Board {
   claim if succeeds { names.are_told_apart(result.seats.map(it => it.name)) }
 
   saved = access.game_to_watch(db, code)
+  seat_names = names_in(saved, db.names)
   Board {
     code,
     stage: saved.stage(),
     shore: saved.shore,
-    seats: sitters(db.names, saved),
+    seats: sitters(saved, seat_names),
     coast: saved.coast,
     moves: saved.history(),
     round: saved.round(),
@@ -49,8 +50,9 @@ export query show(user: User, db: State, code: Text) -> Board {
     my_hand: access.own_hand(db, user, code),
     standings: standings(db, code, saved),
     actions: access.allowed_actions(saved, user),
-    rematch_host: access.open_rematch(db, user, code)
-      .map(((_, next)) => account.name_of(db.names, next.host_id)),
+    rematch_host: access.open_rematch(db, user, code).map(((_, next)) => {
+      seat_names[saved.seat_of(next.host_id) else panic("only a player hosts the next game")]
+    }),
   }
 }
 
@@ -79,25 +81,19 @@ pub spec fn are_right_standings(shown: [Standing], db: State, code: Text) -> Boo
   }
 }
 
-fn sitters(names: Names, saved: Game) -> List<Sitter> {
+fn sitters(saved: Game, seat_names: [Text]) -> List<Sitter> {
   saved.seats().map(seat => Sitter {
     player: saved.players[seat],
-    name: name_at(names, saved, seat),
+    name: seat_names[seat],
     is_host: saved.players[seat] == :person(saved.host_id),
     has_locked: saved.locked.has(seat),
   })
 }
 
-// Players who share a name are numbered, so that a guess can't be made about the wrong one.
-pub fn name_at(names: Names, saved: Game, seat: Seat) -> Text {
-  name = name_of(names, saved.players[seat])
-  namesakes = saved.players[..seat].count(earlier => name_of(names, earlier) == name)
-  if namesakes == 0 { name } else { "{name} ({namesakes + 1})" }
-}
-
-fn name_of(names: Names, player: Player) -> Text {
-  match player {
-    :person(id) => account.name_of(names, id)
-    :computer(bot) => bot.title
-  }
+// What the player in each seat is called.
+pub fn names_in(saved: Game, user_names: Names) -> List<Text> {
+  names.told_apart(saved.players.map(player => match player {
+    :person(id) => account.name_of(user_names, id)
+    :computer(bot) => Text(bot.title)
+  }))
 }

@@ -41,13 +41,14 @@ pub fn listed(db: State, user: User, code: Str, saved: Game) -> ListedGame {
 
   seat = saved.seat_of(user.id) else panic("the index finds only their own games")
   rivals = saved.seats().filter(other => other != seat)
+  seat_names = board.names_in(saved, db.names)
   ListedGame {
     code,
     shore: saved.shore,
     coast: saved.coast,
     stage: saved.stage(),
     round: saved.round(),
-    rivals: rivals.map(rival => board.name_at(db.names, saved, rival)),
+    rivals: rivals.map(rival => seat_names[rival]),
     waits_for_me: saved.waits_for(seat),
     outcome: board.standings(db, code, saved).get(seat).map(standing => outcome_of(standing)),
     changed_at: saved.changed_at,

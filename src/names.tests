@@ -36,3 +36,15 @@ test "two names have the same look only if one is the other in disguise" (
 ) {
   expect (look(disguised(samples[first], disguises)) == look(samples[second])) == (first == second)
 }
+
+test "a name is shown as it was typed, unless it looks like an earlier one" {
+  typed: List<Text> = ["Zoë Li", "Zoe Li", "می\u{200c}نا", "👩\u{200d}🚀"]
+  expect told_apart(typed) == typed
+}
+
+test "any text can be a name, and a later seat never renames an earlier one" (
+  typed: List<Text>,
+  last: Text,
+) {
+  expect told_apart(typed + [last])[..typed.size] == told_apart(typed)
+}
