@@ -1,7 +1,7 @@
 // Shaping the coast through the page. Every figure here was worked out by hand.
 import test_tabs { BrowserTab, css, open_tab }
 import server/scenarios { TestClient, becomes_true, wait }
-import ./account { joined }
+import ./account { joined, people_called }
 import ./board { guessing, ruler_of }
 import ./main { play }
 import ./turns { back, board_of, out, play_out, started, take_turn }
@@ -149,6 +149,16 @@ test "the clues credit each push to its player, and the log has the newest first
     expect tab.texts(css(".who:has(.doing) .name")) == [first]
     expect tab.texts(css(".move"))[..2] == ["{second} pushed E out", "{first} pushed B out"]
     expect tab.texts(css(".moves .gain b"))[..8].join(" ") == "−2 −2 0 −2 +2 0 0 0"
+  })
+}
+
+test "the clues show the whole of two names that begin alike" {
+  play(() => {
+    (code, _) = started(people_called(["Christopher Lee", "Christopher Lim"]))
+    tab = open_game(joined("Cy"), code)
+    for row in 1..=2 {
+      expect not tab.overflows_horizontally(css(".players li:nth-of-type({row}) .name"))
+    }
   })
 }
 
