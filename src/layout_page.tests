@@ -1,0 +1,49 @@
+// How the screens fit, which takes a real browser.
+import test_tabs { BrowserTab, css }
+import server/scenarios { becomes_true }
+import ./account { people_called }
+import ./board { guessing }
+import ./lobby { gathered, start_game }
+import ./main { play }
+import ./rematch
+import ./turns { play_out }
+
+with scenarios, test_tabs
+
+// Nothing in `main` may hide what's too wide for it, or push the page wider.
+fn expect_to_fit(tab: BrowserTab, heading: Str) {
+  expect becomes_true(5s, () => tab.has_text(css("main"), heading))
+  for width in [360, 1280] {
+    tab.resize(width, 800)
+    for part in [
+      "html",
+      "main",
+      "main :is(h1, p, .card, .name, .caption, .holder, td, :has(> table))",
+    ] {
+      expect not tab.overflows_horizontally(css(part))
+    }
+  }
+}
+
+test "the widest names are shown whole at every stage of a game, on a phone and a desktop" {
+  set_time_limit(3m)
+  widest = "W".repeat(30)
+  play(() => {
+    people = people_called([widest, widest, widest, widest])
+    code = gathered(people)
+    (tab, home) = (people[1].open_tab("/games/{code}"), people[1].open_tab("/"))
+    expect_to_fit(tab, "Waiting for")
+    expect_to_fit(home, "Not started")
+
+    start_game(people[0], code)
+    expect_to_fit(tab, "Round 1 of 8")
+    play_out(people, code)
+    expect_to_fit(tab, "Whose ruler is which?")
+    people[1].send(guessing(people[1], code))
+    expect_to_fit(tab, "You guessed that")
+
+    for seat in [0, 2, 3] { people[seat].send(guessing(people[seat], code)) }
+    _ = people[0].send(Server.rematch.play_again(code))
+    expect_to_fit(tab, "wants to play again.")
+  })
+}
