@@ -23,6 +23,9 @@
 .ruler-3 { --ruler: light-dark(#6d3fb5, #c5a6ff) }
 .ruler-4 { --ruler: light-dark(#0a6b53, #62dcb6) }
 
+/* A name may be one long word, and it's what tells two rivals apart, so it wraps and is never cut off. */
+main :is(h1, p, .name) { overflow-wrap: anywhere }
+
 .brand { font-family: var(--font-heading); white-space: nowrap }
 
 /* A game has its chart in one column, and its cards in another. */

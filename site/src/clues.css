@@ -6,7 +6,6 @@ ul, ol { display: grid; gap: 0.35rem; margin: 0.5rem 0 0; padding: 0; list-style
 li { display: grid; grid-template-columns: minmax(0, 1fr) auto; gap: 0.5rem; align-items: center; margin: 0 }
 .players li { grid-template-columns: auto minmax(0, 1fr) auto }
 .who { display: grid; line-height: 1.15 }
-.name { overflow: hidden; text-overflow: ellipsis; white-space: nowrap }
 small { color: var(--muted-foreground) }
 .doing { color: var(--primary-text); font-weight: 600 }
 

@@ -64,7 +64,7 @@ pub view ScoreTable(shown: Board) {
 view PlayerName(shown: Board, seat: Seat) {
   <span class="player">
     <Avatar name={shown.seats[seat].name}/>
-    <strong>{wording.subject(shown, seat)}</strong>
+    <strong class="name">{wording.subject(shown, seat)}</strong>
     if shown.standings[seat].is_winner {
       <span class="badge warning"><Icon name={icons.trophy}/>"Winner"</span>
     }
@@ -81,7 +81,7 @@ view GuessList(shown: Board, seat: Seat) {
         <span class="sr-only">
           if is_right { "Right: " } else { "Wrong: " }
         </span>
-        "{wording.subject(shown, Seat(rival))}: R{ruler.stride}"
+        <span class="name">"{wording.subject(shown, Seat(rival))}: R{ruler.stride}"</span>
       </span>
     }
   </span>

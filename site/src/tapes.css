@@ -22,14 +22,13 @@ sup { vertical-align: 0.35em }
 sub { vertical-align: -0.1em }
 
 .holder {
-  overflow: hidden;
   padding: 0 0.55rem;
   border-radius: 1rem;
   background: var(--ruler);
   color: var(--card);
   font-size: 0.8rem;
   font-weight: 600;
-  text-overflow: ellipsis;
+  white-space: normal;
 }
 
 .gaps { display: flex; gap: 2px; padding: 0 2px; background: var(--ruler); border-radius: 3px; overflow: hidden }

@@ -14,7 +14,7 @@ pub view Tapes(shape: Coast, laid: Ruler?, holders: Map<Ruler, Text>, on.lay: Ru
         <span class="caption">
           <strong>{ruler.title()}</strong>
           <span class="muted wide-only">{ruler.checks}</span>
-          if holders.get(ruler) is some(holder) { <span class="holder">{holder}</span> }
+          if holders.get(ruler) is some(holder) { <span class="holder name">{holder}</span> }
           <span class="sum">
             <span class="muted">"wiggle {ruler.wiggle(shape)} ÷ {ruler.gaps} = "</span>
             <Average twelfths={ruler.average_twelfths(shape)}/>
