@@ -6,6 +6,7 @@ import ./account { joined }
 import ./board { ruler_of }
 import ./main { play }
 import ./play_page { markers, name_of, open_game }
+import ./rematch { finished }
 import ./turns { back, out, play_out, started, take_turn }
 
 with scenarios, test_tabs
@@ -59,6 +60,19 @@ test "the last guess brings everyone the scores, with the winner first" {
     expect loser.texts(css("tbody tr:nth-of-type(2) .guess")).sorted()
       == ["Right: {names[1]}: R2", "Wrong: {names[0]}: R2", "Wrong: You: R2"].sorted()
     expect loser.texts(css(".holder")) == [names[0], names[1], "Yours", names[3]]
+  })
+}
+
+// A narrow screen has a card for each player, on which a figure's label is drawn in its padding.
+test "at every width, a score is under its heading or has room for its label" {
+  set_time_limit(3m)
+  play(() => {
+    tab = open_game(joined("Cy"), finished([joined("Ann"), joined("Bo")]))
+    for width in 320..=1280 by 32 {
+      tab.resize(width, 900)
+      (name, total) = (tab.bounding_boxes(css(".player"))[0], tab.bounding_boxes(css(".total"))[0])
+      expect total.x - name.x > 80.0
+    }
   })
 }
 
