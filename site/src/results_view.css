@@ -5,8 +5,8 @@
 .replay input { width: 100% }
 .replay p { grid-column: 1 / -1; overflow-wrap: anywhere }
 
-/* This lets all of the table's columns fit on a tablet. */
-@media (min-width: 40rem) and (max-width: 68rem) {
+/* This lets all of the table's columns fit on a tablet. Any narrower, and its rows are cards, whose padding holds their labels. */
+@media (48rem < width <= 68rem) {
   .scores :global(th), .scores :global(td) { padding-inline: 0.35rem !important }
   .scores :global(th *) { white-space: normal }
 }
