@@ -27,6 +27,7 @@
 main :is(h1, p, .name) { overflow-wrap: anywhere }
 
 .brand { font-family: var(--font-heading); white-space: nowrap }
+.own-name { max-width: 9rem; overflow: hidden; text-overflow: ellipsis }
 
 /* A game has its chart in one column, and its cards in another. */
 .play { display: grid; grid-template-columns: minmax(0, 1fr) 22.5rem; gap: 0.75rem 1.25rem; align-items: start }

@@ -13,7 +13,7 @@ with scenarios, test_tabs
 // Nothing in `main` may hide what's too wide for it, or push the page wider.
 fn expect_to_fit(tab: BrowserTab, heading: Str) {
   expect becomes_true(5s, () => tab.has_text(css("main"), heading))
-  for width in [360, 1280] {
+  for width in [360, 800, 1280] {
     tab.resize(width, 800)
     for part in [
       "html",
@@ -25,7 +25,7 @@ fn expect_to_fit(tab: BrowserTab, heading: Str) {
   }
 }
 
-test "the widest names are shown whole at every stage of a game, on a phone and a desktop" {
+test "the widest names are shown whole at every stage of a game, on any screen" {
   set_time_limit(3m)
   widest = "W".repeat(30)
   play(() => {

@@ -43,7 +43,7 @@ pub view Shell(children: view()) in Layout {
       </nav>
       <a class="button ghost" href="/account" aria-label="Your account">
         <Avatar name={@name}/>
-        <span class="wide-only">{@name}</span>
+        <span class="own-name wide-only">{@name}</span>
       </a>
     </header>
     children()

@@ -1,5 +1,5 @@
 .player, .guesses { white-space: normal }
-.player { display: inline-flex; align-items: center; gap: 0.5rem }
+.player { display: inline-flex; flex-wrap: wrap; align-items: center; gap: 0.15rem 0.5rem }
 .badge { flex: none }
 .held { color: var(--ruler); font-weight: 650; white-space: nowrap }
 .total { font-size: 1.25rem }
