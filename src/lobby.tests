@@ -173,6 +173,34 @@ test "removing someone who has already left doesn't start the quiet day again" {
   })
 }
 
+pub const hosted_too_many = "You've hosted 200 games today, which is the limit. Try again tomorrow."
+
+test "someone can host 200 games a day, and calling them off makes no room for more" {
+  play(() => {
+    (ann, bo) = (joined("Ann"), joined("Bo"))
+    for _ in 0..199 { ann.send(Server.lobby.call_off(gathered([ann]))) }
+    last = gathered([ann, bo])
+    expect ann.send(Server.lobby.create(:the_teeth)) fails e and e.message == hosted_too_many
+
+    // She can still play, and so can everyone else.
+    start_game(ann, last)
+    _ = gathered([bo, ann])
+    wait(24h)
+    _ = gathered([ann])
+  })
+}
+
+test "of several games that are created at once, only those within the limit are" {
+  play(() => {
+    ann = joined("Ann")
+    for _ in 0..198 { _ = gathered([ann]) }
+    simulate(only: [], () => {
+      statuses = tasks.map_index(4, _ => ann.post_call(Server.lobby.create(:the_teeth)).status())
+      expect statuses.sorted() == [200, 200, 403, 403]
+    })
+  })
+}
+
 // Everyone sees who goes first, and the proofs take that and the deal as they're drawn.
 test "who goes first says nothing about the deal" {
   players = Seen.of(Bot.all.map(bot => Player.computer(bot)) + [Player.person("ann")])

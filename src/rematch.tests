@@ -4,6 +4,7 @@ import server/scenarios { TestClient, becomes_true, wait }
 import ./account { joined, people_called }
 import ./board { guessing }
 import ./computer_players { against_computers, push_when_due }
+import ./lobby { gathered, hosted_too_many }
 import ./main { play }
 import ./play_page { open_game }
 import ./turns { board_of, play_out, started }
@@ -65,6 +66,17 @@ test "only a finished game's players are offered another, and a new one if that'
 
     ann.send(Server.lobby.call_off(next))
     expect bo.send(Server.rematch.play_again(code)) != next
+  })
+}
+
+test "someone who can't host another game today can still join a friend's" {
+  play(() => {
+    (ann, bo) = (joined("Ann"), joined("Bo"))
+    code = finished([ann, bo])
+    for _ in 1..200 { _ = gathered([ann]) }
+    expect ann.send(Server.rematch.play_again(code)) fails e and e.message == hosted_too_many
+    next = bo.send(Server.rematch.play_again(code))
+    expect ann.send(Server.rematch.play_again(code)) == next
   })
 }
 
