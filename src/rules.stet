@@ -16,6 +16,14 @@ pub fn for_gathering(before: State, after: State, edit tx: saved_state.Tx) {
     tx.keeps_rule("a game begins with nobody but its host, and keeps its host and shore", has_host)
   proved require kept_has_host
 
+  // Games are never deleted, and every other row is a game's or an account's.
+  within_limit = after.games.all_changes(before.games, (_, was, _) => {
+    was is not none or after.hosted_today(tx.user_id, tx.now) <= 200
+  })
+
+  kept_within_limit = tx.keeps_rule("nobody creates over 200 games in a day", within_limit)
+  proved require kept_within_limit
+
   by_consent =
     all_edits(before, after, (a, b) => game_rules.seats_change_by_consent(a, b, tx.user_id))
   kept_by_consent = tx.keeps_rule("seats change only before the start, and by consent", by_consent)

@@ -1,5 +1,6 @@
 // What the server saves, and the rules that it follows. Rows are held in memory, and each change is
 // synced to a log on disk before the reply is sent.
+import time
 import server/members
 import server/private_rows { Private }
 import server/saved_state
@@ -19,7 +20,11 @@ pub type Names = store.Table<Text, UserName>
 // A computer player waits this long, so that people can follow each move.
 const thinking_time = 1.5s
 
-pub data GameIndexes { player: store.Index<Text>, computer_is_due: store.Due }
+pub data GameIndexes {
+  player: store.Index<Text>,
+  host_and_day: store.Index<(Text, time.Date)>,
+  computer_is_due: store.Due,
+}
 
 pub GameIndexes is store.Indexes<Text, Game> {
   fn add_keys(edit self, _code: Text, saved: Game) {
@@ -27,6 +32,7 @@ pub GameIndexes is store.Indexes<Text, Game> {
       if player is :person(id) { @player.add(id) }
     }
 
+    @host_and_day.add((saved.host_id, time.date(saved.changed_at)))
     if saved.waiting_computer() is not none {
       @computer_is_due.add(saved.changed_at + thinking_time)
     }
@@ -49,6 +55,12 @@ pub State is store.Tables
 
 pub fn State.save_game(edit self, code: Str, changed: Game, now: Moment) {
   @games.put(code, Game { ..changed, changed_at: now })
+}
+
+// Counts the host's games in which something has happened today, in UTC. That includes every one
+// that they've created today, even if it has been called off.
+pub fn State.hosted_today(self, host_id: Str, now: Moment) -> Int {
+  @games.count_by(it => it.host_and_day, (host_id, time.date(now)))
 }
 
 pub fn State.lock_guesses(

@@ -69,6 +69,23 @@ test "a game begins with nobody but its host, and keeps its host and shore" {
   expect breaks("ann", gathering(), Game { ..gathering(), shore: :the_teeth }) == rule
 }
 
+// Returns the first rule that's broken by adding games that `host_id` hosts to Ann's one.
+fn hosting_breaks(host_id: Str, count: Int, later: Duration) -> Text? {
+  created = Game(host_id, :the_teeth, Moment.epoch() + later)
+  edit_breaks(host_id, gathering(), db => {
+    for number in 0..count { db.games.put("NEW{number}", created) }
+  }, later: later)
+}
+
+test "nobody creates over 200 games in a day" {
+  rule = "nobody creates over 200 games in a day"
+  expect hosting_breaks("ann", 199, 0s) is none
+  expect hosting_breaks("ann", 200, each(0s, 24h - 1ms)) == rule
+  expect hosting_breaks("ann", 200, 24h) is none
+  expect hosting_breaks("bo", 200, 0s) is none
+  expect hosting_breaks("bo", 201, 0s) == rule
+}
+
 test "seats change only before the start, and by consent" {
   rule = "seats change only before the start, and by consent"
   expect breaks("cy", gathering(), gathering().with_player(cy)) is none
