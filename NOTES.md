@@ -14,6 +14,7 @@ Who may see and do what:
 - A visitor who hasn't signed in sees only how to play.
 - Anyone signed in who has a game's link or code may watch it, and may take a free seat before it starts. Nobody can list other people's games.
 - Nobody is put in a game by someone else. Before the start a player may leave, and only the host may remove someone or add a computer player.
+- Nobody creates more than 200 games in a day.
 - Nobody holds two seats, and the host keeps the first.
 - Only the host starts the game, and the players don't change after that.
 - The host may call off an unfinished game. Another player may do so only after a day in which nothing has happened. That day is counted from the last real change to the game.
@@ -49,5 +50,6 @@ Scores:
 - The host may fill seats with computer players. Each waits a second and a half before it acts, and sometimes bluffs.
 - After a finished game, the first player to press Play again hosts the next, on the same shore and with the same computer players. The others join it by pressing that too.
 - Players whose names look alike are numbered, as in "Sam (2)". Case, spacing and invisible characters don't make a name different, but accents and another alphabet's letters do. Anyone called "You" or "Yours" is numbered too, and an invisible name shows as "Someone".
+- The limit of 200 goes by the day in UTC. It counts every game that someone hosts in which anything has happened that day, even one that's older or called off. At the limit they can still play, and join other people's games.
 - A game that's called off counts in nobody's record, and isn't listed at all if it never started.
 - The host can't leave a game, but can call it off. Someone who was removed can sit down again if they still have the link.

@@ -15,6 +15,7 @@ For every mutation and job, including any that's added later (src/rules.stet, sr
 - The coast changes only by one recorded push of one point by one step, and no move is taken back.
 - Nobody is seated by someone else or holds two seats, and the host keeps the first. Only the host starts a game, and the players don't change after that.
 - Only the host calls a game off, unless it has been quiet for a day. That day can't be backdated, or started again when nothing has happened. A game that's over never changes.
+- Nobody creates a game once 200 of theirs are counted for that day. Which games are counted is only tested.
 - A game is dealt exactly as it starts, and the deal never changes.
 - A player saves only their own guesses, only once, and only after the last round. They name a ruler for each rival and never the guesser's own, and a seat is locked exactly when they're saved.
 
@@ -59,7 +60,7 @@ About the game (share/, src/game.stet):
 - That the deal is fair and has nothing to do with who goes first, and that computer players play sensibly.
 - Races, in a few orders each. Lost replies, screens that are behind, crashes and restarts.
 
-Nothing stops players from showing each other their rulers, or one person from sitting down with two accounts. Games are never deleted, and there's no limit on how many someone can create.
+Nothing stops players from showing each other their rulers, or one person from sitting down with two accounts. Games are never deleted, and the limit on creating them is for each account.
 
 ## Where things are
 

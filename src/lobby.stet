@@ -24,7 +24,16 @@ pub NewGame is backend.Change {
   }
 }
 
+// Without a limit, one account could fill the store, and then nobody could move.
+const daily_limit = 200
+
 pub fn add_game(edit db: State, code: Str, created: Game) {
+  if db.hosted_today(created.host_id, created.changed_at) >= daily_limit {
+    fail calls.forbidden(
+      "You've hosted {daily_limit} games today, which is the limit. Try again tomorrow."
+    )
+  }
+
   // The code was drawn at random, so another try will get a different one.
   if db.games.has(code) { fail calls.invalid("That didn't work. Please try again.") }
   db.games.insert(code, created)
