@@ -188,6 +188,39 @@ test "a player guesses each rival's ruler, and then waits for the rest" {
   })
 }
 
+type Interruption = reload | look_at_the_rules | closed_tab
+
+test "guesses that aren't locked yet are still chosen after an interruption" {
+  (interruption, has_rival_locked) = (each(Interruption.all), each(false, true))
+  play(() => {
+    (ann, bo, cy) = (joined("Ann"), joined("Bo"), joined("Cy"))
+    (code, _) = started([ann, bo, cy])
+    play_out([ann, bo, cy], code)
+    (anns, cys) = (ruler_of(ann, code), ruler_of(cy, code))
+    var tab = open_game(bo, code)
+    tab.click("Ann holds ruler {cys.stride}")
+    tab.click("Ann holds ruler {anns.stride}")
+    if has_rival_locked { cy.send(guessing(cy, code)) }
+    match interruption {
+      :reload => tab.reload()
+      :look_at_the_rules => {
+        tab.click("How to play")
+        tab.back()
+      }
+      :closed_tab => {
+        tab.close()
+        tab = open_game(bo, code)
+      }
+    }
+
+    wait(2s)
+    expect tab.is_checked("Ann holds ruler {anns.stride}") and tab.is_disabled("Lock in guesses")
+    tab.click("Cy holds ruler {cys.stride}")
+    tab.click("Lock in guesses")
+    expect board_of(bo, code).my_hand?.guesses == [anns, none, cys]
+  })
+}
+
 test "a hidden tab's title says when it's your turn" {
   play(() => {
     (code, people) = started([joined("Ann"), joined("Bo")])
