@@ -46,6 +46,8 @@ Scores:
 - Only the very last move is protected, so an earlier one may be reversed.
 - All four measurements show throughout the game, since anyone could work them out from the chart.
 - A player may name one ruler for several rivals.
+- Guesses that are chosen but not locked are kept on that device, until the player signs out.
+- Cover hides a player's ruler and locked guesses only until they reload or leave the screen. It doesn't hide the guesses that they're choosing.
 - A move from a screen that's behind is refused, even if it would be legal now.
 - The host may fill seats with computer players. Each waits a second and a half before it acts, and sometimes bluffs.
 - After a finished game, the first player to press Play again hosts the next, on the same shore and with the same computer players. The others join it by pressing that too.

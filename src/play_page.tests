@@ -1,7 +1,7 @@
 // Shaping the coast through the page. Every figure here was worked out by hand.
 import test_tabs { BrowserTab, css, open_tab }
 import server/scenarios { TestClient, becomes_true, wait }
-import ./account { joined, people_called }
+import ./account { joined, people_called, sign_in_by_form }
 import ./board { guessing, ruler_of }
 import ./main { play }
 import ./turns { back, board_of, out, play_out, started, take_turn }
@@ -218,6 +218,38 @@ test "guesses that aren't locked yet are still chosen after an interruption" {
     tab.click("Cy holds ruler {cys.stride}")
     tab.click("Lock in guesses")
     expect board_of(bo, code).my_hand?.guesses == [anns, none, cys]
+  })
+}
+
+test "a chosen guess isn't shown in another game, or to the next person at the device" {
+  play(() => {
+    people = [joined("Ann"), joined("Bo"), joined("Cy")]
+    (first, second) = (started(people).0, started(people).0)
+    for code in [copy first, copy second] { play_out(people, code) }
+    tab = open_game(people[0], first)
+    tab.click("Cy holds ruler {ruler_of(people[2], first).stride}")
+    tab.visit("/games/{second}")
+    expect tab.is_visible("Whose ruler is which?") and tab.count(css(".rival :checked")) == 0
+
+    tab.click("Your account")
+    tab.click("Sign out")
+    sign_in_by_form(tab, "Bo", "a-password")
+    tab.visit("/games/{first}")
+    expect tab.is_visible("Whose ruler is which?") and tab.count(css(".rival :checked")) == 0
+  })
+}
+
+test "a player can guess on a device that can store nothing" {
+  play(() => {
+    (ann, bo, cy) = (joined("Ann"), joined("Bo"), joined("Cy"))
+    (code, _) = started([ann, bo, cy])
+    play_out([ann, bo, cy], code)
+    (tab, bos, cys) = (open_game(ann, code), ruler_of(bo, code), ruler_of(cy, code))
+    tab.set_storage_full(true)
+    tab.click("Bo holds ruler {bos.stride}")
+    tab.click("Cy holds ruler {cys.stride}")
+    tab.click("Lock in guesses")
+    expect board_of(ann, code).my_hand?.guesses == [none, bos, cys]
   })
 }
 

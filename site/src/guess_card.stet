@@ -1,5 +1,6 @@
 // Guessing the rivals' rulers, once the eight rounds are over.
 import icons { Icon }
+import storage
 import ../../share/points
 import ../../share/rulers { Ruler }
 import ../../src/board { Board }
@@ -8,7 +9,10 @@ import ./wording
 
 // `own_ruler` is none while it's covered, since ruling it out would give it away.
 pub view GuessForm(shown: Board, own_ruler: Ruler?) {
-  var guesses: List<Ruler?> = List.filled(shown.seats.size, none)
+  // These are the names of the chosen rulers, by seat. They stay on the device until a sign-out.
+  live chosen = storage.slot("guesses {shown.code}", Map<Int, Text>())
+  live guesses =
+    List.filled_by(shown.seats.size, seat => Ruler.from_name(try @chosen.value.get(seat)))
 
   <form class="card guessing" on.submit={await Server.turns.lock_guesses(shown.code, @guesses)}>
     <p>
@@ -25,7 +29,7 @@ pub view GuessForm(shown: Board, own_ruler: Ruler?) {
               aria-label="{rival.name} holds ruler {ruler.stride}"
               disabled={ruler == own_ruler}
               checked={@guesses[seat] == ruler}
-              on.change={@guesses[seat] = ruler}
+              on.change={@chosen.change(it => it[seat] = ruler.name)}
             />
             <span>{ruler.stride}</span>
           </label>
