@@ -1,5 +1,6 @@
 // Guessing the rivals' rulers, once the eight rounds are over.
 import icons { Icon }
+import json { Json }
 import storage
 import ../../share/points
 import ../../share/rulers { Ruler }
@@ -7,12 +8,18 @@ import ../../src/board { Board }
 import ../../src/turns
 import ./wording
 
+// A player's guesses so far, by seat. They stay on the device until a sign-out.
+data Chosen { ruler_names: Map<Int, Text> = Map() }
+
+Chosen is Json
+
 // `own_ruler` is none while it's covered, since ruling it out would give it away.
 pub view GuessForm(shown: Board, own_ruler: Ruler?) {
-  // These are the names of the chosen rulers, by seat. They stay on the device until a sign-out.
-  live chosen = storage.slot("guesses {shown.code}", Map<Int, Text>())
-  live guesses =
-    List.filled_by(shown.seats.size, seat => Ruler.from_name(try @chosen.value.get(seat)))
+  live chosen = storage.slot("guesses {shown.code}", Chosen {})
+  live guesses = List.filled_by(
+    shown.seats.size,
+    seat => Ruler.from_name(try @chosen.value.ruler_names.get(seat)),
+  )
 
   <form class="card guessing" on.submit={await Server.turns.lock_guesses(shown.code, @guesses)}>
     <p>
@@ -29,7 +36,7 @@ pub view GuessForm(shown: Board, own_ruler: Ruler?) {
               aria-label="{rival.name} holds ruler {ruler.stride}"
               disabled={ruler == own_ruler}
               checked={@guesses[seat] == ruler}
-              on.change={@chosen.change(it => it[seat] = ruler.name)}
+              on.change={@chosen.change(it => it.ruler_names[seat] = ruler.name)}
             />
             <span>{ruler.stride}</span>
           </label>
