@@ -201,6 +201,20 @@ test "of several games that are created at once, only those within the limit are
   })
 }
 
+// A copy of a process, as on a restored machine, draws the same numbers as the original at first.
+// Only its bytes come fresh from the system.
+locked type CopiedProcess {}
+
+CopiedProcess is Random {
+  forward bytes
+
+  fn below(edit self, _n: Int) -> Int { 0 }
+}
+
+test "a copy of the server doesn't give out the same codes" {
+  with Random = CopiedProcess {} { expect random_code() != random_code() }
+}
+
 // Everyone sees who goes first, and the proofs take that and the deal as they're drawn.
 test "who goes first says nothing about the deal" {
   players = Seen.of(Bot.all.map(bot => Player.computer(bot)) + [Player.person("ann")])
