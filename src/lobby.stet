@@ -1,5 +1,6 @@
 // Setting a game up, starting it, and calling it off.
 import calls { Seen }
+import clock
 import server/backend { After, Tx, User }
 import server/private_rows { Private }
 import ../share/codes
@@ -41,7 +42,10 @@ pub fn add_game(edit db: State, code: Str, created: Game) {
 
 pub fn random_code() -> Text {
   var code = ""
-  for _ in 0..codes.code_size { code.push(codes.alphabet[Random.below(codes.alphabet.size)]) }
+  for _ in 0..codes.code_size {
+    code.push(codes.alphabet[clock.random_id(codes.alphabet.size)])
+  }
+
   code
 }
 
