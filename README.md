@@ -27,7 +27,7 @@ About secrets, until a game is finished, which it is only when every guess is lo
 - What those mutations save for everyone to see depends on no ruler or guess, not even the sender's own. None of them saves one secret in the place of another.
 - A computer player's pushes and guesses don't depend on any other seat's ruler or guesses.
 - The hand that a player is given is the one that's saved for their seat.
-- Only four functions can unlock a saved ruler or guess (src/main.stet). One gives a player their own, one gives everyone's for a finished game, one is the computer players' job, and one tests the rows before they're saved.
+- Only four functions can unlock a saved ruler or guess (src/main.stet). One gives a player their own, one gives everyone's for a finished game, one is the computer players' job, and one tests the rows before they're saved. No index can read one, and only the two functions that save them can make one to compare with.
 
 About the scores (share/rulers.stet, src/scoring.stet, src/board.stet, src/games.stet):
 - Each ruler's wiggle is the sum that the brief describes, and two averages compare just as their exact fractions do.
@@ -42,7 +42,7 @@ About the game (share/, src/game.stet):
 ### Where the proofs stop
 
 - They end at what the server's functions return. They take Stet's store, its sign-in and the machine's clock on trust, and say nothing about the page, how long a reply takes, or a call that panics.
-- The proofs about secrets name today's queries and the mutations of a game, so a new one has to be added to them, since even a locked row can be compared with `==`. The mutations for accounts and passwords aren't among them.
+- The proofs about secrets name today's queries and the mutations of a game, so a new one has to be added to them, since it could call one of those functions. The mutations for accounts and passwords aren't among them.
 - They take the deal and the first player as they're drawn. A player's moves, and a computer player's, do hint at their own ruler, which is the game.
 - The rules take any change that has no signed-in user to be a computer player's.
 

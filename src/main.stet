@@ -15,6 +15,7 @@ import server/saved_state
 import ./access
 import ./board
 import ./computer_players
+import ./lobby
 import ./routes
 import ./secrecy  // so that its claims are proved, as with the next two
 import ./secrecy_of_computers
@@ -37,6 +38,12 @@ claim never uses private_rows.Private.read except [
   computer_players.act,
   state.State.invariants,
 ]
+
+// An index's keys aren't private.
+claim never uses private_rows.Private.read_for_index
+
+// A secret could also be found by making a row for each guess at it, and comparing them with `==`.
+claim never uses private_rows.Private.new except [lobby.Start.save, state.State.lock_guesses]
 
 // Any other export that's given a player's own hand needs a proof that it doesn't pass it on.
 claim never uses access.own_hand except [board.show, turns.lock_guesses]
