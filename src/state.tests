@@ -133,8 +133,7 @@ test "only the player whose turn it is can move" {
   expect breaks("ann", gathering(), forced(gathering(), out)) == rule
 
   gulls_turn = Game { ..moved, players: [ann, gull] }
-  expect breaks("", gulls_turn, forced(gulls_turn, out)) is none
-  expect breaks("ann", gulls_turn, forced(gulls_turn, out)) == rule
+  expect breaks(each("ann", ""), gulls_turn, forced(gulls_turn, out)) == rule
 }
 
 test "nobody undoes the previous move" {
@@ -156,6 +155,7 @@ test "a player saves their own guesses, once, after the last round" {
   rule = "a player saves their own guesses, once, after the last round"
   expect lock_breaks("bo", played_out()) is none
   expect lock_breaks(each("ann", "cy", ""), played_out()) == rule
+  expect lock_breaks(each("ann", ""), Game { ..played_out(), players: [ann, gull] }) == rule
   expect lock_breaks("bo", Game { ..started(), moves: List.filled(15, out) }) == rule
 
   guesses = Private("CODE", Guesses { rulers: [:one, none] })
