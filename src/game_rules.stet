@@ -76,11 +76,14 @@ pub fn locks_only_with_guesses(
   after.locked == before.locked + [seat] and may_lock(before, seat, user_id) and has_guesses(seat)
 }
 
-// A computer player's moves are made by a job, which has no user.
+// The computer players' job acts as this user, which no account's id can be. Any other job, and a
+// visitor, acts as "".
+pub const computers_id = "computer players"
+
 fn acts_for(user_id: Str, player: Player) -> Bool {
   match player {
     :person(id) => id == user_id
-    :computer(_) => user_id == ""
+    :computer(_) => user_id == computers_id
   }
 }
 

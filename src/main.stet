@@ -48,6 +48,9 @@ claim never uses private_rows.Private.new except [lobby.Start.save, state.State.
 // Any other export that's given a player's own hand needs a proof that it doesn't pass it on.
 claim never uses access.own_hand except [board.show, turns.lock_guesses]
 
+// The saved rules go by whom a change is for, and only the computer players' job may choose that.
+claim never uses saved_state.Tx.act_for except [computer_players.add_job]
+
 fn main() {
   system.private_file_modes()  // so that this machine's other users can't read what it saves
   host = settings.host("HOST") else "127.0.0.1"

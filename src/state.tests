@@ -4,6 +4,7 @@
 import ../share/coast { Push }
 import ../share/rulers { Ruler }
 import ./game { Player }
+import ./game_rules { computers_id }
 
 const ann = Player.person("ann")
 const bo = Player.person("bo")
@@ -128,11 +129,12 @@ test "the coast changes only by one recorded push at a time" {
 test "only the player whose turn it is can move" {
   rule = "only the player whose turn it is can move"
   moved = forced(started(), out)
-  expect breaks(each("bo", "cy", ""), started(), moved) == rule
+  expect breaks(each("bo", "cy", "", computers_id), started(), moved) == rule
   expect breaks("ann", moved, forced(moved, out)) == rule
   expect breaks("ann", gathering(), forced(gathering(), out)) == rule
 
   gulls_turn = Game { ..moved, players: [ann, gull] }
+  expect breaks(computers_id, gulls_turn, forced(gulls_turn, out)) is none
   expect breaks(each("ann", ""), gulls_turn, forced(gulls_turn, out)) == rule
 }
 
@@ -154,8 +156,10 @@ fn lock_breaks(
 test "a player saves their own guesses, once, after the last round" {
   rule = "a player saves their own guesses, once, after the last round"
   expect lock_breaks("bo", played_out()) is none
-  expect lock_breaks(each("ann", "cy", ""), played_out()) == rule
-  expect lock_breaks(each("ann", ""), Game { ..played_out(), players: [ann, gull] }) == rule
+  expect lock_breaks(each("ann", "cy", "", computers_id), played_out()) == rule
+  against_gull = Game { ..played_out(), players: [ann, gull] }
+  expect lock_breaks(computers_id, against_gull) is none
+  expect lock_breaks(each("ann", ""), against_gull) == rule
   expect lock_breaks("bo", Game { ..started(), moves: List.filled(15, out) }) == rule
 
   guesses = Private("CODE", Guesses { rulers: [:one, none] })
