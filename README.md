@@ -11,7 +11,7 @@ It needs no settings. Create an account with the code that `stet run` prints in 
 ## What's proved
 
 For every mutation and job, including any that's added later (src/rules.stet, src/invariants.stet):
-- Only the player whose turn it is can move, and nobody undoes the previous move.
+- Only the player whose turn it is can move, and nobody undoes the previous move. Only the computer players' job can move or guess for them.
 - The coast changes only by one recorded push of one point by one step, and no move is taken back.
 - Nobody is seated by someone else or holds two seats, and the host keeps the first. Only the host starts a game, and the players don't change after that.
 - Only the host calls a game off, unless it has been quiet for a day. That day can't be backdated, or started again when nothing has happened. A game that's over never changes.
@@ -44,7 +44,6 @@ About the game (share/, src/game.stet):
 - They end at what the server's functions return. They take Stet's store, its sign-in and the machine's clock on trust, and say nothing about the page, how long a reply takes, or a call that panics.
 - The proofs about secrets name today's queries and the mutations of a game, so a new one has to be added to them, since it could call one of those functions. The mutations for accounts and passwords aren't among them.
 - They take the deal and the first player as they're drawn. A player's moves, and a computer player's, do hint at their own ruler, which is the game.
-- The rules take any change that has no signed-in user to be a computer player's.
 
 ## What's checked as it runs
 

@@ -5,18 +5,23 @@ import server/backend { Tx }
 import server/jobs
 import server/private_rows { Reader }
 import ./access
+import ./game_rules
 import ./secrets { Guesses }
 import ./state { database, State }
 import ./tactics
 
 // The Reader is made here, so that no query can borrow a way to a computer player's ruler.
 pub fn add_job(edit router: backend.Router) {
-  router.background(
-    () => jobs.when_due(
+  database.background(
+    edit router,
+    operator => jobs.when_due(
       database,
       db => db.games.times(it => it.computer_is_due),
-      (db, tx, code) => act(edit db, edit tx, private_rows.read_as(code)),
-    )
+      (db, tx, code) => {
+        tx.act_for(operator, game_rules.computers_id)
+        act(edit db, edit tx, private_rows.read_as(code))
+      },
+    ),
   )
 }
 
