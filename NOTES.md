@@ -6,6 +6,10 @@
 - **Is the longest ruler meant to be the strongest?** One push can move ruler 4's average by 2/3, and ruler 1's by only 1/6. That follows from the spec, so it stays. A long ruler is just as easy for rivals to spoil, though, and soon runs out of sea, and a right guess is worth more than out-wiggling a rival.
 - **May two players hold the same ruler?** The spec says "a different secret ruler", so they may not, and a game has two to four players.
 - **What does "measures the coast each way" mean?** It's taken to mean once with each ruler. Every ruler starts at the first point and ends at the last, and its average is its wiggle divided by the number of gaps that it spans: 12, 6, 4 or 3.
+- **May someone call a game off to avoid losing it?** Today they may, and it counts in nobody's record. The host can do so even while the others are guessing, and any player can by sitting on their own turn for a day. The alternative is to let only those who are kept waiting call off a started game, or to count it as a loss for whoever does.
+- **Is a game's code enough to keep strangers out?** Today it's all that does. Someone whom the host removes can sit down again, and wrong codes aren't limited: with 1,000 games saved, a script that tries 50,000 codes a second finds one about every five hours. It shows the names and the coast, and any free seat, but no secret. The alternatives are to bar a removed player, to limit wrong codes, or to lengthen them.
+- **Who may have an account?** Today anyone with an email address may, and nobody can be barred. So one person can take two seats and see two rulers, and many accounts could together fill the store, since games are never deleted. The alternatives are invitations, an administrator, or deleting old games.
+- **Is 200 games a day the right limit for a host?** The spec has none, but without one a single account could fill the store in minutes, and then nobody could move.
 
 ## Rules that must always hold
 
@@ -50,7 +54,7 @@ Scores:
 - Cover hides a player's ruler and locked guesses only until they reload or leave the screen. It doesn't hide the guesses that they're choosing.
 - A move from a screen that's behind is refused, even if it would be legal now.
 - The host may fill seats with computer players. Each waits a second and a half before it acts, and sometimes bluffs.
-- After a finished game, the first player to press Play again hosts the next, on the same shore and with the same computer players. The others join it by pressing that too.
+- After a finished game, the first player to press Play again hosts the next, on the same shore and with the same computer players. The others join it by pressing that too, or watch if it's full. Once it has started or been called off, the next press hosts another.
 - Players whose names look alike are numbered, as in "Sam (2)". Case, spacing and invisible characters don't make a name different, but accents and another alphabet's letters do. Anyone called "You" or "Yours" is numbered too, and an invisible name shows as "Someone".
 - The limit of 200 goes by the day in UTC. It counts every game that someone hosts in which anything has happened that day, even one that's older or called off. At the limit they can still play, and join other people's games.
 - A game that's called off counts in nobody's record, and isn't listed at all if it never started.

@@ -37,13 +37,14 @@ About the scores (share/rulers.stet, src/scoring.stet, src/board.stet, src/games
 About the game (share/, src/game.stet):
 - The turn comes to each player once in a round, and some push is always allowed. A push that stays on the chart is refused for undoing only if it would put the coast back as it was.
 - No starting shore gives one ruler a higher average than another.
-- No two seats on a game's screen are sent with names that look alike, and none with one that looks like "You" or "Yours" (src/names.stet). Which names look alike is only tested.
+- No two seats on a game's screen are sent with names that look alike, and none with one that looks like "You" or "Yours" (src/names.stet). Which names look alike, and that each seat gets its own player's name, are only tested.
 
 ### Where the proofs stop
 
 - They end at what the server's functions return. They take Stet's store, its sign-in and the machine's clock on trust, and say nothing about the page, how long a reply takes, or a call that panics.
 - The proofs about secrets name today's queries and the mutations of a game, so a new one has to be added to them, since it could call one of those functions. The mutations for accounts and passwords aren't among them.
 - They take the deal and the first player as they're drawn. A player's moves, and a computer player's, do hint at their own ruler, which is the game.
+- The saved rules would let a new mutation reorder the guests before the start, or name any game as a finished one's rematch. None does today.
 
 ## What's checked as it runs
 
@@ -53,7 +54,7 @@ About the game (share/, src/game.stet):
 
 ## What's only tested
 
-- Everything on the page, whose figures and drawing are read back and compared with answers worked out by hand, and the rest of what a query sends, such as whose turn it is and which actions are offered.
+- Everything on the page, whose figures and drawing are read back and compared with answers worked out by hand, and whose game screens are measured with the widest names. So is the rest of what a query sends, such as whose turn it is and which actions are offered.
 - That creating, leaving, removing, adding a computer player and playing again are accepted when they should be, and that a refusal says why.
 - That a visitor is refused everything but the ways to sign in, that no query or mutation, for accounts too, gives away a ruler or a guess, and that no request panics. These tests find each route by themselves, so they cover a new one too.
 - That the deal is fair and has nothing to do with who goes first, and that computer players play sensibly.
