@@ -10,6 +10,7 @@ pub fn told_apart(typed: [Text]) -> List<Text> {
 
   var shown = List<Text>(), taken = viewers_names.map(name => look(name))
   for seat, typed_name in typed {
+    // Every name so far is taken, so one that isn't differs from them all.
     invariant shown.size == seat and are_told_apart(shown)
     invariant taken.has(look("You")) and taken.has(look("Yours"))
     invariant every earlier in shown { taken.has(look(earlier)) }
