@@ -60,7 +60,11 @@ About the game (share/, src/game.stet):
 - That the deal is fair and has nothing to do with who goes first, and that computer players play sensibly.
 - Races, in a few orders each. Lost replies, screens that are behind, crashes and restarts.
 
-Nothing stops players from showing each other their rulers, or one person from sitting down with two accounts. Games are never deleted, and the limit on creating them is for each account.
+## What it doesn't keep out
+
+A game's code keeps out someone who tries a few, but not a script that keeps trying. There are about 850 billion codes, anyone can get an account, and wrong tries aren't limited. With 1,000 games saved, 50,000 tries a second find one of them about every five hours. Whoever finds it sees what any onlooker does, such as the names, the moves and a finished game's results, and can take a free seat. They see no ruler or guess that's still secret.
+
+Nothing stops players from showing each other their rulers, or one person from sitting down with two accounts. Games are never deleted, and the limit on creating them is for each account, so many accounts could together fill the store.
 
 ## Where things are
 
