@@ -1,9 +1,9 @@
 // Covering a player's secrets up, for playing in one room.
 import test_tabs { BrowserTab, css }
-import server/scenarios { becomes_true, wait }
+import server/scenarios { TestClient, becomes_true, wait }
 import ./account { joined, sign_in_by_form }
 import ./board { guessing, ruler_of }
-import ./main { play }
+import ./main { play, play_with_stacked_deck }
 import ./play_page { open_game }
 import ./turns { play_out, started }
 
@@ -91,4 +91,100 @@ test "Cover hides a player's guesses and keeps them on a device that can store n
     expect tab.is_checked("Bo holds ruler {bos.stride}")
     expect ruler_shown(tab) == ruler_of(ann, code).title()
   })
+}
+
+type Step =
+  | cover
+  | show
+  | lay_own_ruler
+  | choose_guess
+  | lock_in
+  | reload
+  | look_at_the_rules
+  | close_and_reopen
+  | change_tabs
+
+type Steps = List<Step> where it.size <= 8
+
+// One device, with the same game open in two tabs. The player is at the first.
+data Device { name: Text, code: Text, tabs: List<BrowserTab>, own: Int, guess: Int }
+
+fn device_of(player: TestClient, name: Str, code: Str, guess: Int) -> Device {
+  tabs = List.filled_by(2, _ => player.open_tab("/games/{code}", browser: name))
+  Device { name, code, tabs, own: ruler_of(player, code).stride, guess }
+}
+
+// A step whose control isn't on the screen is skipped.
+fn Device.take_step(edit self, player: TestClient, step: Step) {
+  tab = copy @tabs[0]
+  choice = "Ann holds ruler {@guess}"
+  match step {
+    :cover => if tab.is_visible("Cover") { tab.click("Cover") }
+    :show => if tab.is_visible("Show") { tab.click("Show") }
+    :lay_own_ruler => if tab.is_visible("Cover") { tab.click(css(".tape.ruler-{@own}")) }
+    :choose_guess => if tab.is_visible(choice) { tab.click(choice) }
+    :lock_in => if tab.is_visible(choice) and tab.is_checked(choice) {
+      tab.click("Lock in guesses")
+    }
+    :reload => tab.reload()
+    :look_at_the_rules => {
+      tab.click("How to play")
+      tab.back()
+    }
+    :close_and_reopen => {
+      tab.close()
+      @tabs[0] = player.open_tab("/games/{@code}", browser: @name)
+    }
+    :change_tabs => @tabs.swap(0, 1)
+  }
+
+  wait(1s)
+}
+
+// All the words and controls in each tab, and how many things have each ruler's color or are
+// marked.
+fn Device.looks(self) -> List<(Text, List<Int>)> {
+  marks = [".ruler-1", ".ruler-2", ".ruler-3", ".ruler-4", ".checked", "path", ":checked"]
+  @tabs.map(tab => (tab.screen().replace(@code, ""), marks.map(mark => tab.count(css(mark)))))
+}
+
+// Bo does the same things in two games that differ only in his ruler and his guess.
+fn expect_cover_to_hide_everything(is_played_out: Bool, steps: [Step]) {
+  play_with_stacked_deck(() => {
+    (ann, bo) = (joined("Ann"), joined("Bo"))
+    (first, second) = (started([ann, bo]).0, started([ann, bo]).0)
+    if is_played_out {
+      for code in [copy first, copy second] { play_out([ann, bo], code) }
+    }
+
+    var phone = device_of(bo, "phone", first, 1), laptop = device_of(bo, "laptop", second, 3)
+    expect phone.own != laptop.own
+    var wants_cover = false
+    for step in steps.list() + [Step.cover] {
+      phone.take_step(bo, step)
+      laptop.take_step(bo, step)
+      if step is :cover | :show { wants_cover = step is :cover }
+      if wants_cover {
+        expect phone.looks() == laptop.looks()
+      } else {
+        expect phone.tabs.all(tab => ruler_shown(tab) == "Ruler {phone.own}")
+      }
+    }
+  })
+}
+
+test "a covered screen looks the same whatever the player holds and guesses" (
+  is_played_out: Bool,
+  steps: Steps,
+) {
+  set_time_limit(2m)
+  expect_cover_to_hide_everything(is_played_out, steps)
+}
+
+// Drawn steps seldom get as far as locking in.
+test "a covered screen looks the same at each stage of a guess, in every tab" {
+  set_time_limit(2m)
+  before: List<Step> = each([:lay_own_ruler], [:choose_guess], [:choose_guess, :lock_in])
+  after: List<Step> = [:change_tabs, :cover, :reload, :look_at_the_rules, :close_and_reopen, :show]
+  expect_cover_to_hide_everything(true, before + after)
 }
