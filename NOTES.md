@@ -26,6 +26,7 @@ Secrets:
 
 - Everyone is dealt a different ruler as the game starts, and keeps it for the whole game. So a game has two to four players.
 - Nobody learns another player's ruler or guesses until all guesses are locked. That includes the host, onlookers and computer players. A game that's called off never reveals them.
+- A covered screen gives away neither the player's ruler nor their guesses, even for a moment as a page loads.
 
 Play:
 
@@ -55,7 +56,8 @@ Scores:
 - All four measurements show throughout the game, since anyone could work them out from the chart.
 - A player may name one ruler for several rivals.
 - Guesses that are chosen but not locked are kept on that device, until the player signs out.
-- Cover hides a player's ruler and locked guesses only until they reload or leave the screen. It doesn't hide the guesses that they're choosing.
+- Cover lasts on that device, in every tab and in all of that player's games, until they press Show or sign out. On a device that can store nothing, it holds only in that tab, until a reload.
+- Under Cover, the guessing form gives way to a line that says to press Show, and what was chosen is kept. Any ruler that was laid on the chart is lifted, though the player may lay one again. A finished game's results show in full.
 - A move from a screen that's behind is refused, even if it would be legal now.
 - The host may fill seats with computer players. Each waits a second and a half before it acts, and sometimes bluffs.
 - After a finished game, the first player to press Play again hosts the next, on the same shore and with the same computer players. The others join it by pressing that too, or watch if it's full or they've been removed from it. Once it has started or been called off, the next press hosts another.

@@ -55,6 +55,7 @@ About the game (share/, src/game.stet):
 ## What's only tested
 
 - Everything on the page, whose figures and drawing are read back and compared with answers worked out by hand, and whose game screens are measured with the widest names. So is the rest of what a query sends, such as whose turn it is and which actions are offered.
+- That Cover lasts, and that a covered screen looks the same whatever the player holds and guesses. The server can't see Cover, and draws a first screen uncovered, so Stet keeps that from showing on a device that has Cover saved. That was checked only by hand, frame by frame in Chromium.
 - That creating, leaving, removing, adding a computer player and playing again are accepted when they should be, and that a refusal says why.
 - That a visitor is refused everything but the ways to sign in, that no query or mutation, for accounts too, gives away a ruler or a guess, and that no request panics. These tests find each route by themselves, so they cover a new one too.
 - That the deal is fair and has nothing to do with who goes first, and that computer players play sensibly.

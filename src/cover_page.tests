@@ -188,3 +188,15 @@ test "a covered screen looks the same at each stage of a guess, in every tab" {
   after: List<Step> = [:change_tabs, :cover, :reload, :look_at_the_rules, :close_and_reopen, :show]
   expect_cover_to_hide_everything(true, before + after)
 }
+
+// A phone freezes a tab that's in the background, and it may then hear nothing from the others.
+test "a tab that was frozen when Cover was pressed is covered as it wakes" {
+  play(() => {
+    ann = joined("Ann")
+    tab = open_game(ann, started([ann, joined("Bo")]).0)
+    tab.hide()
+    tab.store(:local, "cover", `{"is_on":true}`, is_heard: false)
+    tab.show()
+    expect is_covered(tab)
+  })
+}

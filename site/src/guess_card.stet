@@ -13,13 +13,19 @@ data Chosen { ruler_names: Map<Int, Text> = Map() }
 
 Chosen is Json
 
-// `own_ruler` is none while it's covered, since ruling it out would give it away.
+// `own_ruler` is none while it's covered. This view stays meanwhile, since on a device that can
+// store nothing, only it has what was chosen.
 pub view GuessForm(shown: Board, own_ruler: Ruler?) {
   live chosen = storage.slot("guesses {shown.code}", Chosen {})
   live guesses = List.filled_by(
     shown.seats.size,
     seat => Ruler.from_name(try @chosen.value.ruler_names.get(seat)),
   )
+
+  if own_ruler is none {
+    <div class="card guessing"><p>"Press Show to make your guesses."</p></div>
+    return
+  }
 
   <form class="card guessing" on.submit={await Server.turns.lock_guesses(shown.code, @guesses)}>
     <p>
