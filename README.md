@@ -14,7 +14,7 @@ For every mutation and job, including any that's added later (src/rules.stet, sr
 - Only the player whose turn it is can move, and nobody undoes the previous move. Only the computer players' job can move or guess for them.
 - The coast changes only by one recorded push of one point by one step, and no move is taken back.
 - Nobody is seated by someone else or holds two seats, and the host keeps the first. Only the host starts a game, and the players don't change after that.
-- Only the host calls a game off, unless it has been quiet for a day. That day can't be backdated, or started again when nothing has happened. A game that's over never changes.
+- Once a game with two or more people has started, it's only called off by a player whom it isn't waiting for, after a quiet day. Any other game is only called off by its host, or by another player after a quiet day. That day can't be backdated, or started again when nothing has happened. A game that's over never changes.
 - Nobody creates a game once 200 of theirs are counted for that day. Which games are counted is only tested.
 - A game is dealt exactly as it starts, and the deal never changes.
 - A player saves only their own guesses, only once, and only after the last round. They name a ruler for each rival and never the guesser's own, and a seat is locked exactly when they're saved.

@@ -68,7 +68,7 @@ table refusal_for_role(action: Action, role: Role, stage: Stage) -> Str? {
   :join              | :onlooker        | :gathering             => none
   :join              | :onlooker        | _                      => "This game has already started."
   _                  | :onlooker        | _                      => "You aren't playing in this game."
-  :leave             | :host            | _                      => "The host can't leave, but can call the game off."
+  :leave             | :host            | :gathering             => "The host can't leave, but can call the game off."
   :leave             | :player          | :gathering             => none
   :arrange           | :player          | _                      => "Only the host can do that."
   :arrange           | :host            | :gathering             => none
@@ -91,12 +91,20 @@ pub fn game_to_call_off(db: State, user: User, code: Str, now: Moment) -> Game {
 
 pub fn call_off_refusal(saved: Game, user: User, now: Moment) -> Str? {
   if saved.is_over() { return "This game is already over." }
-  match role_in(saved, user) {
-    :host => none
-    :player if now >= saved.stalls_at() => none
-    :player => "Only the host can call a game off, until nothing has happened in it for a day."
-    :onlooker => "You aren't playing in this game."
+  seat = saved.seat_of(user.id) else return "You aren't playing in this game."
+  (is_host, has_stalled) = (role_in(saved, user) is :host, now >= saved.stalls_at())
+  if saved.stage() is :gathering {
+    if is_host or has_stalled { return none }
+    return "Only the host can call a game off, until nothing has happened in it for a day."
   }
+
+  if is_host and not saved.has_guests() { return none }
+  if saved.waits_for(seat) {
+    return "You can't call a game off while it's waiting for you."
+  }
+
+  if has_stalled { return none }
+  "A game that has started can't be called off until nothing has happened in it for a day."
 }
 
 // ## Secrets

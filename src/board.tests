@@ -1,7 +1,7 @@
 // What's hidden until all guesses are locked, and what's shown then.
 import calls { ExportCall, Seen }
 import tasks
-import server/scenarios { TestClient, anonymous }
+import server/scenarios { TestClient, anonymous, wait }
 import server/two_worlds
 import ../share/rulers { Ruler }
 import ./account { joined }
@@ -17,7 +17,7 @@ pub fn ruler_of(player: TestClient, code: Str) -> Ruler {
 }
 
 // Returns a game whose rounds have all been played.
-fn played_out(people: [TestClient]) -> Text {
+pub fn played_out(people: [TestClient]) -> Text {
   (code, _) = started(people)
   play_out(people, code)
   code
@@ -99,7 +99,8 @@ test "calling a game off reveals nothing" {
     (ann, bo) = (joined("Ann"), joined("Bo"))
     code = played_out([ann, bo])
     bo.send(guessing(bo, code))
-    ann.send(Server.lobby.call_off(code))
+    wait(24h)
+    bo.send(Server.lobby.call_off(code))
     expect board_of(ann, code).standings.is_empty()
     expect refusal(ann, guessing(ann, code)) == "This game has been called off."
   })
@@ -110,6 +111,7 @@ test "when the last guess races a call-off, the rulers come out only if the gues
     (ann, bo) = (joined("Ann"), joined("Bo"))
     code = played_out([ann, bo])
     ann.send(guessing(ann, code))
+    wait(24h)
     last_guess = guessing(bo, code)
     simulate(only: [], () => {
       answers =

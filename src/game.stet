@@ -60,6 +60,11 @@ pub fn Game.seat_of(self, user_id: Str) -> Seat? {
   Seat.of(try @players.find(:person(user_id)))
 }
 
+// Whether any person but the host has a seat.
+pub fn Game.has_guests(self) -> Bool {
+  @players.any(player => player is :person(id) and id != @host_id)
+}
+
 // The seat that makes a move, where the game's first move is number 0.
 pub fn Game.mover(self, number: Size) -> Seat { ((@first_seat else 0) + number) % @players.size }
 
@@ -117,5 +122,5 @@ pub fn Game.without_player(self, player: Player) -> Game {
   Game { ..self, players: @players.filter(other => other != player) }
 }
 
-// From this time on, any player may call the game off, since someone seems to have left for good.
+// From this time on, whoever the game is waiting for seems to have left for good.
 pub fn Game.stalls_at(self) -> Moment { @changed_at + 24h }

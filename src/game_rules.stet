@@ -98,9 +98,35 @@ pub fn is_stamped_truly(before: Game?, after: Game, now: Moment) -> Bool {
 }
 
 pub fn is_called_off_fairly(before: Game, after: Game, user_id: Str, now: Moment) -> Bool {
-  after.is_called_off == before.is_called_off
-    or before.host_id == user_id
-    or (before.players.has(:person(user_id)) and now >= before.changed_at + 24h)
+  if before.is_called_off or not after.is_called_off { return true }
+  seat = before.players.find(:person(user_id)) else return false
+  (is_host, is_quiet) = (before.host_id == user_id, now >= before.changed_at + 24h)
+  first_seat = before.first_seat else return is_host or is_quiet
+  is_alone = before.players.all(player => player == :person(user_id) or player is :computer(_))
+  is_awaited = if before.moves.size < rounds * before.players.size {
+    seat == (first_seat + before.moves.size) % before.players.size
+  } else {
+    not before.locked.has(seat)
+  }
+
+  (is_host and is_alone) or (is_quiet and not is_awaited)
+}
+
+// Once two people are playing, someone who is losing can't wipe the game out, either at once or by
+// sitting on their own turn.
+pub proof fn only_someone_kept_waiting_calls_off(
+  before: Game,
+  after: Game,
+  user_id: Str,
+  now: Moment,
+) {
+  require before.stage() is :shaping | :guessing and after.is_called_off
+  require before.players.all_distinct(it => it)
+    and before.players.count(it => it is :person(_)) >= 2
+  require is_called_off_fairly(before, after, user_id, now)
+
+  claim now >= before.changed_at + 24h
+  claim before.seat_of(user_id) is some(seat) and not before.waits_for(seat)
 }
 
 pub fn stays_over(before: Game, after: Game) -> Bool { not before.is_over() or after == before }

@@ -51,8 +51,9 @@ test "a person's record counts finished games, and not one that was called off" 
     guess(holders[1], code, holders, [1, 0, 4, 3])
     guess(holders[2], code, holders, [2, 1, 0, 1])
     guess(holders[3], code, holders, [2, 1, 1, 0])
-    wait(1m)
-    holders[0].send(Server.lobby.call_off(started(holders).0))
+    (stalled, in_turn) = started(holders)
+    wait(24h)
+    in_turn[1].send(Server.lobby.call_off(stalled))
 
     (winner, loser) = (holders[0].open_tab("/"), holders[1].open_tab("/"))
     expect winner.texts(css(".stats dd")) == ["1", "1", "3 of 3"]

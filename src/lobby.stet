@@ -135,9 +135,15 @@ spec fn may_start(saved: Game, user_id: Text, seen: List<Player>) -> Bool {
 }
 
 spec fn may_call_off(saved: Game, user_id: Text, now: Moment) -> Bool {
-  not saved.is_over()
-    and saved.players.has(:person(user_id))
-    and (saved.host_id == user_id or now >= saved.changed_at + 24h)
+  seat = saved.seat_of(user_id) else return false
+  (is_host, is_quiet) = (saved.host_id == user_id, now >= saved.changed_at + 24h)
+  if saved.is_over() { return false }
+  if is_open(saved) { return is_host or is_quiet }
+  has_only_computer_rivals = every player in saved.players {
+    player == :person(user_id) or player is :computer(_)
+  }
+
+  (is_host and has_only_computer_rivals) or (is_quiet and not saved.waits_for(seat))
 }
 
 spec fn is_open(saved: Game) -> Bool { saved.first_seat is none and not saved.is_called_off }

@@ -120,6 +120,7 @@ test "a game starts with the two or more players that its host saw, and they the
     too_late = "This game has already started."
     expect refusal(cy, Server.lobby.join(code)) == too_late
     expect refusal(bo, Server.lobby.leave(code)) == too_late
+    expect refusal(ann, Server.lobby.leave(code)) == too_late
     expect refusal(ann, Server.lobby.remove(code, players[1])) == too_late
     expect refusal(ann, Server.lobby.start(code, Seen.of(players))) == too_late
   })
@@ -138,7 +139,7 @@ test "five people race for three seats, and exactly three get one" {
   })
 }
 
-test "the host may call a game off at any time, and a player after a quiet day" {
+test "before the start, the host may call a game off at once, and a guest after a quiet day" {
   play(() => {
     (ann, bo, cy) = (joined("Ann"), joined("Bo"), joined("Cy"))
     (first, second) = (gathered([ann, bo]), gathered([ann, bo]))
@@ -147,7 +148,7 @@ test "the host may call a game off at any time, and a player after a quiet day" 
     expect refusal(ann, Server.lobby.call_off(first)) == "This game is already over."
 
     wait(2h)
-    start_game(ann, second)
+    ann.send(Server.lobby.add_computer(second))
     wait(23h)
     expect not bo.send(Server.board.may_call_off(second))
     expect refusal(bo, Server.lobby.call_off(second))

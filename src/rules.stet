@@ -89,7 +89,7 @@ pub fn for_ending(before: State, after: State, edit tx: saved_state.Tx) {
 
   fair_end =
     all_edits(before, after, (a, b) => game_rules.is_called_off_fairly(a, b, tx.user_id, tx.now))
-  kept_fair_end = tx.keeps_rule("only the host calls a game off, unless it has stalled", fair_end)
+  kept_fair_end = tx.keeps_rule("a game is only called off by a player who may", fair_end)
   proved require kept_fair_end
 
   stays_over = all_edits(before, after, game_rules.stays_over)

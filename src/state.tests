@@ -191,20 +191,35 @@ test "a game's time is when something last happened in it" {
   expect breaks(each("ann", "bo"), started(), started(), later: 5h) == rule
 }
 
-test "only the host calls a game off, unless it has stalled" {
-  rule = "only the host calls a game off, unless it has stalled"
-  called_off = Game { ..started(), is_called_off: true }
-  expect breaks("ann", started(), called_off) is none
-  expect breaks("bo", started(), called_off, later: 24h - 1s) == rule
-  expect breaks("bo", started(), called_off, later: 24h) is none
-  expect breaks("cy", started(), called_off, later: 24h) == rule
+// Returns whoever can call the game off after that long.
+fn callers(saved: Game, later: Duration) -> Text {
+  rule = "a game is only called off by a player who may"
+  ["ann", "bo", "cy", "", computers_id]
+    .filter(id => {
+      broken = breaks(id, saved, Game { ..saved, is_called_off: true }, later: later)
+      expect broken is none or broken == rule
+      broken is none
+    })
+    .join(" ")
+}
+
+test "a game is only called off by a player who may" {
+  soon = each(0s, 24h - 1ms)
+  expect callers(gathering(), soon) == "ann" and callers(gathering(), 24h) == "ann bo"
+  expect callers(started(), soon) == "" and callers(started(), 24h) == "bo"
+  expect callers(forced(started(), out), 24h) == "ann"
+  expect callers(Game { ..started(), first_seat: 1 }, 24h) == "ann"
+  expect callers(played_out(), 24h) == ""
+  expect callers(Game { ..started(), players: [ann, gull] }, soon) == "ann"
+  expect callers(Game { ..played_out(), players: [ann, gull] }, soon) == "ann"
+  expect callers(Game { ..started(), players: [ann, bo, gull], first_seat: 2 }, soon) == ""
 }
 
 test "a game that's over never changes" {
   rule = "a game that's over never changes"
   finished = Game { ..played_out(), locked: [1, 0] }
   called_off = Game { ..started(), is_called_off: true }
-  expect breaks("ann", finished, Game { ..finished, is_called_off: true }) == rule
+  expect breaks("ann", finished, Game { ..finished, is_called_off: true }, later: 24h) == rule
   expect breaks("ann", called_off, each(started(), forced(called_off, out))) == rule
 }
 

@@ -1,6 +1,6 @@
 import calls { ExportCall }
 import tasks
-import server/scenarios { TestClient, kill, start }
+import server/scenarios { TestClient, kill, start, wait }
 import ../share/coast { Point }
 import ../share/shores { Shore }
 import ./account { joined }
@@ -82,7 +82,8 @@ test "nobody moves before the start, or after a game is called off" {
     (ann, bo) = (joined("Ann"), joined("Bo"))
     expect refusal(ann, pushing(gathered([ann, bo]), 0, out(0))) == "This game hasn't started yet."
     (code, people) = started([ann, bo])
-    ann.send(Server.lobby.call_off(code))
+    wait(24h)
+    people[1].send(Server.lobby.call_off(code))
     expect refusal(people[0], pushing(code, 0, out(0))) == "This game has been called off."
   })
 }
