@@ -14,13 +14,14 @@ For every mutation and job, including any that's added later (src/rules.stet, sr
 - Only the player whose turn it is can move, and nobody undoes the previous move. Only the computer players' job can move or guess for them.
 - The coast changes only by one recorded push of one point by one step, and no move is taken back.
 - Nobody is seated by someone else or holds two seats, and the host keeps the first. Only the host starts a game, and the players don't change after that.
+- An account that the host removed never sits in that game again. Nobody else is recorded as removed, such as someone who left by choice.
 - Once a game with two or more people has started, it's only called off by a player whom it isn't waiting for, after a quiet day. Any other game is only called off by its host, or by another player after a quiet day. That day can't be backdated, or started again when nothing has happened. A game that's over never changes.
 - Nobody creates a game once 200 of theirs are counted for that day. Which games are counted is only tested.
 - A game is dealt exactly as it starts, and the deal never changes.
 - A player saves only their own guesses, only once, and only after the last round. They name a ruler for each rival and never the guesser's own, and a seat is locked exactly when they're saved.
 
 That the server does what it's asked (src/turns.stet, src/lobby.stet):
-- Joining, starting, pushing, locking in guesses and calling off are refused exactly when the rules say so. Otherwise the seat, the deal, the push, the guesses or the call-off is saved as it was given.
+- Joining, removing, starting, pushing, locking in guesses and calling off are refused exactly when the rules say so. Otherwise the seat, the removal, the deal, the push, the guesses or the call-off is saved as it was given.
 
 About secrets, until a game is finished, which it is only when every guess is locked (src/secrecy*.stet):
 - No query's reply or refusal depends on another player's ruler or guesses, and nor does that of any mutation of a game.
@@ -56,7 +57,7 @@ About the game (share/, src/game.stet):
 
 - Everything on the page, whose figures and drawing are read back and compared with answers worked out by hand, and whose game screens are measured with the widest names. So is the rest of what a query sends, such as whose turn it is and which actions are offered.
 - That Cover lasts, and that a covered screen looks the same whatever the player holds and guesses. The server can't see Cover, and draws a first screen uncovered, so Stet keeps that from showing on a device that has Cover saved. That was checked only by hand, frame by frame in Chromium.
-- That creating, leaving, removing, adding a computer player and playing again are accepted when they should be, and that a refusal says why.
+- That creating, leaving, adding a computer player and playing again are accepted when they should be, and that a refusal says why.
 - That a visitor is refused everything but the ways to sign in, that no query or mutation, for accounts too, gives away a ruler or a guess, and that no request panics. These tests find each route by themselves, so they cover a new one too.
 - That the deal is fair and has nothing to do with who goes first, and that computer players play sensibly.
 - Races, in a few orders each. Lost replies, screens that are behind, crashes and restarts.

@@ -24,6 +24,7 @@ pub data Game {
   locked: List<Int> = [],  // the seats whose guesses are in
   is_called_off: Bool = false,
   changed_at: Moment,
+  removed: Set<Text> = Set(),  // the ids of the people whom the host has removed
 } where 1 <= players.size <= max_players and moves.size <= rounds * players.size
 
 pub fn Game.new(host_id: Str, shore: Shore, now: Moment) -> Game {
@@ -120,6 +121,13 @@ pub fn Game.without_player(self, player: Player) -> Game {
   claim if @players.all_distinct(it => it) { result.players.all_distinct(it => it) }
 
   Game { ..self, players: @players.filter(other => other != player) }
+}
+
+// A person can't come back from this, but a computer player can.
+pub fn Game.after_removing(self, player: Player) -> Game {
+  var changed = @without_player(player)
+  if player is :person(id) { changed.removed.add(id) }
+  changed
 }
 
 // From this time on, whoever the game is waiting for seems to have left for good.

@@ -12,6 +12,7 @@ pub fn begins_with_its_host(created: Game, user_id: Str) -> Bool {
     and created.coast == created.shore.coast()
     and created.moves.is_empty()
     and created.locked.is_empty()
+    and created.removed.is_empty()
 }
 
 pub fn keeps_its_setup(before: Game, after: Game) -> Bool {
@@ -30,6 +31,20 @@ pub fn seats_change_by_consent(before: Game, after: Game, user_id: Str) -> Bool 
     and before.players.all(player => {
       after.players.has(player) or player == :person(user_id) or is_host
     })
+}
+
+// `removed` gains exactly the people who lose their seat by someone else's doing, and loses nobody.
+pub fn records_removals(before: Game, after: Game, user_id: Str) -> Bool {
+  (before.removed.all(id => after.removed.has(id)))
+    and (after.removed.all(id => before.removed.has(id) or is_unseated(before, after, id, user_id)))
+    and before.players.all(player => {
+      :person(id) = player else return true
+      after.removed.has(id) or not is_unseated(before, after, id, user_id)
+    })
+}
+
+fn is_unseated(before: Game, after: Game, id: Str, by_id: Str) -> Bool {
+  id != by_id and before.players.has(:person(id)) and not after.players.has(:person(id))
 }
 
 pub fn is_started_by_host(before: Game, after: Game, user_id: Str) -> Bool {

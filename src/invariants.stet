@@ -14,6 +14,9 @@ pub inline fn for_seats(before: State, after: State, edit checks: saved_state.Ch
 
   one_seat = after.games.all_new_values(before.games, saved => saved.players, are_distinct)
   checks.guard_rule("nobody holds two seats", one_seat)
+
+  kept_out = after.games.all_new_values(before.games, saved => saved, seats_nobody_removed)
+  checks.guard_rule("someone whom the host removed has no seat", kept_out)
 }
 
 pub inline fn for_deals(before: State, after: State, edit checks: saved_state.Checks) {
@@ -49,7 +52,7 @@ pub spec fn is_valid(db: State) -> Bool {
       and locks_match_guesses(db, code)
       and (every seat: Int { guesses_are_complete(db, code, seat) })
       and if db.games.row(code) is some(saved) {
-        host_has_first_seat(saved) and saved.players.all_distinct(it => it)
+        host_has_first_seat(saved) and saved.players.all_distinct(it => it) and seats_nobody_removed(saved)
       }
   }
 }
@@ -64,6 +67,10 @@ fn are_distinct(players: List<Player>) -> Bool {
   every later in 0..players.size {
     every earlier in 0..later { players[earlier] != players[later] }
   }
+}
+
+fn seats_nobody_removed(saved: Game) -> Bool {
+  not saved.players.any(player => player is :person(id) and saved.removed.has(id))
 }
 
 // A deal that belonged to another game couldn't be read by this one's players.

@@ -74,10 +74,16 @@ export mutation add_computer(user: User, edit db: State, edit tx: Tx, code: Text
 }
 
 export mutation remove(user: User, edit db: State, edit tx: Tx, code: Text, player: Player) {
+  spec earlier = old db.games.row(code)
+  claim succeeds == (earlier is some(was) and may_remove(was, user.id, player))
+  claim if succeeds {
+    db.games.row(code)?.players == earlier?.players.filter(it => it != player)
+  }
+
   saved = access.game_for(db, user, code, :arrange)
   if player == :person(saved.host_id) { fail calls.invalid("The host can't be removed.") }
   if not saved.players.has(player) { return }  // They've just left, so nothing happens.
-  db.save_game(code, saved.without_player(player), tx.now)
+  db.save_game(code, saved.after_removing(player), tx.now)
 }
 
 // The host passes the players that they saw, so that the game can't start without a friend who has
@@ -123,7 +129,17 @@ export mutation call_off(user: User, edit db: State, edit tx: Tx, code: Text) {
 // The saved rules would all hold on a server that refused everything.
 
 spec fn may_join(saved: Game, user_id: Text) -> Bool {
-  is_open(saved) and saved.players.size < 4 and not saved.players.has(:person(user_id))
+  is_open(saved)
+    and saved.players.size < 4
+    and not saved.players.has(:person(user_id))
+    and not saved.removed.has(user_id)
+}
+
+spec fn may_remove(saved: Game, user_id: Text, player: Player) -> Bool {
+  is_open(saved)
+    and saved.host_id == user_id
+    and saved.players.has(:person(user_id))
+    and player != :person(user_id)
 }
 
 spec fn may_start(saved: Game, user_id: Text, seen: List<Player>) -> Bool {

@@ -1,6 +1,6 @@
 import calls { ExportCall }
 import tasks
-import server/scenarios { TestClient, anonymous, wait }
+import server/scenarios { TestClient, anonymous, kill, wait }
 import ./account { joined, people_called }
 import ./board
 import ./main { play }
@@ -47,6 +47,45 @@ test "people join and leave, and the host adds and removes players" {
     ann.send(Server.lobby.add_computer(code))
     expect names_in(bo, code) == ["Ann", "Gull", "Puffin"]
     expect bo.send(Server.games.mine()).is_empty()
+  })
+}
+
+pub const was_removed = "The host has removed you from this game."
+
+test "a removed person never sits in that game again, and anyone else may come back" {
+  play(() => {
+    (ann, bo, cy) = (joined("Ann"), joined("Bo"), joined("Cy"))
+    code = gathered([ann, bo, cy])
+    players = players_in(ann, code)
+    ann.send(Server.lobby.remove(code, players[2]))
+    expect refusal(cy, Server.lobby.join(code)) == was_removed
+    kill()
+    scenarios.start([])
+    expect refusal(cy, Server.lobby.join(code)) == was_removed
+
+    bo.send(Server.lobby.leave(code))
+    ann.send(Server.lobby.remove(code, players[1]))
+    bo.send(Server.lobby.join(code))
+    ann.send(Server.lobby.add_computer(code))
+    ann.send(Server.lobby.remove(code, :computer(:gull)))
+    ann.send(Server.lobby.add_computer(code))
+    expect names_in(cy, code) == ["Ann", "Bo", "Gull"]
+    expect refusal(cy, Server.lobby.join(code)) == was_removed
+    expect names_in(cy, gathered([ann, cy])) == ["Ann", "Cy"]
+  })
+}
+
+test "someone who leaves just as they're removed may come back only if they left first" {
+  play(() => {
+    (ann, bo) = (joined("Ann"), joined("Bo"))
+    code = gathered([ann, bo])
+    remove_bo = Server.lobby.remove(code, players_in(ann, code)[1])
+    simulate(only: [], () => {
+      answers =
+        tasks.all(() => refusal(ann, remove_bo), () => refusal(bo, Server.lobby.leave(code)))
+      expect answers == ("", "") or answers == ("", "You aren't playing in this game.")
+      expect refusal(bo, Server.lobby.join(code)) == if answers.1 == "" { "" } else { was_removed }
+    })
   })
 }
 

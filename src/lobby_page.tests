@@ -29,7 +29,8 @@ test "a host picks a shore, and a newcomer signs up at its link and sits down" {
     ann.click("Add a computer player")
     ann.click("Remove Bo")
     expect seated(ann) == ["Ann (you)", "Gull"] and ann.count(css(".free")) == 2
-    expect becomes_true(2s, () => bo.is_visible("Take a seat"))
+    expect becomes_true(2s, () => seated(bo) == ["Ann", "Gull"])
+    expect not bo.is_visible("Take a seat")
   })
 }
 

@@ -4,7 +4,7 @@ import server/scenarios { TestClient, becomes_true, wait }
 import ./account { joined, people_called }
 import ./board { guessing }
 import ./computer_players { against_computers, push_when_due }
-import ./lobby { gathered, hosted_too_many }
+import ./lobby { gathered, hosted_too_many, players_in }
 import ./main { play }
 import ./play_page { open_game }
 import ./turns { board_of, play_out, started }
@@ -77,6 +77,19 @@ test "someone who can't host another game today can still join a friend's" {
     expect ann.send(Server.rematch.play_again(code)) fails e and e.message == hosted_too_many
     next = bo.send(Server.rematch.play_again(code))
     expect ann.send(Server.rematch.play_again(code)) == next
+  })
+}
+
+test "someone who is removed from the next game comes back to it as an onlooker" {
+  play(() => {
+    (ann, bo, cy) = (joined("Ann"), joined("Bo"), joined("Cy"))
+    code = finished([ann, bo, cy])
+    next = ann.send(Server.rematch.play_again(code))
+    for guest in [copy bo, copy cy] { _ = guest.send(Server.rematch.play_again(code)) }
+    ann.send(Server.lobby.remove(next, players_in(ann, next)[2]))
+    expect cy.send(Server.rematch.play_again(code)) == next
+    shown = board_of(cy, next)
+    expect shown.my_seat is none and shown.seats.map(it => it.name) == ["Ann", "Bo"]
   })
 }
 

@@ -29,6 +29,11 @@ pub fn for_gathering(before: State, after: State, edit tx: saved_state.Tx) {
   kept_by_consent = tx.keeps_rule("seats change only before the start, and by consent", by_consent)
   proved require kept_by_consent
 
+  // An invariant then keeps them out.
+  on_record = all_edits(before, after, (a, b) => game_rules.records_removals(a, b, tx.user_id))
+  kept_on_record = tx.keeps_rule("a game remembers exactly whom its host removed", on_record)
+  proved require kept_on_record
+
   host_starts = all_edits(before, after, (a, b) => game_rules.is_started_by_host(a, b, tx.user_id))
   kept_host_starts = tx.keeps_rule("only the host starts a game", host_starts)
   proved require kept_host_starts

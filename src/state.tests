@@ -61,6 +61,7 @@ test "a game begins with nobody but its host, and keeps its host and shore" {
     Game { ..anns_game, shore: :long_strand },
     Game { ..anns_game, moves: [out] },
     Game { ..anns_game, locked: [0] },
+    barring(anns_game, "bo"),
   ] {
     expect edit_breaks("ann", gathering(), db => db.games.put("NEW", created)) == rule
   }
@@ -91,12 +92,30 @@ test "seats change only before the start, and by consent" {
   rule = "seats change only before the start, and by consent"
   expect breaks("cy", gathering(), gathering().with_player(cy)) is none
   expect breaks("ann", gathering(), gathering().with_player(cy)) == rule
-  expect breaks(each("ann", "bo"), gathering(), gathering().without_player(bo)) is none
+  expect breaks("bo", gathering(), gathering().without_player(bo)) is none
+  expect breaks("ann", gathering(), gathering().after_removing(bo)) is none
   expect breaks("bo", gathering(), gathering().without_player(ann)) == rule
   expect breaks("ann", gathering(), gathering().with_player(gull)) is none
   expect breaks("bo", gathering(), gathering().with_player(gull)) == rule
   expect breaks("cy", started(), started().with_player(cy)) == rule
   expect breaks("ann", started(), Game { ..started(), players: [bo, ann] }) == rule
+}
+
+fn barring(saved: Game, id: Text) -> Game { Game { ..saved, removed: Set.of([id]) } }
+
+test "a game remembers exactly whom its host removed" {
+  rule = "a game remembers exactly whom its host removed"
+  alone = gathering().without_player(bo)
+  expect breaks("ann", gathering(), barring(alone, "bo")) is none
+  expect breaks("ann", gathering(), alone) == rule
+  expect breaks(each("ann", "bo"), barring(alone, "bo"), alone) == rule
+  expect breaks("bo", barring(alone, "bo"), gathering()) == rule
+
+  // Nobody is barred for leaving, or before they've sat down.
+  expect breaks("bo", gathering(), barring(alone, "bo")) == rule
+  expect breaks("ann", alone, barring(alone, "bo")) == rule
+  expect breaks("ann", started(), barring(started(), each("bo", "cy"))) == rule
+  expect breaks("ann", gathering().with_player(gull), gathering()) is none
 }
 
 test "only the host starts a game" {
@@ -248,6 +267,13 @@ test "nobody holds two seats" {
   expect breaks("ann", gathering(), gathering().with_player(gull).with_player(gull)) == rule
   twice = Game("cy", :the_teeth, Moment.epoch()).with_player(cy)
   expect edit_breaks("cy", gathering(), db => db.games.put("NEW", twice)) == rule
+}
+
+test "someone whom the host removed has no seat" {
+  without_cy = barring(gathering(), "cy")
+  expect breaks("di", without_cy, without_cy.with_player(:person("di"))) is none
+  expect breaks("cy", without_cy, without_cy.with_player(cy))
+    == "someone whom the host removed has no seat"
 }
 
 test "a game is dealt exactly as it starts" {
