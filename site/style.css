@@ -24,7 +24,7 @@
 .ruler-4 { --ruler: light-dark(#0a6b53, #62dcb6) }
 
 /* A name may be one long word, and it's what tells two rivals apart, so it wraps and is never cut off. */
-main :is(h1, p, .name) { overflow-wrap: anywhere }
+main :is(h1, p, .name), dialog { overflow-wrap: anywhere }
 
 .brand { font-family: var(--font-heading); white-space: nowrap }
 .own-name { max-width: 9rem; overflow: hidden; text-overflow: ellipsis }

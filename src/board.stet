@@ -25,6 +25,7 @@ pub data Board {
   turn: Seat?,
   my_seat: Seat?,  // An onlooker has none.
   my_hand: Hand?,
+  am_removed: Bool,
   standings: List<Standing>,  // by seat
   actions: List<Action>,
   rematch_host: Text?,  // the name of whoever has asked to play again
@@ -53,6 +54,7 @@ export query show(user: User, db: State, code: Text) -> Board {
     turn: saved.turn(),
     my_seat: saved.seat_of(user.id),
     my_hand: access.own_hand(db, user, code),
+    am_removed: access.is_removed(saved, user),
     standings: standings(db, code, saved),
     actions: access.allowed_actions(saved, user),
     rematch_host: access.open_rematch(db, user, code).map(((_, next)) => {

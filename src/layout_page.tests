@@ -47,3 +47,15 @@ test "the widest names are shown whole at every stage of a game, on any screen" 
     expect_to_fit(tab, "wants to play again.")
   })
 }
+
+test "the question about removing someone shows the widest name whole on a phone" {
+  set_time_limit(2m)
+  widest = "W".repeat(30)
+  play(() => {
+    people = people_called(["Ann", widest])
+    tab = people[0].open_tab("/games/{gathered(people)}")
+    tab.resize(360, 800)
+    tab.click("Remove {widest}")
+    expect tab.is_visible("Remove {widest}?") and not tab.overflows_horizontally(css("dialog"))
+  })
+}

@@ -3,7 +3,7 @@ import test_tabs { BrowserTab, css, open_tab }
 import server/scenarios { becomes_true, wait }
 import ../share/codes
 import ./account { join_by_form, joined }
-import ./lobby { gathered }
+import ./lobby { gathered, was_removed }
 import ./main { play }
 
 with scenarios, test_tabs
@@ -28,9 +28,60 @@ test "a host picks a shore, and a newcomer signs up at its link and sits down" {
     wait(1s)
     ann.click("Add a computer player")
     ann.click("Remove Bo")
+    ann.click("Remove")
     expect seated(ann) == ["Ann (you)", "Gull"] and ann.count(css(".free")) == 2
     expect becomes_true(2s, () => seated(bo) == ["Ann", "Gull"])
     expect not bo.is_visible("Take a seat")
+  })
+}
+
+test "the host is asked before a person is removed, who is then told so in place of a seat" {
+  play(() => {
+    (ann, bo, cy) = (joined("Ann"), joined("Bo"), joined("Cy"))
+    address = "/games/{gathered([ann, bo, cy])}"
+    (anns, bos, cys) = (ann.open_tab(address), bo.open_tab(address), cy.open_tab(address))
+    anns.click("Remove Cy")
+    expect anns.is_visible("Remove Cy?")
+    anns.click("Let them stay")
+    wait(2s)
+    expect seated(cys) == ["Ann", "Bo", "Cy (you)"]
+    anns.click("Remove Cy")
+    anns.click("Remove")
+    expect becomes_true(2s, () => cys.is_visible(was_removed))
+    expect seated(cys) == ["Ann", "Bo"] and not cys.is_visible("Take a seat")
+
+    wait(1s)
+    bos.click("Leave")
+    expect not bos.is_visible(was_removed)
+    wait(1s)
+    bos.click("Take a seat")
+    for button in [
+      "Add a computer player",
+      "Remove Gull",
+      "Add a computer player",
+      "Add a computer player",
+    ] {
+      wait(1s)
+      anns.click(button)
+    }
+
+    // He isn't told that it's full, as if a seat might come free.
+    expect becomes_true(2s, () => seated(cys) == ["Ann", "Bo", "Gull", "Puffin"])
+    expect cys.is_visible(was_removed)
+  })
+}
+
+test "if someone leaves while the host is asked about removing them, nobody is removed" {
+  play(() => {
+    (ann, bo, cy) = (joined("Ann"), joined("Bo"), joined("Cy"))
+    code = gathered([ann, bo, cy])
+    tab = ann.open_tab("/games/{code}")
+    tab.click("Remove Bo")
+    bo.send(Server.lobby.leave(code))
+    wait(2s)
+    expect not tab.is_visible("Let them stay")
+    bo.send(Server.lobby.join(code))
+    expect becomes_true(2s, () => seated(tab) == ["Ann (you)", "Cy", "Bo"])
   })
 }
 

@@ -3,6 +3,7 @@ import avatar { Avatar }
 import browser
 import calls { Seen }
 import icons { Icon }
+import widgets/dialog
 import widgets/toasts
 import ../../share/codes
 import ../../share/limits { max_players, min_players }
@@ -40,6 +41,21 @@ pub view LobbyView(shown: Board) {
 }
 
 view SeatRow(shown: Board, sitter: Sitter, is_mine: Bool) {
+  fn remove() {
+    if sitter.player is :person(_) {
+      is_sure = await dialog.confirm(
+        "Remove {sitter.name}?",
+        detail: "They can still watch, but can never take a seat in this game again.",
+        accept: "Remove",
+        decline: "Let them stay",
+        is_destructive: true,
+      )
+      if not is_sure { return }
+    }
+
+    await Server.lobby.remove(shown.code, sitter.player)
+  }
+
   <li class="taken">
     <Avatar name={sitter.name}/>
     <div>
@@ -55,7 +71,7 @@ view SeatRow(shown: Board, sitter: Sitter, is_mine: Bool) {
       <button
         class="ghost icon small"
         aria-label="Remove {sitter.name}"
-        on.click={await Server.lobby.remove(shown.code, sitter.player)}
+        on.click={await remove()}
       >
         <Icon name={icons.x}/>
       </button>
@@ -83,6 +99,8 @@ view NextStep(shown: Board) {
       <p role="status">"Waiting for {wording.host_name(shown)} to start."</p>
       <button class="end" on.click={await Server.lobby.leave(shown.code)}>"Leave"</button>
     </div>
+  } else if shown.am_removed {
+    <p role="status">"The host has removed you from this game."</p>
   } else {
     <p role="status">"This game is full, but you can stay and watch."</p>
   }
