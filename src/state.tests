@@ -3,6 +3,7 @@
 // neighbor could hide that.
 import ../share/coast { Push }
 import ../share/rulers { Ruler }
+import ../share/shores { Shore }
 import ./game { Player }
 import ./game_rules { computers_id }
 
@@ -30,13 +31,23 @@ fn edit_breaks(
   var before = State {}
   before.games.insert("CODE", saved)
   if saved.first_seat is not none { before.deals.insert("CODE", deal()) }
+  change_breaks(user_id, before, make_edit, later: later)
+}
+
+// The same for any State.
+fn change_breaks(
+  user_id: Str,
+  before: State,
+  make_edit: fn(edit State),
+  later: Duration = 0s,
+) -> Text? {
   var after = copy before, tx = saved_state.fake_tx(user_id, Moment.epoch() + later)
   make_edit(edit after)
   saved_state.run_rules(before, after, edit tx)
   tx.broken_rule.map(broken => "{broken.text()}")
 }
 
-// The same for replacing that game, which is dealt if that starts it.
+// The same for replacing the one game, which is dealt if that starts it.
 fn breaks(user_id: Str, before: Game, after: Game, later: Duration = 0s) -> Text? {
   edit_breaks(user_id, before, db => {
     db.save_game("CODE", after, Moment.epoch() + later)
@@ -249,10 +260,38 @@ test "everyone keeps the ruler that they were dealt" {
   expect edit_breaks("ann", started(), db => db.deals.remove("CODE")) == rule
 }
 
+// Ann and Bo have finished CODE and TWIN. Di is gathering players for DIS, and Ann for ANNS.
+fn after_a_game() -> State {
+  var db = State {}
+  for code in ["CODE", "TWIN"] {
+    db.games.insert(code, Game { ..played_out(), locked: [0, 1] })
+    db.deals.insert(code, Private(code, Deal { rulers: [:one, :two, :three, :four] }))
+    db.guesses.insert((code, 0), Private(code, Guesses { rulers: [none, :two] }))
+    db.guesses.insert((code, 1), Private(code, Guesses { rulers: [:one, none] }))
+  }
+
+  db.games.insert("DIS", Game("di", :long_strand, Moment.epoch()))
+  db.games.insert("ANNS", Game("ann", :long_strand, Moment.epoch()))
+  db
+}
+
+// Has the user create the game `next`, and names it as the rematch of CODE.
+fn host_rematch(edit db: State, user_id: Str, next: Str, shore: Shore = :long_strand) {
+  db.games.insert(next, Game(user_id, shore, Moment.epoch()))
+  db.rematches.put("CODE", next)
+}
+
 test "only a game's players say which game follows it" {
-  expect edit_breaks("bo", played_out(), db => db.rematches.put("CODE", "NEXT")) is none
-  expect edit_breaks("cy", played_out(), db => db.rematches.put("CODE", "NEXT"))
+  expect change_breaks("bo", after_a_game(), db => host_rematch(edit db, "bo", "NEXT")) is none
+  expect change_breaks("cy", after_a_game(), db => host_rematch(edit db, "cy", "NEXT"))
     == "only a game's players say which game follows it"
+}
+
+const rematch_rule = "a rematch is a new game, created to follow that finished one"
+
+test "a game that was already there can't be named as a rematch, and nor can one that isn't" {
+  next = each("DIS", "ANNS", "TWIN", "CODE", "NOWHERE")
+  expect change_breaks("ann", after_a_game(), db => db.rematches.put("CODE", next)) == rematch_rule
 }
 
 test "the host keeps the first seat" {
