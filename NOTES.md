@@ -14,6 +14,7 @@ Who may see and do what:
 - Someone whom the host removed never sits in that game again, whether they come by its link, its code or Play again.
 - Nobody creates more than 200 games in a day.
 - Nobody holds two seats, and the host keeps the first.
+- Play again only leads to a game that was created by pressing Play again on that finished game.
 - Only the host starts the game, and the players don't change after that.
 
 Calling a game off:

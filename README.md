@@ -17,6 +17,7 @@ For every mutation and job, including any that's added later (src/rules.stet, sr
 - An account that the host removed never sits in that game again. Nobody else is recorded as removed, such as someone who left by choice.
 - Once a game with two or more people has started, it's only called off by a player whom it isn't waiting for, after a quiet day. Any other game is only called off by its host, or by another player after a quiet day. That day can't be backdated, or started again when nothing has happened. A game that's over never changes.
 - Nobody creates a game once 200 of theirs are counted for that day. Which games are counted is only tested.
+- A finished game's rematch is a new game on the same shore, with the same computer players, which one of its players creates as they name it. No game that was already there can be named, none is named for two games, and one that's still gathering isn't replaced. Play again leads only to the game that's named (src/rematch.stet).
 - A game is dealt exactly as it starts, and the deal never changes.
 - A player saves only their own guesses, only once, and only after the last round. They name a ruler for each rival and never the guesser's own, and a seat is locked exactly when they're saved.
 
@@ -45,7 +46,7 @@ About the game (share/, src/game.stet):
 - They end at what the server's functions return. They take Stet's store, its sign-in and the machine's clock on trust, and say nothing about the page, how long a reply takes, or a call that panics.
 - The proofs about secrets name today's queries and the mutations of a game, so a new one has to be added to them, since it could call one of those functions. The mutations for accounts and passwords aren't among them.
 - They take the deal and the first player as they're drawn. A player's moves, and a computer player's, do hint at their own ruler, which is the game.
-- The saved rules would let a new mutation reorder the guests before the start, or name any game as a finished one's rematch. None does today.
+- The saved rules would let a new mutation reorder the guests before the start. None does today.
 
 ## What's checked as it runs
 

@@ -145,3 +145,11 @@ pub proof fn only_someone_kept_waiting_calls_off(
 }
 
 pub fn stays_over(before: Game, after: Game) -> Bool { not before.is_over() or after == before }
+
+// `created` is the game that this user gets by pressing Play again on `last`.
+pub fn is_rematch_of(last: Game, created: Game, user_id: Str) -> Bool {
+  last.stage() is :finished
+    and created.host_id == user_id
+    and created.shore == last.shore
+    and created.players.filter(it => it is :computer(_)) == last.players.filter(it => it is :computer(_))
+}

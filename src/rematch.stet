@@ -14,6 +14,10 @@ pub data Rematch { code: Text, new_code: Text }
 
 pub Rematch is backend.Change {
   fn save(self, user: User, edit db: State, edit tx: Tx) -> Text {
+    // With the saved rules, this means that it only leads to a game that was created to follow this
+    // one.
+    claim if succeeds { db.rematches.row(@code) == result }
+
     finished = access.game_for(db, user, @code, :play_again)
     if access.open_rematch(db, user, @code) is some((next_code, next)) {
       if access.allowed_actions(next, user).has(:join) {

@@ -80,6 +80,15 @@ test "someone who can't host another game today can still join a friend's" {
   })
 }
 
+test "Play again hosts a new game, whatever other games are gathering" {
+  play(() => {
+    (ann, bo) = (joined("Ann"), joined("Bo"))
+    others = [gathered([ann]), gathered([joined("Di")])]
+    next = bo.send(Server.rematch.play_again(finished([ann, bo])))
+    expect not others.has(next) and board_of(bo, next).seats.map(it => it.name) == ["Bo"]
+  })
+}
+
 test "someone who is removed from the next game comes back to it as an onlooker" {
   play(() => {
     (ann, bo, cy) = (joined("Ann"), joined("Bo"), joined("Cy"))

@@ -100,13 +100,33 @@ pub fn for_ending(before: State, after: State, edit tx: saved_state.Tx) {
   stays_over = all_edits(before, after, game_rules.stays_over)
   kept_stays_over = tx.keeps_rule("a game that's over never changes", stays_over)
   proved require kept_stays_over
+}
 
+pub fn for_rematches(before: State, after: State, edit tx: saved_state.Tx) {
   by_a_player = after.rematches.all_changes(before.rematches, (code, _, _) => {
     before.games.get(code) is some(saved) and saved.players.has(:person(tx.user_id))
   })
 
   kept_by_a_player = tx.keeps_rule("only a game's players say which game follows it", by_a_player)
   proved require kept_by_a_player
+
+  made_for_it = after.rematches.all_changes(before.rematches, (code, _, is_now) => {
+    next = is_now else return false
+    (some(finished), some(created)) = (before.games.get(code), after.games.get(next)) else return false
+    not before.games.has(next)
+      and game_rules.is_rematch_of(finished, created, tx.user_id)
+      and after.rematches.all_changes(before.rematches, (other, _, named) => other == code or named != next)
+  })
+
+  kept_made_for_it = tx.keeps_rule("a rematch is a new game, created to follow that finished one", made_for_it)
+  proved require kept_made_for_it
+
+  stays_open = after.rematches.all_old_rows(before.rematches, next => {
+    before.games.get(next)?.stage() != some(:gathering)
+  })
+
+  kept_stays_open = tx.keeps_rule("a rematch isn't replaced while it's gathering", stays_open)
+  proved require kept_stays_open
 }
 
 // Tests each game that was edited, as it was before and as it is after.

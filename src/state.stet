@@ -110,6 +110,7 @@ pub State is saved_state.Stored {
     rules.for_moves(before, after, edit tx)
     rules.for_secrets(before, after, edit tx)
     rules.for_ending(before, after, edit tx)
+    rules.for_rematches(before, after, edit tx)
 
     // No mutation or job can break an invariant either.
     if not tx.skips_proof {

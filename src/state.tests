@@ -294,6 +294,36 @@ test "a game that was already there can't be named as a rematch, and nor can one
   expect change_breaks("ann", after_a_game(), db => db.rematches.put("CODE", next)) == rematch_rule
 }
 
+test "a rematch follows one finished game, on its shore and with its computer players" {
+  expect edit_breaks("ann", played_out(), db => host_rematch(edit db, "ann", "NEXT"))
+    == rematch_rule
+  expect change_breaks(
+    "ann",
+    after_a_game(),
+    db => host_rematch(edit db, "ann", "NEXT", shore: :the_teeth),
+  ) == rematch_rule
+  expect change_breaks("ann", after_a_game(), db => {
+    db.games.insert("NEXT", Game("ann", :long_strand, Moment.epoch()).with_player(gull))
+    db.rematches.put("CODE", "NEXT")
+  }) == rematch_rule
+
+  expect change_breaks("ann", after_a_game(), db => {
+    host_rematch(edit db, "ann", "NEXT")
+    db.rematches.put("TWIN", "NEXT")
+  }) == rematch_rule
+}
+
+test "a rematch isn't replaced while it's gathering" {
+  var asked = after_a_game()
+  host_rematch(edit asked, "ann", "NEXT")
+  expect change_breaks("bo", asked, db => host_rematch(edit db, "bo", "OTHER"))
+    == "a rematch isn't replaced while it's gathering"
+  expect change_breaks("bo", asked, db => db.rematches.remove("CODE")) == rematch_rule
+
+  expect asked.games.update("NEXT", saved => { saved.is_called_off = true })
+  expect change_breaks("bo", asked, db => host_rematch(edit db, "bo", "OTHER")) is none
+}
+
 test "the host keeps the first seat" {
   rule = "the host keeps the first seat"
   expect breaks("ann", gathering(), gathering().without_player(ann)) == rule
