@@ -108,7 +108,7 @@ pub fn saves_no_secret_in_public(
     return proof_only(true)
   }
 
-  prove identical(first.games.contents(), second.games.contents())
+  prove identical(first.games.row(request.code), second.games.row(request.code))
   proof_only(have_same_public_rows(first, second))
 }
 
