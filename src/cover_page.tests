@@ -1,5 +1,5 @@
 // Covering a player's secrets up, for playing in one room.
-import test_tabs { BrowserTab, css }
+import test_tabs { BrowserTab, css, role }
 import server/scenarios { TestClient, becomes_true, wait }
 import ./account { joined, sign_in_by_form }
 import ./board { guessing, ruler_of }
@@ -117,7 +117,7 @@ fn device_of(player: TestClient, name: Str, code: Str, guess: Int) -> Device {
 // A step whose control isn't on the screen is skipped.
 fn Device.take_step(edit self, player: TestClient, step: Step) {
   tab = copy @tabs[0]
-  choice = "Ann holds ruler {@guess}"
+  choice = role(:radio, "Ann holds ruler {@guess}")
   match step {
     :cover => if tab.is_visible("Cover") { tab.click("Cover") }
     :show => if tab.is_visible("Show") { tab.click("Show") }
