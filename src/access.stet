@@ -54,7 +54,10 @@ pub fn is_removed(saved: Game, user: User) -> Bool { saved.removed.has(user.id) 
 
 fn refusal(saved: Game, user: User, action: Action) -> Str? {
   if refusal_for_role(action, role_in(saved, user), saved.stage()) is some(reason) { return reason }
-  if action is :join and is_removed(saved, user) { return "The host has removed you from this game." }
+  if action is :join and is_removed(saved, user) {
+    return "The host has removed you from this game."
+  }
+
   if action is :join and saved.players.size == max_players { return "This game is full." }
   if action is :push and saved.turn() != saved.seat_of(user.id) { return "It isn't your turn." }
   if action is :guess and saved.seat_of(user.id) is some(seat) and saved.locked.has(seat) {

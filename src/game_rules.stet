@@ -151,5 +151,6 @@ pub fn is_rematch_of(last: Game, created: Game, user_id: Str) -> Bool {
   last.stage() is :finished
     and created.host_id == user_id
     and created.shore == last.shore
-    and created.players.filter(it => it is :computer(_)) == last.players.filter(it => it is :computer(_))
+    and created.players.filter(it => it is :computer(_))
+      == last.players.filter(it => it is :computer(_))
 }

@@ -52,7 +52,9 @@ pub spec fn is_valid(db: State) -> Bool {
       and locks_match_guesses(db, code)
       and (every seat: Int { guesses_are_complete(db, code, seat) })
       and if db.games.row(code) is some(saved) {
-        host_has_first_seat(saved) and saved.players.all_distinct(it => it) and seats_nobody_removed(saved)
+        host_has_first_seat(saved)
+          and saved.players.all_distinct(it => it)
+          and seats_nobody_removed(saved)
       }
   }
 }

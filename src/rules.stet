@@ -112,13 +112,18 @@ pub fn for_rematches(before: State, after: State, edit tx: saved_state.Tx) {
 
   made_for_it = after.rematches.all_changes(before.rematches, (code, _, is_now) => {
     next = is_now else return false
-    (some(finished), some(created)) = (before.games.get(code), after.games.get(next)) else return false
+    (some(finished), some(created)) =
+      (before.games.get(code), after.games.get(next)) else return false
     not before.games.has(next)
       and game_rules.is_rematch_of(finished, created, tx.user_id)
-      and after.rematches.all_changes(before.rematches, (other, _, named) => other == code or named != next)
+      and after.rematches.all_changes(
+        before.rematches,
+        (other, _, named) => other == code or named != next,
+      )
   })
 
-  kept_made_for_it = tx.keeps_rule("a rematch is a new game, created to follow that finished one", made_for_it)
+  kept_made_for_it =
+    tx.keeps_rule("a rematch is a new game, created to follow that finished one", made_for_it)
   proved require kept_made_for_it
 
   stays_open = after.rematches.all_old_rows(before.rematches, next => {

@@ -68,11 +68,7 @@ view SeatRow(shown: Board, sitter: Sitter, is_mine: Bool) {
       <span class="badge">"Computer"</span>
     }
     if shown.actions.has(:arrange) and not sitter.is_host {
-      <button
-        class="ghost icon small"
-        aria-label="Remove {sitter.name}"
-        on.click={await remove()}
-      >
+      <button class="ghost icon small" aria-label="Remove {sitter.name}" on.click={await remove()}>
         <Icon name={icons.x}/>
       </button>
     }
