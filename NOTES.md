@@ -65,6 +65,7 @@ Scores:
 - Players whose names look alike are numbered, as in "Sam (2)". Case, spacing and invisible characters don't make a name different, but accents and another alphabet's letters do. Anyone called "You" or "Yours" is numbered too, and an invisible name shows as "Someone".
 - The limit of 200 goes by the day in UTC. It counts every game that someone hosts in which anything has happened that day, even one that's older or called off. At the limit they can still play, and join other people's games.
 - A game that's called off counts in nobody's record, and isn't listed at all if it never started.
+- Nobody forfeits. If a player stops moving or never locks in, the game stays unfinished until they go on or a rival calls it off.
 - The button that calls a game off shows just when it would work, and a refusal says why.
 - The host can't leave a game. Anyone else who leaves by choice may come back, and removing someone who has already left does nothing.
 - The host is asked to confirm before a person is removed. That person may still watch, and reads "The host has removed you from this game." in place of Take a seat, even if the game is full. It bars them from no other game.

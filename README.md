@@ -46,6 +46,7 @@ About the game (share/, src/game.stet):
 - They end at what the server's functions return. They take Stet's store, its sign-in and the machine's clock on trust, and say nothing about the page, how long a reply takes, or a call that panics.
 - The proofs about secrets name today's queries and the mutations of a game, so a new one has to be added to them, since it could call one of those functions. The mutations for accounts and passwords aren't among them.
 - They take the deal and the first player as they're drawn. A player's moves, and a computer player's, do hint at their own ruler, which is the game.
+- Being removed bars an account, and not a person. A removal that a build saved before games recorded them bars nobody.
 - The saved rules would let a new mutation reorder the guests before the start. None does today.
 
 ## What's checked as it runs
@@ -57,7 +58,7 @@ About the game (share/, src/game.stet):
 ## What's only tested
 
 - Everything on the page, whose figures and drawing are read back and compared with answers worked out by hand, and whose game screens are measured with the widest names. So is the rest of what a query sends, such as whose turn it is and which actions are offered.
-- That Cover lasts, and that a covered screen looks the same whatever the player holds and guesses. The server can't see Cover, and draws a first screen uncovered, so Stet keeps that from showing on a device that has Cover saved. That was checked only by hand, frame by frame in Chromium.
+- That Cover lasts, and that a covered screen looks the same whatever the player holds and guesses. The server can't see Cover, so it draws a first screen uncovered, and Stet hides that on a device that has Cover saved. No test covers that moment, which was checked by hand in Chromium.
 - That creating, leaving, adding a computer player and playing again are accepted when they should be, and that a refusal says why.
 - That a visitor is refused everything but the ways to sign in, that no query or mutation, for accounts too, gives away a ruler or a guess, and that no request panics. These tests find each route by themselves, so they cover a new one too.
 - That the deal is fair and has nothing to do with who goes first, and that computer players play sensibly.

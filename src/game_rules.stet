@@ -35,8 +35,8 @@ pub fn seats_change_by_consent(before: Game, after: Game, user_id: Str) -> Bool 
 
 // `removed` gains exactly the people who lose their seat by someone else's doing, and loses nobody.
 pub fn records_removals(before: Game, after: Game, user_id: Str) -> Bool {
-  (before.removed.all(id => after.removed.has(id)))
-    and (after.removed.all(id => before.removed.has(id) or is_unseated(before, after, id, user_id)))
+  before.removed.all(id => after.removed.has(id))
+    and after.removed.all(id => before.removed.has(id) or is_unseated(before, after, id, user_id))
     and before.players.all(player => {
       :person(id) = player else return true
       after.removed.has(id) or not is_unseated(before, after, id, user_id)
