@@ -161,6 +161,10 @@ test "nobody can tell a rival's ruler while a guess is still open" {
     ann.send(start)
     expect ruler_of(ann, code) is :one
     if is_played_out { play_out([ann, bo], code) }
+
+    // two_worlds can't make up a guess that's accepted, so it's shown one in another game. Ruler 2
+    // is Bo's in just one world.
+    ann.send(Server.turns.lock_guesses(played_out([ann, onlooker]), [none, :two]))
     reset_passwords([ann, onlooker, anonymous()])
   })
 }
