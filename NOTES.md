@@ -2,7 +2,8 @@
 
 ## Open questions about the spec
 
-None.
+- Should a forfeit count if the game is then called off? That can happen only with no clock. For now it doesn't: the game reads "Called off" and counts in nobody's record, as any other that's called off does.
+- Should an outage be able to forfeit someone? For now it can, since clocks run while the server is down. One that outlasts the guessing forfeits everyone who hadn't locked in, and the turn that one costs may be someone's second miss in a row.
 
 ## Rules that must always hold
 
@@ -14,28 +15,40 @@ Who may see and do what:
 - Someone whom the host removed never sits in that game again, whether they come by its link, its code or Play again.
 - Nobody creates more than 200 games in a day.
 - Nobody holds two seats, and the host keeps the first.
-- Play again only leads to a game that was created by pressing Play again on that finished game.
+- Play again only leads to a game that was created by pressing Play again on that finished game, and that has its pace.
 - Only the host starts the game, and the players don't change after that.
 
 Calling a game off:
 
 - Before the start, the host may call a game off at any time, and another player after a quiet day. A quiet day is 24 hours from the last real change to the game.
-- Once a game with two or more people has started, only a player who has been kept waiting for a day can call it off. So it takes a quiet day, and the game mustn't be waiting for them, as it is on their turn, and during the guessing until they've locked in. The host is no exception.
+- Once a game with a clock and two or more people has started, nobody can call it off.
+- Once a game with no clock and two or more people has started, only a player who has been kept waiting for a day can call it off. So it takes a quiet day, and the game mustn't be waiting for them, as it is on their turn, and during the guessing until they've locked in. The host is no exception.
 - A host whose rivals are all computer players may call the game off at any time until it's over.
+- Someone who has forfeited can never call the game off, but still counts as a person. Resigning restarts the quiet day.
+
+The clock and forfeits:
+
+- A game's pace is No clock, Live (2 minutes) or Relaxed (48 hours). The host chooses it in creating the game, and it never changes.
+- A person has that long for each turn, from the start or the previous push, and everyone has that long for the guessing, from the last push. From the deadline on, their push or guesses are refused.
+- Once someone's clock is running, nothing moves their deadline. Clocks run with no page open, and while the server is down.
+- A stand-in acts for someone only when their time has run out or they've forfeited. Its pushes are marked as its own.
+- A person forfeits only by missing two of their own turns in a row, by missing the deadline for guesses, or by resigning, which they may do in any game under way until they've locked in. With no clock, nobody forfeits for being slow.
+- A forfeit is final. That person keeps their seat and sees their own ruler, but can't push or guess.
+- A started game with a clock and two or more people always finishes, even if everyone walks away.
 
 Secrets:
 
 - Everyone is dealt a different ruler as the game starts, and keeps it for the whole game. So a game has two to four players.
-- Nobody learns another player's ruler or guesses until all guesses are locked. That includes the host, onlookers and computer players. A game that's called off never reveals them.
+- Nobody learns another player's ruler or guesses until all guesses are locked. That includes the host, onlookers, computer players and stand-ins, and a forfeit reveals nothing sooner. A game that's called off never reveals them.
 - A covered screen gives away neither the player's ruler nor their guesses, even for a moment as a page loads.
 
 Play:
 
-- Players take turns, and nobody moves for anyone else.
+- Players take turns, and nobody but a stand-in moves for anyone else.
 - A turn pushes one of the thirteen points in or out by one step. The coast changes in no other way, and no move is taken back or made twice.
 - Nobody may undo the previous move.
 - Everyone gets exactly eight turns, unless the game is called off.
-- Guesses are locked only after the eighth round, only by their owner, and only once. They name a ruler for every rival, and never the guesser's own.
+- Guesses are locked only after the eighth round, only by their owner or that person's stand-in, and only once. They name a ruler for every rival, and never the guesser's own.
 - A game that's finished or called off never changes.
 
 Scores:
@@ -43,7 +56,8 @@ Scores:
 - A ruler's wiggle is the sum of the differences between the successive points that it checks.
 - The coast is measured "each way", which means once with each ruler. Every ruler starts at the first point and ends at the last, and its average is its wiggle divided by the number of gaps that it spans: 12, 6, 4 or 3.
 - Averages are compared without rounding.
-- A player gets 2 points for each rival whose average is lower than theirs, 1 for each whose average is exactly equal, and 3 for each ruler that they guess. The most points wins, and a tie is a shared win.
+- A player gets 2 points for each rival whose average is lower than theirs, 1 for each whose average is exactly equal, and 3 for each ruler that they guess. Rivals score against the ruler of someone who forfeited as usual.
+- Someone who forfeited gets 0 points and never wins. Among the rest, computer players included, the most points wins, and a tie is a shared win. If every seat forfeited, nobody wins.
 
 ## Other rules that a user would notice
 
@@ -65,7 +79,13 @@ Scores:
 - Players whose names look alike are numbered, as in "Sam (2)". Case, spacing and invisible characters don't make a name different, but accents and another alphabet's letters do. Anyone called "You" or "Yours" is numbered too, and an invisible name shows as "Someone".
 - The limit of 200 goes by the day in UTC. It counts every game that someone hosts in which anything has happened that day, even one that's older or called off. At the limit they can still play, and join other people's games.
 - A game that's called off counts in nobody's record, and isn't listed at all if it never started.
-- Nobody forfeits. If a player stops moving or never locks in, the game stays unfinished until they go on or a rival calls it off.
+- With no clock, if a player stops moving or never locks in, the game stays unfinished until they go on or resign, or a rival calls it off. Games from before there were paces have no clock.
+- A stand-in plays as a computer player with that person's ruler would. It makes a missed push within five seconds. After a forfeit it waits a second and a half before each push and before its guesses.
+- Everyone who misses the deadline for guesses forfeits at once, and their stand-ins then lock in one after another.
+- A game's pace shows before anyone takes a seat. Everyone watching sees the time left, and a person's list of games shows it for those that wait for them. It goes by the server's clock, even on a device whose own is wrong.
+- Resign asks first. Everyone then sees "Forfeited" by that name, as after any forfeit, and that person may still press Play again once the game is finished.
+- A stand-in's guesses show only in the results, where they're marked as its own and score nothing.
+- A finished game that someone forfeited reads "Forfeited" in their past games. It counts as finished and not won, and adds to neither number in "Rulers guessed".
 - The button that calls a game off shows just when it would work, and a refusal says why.
 - The host can't leave a game. Anyone else who leaves by choice may come back, and removing someone who has already left does nothing.
 - The host is asked to confirm before a person is removed. That person may still watch, and reads "The host has removed you from this game." in place of Take a seat, even if the game is full. It bars them from no other game.
