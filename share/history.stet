@@ -3,7 +3,7 @@ import ./coast { Coast, Push }
 import ./limits { Seat }
 import ./rulers { Ruler }
 
-pub data Move { seat: Seat, push: Push }
+pub data Move { seat: Seat, push: Push, is_by_stand_in: Bool = false }
 
 pub fn coast_after(start: Coast, moves: [Move]) -> Coast {
   var shape: Coast = copy start

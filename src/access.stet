@@ -28,7 +28,7 @@ pub fn open_rematch(db: State, user: User, code: Str) -> (Text, Game)? {
 }
 
 // `arrange` is adding a computer player, removing a player or starting.
-pub type Action = join | leave | arrange | push | guess | play_again
+pub type Action = join | leave | arrange | push | guess | resign | play_again
 
 // Returns the game if the user may do `action` to it now. Otherwise the page shows why they may
 // not.
@@ -52,7 +52,13 @@ fn role_in(saved: Game, user: User) -> Role {
 
 pub fn is_removed(saved: Game, user: User) -> Bool { saved.removed.has(user.id) }
 
+const has_forfeited = "You've forfeited this game."
+
 fn refusal(saved: Game, user: User, action: Action) -> Str? {
+  if action is :push | :guess | :resign and saved.seat_of(user.id) is some(seat) and saved.forfeited.has(seat) {
+    return has_forfeited
+  }
+
   if refusal_for_role(action, role_in(saved, user), saved.stage()) is some(reason) { return reason }
   if action is :join and is_removed(saved, user) {
     return "The host has removed you from this game."
@@ -60,7 +66,7 @@ fn refusal(saved: Game, user: User, action: Action) -> Str? {
 
   if action is :join and saved.players.size == max_players { return "This game is full." }
   if action is :push and saved.turn() != saved.seat_of(user.id) { return "It isn't your turn." }
-  if action is :guess and saved.seat_of(user.id) is some(seat) and saved.locked.has(seat) {
+  if action is :guess | :resign and saved.seat_of(user.id) is some(seat) and saved.locked.has(seat) {
     return "Your guesses are already locked."
   }
 
@@ -79,12 +85,14 @@ table refusal_for_role(action: Action, role: Role, stage: Stage) -> Str? {
   :arrange           | :player          | _                      => "Only the host can do that."
   :arrange           | :host            | :gathering             => none
   :leave or :arrange | _                | _                      => "This game has already started."
-  :push              | _                | :gathering             => "This game hasn't started yet."
+  :push or :resign   | _                | :gathering             => "This game hasn't started yet."
   :push              | _                | :shaping               => none
   :push              | _                | _                      => "All eight rounds have been played."
   :guess             | _                | :gathering or :shaping => "Guessing begins after the eighth round."
   :guess             | _                | :guessing              => none
   :guess             | _                | _                      => "Your guesses are already locked."
+  :resign | _ | :finished => "This game is already over."
+  :resign | _ | _ => none
   :play_again        | _                | :finished              => none
   :play_again        | _                | _                      => "This game isn't finished yet."
 }
@@ -98,6 +106,7 @@ pub fn game_to_call_off(db: State, user: User, code: Str, now: Moment) -> Game {
 pub fn call_off_refusal(saved: Game, user: User, now: Moment) -> Str? {
   if saved.is_over() { return "This game is already over." }
   seat = saved.seat_of(user.id) else return "You aren't playing in this game."
+  if saved.forfeited.has(seat) { return has_forfeited }
   (is_host, has_stalled) = (role_in(saved, user) is :host, now >= saved.stalls_at())
   if saved.stage() is :gathering {
     if is_host or has_stalled { return none }

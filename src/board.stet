@@ -12,7 +12,7 @@ import ./scoring { Standing }
 import ./secrets { Hand }
 import ./state { Names, State }
 
-pub data Sitter { player: Player, name: Text, is_host: Bool, has_locked: Bool }
+pub data Sitter { player: Player, name: Text, is_host: Bool, has_locked: Bool, has_forfeited: Bool }
 
 pub data Board {
   code: Text,
@@ -94,6 +94,7 @@ fn sitters(saved: Game, seat_names: [Text]) -> List<Sitter> {
     name: seat_names[seat],
     is_host: saved.players[seat] == :person(saved.host_id),
     has_locked: saved.locked.has(seat),
+    has_forfeited: saved.forfeited.has(seat),
   })
 }
 

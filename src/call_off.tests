@@ -18,7 +18,7 @@ const too_soon =
   "A game that has started can't be called off until nothing has happened in it for a day."
 
 // Returns the names of those who are offered the button, and checks that the rest are refused.
-fn offered_to(people: [TestClient], code: Str) -> Text {
+pub fn offered_to(people: [TestClient], code: Str) -> Text {
   var names = List<Text>()
   for person in people {
     if person.send(Server.board.may_call_off(code)) {
@@ -105,6 +105,38 @@ test "a host who has a person among their rivals may not" {
     ann.send(Server.lobby.add_computer(code))
     start_game(ann, code)
     expect offered_to([ann, bo], code) == ""
+  })
+}
+
+test "someone who has resigned still counts as a person" {
+  play(() => {
+    (ann, bo) = (joined("Ann"), joined("Bo"))
+    code = gathered([ann, bo])
+    ann.send(Server.lobby.add_computer(code))
+    start_game(ann, code)
+    bo.send(Server.turns.resign(code))
+    expect offered_to([ann, bo], code) == ""
+    wait(25h)
+    expect offered_to([ann, bo], code) == ""
+  })
+}
+
+test "resigning restarts the quiet day, and with no clock nobody forfeits for being slow" {
+  play(() => {
+    people = [joined("Ann"), joined("Bo"), joined("Cy")]
+    code = at_hosts_turn(people)
+    for _ in 0..2 { take_turn(people, code, out(0)) }
+    moves = board_of(people[0], code).moves
+    wait(23h)
+    people[1].send(Server.turns.resign(code))
+    wait(23h + 59m)
+    expect offered_to(people, code) == ""
+    wait(1m)
+    expect offered_to(people, code) == "Ann"
+    wait(168h)
+    shown = board_of(people[0], code)
+    expect shown.moves == moves and shown.seats.map(it => it.has_forfeited) == [false, true, false]
+    expect offered_to(people, code) == "Ann"
   })
 }
 

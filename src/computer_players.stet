@@ -1,4 +1,4 @@
-// The job that takes the computer players' turns.
+// The job that takes the turns of computer players, and of the stand-ins for people who forfeited.
 import random
 import sha256
 import server/backend { Tx }
@@ -35,7 +35,9 @@ pub fn act(edit db: State, edit tx: Tx, reader: Reader) {
     // A transaction can't draw random numbers, but a new id can't be guessed.
     var rng = random.new(sha256.sha256(tx.new_id()).load_le64(0))
     push = tactics.choose_push(saved.coast, saved.moves.last(), own, edit rng)
-    db.save_game(code, saved.after_push(push), tx.now)
+    is_stand_in = saved.players[seat] is :person(_)
+    pushed = if is_stand_in { saved.after_stand_in_push(push) } else { saved.after_push(push) }
+    db.save_game(code, pushed, tx.now)
   } else {
     guesses = Guesses { rulers: tactics.choose_guesses(saved, seat, own) }
     db.lock_guesses(code, saved, seat, guesses, tx.now)

@@ -25,6 +25,8 @@ pub data Game {
   is_called_off: Bool = false,
   changed_at: Moment,
   removed: Set<Text> = Set(),  // the ids of the people whom the host has removed
+  forfeited: List<Int> = [],   // the seats of the people who have forfeited
+  stand_in_moves: List<Int> = [],  // the numbers of the moves that stand-ins made
 } where 1 <= players.size <= max_players and moves.size <= rounds * players.size
 
 pub fn Game.new(host_id: Str, shore: Shore, now: Moment) -> Game {
@@ -78,7 +80,11 @@ pub fn Game.turn(self) -> Seat? {
 }
 
 pub fn Game.history(self) -> List<Move> {
-  List.filled_by(@moves.size, number => Move { seat: @mover(number), push: @moves[number] })
+  List.filled_by(@moves.size, number => Move {
+    seat: @mover(number),
+    push: @moves[number],
+    is_by_stand_in: @stand_in_moves.has(number),
+  })
 }
 
 // Whether the game can't go on until this seat has moved or guessed.
@@ -86,8 +92,13 @@ pub fn Game.waits_for(self, seat: Seat) -> Bool {
   @turn() == seat or (@stage() is :guessing and not @locked.has(seat))
 }
 
+// Whether a computer player has this seat, or a stand-in has taken it over for good.
+pub fn Game.is_played_by_computer(self, seat: Seat) -> Bool {
+  @players[seat] is :computer(_) or @forfeited.has(seat)
+}
+
 pub fn Game.waiting_computer(self) -> Seat? {
-  @seats().first_where(seat => @players[seat] is :computer(_) and @waits_for(seat))
+  @seats().first_where(seat => @is_played_by_computer(seat) and @waits_for(seat))
 }
 
 // Everyone moves exactly once in each round.
@@ -107,6 +118,14 @@ pub fn Game.after_push(self, push: Push) -> Game {
 
   shaped = coast.pushed(@coast, push) else panic("a push that's allowed stays on the chart")
   Game { ..self, coast: shaped, moves: @moves + [push] }
+}
+
+pub fn Game.after_stand_in_push(self, push: Push) -> Game {
+  Game { ..@after_push(push), stand_in_moves: @stand_in_moves + [@moves.size] }
+}
+
+pub fn Game.after_forfeits(self, seats: [Int]) -> Game {
+  Game { ..self, forfeited: @forfeited + seats }
 }
 
 pub fn Game.with_player(self, player: Player) -> Game {

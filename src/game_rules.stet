@@ -2,7 +2,7 @@
 // They don't use the checks that the mutations do, so that one slip can't defeat both.
 import ../share/coast
 import ../share/limits { min_players, rounds }
-import ./game { Game, Player }
+import ./game { Game }
 
 pub fn begins_with_its_host(created: Game, user_id: Str) -> Bool {
   created.host_id == user_id
@@ -13,6 +13,8 @@ pub fn begins_with_its_host(created: Game, user_id: Str) -> Bool {
     and created.moves.is_empty()
     and created.locked.is_empty()
     and created.removed.is_empty()
+    and created.forfeited.is_empty()
+    and created.stand_in_moves.is_empty()
 }
 
 pub fn keeps_its_setup(before: Game, after: Game) -> Bool {
@@ -63,7 +65,31 @@ pub fn coast_changes_by_one_push(before: Game, after: Game) -> Bool {
 pub fn is_moved_in_turn(before: Game, after: Game, user_id: Str) -> Bool {
   if after.moves == before.moves { return true }
   first_seat = before.first_seat else return false
-  acts_for(user_id, before.players[(first_seat + before.moves.size) % before.players.size])
+  acts_for(user_id, before, (first_seat + before.moves.size) % before.players.size)
+}
+
+// A move is marked, for good, exactly when it's made for a person by anyone else.
+pub fn marks_stand_ins(before: Game, after: Game, user_id: Str) -> Bool {
+  number = before.moves.size
+  mover = before.players[((before.first_seat else 0) + number) % before.players.size]
+  if after.moves != before.moves and mover is :person(id) and id != user_id {
+    after.stand_in_moves == before.stand_in_moves + [number]
+  } else {
+    after.stand_in_moves == before.stand_in_moves
+  }
+}
+
+pub fn forfeits_fairly(before: Game, after: Game, user_id: Str) -> Bool {
+  before.forfeited.all(seat => after.forfeited.has(seat))
+    and after.forfeited.all(seat => before.forfeited.has(seat) or resigns(before, after, seat, user_id))
+}
+
+// Nobody resigns by pushing or by locking in.
+fn resigns(before: Game, after: Game, seat: Int, user_id: Str) -> Bool {
+  before.players.get(seat) == some(:person(user_id))
+    and before.first_seat is not none
+    and after.moves == before.moves
+    and not after.locked.has(seat)
 }
 
 pub fn leaves_previous_move(before: Game, after: Game) -> Bool {
@@ -73,8 +99,7 @@ pub fn leaves_previous_move(before: Game, after: Game) -> Bool {
 }
 
 pub fn may_lock(before: Game, seat: Int, user_id: Str) -> Bool {
-  player = before.players.get(seat) else return false
-  acts_for(user_id, player)
+  acts_for(user_id, before, seat)
     and before.moves.size == rounds * before.players.size
     and not before.locked.has(seat)
 }
@@ -91,12 +116,14 @@ pub fn locks_only_with_guesses(
   after.locked == before.locked + [seat] and may_lock(before, seat, user_id) and has_guesses(seat)
 }
 
-// The computer players' job acts as this user, which no account's id can be. Any other job, and a
-// visitor, acts as "".
+// Computer players and stand-ins act as this user, which no account's id can be. Any other job, and
+// a visitor, acts as "".
 pub const computers_id = "computer players"
 
-fn acts_for(user_id: Str, player: Player) -> Bool {
+fn acts_for(user_id: Str, saved: Game, seat: Int) -> Bool {
+  player = saved.players.get(seat) else return false
   match player {
+    :person(_) if saved.forfeited.has(seat) => user_id == computers_id
     :person(id) => id == user_id
     :computer(_) => user_id == computers_id
   }
@@ -115,6 +142,7 @@ pub fn is_stamped_truly(before: Game?, after: Game, now: Moment) -> Bool {
 pub fn is_called_off_fairly(before: Game, after: Game, user_id: Str, now: Moment) -> Bool {
   if before.is_called_off or not after.is_called_off { return true }
   seat = before.players.find(:person(user_id)) else return false
+  if before.forfeited.has(seat) { return false }
   (is_host, is_quiet) = (before.host_id == user_id, now >= before.changed_at + 24h)
   first_seat = before.first_seat else return is_host or is_quiet
   is_alone = before.players.all(player => player == :person(user_id) or player is :computer(_))

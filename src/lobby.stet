@@ -153,7 +153,7 @@ spec fn may_start(saved: Game, user_id: Text, seen: List<Player>) -> Bool {
 spec fn may_call_off(saved: Game, user_id: Text, now: Moment) -> Bool {
   seat = saved.seat_of(user_id) else return false
   (is_host, is_quiet) = (saved.host_id == user_id, now >= saved.changed_at + 24h)
-  if saved.is_over() { return false }
+  if saved.is_over() or saved.forfeited.has(seat) { return false }
   if is_open(saved) { return is_host or is_quiet }
   has_only_computer_rivals = every player in saved.players {
     player == :person(user_id) or player is :computer(_)

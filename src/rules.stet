@@ -53,6 +53,16 @@ pub fn for_moves(before: State, after: State, edit tx: saved_state.Tx) {
   proved require kept_no_undoing
 }
 
+pub fn for_absences(before: State, after: State, edit tx: saved_state.Tx) {
+  marked = all_edits(before, after, (a, b) => game_rules.marks_stand_ins(a, b, tx.user_id))
+  kept_marked = tx.keeps_rule("a move is marked exactly when a stand-in made it", marked)
+  proved require kept_marked
+
+  fair_forfeit = all_edits(before, after, (a, b) => game_rules.forfeits_fairly(a, b, tx.user_id))
+  kept_fair_forfeit = tx.keeps_rule("a person forfeits just as the rules say, and for good", fair_forfeit)
+  proved require kept_fair_forfeit
+}
+
 pub fn for_secrets(before: State, after: State, edit tx: saved_state.Tx) {
   dealt_once = after.deals.all_old_rows(before.deals, _ => false)
   kept_dealt_once = tx.keeps_rule("everyone keeps the ruler that they were dealt", dealt_once)

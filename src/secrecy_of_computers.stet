@@ -1,5 +1,5 @@
-// A proof that computer players don't cheat, though their job could unlock every seat's hand.
-// Nothing calls it.
+// A proof that computer players and stand-ins don't cheat, though their job could unlock every
+// seat's hand. Nothing calls it.
 import server/backend { Tx }
 import server/private_rows { Reader }
 import ./computer_players
@@ -40,6 +40,6 @@ spec fn acts_next(saved: Game, seat: Int) -> Bool {
   }
 
   seat == [0, 1, 2, 3].first_where(
-    at => saved.players.get(at) is some(:computer(_)) and not saved.locked.has(at)
+    at => saved.players.get(at) is some(player) and (player is :computer(_) or saved.forfeited.has(at)) and not saved.locked.has(at)
   )
 }

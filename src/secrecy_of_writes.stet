@@ -25,6 +25,7 @@ pub type Write =
   | call_off
   | push(moves: Seen<Int>, push: Push)
   | lock_guesses
+  | resign
   | play_again(new_code: Text)
 
 pub data Request { code: Text, write: Write }
@@ -62,6 +63,7 @@ fn send(
     :call_off => lobby.call_off(user, edit db, edit tx, code)
     :push(moves, push) => turns.push(user, edit db, edit tx, code, moves, push)
     :lock_guesses => turns.lock_guesses(user, edit db, edit tx, code, guesses.rulers)
+    :resign => turns.resign(user, edit db, edit tx, code)
     :play_again(new_code) => return Rematch { code, new_code }.save(user, edit db, edit tx)
   }
 

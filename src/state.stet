@@ -109,6 +109,7 @@ pub State is saved_state.Stored {
     rules.for_gathering(before, after, edit tx)
     rules.for_moves(before, after, edit tx)
     rules.for_secrets(before, after, edit tx)
+    rules.for_absences(before, after, edit tx)
     rules.for_ending(before, after, edit tx)
     rules.for_rematches(before, after, edit tx)
 

@@ -73,6 +73,8 @@ test "a game begins with nobody but its host, and keeps its host and shore" {
     Game { ..anns_game, moves: [out] },
     Game { ..anns_game, locked: [0] },
     barring(anns_game, "bo"),
+    anns_game.after_forfeits([1]),
+    Game { ..anns_game, stand_in_moves: [0] },
   ] {
     expect edit_breaks("ann", gathering(), db => db.games.put("NEW", created)) == rule
   }
@@ -168,6 +170,47 @@ test "only the player whose turn it is can move" {
   expect breaks(each("ann", ""), gulls_turn, forced(gulls_turn, out)) == rule
 }
 
+fn marked(saved: Game) -> Game {
+  Game { ..saved, stand_in_moves: saved.stand_in_moves + [saved.moves.size - 1] }
+}
+
+test "once someone has forfeited, only their stand-in moves or guesses for them" {
+  resigned = started().after_forfeits([0])
+  expect breaks(computers_id, resigned, marked(forced(resigned, out))) is none
+  expect breaks(each("ann", "bo", ""), resigned, marked(forced(resigned, out)))
+    == "only the player whose turn it is can move"
+  expect lock_breaks(computers_id, played_out().after_forfeits([1])) is none
+  expect lock_breaks(each("ann", "bo", ""), played_out().after_forfeits([1]))
+    == "a player saves their own guesses, once, after the last round"
+}
+
+test "a move is marked exactly when a stand-in made it" {
+  rule = "a move is marked exactly when a stand-in made it"
+  (resigned, moved) = (started().after_forfeits([0]), forced(started(), out))
+  expect breaks(computers_id, resigned, forced(resigned, out)) == rule
+  expect breaks("ann", started(), marked(moved)) == rule
+  expect breaks("ann", moved, marked(moved)) == rule
+  expect breaks("ann", marked(moved), moved) == rule
+
+  gulls_turn = Game { ..moved, players: [ann, gull] }
+  expect breaks(computers_id, gulls_turn, marked(forced(gulls_turn, out))) == rule
+}
+
+const forfeit_rule = "a person forfeits just as the rules say, and for good"
+
+test "a person resigns only for themselves, in a game under way, and for good" {
+  saved = each(started(), played_out())
+  expect breaks("bo", saved, saved.after_forfeits([1])) is none
+  expect breaks(each("ann", "cy", "", computers_id), saved, saved.after_forfeits([1]), later: 100h)
+    == forfeit_rule
+  expect breaks("bo", saved.after_forfeits([1]), saved) == forfeit_rule
+  expect breaks("bo", gathering(), gathering().after_forfeits([1])) == forfeit_rule
+  expect breaks("ann", started(), forced(started(), out).after_forfeits([0])) == forfeit_rule
+
+  locked = Game { ..played_out(), locked: [1] }
+  expect breaks("bo", locked, locked.after_forfeits([1])) == forfeit_rule
+}
+
 test "nobody undoes the previous move" {
   moved = forced(started(), out)
   expect breaks("bo", moved, forced(moved, out)) is none
@@ -243,6 +286,8 @@ test "a game is only called off by a player who may" {
   expect callers(Game { ..started(), players: [ann, gull] }, soon) == "ann"
   expect callers(Game { ..played_out(), players: [ann, gull] }, soon) == "ann"
   expect callers(Game { ..started(), players: [ann, bo, gull], first_seat: 2 }, soon) == ""
+  expect callers(started().after_forfeits([1]), each(0s, 24h)) == ""
+  expect callers(Game { ..started(), players: [ann, gull] }.after_forfeits([0]), soon) == ""
 }
 
 test "a game that's over never changes" {

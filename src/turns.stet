@@ -68,6 +68,19 @@ export mutation lock_guesses(
   db.lock_guesses(code, saved, seat, Guesses { rulers }, tx.now)
 }
 
+export mutation resign(user: User, edit db: State, edit tx: Tx, code: Text) {
+  spec earlier = old db.games.row(code)
+  spec own_seat = earlier?.players.find(:person(user.id))
+  claim succeeds == (earlier is some(was) and own_seat is some(at) and may_resign(was, at))
+  claim if succeeds {
+    earlier is some(was) and own_seat is some(at) and db.games.row(code)?.forfeited == was.forfeited + [at]
+  }
+
+  saved = access.game_for(db, user, code, :resign)
+  seat = saved.seat_of(user.id) else panic("only a player may resign")
+  db.save_game(code, saved.after_forfeits([seat]), tx.now)
+}
+
 // ## What has to be accepted
 // The saved rules would all hold on a server that refused everything.
 
@@ -81,6 +94,7 @@ spec fn may_push(saved: Game, user_id: Text, push: Push) -> Bool {
   not saved.is_called_off
     and made < 8 * size
     and saved.players.find(:person(user_id)) == (first_seat + made) % size
+    and not saved.forfeited.has((first_seat + made) % size)
     and 1 <= to <= 7
     and not undoes
 }
@@ -90,6 +104,14 @@ spec fn may_guess(db: State, code: Text, seat: Int, rulers: [Ruler?]) -> Bool {
   not saved.is_called_off
     and saved.moves.size == 8 * saved.players.size
     and not saved.locked.has(seat)
+    and not saved.forfeited.has(seat)
     and rulers.size == saved.players.size
     and every other, guess in rulers { (guess is none) == (other == seat) and guess != hand.ruler }
+}
+
+spec fn may_resign(saved: Game, seat: Int) -> Bool {
+  saved.first_seat is not none
+    and not saved.is_called_off
+    and not saved.locked.has(seat)
+    and not saved.forfeited.has(seat)
 }

@@ -1,0 +1,84 @@
+// Resigning, and what follows a forfeit.
+import tasks
+import server/scenarios { TestClient, wait }
+import ./account { joined }
+import ./board { guessing, played_out }
+import ./computer_players { push_when_due }
+import ./lobby { gathered, refusal }
+import ./main { play }
+import ./rematch { finished }
+import ./turns { board_of, out, pushing, started, take_turn }
+
+with scenarios
+
+pub const forfeited = "You've forfeited this game."
+
+// The names of those who have forfeited, in the order of their seats.
+pub fn forfeits(viewer: TestClient, code: Str) -> Text {
+  board_of(viewer, code).seats.filter(it => it.has_forfeited).map(it => it.name).join(" ")
+}
+
+test "a stand-in plays on for someone who resigns, at a computer player's speed" {
+  play(() => {
+    (code, people) = started([joined("Ann"), joined("Bo")])
+    (stayer, leaver) = (people[0], people[1])
+    hand = board_of(leaver, code).my_hand
+    leaver.send(Server.turns.resign(code))
+    wait(1m)
+    expect board_of(leaver, code).my_hand == hand and board_of(leaver, code).moves.is_empty()
+
+    take_turn([stayer], code, out(0))
+    expect refusal(leaver, pushing(code, 1, out(2))) == forfeited
+    wait(1.4s)
+    expect board_of(stayer, code).moves.size == 1 and board_of(leaver, code).actions.is_empty()
+    wait(200ms)
+    expect board_of(stayer, code).moves.map(it => it.is_by_stand_in) == [false, true]
+
+    for _ in 1..8 { push_when_due(stayer, code) }
+    wait(2s)
+    expect refusal(leaver, guessing(leaver, code)) == forfeited
+    wait(2s)
+    expect board_of(leaver, code).standings.is_empty()
+    stayer.send(guessing(stayer, code))
+    shown = board_of(leaver, code)
+    expect shown.stage is :finished and shown.moves.count(it => it.is_by_stand_in) == 8
+    expect shown.actions == [:play_again]
+  })
+}
+
+test "only a player in a game under way resigns, once, and before they've locked in" {
+  play(() => {
+    (ann, bo, cy) = (joined("Ann"), joined("Bo"), joined("Cy"))
+    expect refusal(bo, Server.turns.resign(gathered([ann, bo]))) == "This game hasn't started yet."
+    expect refusal(bo, Server.turns.resign(finished([ann, bo]))) == "This game is already over."
+
+    code = played_out([ann, bo, cy])
+    resign = Server.turns.resign(code)
+    expect refusal(joined("Di"), resign) == "You aren't playing in this game."
+    ann.send(guessing(ann, code))
+    expect refusal(ann, resign) == "Your guesses are already locked."
+    bo.send(resign)
+    expect refusal(bo, resign) == forfeited and forfeits(cy, code) == "Bo"
+
+    wait(25h)
+    ann.send(Server.lobby.call_off(code))
+    expect refusal(cy, resign) == "This game has been called off."
+    expect board_of(bo, code).standings.is_empty()
+  })
+}
+
+test "someone who resigns and locks in at once does just one of them" {
+  play(() => {
+    (ann, bo) = (joined("Ann"), joined("Bo"))
+    code = played_out([ann, bo])
+    lock = guessing(bo, code)
+    simulate(only: [], () => {
+      answers = tasks.all(() => refusal(bo, lock), () => refusal(bo, Server.turns.resign(code)))
+      if forfeits(ann, code) == "Bo" {
+        expect answers == (forfeited, "")
+      } else {
+        expect answers == ("", "Your guesses are already locked.")
+      }
+    })
+  })
+}
