@@ -72,7 +72,7 @@ export query may_call_off(user: User, db: State, now: Now, code: Text) -> Bool {
 pub fn standings(db: State, code: Str, saved: Game) -> List<Standing> {
   claim if db.games.row(code) == saved { are_right_standings(result, db, code) }
 
-  scoring.standings(saved.coast, access.revealed_hands(db, code) else [])
+  scoring.standings(saved.coast, access.revealed_hands(db, code) else [], saved.forfeited)
 }
 
 // A finished game is scored on its last coast, with the rulers that were dealt and the guesses that
@@ -83,8 +83,8 @@ pub spec fn are_right_standings(shown: [Standing], db: State, code: Text) -> Boo
   hands = shown.map(it => it.hand)
   shown.size == saved.players.size and every seat, standing in shown {
     db.saved_hand(code, seat) == standing.hand
-      and scoring.is_right_score(standing.score, saved.coast, hands, seat)
-      and standing.is_winner == every other in shown { other.score.total <= standing.score.total }
+      and standing.is_winner == scoring.wins(shown, saved.forfeited, seat)
+      and if saved.forfeited.has(seat) { scoring.is_nothing(standing.score) } else { scoring.is_right_score(standing.score, saved.coast, hands, seat) }
   }
 }
 

@@ -97,6 +97,10 @@ pub fn Game.is_played_by_computer(self, seat: Seat) -> Bool {
   @players[seat] is :computer(_) or @forfeited.has(seat)
 }
 
+pub fn Game.waits_for_person(self, seat: Seat) -> Bool {
+  @waits_for(seat) and not @is_played_by_computer(seat)
+}
+
 pub fn Game.waiting_computer(self) -> Seat? {
   @seats().first_where(seat => @is_played_by_computer(seat) and @waits_for(seat))
 }

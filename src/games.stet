@@ -18,6 +18,7 @@ pub data ListedGame {
   round: Int,
   rivals: List<Text>,
   waits_for_me: Bool,
+  have_forfeited: Bool,
   outcome: Outcome?,  // Only a finished game has one.
   changed_at: Moment,
 }
@@ -49,7 +50,8 @@ pub fn listed(db: State, user: User, code: Str, saved: Game) -> ListedGame {
     stage: saved.stage(),
     round: saved.round(),
     rivals: rivals.map(rival => seat_names[rival]),
-    waits_for_me: saved.waits_for(seat),
+    waits_for_me: saved.waits_for_person(seat),
+    have_forfeited: saved.forfeited.has(seat),
     outcome: board.standings(db, code, saved).get(seat).map(standing => outcome_of(standing)),
     changed_at: saved.changed_at,
   }
@@ -68,7 +70,8 @@ spec fn is_own_game(shown: ListedGame, db: State, user_id: Text) -> Bool {
   saved = db.games.row(shown.code) else return false
   seat = saved.players.find(:person(user_id)) else return false
   standing = board.standings(db, shown.code, saved).get(seat)
-  shown.outcome?.is_winner == standing?.is_winner
+  shown.have_forfeited == saved.forfeited.has(seat)
+    and shown.outcome?.is_winner == standing?.is_winner
     and shown.outcome?.points == standing?.score.total
     and shown.outcome?.right_guesses == standing?.score.right_guesses
 }

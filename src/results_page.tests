@@ -89,6 +89,40 @@ test "players who tie share the win" {
   })
 }
 
+test "someone who forfeited scores nothing, and it counts as finished in their record" {
+  play(() => {
+    (code, holders) = game_of_four()
+    names = holders.map(it => name_of(it))
+    holders[3].send(Server.turns.resign(code))
+    home = holders[3].open_tab("/")
+    expect home.texts(css(".game .badge")) == ["Forfeited"] and home.count(css(".waiting")) == 0
+    guess(holders[0], code, holders, [0, 3, 2, 4])
+    guess(holders[1], code, holders, [1, 0, 1, 4])
+    guess(holders[2], code, holders, [2, 1, 0, 1])
+    wait(3s)
+
+    tab = open_game(holders[3], code)
+    expect tab.texts(css("h1")) == ["{names[1]} wins"] and column(tab, 2) == ["8", "7", "0", "0"]
+    expect tab.has_text(css(".player", showing: "You"), "Forfeited")
+    expect tab.texts(css(".player .badge")) == ["Winner", "Forfeited"]
+    expect column(tab, 7).count(it => it.starts_with("Stand-in:")) == 1
+    expect home.texts(css(".stats dd")) == ["1", "0", "0 of 0"]
+    expect column(home, 3) == ["Forfeited"] and column(home, 4) == ["0"]
+    expect holders[1].open_tab("/").texts(css(".stats dd")) == ["1", "1", "2 of 3"]
+  })
+}
+
+test "if every seat forfeited, nobody wins" {
+  play(() => {
+    (code, people) = started([joined("Ann"), joined("Bo")])
+    for person in people { person.send(Server.turns.resign(code)) }
+    wait(30s)
+    tab = open_game(people[0], code)
+    expect tab.texts(css("h1")) == ["Nobody wins"] and column(tab, 2) == ["0", "0"]
+    expect tab.texts(css(".player .badge")) == ["Forfeited", "Forfeited"]
+  })
+}
+
 test "the replay shows the coast after any move, and leaves the scores alone" {
   play(() => {
     (code, holders) = game_of_four()

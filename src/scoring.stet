@@ -43,25 +43,47 @@ fn score(shape: Coast, hands: [Hand], seat: Size) -> Score {
   Score { rivals_beaten, rivals_matched, right_guesses, wiggle_points, guess_points, total }
 }
 
+const forfeited_score = Score {
+  rivals_beaten: 0,
+  rivals_matched: 0,
+  right_guesses: 0,
+  wiggle_points: 0,
+  guess_points: 0,
+  total: 0,
+}
+
 pub data Standing { hand: Hand, score: Score, is_winner: Bool }
 
-// Returns each seat's standing. Everyone who has the most points wins.
-pub fn standings(shape: Coast, hands: [Hand]) -> List<Standing> {
+// Returns each seat's standing. Of those who haven't forfeited, everyone who has the most points
+// wins.
+pub fn standings(shape: Coast, hands: [Hand], forfeited: [Int]) -> List<Standing> {
   require hands.size <= max_players
   claim result.size == hands.size
   claim every seat, standing in result {
-    standing.hand == hands[seat] and is_right_score(standing.score, shape, hands, seat)
+    standing.hand == hands[seat]
+      and if forfeited.has(seat) {
+        is_nothing(standing.score)
+      } else {
+        is_right_score(standing.score, shape, hands, seat)
+      }
   }
 
-  claim every standing in result {
-    standing.is_winner == every other in result { other.score.total <= standing.score.total }
-  }
+  claim every seat, standing in result { standing.is_winner == wins(result, forfeited, seat) }
 
-  scores = List.filled_by(hands.size, seat => score(shape, hands, seat))
+  // Walking away never wins, and never keeps the others from having a winner.
+  claim every seat, standing in result { not (standing.is_winner and forfeited.has(seat)) }
+  claim result.any(it => it.is_winner) == any seat in 0..hands.size { not forfeited.has(seat) }
+
+  scores = List.filled_by(hands.size, seat => if forfeited.has(seat) {
+    forfeited_score
+  } else {
+    score(shape, hands, seat)
+  })
+
   List.filled_by(hands.size, seat => Standing {
     hand: hands[seat],
     score: scores[seat],
-    is_winner: scores.all(other => other.total <= scores[seat].total),
+    is_winner: not forfeited.has(seat) and scores.all(other => other.total <= scores[seat].total),
   })
 }
 
@@ -86,13 +108,26 @@ pub spec fn is_right_score(scored: Score, shape: Coast, hands: [Hand], seat: Int
     and scored.total == scored.wiggle_points + scored.guess_points
 }
 
+pub spec fn is_nothing(scored: Score) -> Bool {
+  scored.right_guesses == 0
+    and scored.wiggle_points == 0
+    and scored.guess_points == 0
+    and scored.total == 0
+}
+
+pub spec fn wins(shown: [Standing], forfeited: [Int], seat: Int) -> Bool {
+  own = shown.get(seat) else return false
+  not forfeited.has(seat)
+    and every at, other in shown { forfeited.has(at) or other.score.total <= own.score.total }
+}
+
 // `counts` is given each rival's seat and ruler.
 spec fn count_rivals(hands: [Hand], seat: Int, counts: fn(Int, Ruler) -> Bool) -> Int {
   [0, 1, 2, 3].count(at => at != seat and at < hands.size and counts(at, hands[at].ruler))
 }
 
 // A higher average always earns more than a lower one, and equal averages earn the same, wherever
-// their players sit.
+// their players sit. That's between two who haven't forfeited.
 pub proof fn higher_average_earns_more(shape: Coast, hands: [Hand], seat: Size, rival: Size) {
   require seat < hands.size <= max_players and rival < hands.size
 

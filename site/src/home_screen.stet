@@ -52,6 +52,7 @@ view GameCard(listed: ListedGame) {
 }
 
 fn progress(listed: ListedGame) -> Text {
+  if listed.have_forfeited { return "Forfeited" }
   match (listed.stage, listed.waits_for_me) {
     (:gathering, _) => "Not started"
     (:shaping, true) => "Your turn, round {listed.round} of {rounds}"

@@ -15,6 +15,7 @@ fn past_row(listed: ListedGame) -> PastRow {
     shore: listed.shore.title,
     rivals: wording.listed(listed.rivals),
     result: match listed.outcome {
+      some(_) if listed.have_forfeited => "Forfeited"
       some(outcome) => if outcome.is_winner { "Won" } else { "Lost" }
       none => "Called off"
     },
@@ -53,13 +54,14 @@ pub view PastGames(past: [ListedGame]) {
 
 view Record(finished: [ListedGame]) {
   live outcomes = finished.filter_map(it => it.outcome)
+  live rulers_to_guess = finished.filter(it => not it.have_forfeited).sum(it => it.rivals.size)
 
   <dl class="stats">
     <div><dt>"Finished"</dt><dd>{finished.size}</dd></div>
     <div><dt>"Won"</dt><dd>{@outcomes.count(it => it.is_winner)}</dd></div>
     <div>
       <dt>"Rulers guessed"</dt>
-      <dd>"{@outcomes.sum(it => it.right_guesses)} of {finished.sum(it => it.rivals.size)}"</dd>
+      <dd>"{@outcomes.sum(it => it.right_guesses)} of {@rulers_to_guess}"</dd>
     </div>
   </dl>
 }

@@ -22,6 +22,7 @@ pub view ResultsView(shown: Board) {
     <small class="muted">
       "A player gets {points.for_beating_a_rival} points for each rival with a lower average, "
       "{points.for_matching_a_rival} for each with the same, and {points.for_a_right_guess} for each right guess."
+      if shown.seats.any(it => it.has_forfeited) { " Someone who forfeited gets none." }
     </small>
   </div>
   <div class="play">

@@ -68,11 +68,13 @@ view PlayerName(shown: Board, seat: Seat) {
     if shown.standings[seat].is_winner {
       <span class="badge warning"><Icon name={icons.trophy}/>"Winner"</span>
     }
+    if shown.seats[seat].has_forfeited { <span class="badge">"Forfeited"</span> }
   </span>
 }
 
 view GuessList(shown: Board, seat: Seat) {
   <span class="guesses">
+    if shown.seats[seat].has_forfeited { <span class="muted">"Stand-in:"</span> }
     for rival, guess in shown.standings[seat].hand.guesses key rival {
       ruler = guess else continue
       is_right = ruler == shown.standings[rival].hand.ruler

@@ -27,6 +27,7 @@ fn verdict(shown: Board) -> Text {
     }
   }
 
+  if winners.is_empty() { return "Nobody wins" }
   if winners.size > 1 { return "{listed(winners)} share the win" }
   if shown.my_seat is some(seat) and shown.standings[seat].is_winner {
     "You win!"
