@@ -17,7 +17,9 @@ pub view PlayerClues(shown: Board) {
           <Avatar name={sitter.name}/>
           <div class="who">
             <span class="name">{wording.subject(shown, seat)}</span>
-            if shown.turn == seat {
+            if sitter.has_forfeited {
+              <small>"Forfeited"</small>
+            } else if shown.turn == seat {
               <small class="doing">"To move"</small>
             } else if shown.stage is :guessing {
               <small class.doing={not sitter.has_locked}>

@@ -5,6 +5,7 @@ import widgets/dialog
 import ../../src/board { Board }
 import ../../src/lobby
 import ../../src/rematch
+import ../../src/turns
 import ./chart { Chart }
 import ./layout { Shell }
 import ./lobby_view { LobbyView }
@@ -41,7 +42,12 @@ view GameScreen(code: Text) at "/games/{code}" in Shell {
       :finished => <ResultsView shown={@shown}/>
       :called_off => <CalledOff shown={@shown}/>
     }
-    if @may_call_off { <CallOffButton code={code}/> }
+    if @shown.actions.has(:resign) or @may_call_off {
+      <div class="row" style.column-gap="2rem">
+        if @shown.actions.has(:resign) { <ResignButton code={code}/> }
+        if @may_call_off { <CallOffButton code={code}/> }
+      </div>
+    }
   </main>
 }
 
@@ -65,6 +71,26 @@ view PlayAgain(shown: Board) {
 view CalledOff(shown: Board) {
   <p>"Nobody scored, and the rulers stay secret. " <a href="/">"Go to your games"</a></p>
   <Chart shape={shown.coast} ruler={none} last_push={none}></Chart>
+}
+
+view ResignButton(code: Str) {
+  <p>
+    <button
+      class="link muted"
+      on.click={
+        is_sure = await dialog.confirm(
+          "Resign from this game?",
+          detail: "You forfeit, and score nothing. A stand-in plays on for you, and you can't take over again.",
+          accept: "Resign and forfeit",
+          decline: "Keep playing",
+          is_destructive: true,
+        )
+        if is_sure { await Server.turns.resign(code) }
+      }
+    >
+      "Resign"
+    </button>
+  </p>
 }
 
 view CallOffButton(code: Str) {

@@ -39,7 +39,8 @@ pub view PlayView(shown: Board) {
   live own_ruler = @own_hand?.ruler
   live laid = if @chosen_ruler is none { @own_ruler } else { @chosen_ruler }
   live last_push = shown.moves.last()?.push
-  live is_shaping = shown.stage is :shaping and shown.my_seat is not none
+  live have_forfeited = shown.my_seat is some(seat) and shown.seats[seat].has_forfeited
+  live is_shaping = shown.stage is :shaping and shown.my_seat is not none and not @have_forfeited
 
   // The ruler that they last laid on the chart is likely their own, whichever tab covers it.
   task lift_ruler {
@@ -65,7 +66,9 @@ pub view PlayView(shown: Board) {
       </div>
     </div>
     <div class="column">
-      if @is_shaping {
+      if @have_forfeited {
+        <p class="card" role="status">"You've forfeited. A stand-in pushes and guesses for you."</p>
+      } else if @is_shaping {
         <TurnCard shown={shown} point={edit @point}/>
       } else if shown.actions.has(:guess) {
         <GuessForm shown={shown} own_ruler={@own_ruler}/>

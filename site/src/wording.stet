@@ -7,6 +7,7 @@ import ../../src/board { Board }
 pub fn headline(shown: Board) -> Text {
   match shown.stage {
     :gathering => "{host_name(shown)}'s game"
+    :shaping if shown.turn is some(seat) and shown.seats[seat].has_forfeited => "{stand_in(shown, seat)} is moving"
     :shaping if shown.turn == shown.my_seat => "Your turn"
     :shaping => "{shown.seats[shown.turn else 0].name}'s turn"
     :guessing if shown.actions.has(:guess) => "Whose ruler is which?"
@@ -52,12 +53,17 @@ pub fn last_move(shown: Board) -> Text {
 }
 
 pub fn described(shown: Board, move: Move) -> Text {
-  "{subject(shown, move.seat)} pushed {coast.letter(move.push.point)} {move.push.direction.word}"
+  mover = if move.is_by_stand_in { stand_in(shown, move.seat) } else { subject(shown, move.seat) }
+  "{mover} pushed {coast.letter(move.push.point)} {move.push.direction.word}"
 }
 
 // What to call a player at the start of a sentence.
 pub fn subject(shown: Board, seat: Seat) -> Text {
   if seat == shown.my_seat { "You" } else { shown.seats[seat].name }
+}
+
+fn stand_in(shown: Board, seat: Seat) -> Text {
+  if seat == shown.my_seat { "Your stand-in" } else { "{shown.seats[seat].name}'s stand-in" }
 }
 
 // Joins names as in "Ann, Bo and Cy".

@@ -1,0 +1,79 @@
+// Resigning through the page.
+import test_tabs { BrowserTab, css }
+import server/scenarios { TestClient, becomes_true, wait }
+import ./account { joined }
+import ./board { ruler_of }
+import ./forfeit { forfeits }
+import ./main { play }
+import ./play_page { markers, name_of, open_game }
+import ./results_page { column }
+import ./turns { back, out, play_out, started, take_turn }
+
+with scenarios, test_tabs
+
+// The names that have "Forfeited" by them.
+pub fn shown_as_forfeited(tab: BrowserTab) -> List<Text> {
+  tab.texts(css(".who"))
+    .filter_map(it => it.strip_suffix("Forfeited").map(name => Text(name.trim())))
+}
+
+// Starts games on Lantern Head until one deals these people these rulers.
+fn dealt(people: [TestClient], strides: List<Int>) -> Text {
+  loop {
+    (code, _) = started(people, :lantern_head)
+    if people.map(it => ruler_of(it, code).stride) == strides { return code }
+  }
+}
+
+test "Resign asks first, and the rival then wins alone even with no points" {
+  play(() => {
+    (ann, bo) = (joined("Ann"), joined("Bo"))
+    code = dealt([ann, bo], [3, 4])
+    for push in [out(4), back(3), out(8), out(12)] { take_turn([ann, bo], code, push) }
+    play_out([ann, bo], code)
+    (anns, bos) = (open_game(ann, code), open_game(bo, code))
+    expect markers(anns) == "2 6 5 4 4 2 6 3 6 4 2 4 3" and anns.is_visible("Resign")
+    expect not open_game(joined("Cy"), code).is_visible("Resign")
+    ann.send(Server.turns.lock_guesses(code, [none, :one]))
+    expect becomes_true(2s, () => not anns.is_visible("Resign"))
+
+    bos.click("Resign")
+    bos.click("Keep playing")
+    wait(1m)
+    expect forfeits(ann, code) == "" and bos.is_visible("Whose ruler is which?")
+    bos.click("Resign")
+    bos.click("Resign and forfeit")
+    expect becomes_true(5s, () => anns.is_visible("You win!") and bos.is_visible("Ann wins"))
+    expect column(anns, 2) == ["0", "0"]
+    expect anns.texts(css(".player .badge")) == ["Winner", "Forfeited"]
+    expect not bos.is_visible("Resign") and bos.is_visible("Play again")
+  })
+}
+
+test "everyone sees a forfeit and the stand-in's pushes, and whoever forfeited can only watch" {
+  play(() => {
+    (code, people) = started([joined("Ann"), joined("Bo")])
+    name = name_of(people[0])
+    (leaver, stayer) = (open_game(people[0], code), open_game(people[1], code))
+    onlooker = open_game(joined("Cy"), code)
+    leaver.click("Resign")
+    leaver.click("Resign and forfeit")
+    expect leaver.texts(css("h1")) == ["Your stand-in is moving"]
+    expect becomes_true(3s, () => stayer.is_visible("Your turn"))
+    wait(1s)
+    for tab in [stayer, onlooker] {
+      expect shown_as_forfeited(tab) == [name]
+      expect tab.texts(css(".move"))[0].starts_with("{name}'s stand-in pushed ")
+    }
+
+    expect shown_as_forfeited(leaver) == ["You"]
+    expect leaver.texts(css(".move"))[0].starts_with("Your stand-in pushed ")
+    expect leaver.has_text(css(".secret"), ruler_of(people[0], code).title())
+    expect not leaver.is_visible("Point A") and not leaver.is_visible("Resign")
+
+    people[1].send(Server.turns.resign(code))
+    wait(30s)
+    stayer.type("Moves made", "1")
+    expect stayer.has_text(css(".replay"), "Move 1 of 16: {name}'s stand-in pushed ")
+  })
+}
