@@ -3,6 +3,7 @@ import server/backend { Now, User }
 import ../share/coast { Coast }
 import ../share/history { Move }
 import ../share/limits { Seat }
+import ../share/paces { Pace }
 import ../share/shores { Shore }
 import ./access { Action }
 import ./account
@@ -18,6 +19,7 @@ pub data Board {
   code: Text,
   stage: Stage,
   shore: Shore,
+  pace: Pace,
   seats: List<Sitter>,
   coast: Coast,
   moves: List<Move>,
@@ -47,6 +49,7 @@ export query show(user: User, db: State, code: Text) -> Board {
     code,
     stage: saved.stage(),
     shore: saved.shore,
+    pace: saved.pace,
     seats: sitters(saved, seat_names),
     coast: saved.coast,
     moves: saved.history(),

@@ -2,6 +2,7 @@
 import ../share/coast { Coast, Push }
 import ../share/history { Move }
 import ../share/limits { Seat, max_players, rounds }
+import ../share/paces { Pace }
 import ../share/shores { Shore }
 
 pub table Bot | title: Str {
@@ -17,6 +18,7 @@ pub type Stage = gathering | shaping | guessing | finished | called_off
 pub data Game {
   host_id: Text,
   shore: Shore,
+  pace: Pace = :no_clock,
   players: List<Player>,     // by seat
   first_seat: Seat? = none,  // This is drawn when the game starts.
   coast: Coast,
@@ -29,8 +31,8 @@ pub data Game {
   stand_in_moves: List<Int> = [],  // the numbers of the moves that stand-ins made
 } where 1 <= players.size <= max_players and moves.size <= rounds * players.size
 
-pub fn Game.new(host_id: Str, shore: Shore, now: Moment) -> Game {
-  Game { host_id, shore, players: [:person(host_id)], coast: shore.coast(), changed_at: now }
+pub fn Game.new(host_id: Str, shore: Shore, now: Moment, pace: Pace = :no_clock) -> Game {
+  Game { host_id, shore, pace, players: [:person(host_id)], coast: shore.coast(), changed_at: now }
 }
 
 pub fn Game.stage(self) -> Stage {

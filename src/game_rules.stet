@@ -18,7 +18,7 @@ pub fn begins_with_its_host(created: Game, user_id: Str) -> Bool {
 }
 
 pub fn keeps_its_setup(before: Game, after: Game) -> Bool {
-  after.host_id == before.host_id and after.shore == before.shore
+  after.host_id == before.host_id and after.shore == before.shore and after.pace == before.pace
 }
 
 pub fn seats_change_by_consent(before: Game, after: Game, user_id: Str) -> Bool {
@@ -179,6 +179,7 @@ pub fn is_rematch_of(last: Game, created: Game, user_id: Str) -> Bool {
   last.stage() is :finished
     and created.host_id == user_id
     and created.shore == last.shore
+    and created.pace == last.pace
     and created.players.filter(it => it is :computer(_))
       == last.players.filter(it => it is :computer(_))
 }

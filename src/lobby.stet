@@ -5,6 +5,7 @@ import server/backend { After, Tx, User }
 import server/private_rows { Private }
 import ../share/codes
 import ../share/limits { Seat, max_players, min_players }
+import ../share/paces { Pace }
 import ../share/shores { Shore }
 import ./access
 import ./game { Bot, Game, Player }
@@ -12,15 +13,17 @@ import ./secrets { Deal }
 import ./state { State }
 
 // Returns the new game's code.
-export mutation create(_user: User, shore: Shore) -> After<NewGame, Text> {
-  After(NewGame { code: random_code(), shore })
+export mutation create(_user: User, shore: Shore, pace: Pace = :no_clock) -> After<NewGame, Text> {
+  After(NewGame { code: random_code(), shore, pace })
 }
 
-pub data NewGame { code: Text, shore: Shore }
+pub data NewGame { code: Text, shore: Shore, pace: Pace }
 
 pub NewGame is backend.Change {
   fn save(self, user: User, edit db: State, edit tx: Tx) -> Text {
-    add_game(edit db, @code, Game(user.id, @shore, tx.now))
+    claim if succeeds { db.games.row(@code)?.pace == @pace }
+
+    add_game(edit db, @code, Game(user.id, @shore, tx.now, pace: @pace))
     @code
   }
 }

@@ -9,8 +9,8 @@ import ./games
 with scenarios
 
 // Returns the code of a game that the first of these people hosts, and the others have joined.
-pub fn gathered(people: [TestClient], shore: Shore = :long_strand) -> Text {
-  code = people[0].send(Server.lobby.create(shore))
+pub fn gathered(people: [TestClient], shore: Shore = :long_strand, pace: Pace = :no_clock) -> Text {
+  code = people[0].send(Server.lobby.create(shore, pace: pace))
   for guest in people[1..] { guest.send(Server.lobby.join(code)) }
   code
 }

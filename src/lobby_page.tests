@@ -35,6 +35,18 @@ test "a host picks a shore, and a newcomer signs up at its link and sits down" {
   })
 }
 
+test "the host chooses a pace, which others see before they take a seat" {
+  play(() => {
+    pace = each("No clock", "Live (2 minutes)", "Relaxed (48 hours)")
+    ann = joined("Ann").open_tab("/")
+    expect ann.is_checked("No clock")
+    ann.click(pace)
+    ann.click("Create game")
+    bo = joined("Bo").open_tab(ann.address())
+    expect bo.is_visible("Pace: {pace}.") and bo.is_visible("Take a seat")
+  })
+}
+
 test "the host is asked before a person is removed, who is then told so in place of a seat" {
   play(() => {
     (ann, bo, cy) = (joined("Ann"), joined("Bo"), joined("Cy"))

@@ -27,7 +27,7 @@ pub Rematch is backend.Change {
       return next_code
     }
 
-    hosted = Game(user.id, finished.shore, tx.now)
+    hosted = Game(user.id, finished.shore, tx.now, pace: finished.pace)
     computers = finished.players.filter(player => player is :computer(_))
     lobby.add_game(edit db, @new_code, Game { ..hosted, players: hosted.players + computers })
     db.rematches.put(@code, @new_code)

@@ -1,6 +1,7 @@
 import tasks
 import test_tabs
 import server/scenarios { TestClient, becomes_true, wait }
+import ../share/paces { Pace }
 import ./account { joined, people_called }
 import ./board { guessing }
 import ./computer_players { against_computers, push_when_due }
@@ -11,8 +12,8 @@ import ./turns { board_of, play_out, started }
 
 with scenarios
 
-pub fn finished(people: [TestClient]) -> Text {
-  (code, _) = started(people, :the_teeth)
+pub fn finished(people: [TestClient], pace: Pace = :no_clock) -> Text {
+  (code, _) = started(people, :the_teeth, pace: pace)
   play_out(people, code)
   for person in people { person.send(guessing(person, code)) }
   code
@@ -111,5 +112,13 @@ test "computer players come along to the next game" {
     ann.send(guessing(ann, code))
     next = ann.send(Server.rematch.play_again(code))
     expect board_of(ann, next).seats.map(it => it.name) == ["Ann", "Gull", "Puffin"]
+  })
+}
+
+test "the next game has the same pace" {
+  play(() => {
+    (ann, bo, pace) = (joined("Ann"), joined("Bo"), each(Pace.all))
+    next = bo.send(Server.rematch.play_again(finished([ann, bo], pace: pace)))
+    expect board_of(ann, next).pace == pace
   })
 }

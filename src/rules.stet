@@ -13,7 +13,7 @@ pub fn for_gathering(before: State, after: State, edit tx: saved_state.Tx) {
   })
 
   kept_has_host =
-    tx.keeps_rule("a game begins with nobody but its host, and keeps its host and shore", has_host)
+    tx.keeps_rule("a game begins with nobody but its host, and keeps its host, shore and pace", has_host)
   proved require kept_has_host
 
   // Games are never deleted, and every other row is a game's or an account's.

@@ -5,6 +5,7 @@ import server/backend { Tx, User }
 import server/private_rows { Private }
 import ../share/coast { Push }
 import ../share/limits { Seat }
+import ../share/paces { Pace }
 import ../share/shores { Shore }
 import ./game { Player }
 import ./lobby { NewGame, Start }
@@ -16,7 +17,7 @@ import ./turns
 
 // Every mutation of a game, with those of its inputs that aren't secret. Add a case for a new one.
 pub type Write =
-  | create(shore: Shore)
+  | create(shore: Shore, pace: Pace)
   | join
   | leave
   | add_computer
@@ -53,7 +54,7 @@ fn send(
 
   code = request.code
   match request.write {
-    :create(shore) => return NewGame { code, shore }.save(user, edit db, edit tx)
+    :create(shore, pace) => return NewGame { code, shore, pace }.save(user, edit db, edit tx)
     :join => lobby.join(user, edit db, edit tx, code)
     :leave => lobby.leave(user, edit db, edit tx, code)
     :add_computer => lobby.add_computer(user, edit db, edit tx, code)

@@ -61,8 +61,8 @@ test "nobody sets someone else's name" {
     == "nobody sets someone else's name"
 }
 
-test "a game begins with nobody but its host, and keeps its host and shore" {
-  rule = "a game begins with nobody but its host, and keeps its host and shore"
+test "a game begins with nobody but its host, and keeps its host, shore and pace" {
+  rule = "a game begins with nobody but its host, and keeps its host, shore and pace"
   anns_game = Game("ann", :the_teeth, Moment.epoch())
   expect edit_breaks("ann", gathering(), db => db.games.put("NEW", anns_game)) is none
   expect edit_breaks("bo", gathering(), db => db.games.put("NEW", anns_game)) == rule
@@ -82,6 +82,7 @@ test "a game begins with nobody but its host, and keeps its host and shore" {
   expect edit_breaks("ann", gathering(), db => db.games.remove("CODE")) == rule
   expect breaks("bo", gathering(), Game { ..gathering(), host_id: "bo" }) == rule
   expect breaks("ann", gathering(), Game { ..gathering(), shore: :the_teeth }) == rule
+  expect breaks("ann", gathering(), Game { ..gathering(), pace: :live }) == rule
 }
 
 // Returns the first rule that's broken by adding games that `host_id` hosts to Ann's one.
@@ -339,7 +340,7 @@ test "a game that was already there can't be named as a rematch, and nor can one
   expect change_breaks("ann", after_a_game(), db => db.rematches.put("CODE", next)) == rematch_rule
 }
 
-test "a rematch follows one finished game, on its shore and with its computer players" {
+test "a rematch follows one finished game, with its shore, pace and computer players" {
   expect edit_breaks("ann", played_out(), db => host_rematch(edit db, "ann", "NEXT"))
     == rematch_rule
   expect change_breaks(
@@ -349,6 +350,11 @@ test "a rematch follows one finished game, on its shore and with its computer pl
   ) == rematch_rule
   expect change_breaks("ann", after_a_game(), db => {
     db.games.insert("NEXT", Game("ann", :long_strand, Moment.epoch()).with_player(gull))
+    db.rematches.put("CODE", "NEXT")
+  }) == rematch_rule
+
+  expect change_breaks("ann", after_a_game(), db => {
+    db.games.insert("NEXT", Game("ann", :long_strand, Moment.epoch(), pace: :live))
     db.rematches.put("CODE", "NEXT")
   }) == rematch_rule
 

@@ -2,6 +2,7 @@ import calls { ExportCall }
 import tasks
 import server/scenarios { TestClient, kill, start, wait }
 import ../share/coast { Point }
+import ../share/paces { Pace }
 import ../share/shores { Shore }
 import ./account { joined }
 import ./board { Board }
@@ -16,8 +17,8 @@ pub fn back(point: Point) -> Push { Push { point, direction: :inland } }
 pub fn board_of(viewer: TestClient, code: Str) -> Board { viewer.send(Server.board.show(code)) }
 
 // Returns a new game's code, and its players in the order that they'll move.
-pub fn started(people: [TestClient], shore: Shore = :long_strand) -> (Text, List<TestClient>) {
-  code = gathered(people, shore)
+pub fn started(people: [TestClient], shore: Shore = :long_strand, pace: Pace = :no_clock) -> (Text, List<TestClient>) {
+  code = gathered(people, shore, pace: pace)
   start_game(people[0], code)
   first = board_of(people[0], code).turn else never
   (code, List.filled_by(people.size, at => copy people[(first + at) % people.size]))

@@ -33,6 +33,14 @@ pub view LobbyView(shown: Board) {
           </li>
         }
       </ul>
+      <p class="pace">
+        <strong>"Pace: {shown.pace.title}."</strong>
+        if shown.pace is :no_clock {
+          " Take as long as you like."
+        } else {
+          " You have that long for each turn, and for your guesses."
+        }
+      </p>
       <NextStep shown={shown}/>
     </div>
     <Invitation shown={shown}/>

@@ -7,6 +7,8 @@ form { align-content: start }
 input:checked + .picture { outline: 3px solid var(--primary-text); outline-offset: 2px }
 input:focus-visible + .picture { outline-style: dashed }
 
+.paces { display: flex; flex-flow: row wrap; gap: 0.5rem 1.5rem; padding: 0; border: 0 }
+
 .code { height: 3rem; font-size: 1.25rem; letter-spacing: 0.15em; text-align: center; text-transform: uppercase }
 
 @media (max-width: 40rem) {

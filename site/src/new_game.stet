@@ -1,17 +1,19 @@
 // The two ways into a game: hosting one, and typing a friend's code.
 import router
 import ../../share/codes
+import ../../share/paces { Pace }
 import ../../share/shores { Shore }
 import ../../src/lobby
 import ./scenery { Scenery }
 
 pub view HostForm() {
   var shore = Shore.smugglers_cove
+  var pace = Pace.no_clock
 
   <form
     class="card"
     on.submit={
-      code = await Server.lobby.create(@shore)
+      code = await Server.lobby.create(@shore, pace: @pace)
       router.push("/games/{code}")
     }
   >
@@ -24,6 +26,15 @@ pub view HostForm() {
         <label>
           <input type="radio" name="shore" checked={@shore == choice} on.change={@shore = choice}/>
           <span class="picture"><Scenery shape={choice.coast()}/></span>
+          {choice.title}
+        </label>
+      }
+    </fieldset>
+    <fieldset class="paces">
+      <legend>"Pace, or the time for each turn"</legend>
+      for choice in Pace.all {
+        <label>
+          <input type="radio" name="pace" checked={@pace == choice} on.change={@pace = choice}/>
           {choice.title}
         </label>
       }
