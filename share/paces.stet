@@ -1,7 +1,7 @@
 // How long a person has for each turn, and everyone for the guessing.
 
-pub table Pace | title: Str | limit: Duration? {
-  no_clock | "No clock" | none
-  live | "Live (2 minutes)" | 2m
-  relaxed | "Relaxed (48 hours)" | 48h
+pub table Pace | title: Str           | limit: Duration? {
+  no_clock     | "No clock"           | none
+  live         | "Live (2 minutes)"   | 2m
+  relaxed      | "Relaxed (48 hours)" | 48h
 }

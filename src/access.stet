@@ -38,6 +38,34 @@ pub fn game_for(db: State, user: User, code: Str, action: Action) -> Game {
   saved
 }
 
+// The same for a push by someone who has seen that many moves, which also has to be in time.
+pub fn game_to_push(db: State, user: User, code: Str, moves_seen: Int, now: Moment) -> Game {
+  saved = game_to_watch(db, code)
+  if saved.seat_of(user.id) is some(seat) and not saved.forfeited.has(seat) {
+    was_stood_in =
+      saved.history().get(moves_seen) is some(move) and move.seat == seat and move.is_by_stand_in
+    if was_stood_in or (saved.turn() == seat and saved.is_late(seat, now)) {
+      fail calls.forbidden("Your time ran out, so that push is your stand-in's.")
+    }
+  }
+
+  game_for(db, user, code, :push)
+}
+
+// The same for guesses, which have to be in time too.
+pub fn game_to_guess(db: State, user: User, code: Str, now: Moment) -> Game {
+  saved = game_to_watch(db, code)
+  has_closed =
+    saved.stage() is :guessing | :finished and saved.deadline is some(deadline) and now >= deadline
+  if has_closed
+      and saved.seat_of(user.id) is some(seat)
+      and (saved.forfeited.has(seat) or not saved.locked.has(seat)) {
+    fail calls.forbidden("The time for guesses ran out, and you've forfeited this game.")
+  }
+
+  game_for(db, user, code, :guess)
+}
+
 // The page offers just these.
 pub fn allowed_actions(saved: Game, user: User) -> List<Action> {
   Action.all.filter(action => refusal(saved, user, action) is none)
@@ -55,7 +83,9 @@ pub fn is_removed(saved: Game, user: User) -> Bool { saved.removed.has(user.id) 
 const has_forfeited = "You've forfeited this game."
 
 fn refusal(saved: Game, user: User, action: Action) -> Str? {
-  if action is :push | :guess | :resign and saved.seat_of(user.id) is some(seat) and saved.forfeited.has(seat) {
+  if action is :push | :guess | :resign
+      and saved.seat_of(user.id) is some(seat)
+      and saved.forfeited.has(seat) {
     return has_forfeited
   }
 
@@ -66,7 +96,9 @@ fn refusal(saved: Game, user: User, action: Action) -> Str? {
 
   if action is :join and saved.players.size == max_players { return "This game is full." }
   if action is :push and saved.turn() != saved.seat_of(user.id) { return "It isn't your turn." }
-  if action is :guess | :resign and saved.seat_of(user.id) is some(seat) and saved.locked.has(seat) {
+  if action is :guess | :resign
+      and saved.seat_of(user.id) is some(seat)
+      and saved.locked.has(seat) {
     return "Your guesses are already locked."
   }
 
@@ -91,8 +123,8 @@ table refusal_for_role(action: Action, role: Role, stage: Stage) -> Str? {
   :guess             | _                | :gathering or :shaping => "Guessing begins after the eighth round."
   :guess             | _                | :guessing              => none
   :guess             | _                | _                      => "Your guesses are already locked."
-  :resign | _ | :finished => "This game is already over."
-  :resign | _ | _ => none
+  :resign            | _                | :finished              => "This game is already over."
+  :resign            | _                | _                      => none
   :play_again        | _                | :finished              => none
   :play_again        | _                | _                      => "This game isn't finished yet."
 }
@@ -106,7 +138,7 @@ pub fn game_to_call_off(db: State, user: User, code: Str, now: Moment) -> Game {
 pub fn call_off_refusal(saved: Game, user: User, now: Moment) -> Str? {
   if saved.is_over() { return "This game is already over." }
   seat = saved.seat_of(user.id) else return "You aren't playing in this game."
-  if saved.forfeited.has(seat) { return has_forfeited }
+  if saved.forfeited.has(seat) or saved.is_forfeit_due(seat, now) { return has_forfeited }
   (is_host, has_stalled) = (role_in(saved, user) is :host, now >= saved.stalls_at())
   if saved.stage() is :gathering {
     if is_host or has_stalled { return none }
@@ -114,6 +146,10 @@ pub fn call_off_refusal(saved: Game, user: User, now: Moment) -> Str? {
   }
 
   if is_host and not saved.has_guests() { return none }
+  if saved.pace is not :no_clock {
+    return "A game with a clock can't be called off once it has started."
+  }
+
   if saved.waits_for(seat) {
     return "You can't call a game off while it's waiting for you."
   }

@@ -87,7 +87,11 @@ pub spec fn are_right_standings(shown: [Standing], db: State, code: Text) -> Boo
   shown.size == saved.players.size and every seat, standing in shown {
     db.saved_hand(code, seat) == standing.hand
       and standing.is_winner == scoring.wins(shown, saved.forfeited, seat)
-      and if saved.forfeited.has(seat) { scoring.is_nothing(standing.score) } else { scoring.is_right_score(standing.score, saved.coast, hands, seat) }
+      and if saved.forfeited.has(seat) {
+        scoring.is_nothing(standing.score)
+      } else {
+        scoring.is_right_score(standing.score, saved.coast, hands, seat)
+      }
   }
 }
 

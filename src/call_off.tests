@@ -140,6 +140,33 @@ test "resigning restarts the quiet day, and with no clock nobody forfeits for be
   })
 }
 
+test "nobody calls off a game with a clock once two people have started it" {
+  play(() => {
+    people = [joined("Ann"), joined("Bo"), joined("Cy")]
+    code = gathered(people, pace: :relaxed)
+    wait(49h)
+    expect offered_to(people, code) == "Ann Bo Cy"
+    start_game(people[0], code)
+    wait(25h)
+    expect offered_to(people, code) == "" and board_of(people[0], code).moves.is_empty()
+    expect refusal(people[0], Server.lobby.call_off(code))
+      == "A game with a clock can't be called off once it has started."
+  })
+}
+
+test "the host may call off a Live game before it starts, or against Gull until she forfeits" {
+  play(() => {
+    ann = joined("Ann")
+    code = gathered([ann], pace: :live)
+    ann.send(Server.lobby.add_computer(code))
+    expect offered_to([ann], code) == "Ann"
+    start_game(ann, code)
+    expect offered_to([ann], code) == "Ann"
+    if each(false, true) { wait(4m + 5s) } else { ann.send(Server.turns.resign(code)) }
+    expect refusal(ann, Server.lobby.call_off(code)) == "You've forfeited this game."
+  })
+}
+
 test "when a late move races a call-off, only one of them happens" {
   play(() => {
     (code, people) = started([joined("Ann"), joined("Bo")])

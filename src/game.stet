@@ -26,9 +26,10 @@ pub data Game {
   locked: List<Int> = [],  // the seats whose guesses are in
   is_called_off: Bool = false,
   changed_at: Moment,
-  removed: Set<Text> = Set(),  // the ids of the people whom the host has removed
-  forfeited: List<Int> = [],   // the seats of the people who have forfeited
+  removed: Set<Text> = Set(),      // the ids of the people whom the host has removed
+  forfeited: List<Int> = [],       // the seats of the people who have forfeited
   stand_in_moves: List<Int> = [],  // the numbers of the moves that stand-ins made
+  deadline: Moment? = none,        // for this turn or the guessing, if there's a clock
 } where 1 <= players.size <= max_players and moves.size <= rounds * players.size
 
 pub fn Game.new(host_id: Str, shore: Shore, now: Moment, pace: Pace = :no_clock) -> Game {
@@ -107,6 +108,25 @@ pub fn Game.waiting_computer(self) -> Seat? {
   @seats().first_where(seat => @is_played_by_computer(seat) and @waits_for(seat))
 }
 
+// A clock only runs for a person whom the game is waiting for.
+pub fn Game.deadline_for(self, seat: Seat) -> Moment? {
+  if @waits_for_person(seat) { @deadline } else { none }
+}
+
+pub fn Game.running_deadline(self) -> Moment? {
+  if @seats().any(seat => @waits_for_person(seat)) { @deadline } else { none }
+}
+
+pub fn Game.is_late(self, seat: Seat, now: Moment) -> Bool {
+  @deadline_for(seat) is some(deadline) and now >= deadline
+}
+
+// Whether this seat has missed the guessing or a second turn in a row, and that's yet to be saved.
+pub fn Game.is_forfeit_due(self, seat: Seat, now: Moment) -> Bool {
+  @is_late(seat, now)
+    and (@stage() is :guessing or @stand_in_moves.has(@moves.size - @players.size))
+}
+
 // Everyone moves exactly once in each round.
 pub proof fn turns_are_shared(saved: Game, seat: Seat, round: Size) {
   require seat < saved.players.size and round < rounds
@@ -119,15 +139,20 @@ pub fn Game.push_refusal(self, push: Push) -> Str? {
   coast.push_refusal(@coast, @moves.last(), push)
 }
 
-pub fn Game.after_push(self, push: Push) -> Game {
+// It counts from now and not from the last deadline, so that an outage can't cost several turns.
+pub fn Game.with_clock_started(self, now: Moment) -> Game {
+  Game { ..self, deadline: @pace.limit.map(limit => now + limit) }
+}
+
+pub fn Game.after_push(self, push: Push, now: Moment) -> Game {
   require @stage() is :shaping and @push_refusal(push) is none
 
   shaped = coast.pushed(@coast, push) else panic("a push that's allowed stays on the chart")
-  Game { ..self, coast: shaped, moves: @moves + [push] }
+  Game { ..self, coast: shaped, moves: @moves + [push] }.with_clock_started(now)
 }
 
-pub fn Game.after_stand_in_push(self, push: Push) -> Game {
-  Game { ..@after_push(push), stand_in_moves: @stand_in_moves + [@moves.size] }
+pub fn Game.after_stand_in_push(self, push: Push, now: Moment) -> Game {
+  Game { ..@after_push(push, now), stand_in_moves: @stand_in_moves + [@moves.size] }
 }
 
 pub fn Game.after_forfeits(self, seats: [Int]) -> Game {

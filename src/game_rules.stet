@@ -15,6 +15,7 @@ pub fn begins_with_its_host(created: Game, user_id: Str) -> Bool {
     and created.removed.is_empty()
     and created.forfeited.is_empty()
     and created.stand_in_moves.is_empty()
+    and created.deadline is none
 }
 
 pub fn keeps_its_setup(before: Game, after: Game) -> Bool {
@@ -62,10 +63,15 @@ pub fn coast_changes_by_one_push(before: Game, after: Game) -> Bool {
   after.moves == before.moves + [push] and coast.pushed(before.coast, push) == after.coast
 }
 
-pub fn is_moved_in_turn(before: Game, after: Game, user_id: Str) -> Bool {
+pub fn is_moved_in_turn(before: Game, after: Game, user_id: Str, now: Moment) -> Bool {
   if after.moves == before.moves { return true }
   first_seat = before.first_seat else return false
-  acts_for(user_id, before, (first_seat + before.moves.size) % before.players.size)
+  seat = (first_seat + before.moves.size) % before.players.size
+  if is_past_deadline(before, now) {
+    user_id == computers_id
+  } else {
+    acts_for(user_id, before, seat)
+  }
 }
 
 // A move is marked, for good, exactly when it's made for a person by anyone else.
@@ -79,9 +85,54 @@ pub fn marks_stand_ins(before: Game, after: Game, user_id: Str) -> Bool {
   }
 }
 
-pub fn forfeits_fairly(before: Game, after: Game, user_id: Str) -> Bool {
+// Only the start and a push set a deadline. The times are written out as NOTES.md gives them, so
+// that a slip in paces.stet is caught too.
+pub fn keeps_time(before: Game, after: Game, now: Moment) -> Bool {
+  if after.first_seat == before.first_seat and after.moves == before.moves {
+    return after.deadline == before.deadline
+  }
+
+  match before.pace {
+    :no_clock => after.deadline is none
+    :live => after.deadline == now + 2m
+    :relaxed => after.deadline == now + 48h
+  }
+}
+
+fn is_past_deadline(saved: Game, now: Moment) -> Bool {
+  saved.deadline is some(deadline) and now >= deadline
+}
+
+// A forfeit is final, a second missed turn in a row always brings one, and there are only three
+// ways to it.
+pub fn forfeits_fairly(before: Game, after: Game, user_id: Str, now: Moment) -> Bool {
   before.forfeited.all(seat => after.forfeited.has(seat))
-    and after.forfeited.all(seat => before.forfeited.has(seat) or resigns(before, after, seat, user_id))
+    and [0, 1, 2, 3].all(
+      seat => after.forfeited.has(seat) or not misses_second_turn(before, after, seat, now)
+    )
+    and after.forfeited.all(seat => {
+      before.forfeited.has(seat)
+        or misses_second_turn(before, after, seat, now)
+        or misses_guessing(before, seat, now)
+        or resigns(before, after, seat, user_id)
+    })
+}
+
+fn misses_second_turn(before: Game, after: Game, seat: Int, now: Moment) -> Bool {
+  (number, size) = (before.moves.size, before.players.size)
+  before.first_seat is some(first_seat)
+    and seat == (first_seat + number) % size
+    and before.players[seat] is :person(_)
+    and after.moves != before.moves
+    and is_past_deadline(before, now)
+    and before.stand_in_moves.has(number - size)
+}
+
+fn misses_guessing(before: Game, seat: Int, now: Moment) -> Bool {
+  before.players.get(seat) is some(:person(_))
+    and before.moves.size == rounds * before.players.size
+    and is_past_deadline(before, now)
+    and not before.locked.has(seat)
 }
 
 // Nobody resigns by pushing or by locking in.
@@ -98,8 +149,12 @@ pub fn leaves_previous_move(before: Game, after: Game) -> Bool {
   push.point != previous.point or push.direction == previous.direction
 }
 
-pub fn may_lock(before: Game, seat: Int, user_id: Str) -> Bool {
+pub fn may_lock(before: Game, seat: Int, user_id: Str, now: Moment) -> Bool {
+  is_too_late = is_past_deadline(before, now)
+    and before.players.get(seat) is some(:person(_))
+    and not before.forfeited.has(seat)
   acts_for(user_id, before, seat)
+    and not is_too_late
     and before.moves.size == rounds * before.players.size
     and not before.locked.has(seat)
 }
@@ -109,11 +164,14 @@ pub fn locks_only_with_guesses(
   before: Game,
   after: Game,
   user_id: Str,
+  now: Moment,
   has_guesses: fn(Int) -> Bool,
 ) -> Bool {
   if after.locked == before.locked { return true }
   seat = after.locked.last() else return false
-  after.locked == before.locked + [seat] and may_lock(before, seat, user_id) and has_guesses(seat)
+  after.locked == before.locked + [seat]
+    and may_lock(before, seat, user_id, now)
+    and has_guesses(seat)
 }
 
 // Computer players and stand-ins act as this user, which no account's id can be. Any other job, and
@@ -152,11 +210,11 @@ pub fn is_called_off_fairly(before: Game, after: Game, user_id: Str, now: Moment
     not before.locked.has(seat)
   }
 
-  (is_host and is_alone) or (is_quiet and not is_awaited)
+  (is_host and is_alone) or (before.pace is :no_clock and is_quiet and not is_awaited)
 }
 
 // Once two people are playing, someone who is losing can't wipe the game out, either at once or by
-// sitting on their own turn.
+// sitting on their own turn. With a clock, nobody can.
 pub proof fn only_someone_kept_waiting_calls_off(
   before: Game,
   after: Game,
@@ -168,8 +226,10 @@ pub proof fn only_someone_kept_waiting_calls_off(
     and before.players.count(it => it is :person(_)) >= 2
   require is_called_off_fairly(before, after, user_id, now)
 
-  claim now >= before.changed_at + 24h
-  claim before.seat_of(user_id) is some(seat) and not before.waits_for(seat)
+  claim before.pace is :no_clock and now >= before.changed_at + 24h
+  claim before.seat_of(user_id) is some(seat)
+    and not before.waits_for(seat)
+    and not before.forfeited.has(seat)
 }
 
 pub fn stays_over(before: Game, after: Game) -> Bool { not before.is_over() or after == before }

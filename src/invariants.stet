@@ -7,7 +7,7 @@ import ../share/rulers { Ruler }
 import ./game { Game, Player }
 import ./state { State }
 
-// These three are inline so that a proof can see what they've tested.
+// These four are inline so that a proof can see what they've tested.
 pub inline fn for_seats(before: State, after: State, edit checks: saved_state.Checks) {
   host_sits = after.games.all_new_values(before.games, saved => saved, host_has_first_seat)
   checks.guard_rule("the host keeps the first seat", host_sits)
@@ -45,6 +45,11 @@ pub inline fn for_guesses(before: State, after: State, edit checks: saved_state.
   checks.guard_rule("a seat is locked exactly when its guesses are saved", locked)
 }
 
+pub inline fn for_clocks(before: State, after: State, edit checks: saved_state.Checks) {
+  timed = after.games.all_new_values(before.games, saved => saved, has_deadline_if_timed)
+  checks.guard_rule("a game has a deadline exactly if it has a clock and has started", timed)
+}
+
 // All of the above, for every row at once. state.stet proves that every change keeps this true.
 pub spec fn is_valid(db: State) -> Bool {
   every code: Text {
@@ -55,6 +60,7 @@ pub spec fn is_valid(db: State) -> Bool {
         host_has_first_seat(saved)
           and saved.players.all_distinct(it => it)
           and seats_nobody_removed(saved)
+          and has_deadline_if_timed(saved)
       }
   }
 }
@@ -73,6 +79,10 @@ fn are_distinct(players: List<Player>) -> Bool {
 
 fn seats_nobody_removed(saved: Game) -> Bool {
   not saved.players.any(player => player is :person(id) and saved.removed.has(id))
+}
+
+fn has_deadline_if_timed(saved: Game) -> Bool {
+  (saved.deadline is not none) == (saved.pace is not :no_clock and saved.first_seat is not none)
 }
 
 // A deal that belonged to another game couldn't be read by this one's players.

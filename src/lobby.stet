@@ -115,7 +115,11 @@ pub Start is backend.Change {
     @players.check_unchanged(saved.players, "Someone has just joined or left. Check who's playing.")
     if saved.players.size < min_players { fail calls.invalid("It takes two to play.") }
     db.deals.insert(@code, Private(@code, @deal))
-    db.save_game(@code, Game { ..saved, first_seat: @first_seat }, tx.now)
+    db.save_game(
+      @code,
+      Game { ..saved, first_seat: @first_seat }.with_clock_started(tx.now),
+      tx.now,
+    )
   }
 }
 
@@ -156,13 +160,17 @@ spec fn may_start(saved: Game, user_id: Text, seen: List<Player>) -> Bool {
 spec fn may_call_off(saved: Game, user_id: Text, now: Moment) -> Bool {
   seat = saved.seat_of(user_id) else return false
   (is_host, is_quiet) = (saved.host_id == user_id, now >= saved.changed_at + 24h)
-  if saved.is_over() or saved.forfeited.has(seat) { return false }
+  if saved.is_over() or saved.forfeited.has(seat) or saved.is_forfeit_due(seat, now) {
+    return false
+  }
+
   if is_open(saved) { return is_host or is_quiet }
   has_only_computer_rivals = every player in saved.players {
     player == :person(user_id) or player is :computer(_)
   }
 
-  (is_host and has_only_computer_rivals) or (is_quiet and not saved.waits_for(seat))
+  (is_host and has_only_computer_rivals)
+    or (saved.pace is :no_clock and is_quiet and not saved.waits_for(seat))
 }
 
 spec fn is_open(saved: Game) -> Bool { saved.first_seat is none and not saved.is_called_off }

@@ -27,15 +27,16 @@ import ./state { database }
 claim never uses private_rows.read_as except [
   access.own_hand,
   access.revealed_hands,
-  computer_players.add_job,
+  computer_players.add_jobs,
   state.State.invariants,
 ]
 
-// The job only hands its Reader to `act`, which is what's proved not to cheat.
+// The jobs only hand their Readers to the two steps that are proved not to cheat.
 claim never uses private_rows.Private.read except [
   access.own_hand,
   access.revealed_hands,
   computer_players.act,
+  computer_players.enforce_deadline,
   state.State.invariants,
 ]
 
@@ -48,8 +49,8 @@ claim never uses private_rows.Private.new except [lobby.Start.save, state.State.
 // Any other export that's given a player's own hand needs a proof that it doesn't pass it on.
 claim never uses access.own_hand except [board.show, turns.lock_guesses]
 
-// The saved rules go by whom a change is for, and only the computer players' job may choose that.
-claim never uses saved_state.Tx.act_for except [computer_players.add_job]
+// The saved rules go by whom a change is for, and only the computer players' jobs may choose that.
+claim never uses saved_state.Tx.act_for except [computer_players.add_jobs]
 
 fn main() {
   system.private_file_modes()  // so that this machine's other users can't read what it saves

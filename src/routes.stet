@@ -24,7 +24,7 @@ pub fn add(edit router: backend.Router) {
   reset.add_routes(edit router)
   turns.add_routes(edit router)
   backend.add_sign_out(edit router, database)
-  computer_players.add_job(edit router)
+  computer_players.add_jobs(edit router)
   router.background(() => account_mail.send_codes(database))
   router.background(() => account_mail.send_links(database))
 }

@@ -12,8 +12,10 @@ pub fn for_gathering(before: State, after: State, edit tx: saved_state.Tx) {
     (_, none) => false
   })
 
-  kept_has_host =
-    tx.keeps_rule("a game begins with nobody but its host, and keeps its host, shore and pace", has_host)
+  kept_has_host = tx.keeps_rule(
+    "a game begins with nobody but its host, and keeps its host, shore and pace",
+    has_host,
+  )
   proved require kept_has_host
 
   // Games are never deleted, and every other row is a game's or an account's.
@@ -44,7 +46,8 @@ pub fn for_moves(before: State, after: State, edit tx: saved_state.Tx) {
   kept_one_push = tx.keeps_rule("the coast changes only by one recorded push at a time", one_push)
   proved require kept_one_push
 
-  in_turn = all_edits(before, after, (a, b) => game_rules.is_moved_in_turn(a, b, tx.user_id))
+  in_turn =
+    all_edits(before, after, (a, b) => game_rules.is_moved_in_turn(a, b, tx.user_id, tx.now))
   kept_in_turn = tx.keeps_rule("only the player whose turn it is can move", in_turn)
   proved require kept_in_turn
 
@@ -54,12 +57,19 @@ pub fn for_moves(before: State, after: State, edit tx: saved_state.Tx) {
 }
 
 pub fn for_absences(before: State, after: State, edit tx: saved_state.Tx) {
+  on_time = all_edits(before, after, (a, b) => game_rules.keeps_time(a, b, tx.now))
+  kept_on_time =
+    tx.keeps_rule("only the start or a push sets a deadline, by the game's pace", on_time)
+  proved require kept_on_time
+
   marked = all_edits(before, after, (a, b) => game_rules.marks_stand_ins(a, b, tx.user_id))
   kept_marked = tx.keeps_rule("a move is marked exactly when a stand-in made it", marked)
   proved require kept_marked
 
-  fair_forfeit = all_edits(before, after, (a, b) => game_rules.forfeits_fairly(a, b, tx.user_id))
-  kept_fair_forfeit = tx.keeps_rule("a person forfeits just as the rules say, and for good", fair_forfeit)
+  fair_forfeit =
+    all_edits(before, after, (a, b) => game_rules.forfeits_fairly(a, b, tx.user_id, tx.now))
+  kept_fair_forfeit =
+    tx.keeps_rule("a person forfeits just as the rules say, and for good", fair_forfeit)
   proved require kept_fair_forfeit
 }
 
@@ -71,7 +81,7 @@ pub fn for_secrets(before: State, after: State, edit tx: saved_state.Tx) {
   own_guesses = after.guesses.all_changes(before.guesses, ((code, seat), earlier, _) => {
     earlier is none
       and before.games.get(code) is some(saved)
-      and game_rules.may_lock(saved, seat, tx.user_id)
+      and game_rules.may_lock(saved, seat, tx.user_id, tx.now)
   })
 
   kept_own_guesses =
@@ -84,6 +94,7 @@ pub fn for_secrets(before: State, after: State, edit tx: saved_state.Tx) {
       earlier,
       later,
       tx.user_id,
+      tx.now,
       seat => after.guesses.has((code, seat)),
     )
   })

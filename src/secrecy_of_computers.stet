@@ -40,6 +40,8 @@ spec fn acts_next(saved: Game, seat: Int) -> Bool {
   }
 
   seat == [0, 1, 2, 3].first_where(
-    at => saved.players.get(at) is some(player) and (player is :computer(_) or saved.forfeited.has(at)) and not saved.locked.has(at)
+    at => saved.players.get(at) is some(player)
+      and (player is :computer(_) or saved.forfeited.has(at))
+      and not saved.locked.has(at)
   )
 }

@@ -20,10 +20,13 @@ pub type Names = store.Table<Text, UserName>
 // A computer player waits this long, so that people can follow each move.
 const thinking_time = 1.5s
 
+pub data TimeRunsOut {}
+
 pub data GameIndexes {
   player: store.Index<Text>,
   host_and_day: store.Index<(Text, time.Date)>,
   computer_is_due: store.Due,
+  time_runs_out: store.Due<TimeRunsOut>,
 }
 
 pub GameIndexes is store.Indexes<Text, Game> {
@@ -33,6 +36,7 @@ pub GameIndexes is store.Indexes<Text, Game> {
     }
 
     @host_and_day.add((saved.host_id, time.date(saved.changed_at)))
+    @time_runs_out.add(saved.running_deadline())
     if saved.waiting_computer() is not none {
       @computer_is_due.add(saved.changed_at + thinking_time)
     }
@@ -123,6 +127,7 @@ pub State is saved_state.Stored {
     invariants.for_seats(before, after, edit checks)
     invariants.for_deals(before, after, edit checks)
     invariants.for_guesses(before, after, edit checks)
+    invariants.for_clocks(before, after, edit checks)
 
     // Those tests are enough, so a server never starts on rows that aren't valid.
     proved require if invariants.is_valid(before) and checks.have_passed() {

@@ -74,6 +74,7 @@ test "a game begins with nobody but its host, and keeps its host, shore and pace
     Game { ..anns_game, locked: [0] },
     barring(anns_game, "bo"),
     anns_game.after_forfeits([1]),
+    Game { ..anns_game, deadline: Moment.epoch() },
     Game { ..anns_game, stand_in_moves: [0] },
   ] {
     expect edit_breaks("ann", gathering(), db => db.games.put("NEW", created)) == rule
@@ -212,6 +213,60 @@ test "a person resigns only for themselves, in a game under way, and for good" {
   expect breaks("bo", locked, locked.after_forfeits([1])) == forfeit_rule
 }
 
+// The game as a Live one, whose deadline is two minutes on.
+fn live(saved: Game) -> Game { due_in(Game { ..saved, pace: :live }, 2m) }
+
+fn due_in(saved: Game, time: Duration) -> Game { Game { ..saved, deadline: Moment.epoch() + time } }
+
+test "only the start or a push sets a deadline, by the game's pace" {
+  rule = "only the start or a push sets a deadline, by the game's pace"
+  (waiting, running) = (Game { ..gathering(), pace: :live }, live(started()))
+  expect breaks("ann", waiting, running) is none
+  expect breaks("ann", waiting, Game { ..running, deadline: none }) == rule
+  expect breaks("ann", gathering(), due_in(started(), 2m)) == rule
+  expect breaks("ann", running, due_in(forced(running, out), 3m), later: 1m) is none
+  expect breaks("ann", running, due_in(forced(running, out), each(2m, 4m)), later: 1m) == rule
+  expect breaks("bo", running, due_in(running.after_forfeits([1]), 3m), later: 1m) == rule
+}
+
+test "a game has a deadline exactly if it has a clock and has started" {
+  saved = each(Game { ..started(), pace: :live }, due_in(started(), 2m))
+  expect breaks("bo", saved, saved.after_forfeits([1]))
+    == "a game has a deadline exactly if it has a clock and has started"
+}
+
+// The game once a stand-in has pushed at that time.
+fn stood_in(saved: Game, later: Duration) -> Game { due_in(marked(forced(saved, out)), later + 2m) }
+
+test "from the deadline on only a stand-in moves, and nobody guesses until they've forfeited" {
+  (rule, saved) = ("only the player whose turn it is can move", live(started()))
+  expect breaks(computers_id, saved, stood_in(saved, 2m), later: 2m) is none
+  expect breaks(computers_id, saved, stood_in(saved, 2m - 1ms), later: 2m - 1ms) == rule
+  expect breaks(each("ann", "bo", ""), saved, stood_in(saved, 2m), later: 2m) == rule
+  expect lock_breaks("bo", due_in(live(played_out()), 1ms)) is none
+  expect lock_breaks(each("bo", computers_id), due_in(live(played_out()), 0s))
+    == "a player saves their own guesses, once, after the last round"
+}
+
+test "a person forfeits for a second missed turn in a row, and for no other" {
+  third_move = live(Game { ..started(), moves: [out, out] })
+  (hers, his) =
+    (Game { ..third_move, stand_in_moves: [0] }, Game { ..third_move, stand_in_moves: [1] })
+  expect breaks(computers_id, hers, stood_in(hers, 2m).after_forfeits([0]), later: 2m) is none
+  expect breaks(computers_id, hers, stood_in(hers, 2m), later: 2m) == forfeit_rule
+  expect breaks(computers_id, hers, stood_in(hers, 2m).after_forfeits([0, 1]), later: 2m)
+    == forfeit_rule
+  expect breaks(computers_id, his, stood_in(his, 2m).after_forfeits([0]), later: 2m) == forfeit_rule
+}
+
+test "only a person who hasn't locked in forfeits at the deadline for guesses" {
+  saved = live(played_out())
+  expect breaks(computers_id, saved, saved.after_forfeits([0, 1]), later: 2m) is none
+  expect breaks(computers_id, saved, saved.after_forfeits([1]), later: 2m - 1ms) == forfeit_rule
+  other = each(Game { ..saved, locked: [1] }, Game { ..saved, players: [ann, gull] })
+  expect breaks(computers_id, other, other.after_forfeits([1]), later: 2m) == forfeit_rule
+}
+
 test "nobody undoes the previous move" {
   moved = forced(started(), out)
   expect breaks("bo", moved, forced(moved, out)) is none
@@ -287,6 +342,8 @@ test "a game is only called off by a player who may" {
   expect callers(Game { ..started(), players: [ann, gull] }, soon) == "ann"
   expect callers(Game { ..played_out(), players: [ann, gull] }, soon) == "ann"
   expect callers(Game { ..started(), players: [ann, bo, gull], first_seat: 2 }, soon) == ""
+  expect callers(live(started()), each(0s, 24h)) == ""
+  expect callers(live(Game { ..started(), players: [ann, gull] }), 0s) == "ann"
   expect callers(started().after_forfeits([1]), each(0s, 24h)) == ""
   expect callers(Game { ..started(), players: [ann, gull] }.after_forfeits([0]), soon) == ""
 }

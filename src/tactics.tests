@@ -9,7 +9,10 @@ fn self_play(shore: Shore, rulers: [Ruler], seed: Int) -> Game {
   }
 
   while saved.turn() is some(seat) {
-    saved = saved.after_push(choose_push(saved.coast, saved.moves.last(), rulers[seat], edit rng))
+    saved = saved.after_push(
+      choose_push(saved.coast, saved.moves.last(), rulers[seat], edit rng),
+      Moment.epoch(),
+    )
   }
 
   saved

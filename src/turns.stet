@@ -21,18 +21,21 @@ export mutation push(
 ) {
   spec earlier = old db.games.row(code)
   claim succeeds
-    == (earlier is some(was) and was.moves.size == moves.value and may_push(was, user.id, push))
+    == (earlier is some(was)
+      and was.moves.size == moves.value
+      and may_push(was, user.id, push)
+      and is_in_time(was, tx.now))
   claim if succeeds {
     earlier is some(was) and db.games.row(code)?.moves == was.moves + [push]
   }
 
-  saved = access.game_for(db, user, code, :push)
+  saved = access.game_to_push(db, user, code, moves.value, tx.now)
   moves.check_unchanged(
     saved.moves.size,
     "The coast has changed since you saw it. Take another look.",
   )
   if saved.push_refusal(push) is some(reason) { fail calls.invalid(reason) }
-  db.save_game(code, saved.after_push(push), tx.now)
+  db.save_game(code, saved.after_push(push, tx.now), tx.now)
 }
 
 // `rulers` has a guess for each seat, and none for the player's own.
@@ -45,14 +48,14 @@ export mutation lock_guesses(
 ) {
   spec own_seat = old db.games.row(code)?.players.find(:person(user.id))
   claim if invariants.is_valid(old db) {
-    succeeds == (own_seat is some(at) and may_guess(old db, code, at, rulers))
+    succeeds == (own_seat is some(at) and may_guess(old db, code, at, rulers, tx.now))
   }
 
   claim if succeeds and invariants.is_valid(old db) {
     own_seat is some(at) and db.saved_hand(code, at)?.guesses == rulers
   }
 
-  saved = access.game_for(db, user, code, :guess)
+  saved = access.game_to_guess(db, user, code, tx.now)
   seat = saved.seat_of(user.id) else panic("only a player may guess")
   is_complete = rulers.size == saved.players.size
     and saved.seats().all(other => (rulers[other] is none) == (other == seat))
@@ -73,7 +76,9 @@ export mutation resign(user: User, edit db: State, edit tx: Tx, code: Text) {
   spec own_seat = earlier?.players.find(:person(user.id))
   claim succeeds == (earlier is some(was) and own_seat is some(at) and may_resign(was, at))
   claim if succeeds {
-    earlier is some(was) and own_seat is some(at) and db.games.row(code)?.forfeited == was.forfeited + [at]
+    earlier is some(was)
+      and own_seat is some(at)
+      and db.games.row(code)?.forfeited == was.forfeited + [at]
   }
 
   saved = access.game_for(db, user, code, :resign)
@@ -99,12 +104,13 @@ spec fn may_push(saved: Game, user_id: Text, push: Push) -> Bool {
     and not undoes
 }
 
-spec fn may_guess(db: State, code: Text, seat: Int, rulers: [Ruler?]) -> Bool {
+spec fn may_guess(db: State, code: Text, seat: Int, rulers: [Ruler?], now: Moment) -> Bool {
   (some(saved), some(hand)) = (db.games.row(code), db.saved_hand(code, seat)) else return false
   not saved.is_called_off
     and saved.moves.size == 8 * saved.players.size
     and not saved.locked.has(seat)
     and not saved.forfeited.has(seat)
+    and is_in_time(saved, now)
     and rulers.size == saved.players.size
     and every other, guess in rulers { (guess is none) == (other == seat) and guess != hand.ruler }
 }
@@ -114,4 +120,8 @@ spec fn may_resign(saved: Game, seat: Int) -> Bool {
     and not saved.is_called_off
     and not saved.locked.has(seat)
     and not saved.forfeited.has(seat)
+}
+
+spec fn is_in_time(saved: Game, now: Moment) -> Bool {
+  if saved.deadline is some(deadline) { now < deadline }
 }

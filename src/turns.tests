@@ -17,7 +17,11 @@ pub fn back(point: Point) -> Push { Push { point, direction: :inland } }
 pub fn board_of(viewer: TestClient, code: Str) -> Board { viewer.send(Server.board.show(code)) }
 
 // Returns a new game's code, and its players in the order that they'll move.
-pub fn started(people: [TestClient], shore: Shore = :long_strand, pace: Pace = :no_clock) -> (Text, List<TestClient>) {
+pub fn started(
+  people: [TestClient],
+  shore: Shore = :long_strand,
+  pace: Pace = :no_clock,
+) -> (Text, List<TestClient>) {
   code = gathered(people, shore, pace: pace)
   start_game(people[0], code)
   first = board_of(people[0], code).turn else never

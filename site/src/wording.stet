@@ -7,7 +7,8 @@ import ../../src/board { Board }
 pub fn headline(shown: Board) -> Text {
   match shown.stage {
     :gathering => "{host_name(shown)}'s game"
-    :shaping if shown.turn is some(seat) and shown.seats[seat].has_forfeited => "{stand_in(shown, seat)} is moving"
+    :shaping if shown.turn is some(seat) and shown.seats[seat].has_forfeited =>
+      "{stand_in(shown, seat)} is moving"
     :shaping if shown.turn == shown.my_seat => "Your turn"
     :shaping => "{shown.seats[shown.turn else 0].name}'s turn"
     :guessing if shown.actions.has(:guess) => "Whose ruler is which?"
