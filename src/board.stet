@@ -25,7 +25,8 @@ pub data Board {
   moves: List<Move>,
   round: Int,
   turn: Seat?,
-  my_seat: Seat?,  // An onlooker has none.
+  deadline: Moment?,  // while anyone's clock is running
+  my_seat: Seat?,     // An onlooker has none.
   my_hand: Hand?,
   am_removed: Bool,
   standings: List<Standing>,  // by seat
@@ -55,6 +56,7 @@ export query show(user: User, db: State, code: Text) -> Board {
     moves: saved.history(),
     round: saved.round(),
     turn: saved.turn(),
+    deadline: saved.running_deadline(),
     my_seat: saved.seat_of(user.id),
     my_hand: access.own_hand(db, user, code),
     am_removed: access.is_removed(saved, user),
@@ -70,6 +72,9 @@ export query show(user: User, db: State, code: Text) -> Board {
 export query may_call_off(user: User, db: State, now: Now, code: Text) -> Bool {
   access.call_off_refusal(access.game_to_watch(db, code), user, now) is none
 }
+
+// A countdown goes by this, since the device's own clock may be wrong.
+export query server_time(_user: User, now: Now) -> Moment { now }
 
 // This is empty until the game is finished.
 pub fn standings(db: State, code: Str, saved: Game) -> List<Standing> {

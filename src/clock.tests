@@ -96,6 +96,22 @@ test "a game that everyone walks away from finishes, and only a computer player 
   })
 }
 
+test "a deadline stays as it was when someone resigns, or the server restarts" {
+  play(() => {
+    (code, people) = started([joined("Ann"), joined("Bo"), joined("Cy")], pace: :relaxed)
+    deadline = board_of(people[0], code).deadline else never
+    wait(25h)
+    people[1].send(Server.turns.resign(code))
+    expect board_of(people[0], code).deadline == deadline
+    kill()
+    wait(22h + 59m)
+    start([])
+    expect board_of(people[0], code).deadline == deadline and movers(people[0], code) == ""
+    wait(61s)
+    expect movers(people[0], code) == "S"
+  })
+}
+
 test "an outage costs only the turn that was under way" {
   play(() => {
     (code, people) = started([joined("Ann"), joined("Bo")], pace: :live)

@@ -72,15 +72,13 @@ pub fn enforce_deadline(edit db: State, edit tx: Tx, reader: Reader) {
     panic("a game is due only once someone is late")
   }
 
-  var changed = saved.after_forfeits(
-    saved.seats().filter(seat => saved.is_forfeit_due(seat, now)).map(seat => Int(seat))
-  )
+  changed = saved.after_forfeits(saved.seats().filter(seat => saved.is_forfeit_due(seat, now)))
   if saved.turn() is some(seat) {
-    changed =
-      changed.after_stand_in_push(choose_push(saved, ruler_at(db, reader, seat), edit tx), now)
+    push = choose_push(saved, ruler_at(db, reader, seat), edit tx)
+    db.save_game(code, changed.after_stand_in_push(push, now), now)
+  } else {
+    db.save_game(code, changed, now)
   }
-
-  db.save_game(code, changed, now)
 }
 
 fn ruler_at(db: State, reader: Reader, seat: Seat) -> Ruler {

@@ -27,7 +27,7 @@ pub data Game {
   is_called_off: Bool = false,
   changed_at: Moment,
   removed: Set<Text> = Set(),      // the ids of the people whom the host has removed
-  forfeited: List<Int> = [],       // the seats of the people who have forfeited
+  forfeited: List<Seat> = [],      // the seats of the people who have forfeited
   stand_in_moves: List<Int> = [],  // the numbers of the moves that stand-ins made
   deadline: Moment? = none,        // for this turn or the guessing, if there's a clock
 } where 1 <= players.size <= max_players and moves.size <= rounds * players.size
@@ -155,7 +155,7 @@ pub fn Game.after_stand_in_push(self, push: Push, now: Moment) -> Game {
   Game { ..@after_push(push, now), stand_in_moves: @stand_in_moves + [@moves.size] }
 }
 
-pub fn Game.after_forfeits(self, seats: [Int]) -> Game {
+pub fn Game.after_forfeits(self, seats: [Seat]) -> Game {
   Game { ..self, forfeited: @forfeited + seats }
 }
 

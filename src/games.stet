@@ -18,6 +18,7 @@ pub data ListedGame {
   round: Int,
   rivals: List<Text>,
   waits_for_me: Bool,
+  my_deadline: Moment?,
   have_forfeited: Bool,
   outcome: Outcome?,  // Only a finished game has one.
   changed_at: Moment,
@@ -51,6 +52,7 @@ pub fn listed(db: State, user: User, code: Str, saved: Game) -> ListedGame {
     round: saved.round(),
     rivals: rivals.map(rival => seat_names[rival]),
     waits_for_me: saved.waits_for_person(seat),
+    my_deadline: saved.deadline_for(seat),
     have_forfeited: saved.forfeited.has(seat),
     outcome: board.standings(db, code, saved).get(seat).map(standing => outcome_of(standing)),
     changed_at: saved.changed_at,

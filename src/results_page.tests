@@ -1,6 +1,7 @@
 // The end of a game, through the page. Every figure here was worked out by hand.
 import test_tabs { BrowserTab, css }
 import server/scenarios { TestClient, becomes_true, wait }
+import ../share/paces { Pace }
 import ../share/rulers { Ruler }
 import ./account { joined }
 import ./board { ruler_of }
@@ -13,8 +14,9 @@ with scenarios, test_tabs
 
 // Four people play on Lantern Head, and leave the averages at 2 1/12, 1 5/6, 1 3/4 and 2 1/3. They
 // are returned in the order of their rulers.
-pub fn game_of_four() -> (Text, List<TestClient>) {
-  (code, people) = started(["Ann", "Bo", "Cy", "Di"].map(name => joined(name)), :lantern_head)
+pub fn game_of_four(pace: Pace = :no_clock) -> (Text, List<TestClient>) {
+  (code, people) =
+    started(["Ann", "Bo", "Cy", "Di"].map(name => joined(name)), :lantern_head, pace: pace)
   for push in [out(4), back(3), out(8), out(12)] { take_turn(people, code, push) }
   play_out(people, code)
   (code, people.sorted_by(person => ruler_of(person, code).stride))

@@ -7,6 +7,7 @@ import ../../src/lobby
 import ../../src/rematch
 import ../../src/turns
 import ./chart { Chart }
+import ./countdown { Countdown }
 import ./layout { Shell }
 import ./lobby_view { LobbyView }
 import ./play_view { PlayView }
@@ -34,6 +35,11 @@ view GameScreen(code: Text) at "/games/{code}" in Shell {
         <h1 aria-live="polite">{wording.headline(@shown)}</h1>
         <p>{wording.subtitle(@shown)}</p>
       </hgroup>
+      if @shown.pace is not :no_clock and @shown.stage is :shaping | :guessing {
+        <p class="clock">
+          if @shown.deadline is some(deadline) { <Countdown deadline={deadline}/> }
+        </p>
+      }
       if @shown.actions.has(:play_again) { <PlayAgain shown={@shown}/> }
     </header>
     match @shown.stage {

@@ -2,6 +2,7 @@
 import widgets/relative_time { RelativeTime }
 import ../../share/limits { rounds }
 import ../../src/games { ListedGame }
+import ./countdown { Countdown }
 import ./layout { Shell }
 import ./new_game { CodeForm, HostForm }
 import ./past_games { PastGames }
@@ -47,6 +48,7 @@ view GameCard(listed: ListedGame) {
         <RelativeTime at={listed.changed_at} is_past={true}/>
       </small>
       <span class="badge" class.primary={listed.waits_for_me}>{progress(listed)}</span>
+      if listed.my_deadline is some(deadline) { <Countdown deadline={deadline}/> }
     </span>
   </a>
 }

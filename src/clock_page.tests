@@ -1,0 +1,98 @@
+// The clock, through the page.
+import test_tabs { BrowserTab, css, role }
+import server/scenarios { becomes_true, move_clock, wait }
+import ./account { joined }
+import ./board { guessing }
+import ./clock { out_of_time, too_late_to_guess }
+import ./forfeit_page { shown_as_forfeited }
+import ./lobby { gathered, refusal }
+import ./main { play }
+import ./play_page { name_of, open_game }
+import ./results_page { column, game_of_four, guess }
+import ./turns { board_of, out, pushing, started }
+
+with scenarios, test_tabs
+
+fn timers(tab: BrowserTab) -> List<Text> { tab.texts(role(:timer)) }
+
+test "everyone sees the time count down, and a missed turn is marked as the stand-in's" {
+  play(() => {
+    onlooker = joined("Cy")
+    (code, people) = started([joined("Ann"), joined("Bo")], pace: :live)
+    (first, second) = (people[0], people[1])
+    tabs = [first, second, onlooker].map(it => open_game(it, code))
+    (first_home, second_home) = (first.open_tab("/"), second.open_tab("/"))
+    wait(118s)
+    first.send(pushing(code, 0, out(0)))
+    wait(30s + 200ms)
+    for tab in tabs + [second_home] { expect timers(tab) == ["1:30 left"] }
+    expect timers(first_home).is_empty()
+    wait(1s)
+    expect timers(tabs[2]) == ["1:29 left"]
+
+    tabs[1].click("Point F")
+    wait(87s)
+    tabs[1].set_network(:late_request(3s))
+    tabs[1].click("Push F out")
+    expect becomes_true(5s, () => tabs[1].has_text(css("body"), out_of_time))
+    expect becomes_true(3s, () => timers(tabs[0]) == ["1:57 left"])
+    moves = tabs[2].texts(css(".move"))
+    expect moves.size == 2 and moves[0].starts_with("{name_of(second)}'s stand-in pushed ")
+    expect moves[1] == "{name_of(first)} pushed A out" and shown_as_forfeited(tabs[2]).is_empty()
+  })
+}
+
+test "no time shows before the start or with no clock, and a Relaxed game shows hours" {
+  play(() => {
+    (ann, bo) = (joined("Ann"), joined("Bo"))
+    for code in [gathered([ann, bo], pace: :live), started([ann, bo]).0] {
+      for tab in [open_game(ann, code), ann.open_tab("/")] {
+        expect timers(tab).is_empty()
+        tab.close()
+      }
+    }
+
+    (code, _) = started([ann, bo], pace: :relaxed)
+    wait(25h + 200ms)
+    expect timers(open_game(ann, code)) == ["23:00:00 left"]
+  })
+}
+
+test "the time left goes by the server's clock, and not the device's" {
+  play(() => {
+    (ann, bo) = (joined("Ann"), joined("Bo"))
+    move_clock(each(10m, -10m))
+    (code, people) = started([ann, bo], pace: :live)
+    tabs = [open_game(ann, code), people[0].open_tab("/")]
+    wait(20s + 200ms)
+    for tab in tabs { expect timers(tab) == ["1:40 left"] }
+  })
+}
+
+test "when one of four never locks in, the rest finish, and that one forfeits" {
+  play(() => {
+    (code, holders) = game_of_four(pace: :live)
+    (absent, names) = (holders[3], holders.map(it => name_of(it)))
+    guess(holders[0], code, holders, [0, 3, 2, 4])
+    guess(holders[1], code, holders, [1, 0, 1, 4])
+    (tab, home, winners_home) =
+      (open_game(holders[0], code), absent.open_tab("/"), holders[1].open_tab("/"))
+    expect becomes_true(2m, () => timers(tab) == ["0:01 left"])
+    expect timers(home).size == 1 and timers(winners_home).is_empty()
+    guess(holders[2], code, holders, [2, 1, 0, 1])
+    wait(1s)
+    expect refusal(absent, guessing(absent, code)) == too_late_to_guess
+    wait(4s)
+    expect refusal(absent, guessing(absent, code)) == too_late_to_guess
+
+    expect tab.texts(css("h1")) == ["{names[1]} wins"] and timers(tab).is_empty()
+    expect column(tab, 2) == ["8", "7", "0", "0"]
+    expect tab.has_text(css(".player", showing: names[3]), "Forfeited")
+    expect home.texts(css(".stats dd")) == ["1", "0", "0 of 0"] and column(home, 3) == ["Forfeited"]
+    expect winners_home.texts(css(".stats dd")) == ["1", "1", "2 of 3"]
+
+    again = open_game(absent, code)
+    again.click("Play again")
+    expect again.is_visible("{names[3]}'s game") and again.is_visible("Pace: Live (2 minutes).")
+  })
+}
