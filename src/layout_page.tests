@@ -1,12 +1,12 @@
 // How the screens fit, which takes a real browser.
-import test_tabs { BrowserTab, css }
-import server/scenarios { becomes_true }
-import ./account { people_called }
+import test_tabs { BrowserTab, css, open_tab }
+import server/scenarios { becomes_true, wait }
+import ./account { joined, people_called }
 import ./board { guessing }
 import ./lobby { gathered, start_game }
 import ./main { play }
 import ./rematch
-import ./turns { play_out }
+import ./turns { play_out, started }
 
 with scenarios, test_tabs
 
@@ -57,5 +57,35 @@ test "the question about removing someone shows the widest name whole on a phone
     tab.resize(360, 800)
     tab.click("Remove {widest}")
     expect tab.is_visible("Remove {widest}?") and not tab.overflows_horizontally(css("dialog"))
+  })
+}
+
+test "how to play explains the clock, to a visitor too, on any screen" {
+  set_time_limit(2m)
+  play(() => {
+    for tab in [
+      joined("Ann").open_tab("/how-to-play"),
+      open_tab("/how-to-play", browser: "visitor"),
+    ] {
+      expect_to_fit(tab, "The host picks No clock, Live (2 minutes) or Relaxed (48 hours).")
+      expect tab.texts(css(".topics h3"))
+        == ["Pace", "The stand-in", "Forfeiting", "What a forfeit costs", "Calling off"]
+    }
+  })
+}
+
+test "the clock, a stand-in and a forfeit fit beside the widest names" {
+  set_time_limit(3m)
+  widest = "W".repeat(30)
+  play(() => {
+    (code, people) = started(people_called([widest, widest]), pace: :relaxed)
+    (tab, home) = (people[1].open_tab("/games/{code}"), people[1].open_tab("/"))
+    expect_to_fit(tab, " left")
+    people[0].send(Server.turns.resign(code))
+    expect_to_fit(tab, "stand-in pushed")
+    expect_to_fit(home, " left")
+    people[1].send(Server.turns.resign(code))
+    wait(30s)
+    expect_to_fit(tab, "Nobody wins")
   })
 }

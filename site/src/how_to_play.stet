@@ -1,6 +1,7 @@
 // The rules, and a coast to try them on.
 import ../../share/coast { Coast, Point, Push }
 import ../../share/limits { rounds }
+import ../../share/paces { Pace }
 import ../../share/points
 import ../../share/rulers { Ruler }
 import ../../share/shores { Shore }
@@ -14,6 +15,7 @@ view HowToPlayScreen() at "/how-to-play" in Shell {
   <main class="flow">
     <h1>"How to play"</h1>
     <RuleSteps/>
+    <ClockRules/>
     <section>
       <h2>"Try it"</h2>
       <Practice/>
@@ -49,6 +51,50 @@ pub view RuleSteps() {
       </p>
     </li>
   </ol>
+}
+
+pub view ClockRules() {
+  <section>
+    <h2>"If someone is slow, or walks away"</h2>
+    <div class="topics">
+      <div>
+        <h3>"Pace"</h3>
+        <p>
+          "The host picks {Pace.no_clock.title}, {Pace.live.title} or {Pace.relaxed.title}. It never changes, and Play again keeps it. "
+          "With a clock, you have that long for each turn, and then for your guesses. It runs even when your page is closed, or the server is down."
+        </p>
+      </div>
+      <div>
+        <h3>"The stand-in"</h3>
+        <p>
+          "If your time runs out, a stand-in makes that one push, as a computer player with your ruler would. "
+          "It knows nobody else's secrets, and its pushes are marked in the list of moves."
+        </p>
+      </div>
+      <div>
+        <h3>"Forfeiting"</h3>
+        <p>
+          "You forfeit if you miss two of your turns in a row, miss the deadline for guesses, or press Resign, which you may do in any game until you've locked in. "
+          "It's final. You can watch, but the stand-in pushes and guesses for you."
+        </p>
+      </div>
+      <div>
+        <h3>"What a forfeit costs"</h3>
+        <p>
+          "You get 0 points and can't win, and your record counts the game as finished and not won. "
+          "Rivals still score against your ruler. If every seat forfeits, nobody wins."
+        </p>
+      </div>
+      <div>
+        <h3>"Calling off"</h3>
+        <p>
+          "Once a game with a clock and two or more people has started, nobody can call it off. "
+          "With no clock, nobody forfeits for being slow, but a player who is kept waiting may call the game off after a day in which nothing happens. "
+          "Against only computer players, you may at any time. After a forfeit, you never may."
+        </p>
+      </div>
+    </div>
+  </section>
 }
 
 // Nothing here is sent to the server.

@@ -1,7 +1,7 @@
 // What a visitor sees in place of any screen that needs an account.
 import router
 import ../../share/shores { Shore }
-import ./how_to_play { Practice, RuleSteps }
+import ./how_to_play { ClockRules, Practice, RuleSteps }
 import ./scenery { Scenery }
 import ./sign_in { SignInForm }
 
@@ -22,6 +22,7 @@ pub view Welcome() {
       <SignInForm/>
     </div>
     <RuleSteps/>
+    <ClockRules/>
     <section>
       <h2>"Try it"</h2>
       <Practice/>
