@@ -6,7 +6,7 @@ import ./board { guessing }
 import ./lobby { gathered, start_game }
 import ./main { play }
 import ./rematch
-import ./turns { play_out, started }
+import ./turns { out, play_out, started, take_turn }
 
 with scenarios, test_tabs
 
@@ -87,5 +87,22 @@ test "the clock, a stand-in and a forfeit fit beside the widest names" {
     people[1].send(Server.turns.resign(code))
     wait(30s)
     expect_to_fit(tab, "Nobody wins")
+  })
+}
+
+test "the list of moves shows five whole rows, and says when it scrolls" {
+  set_time_limit(2m)
+  play(() => {
+    (code, people) = started([joined("Annabel"), joined("Bartholomew")])
+    for point in 0..5 { take_turn(people, code, out(point)) }
+    tab = joined("Cy").open_tab("/games/{code}")
+    expect tab.count(css(".moves li")) == 5 and not tab.has_text(css("main"), "Scroll")
+    for person in people { person.send(Server.turns.resign(code)) }
+    expect becomes_true(30s, () => tab.is_visible("Scroll the list for all 16 moves."))
+    for width in [360, 800, 1280] {
+      tab.resize(width, 800)
+      (list, rows) = (tab.bounding_box(css(".moves")), tab.bounding_boxes(css(".moves li")))
+      expect (rows[5].y - list.y - list.height).abs() < 1.0
+    }
   })
 }

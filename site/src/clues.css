@@ -9,5 +9,9 @@ li { display: grid; grid-template-columns: minmax(0, 1fr) auto; gap: 0.5rem; ali
 small { color: var(--muted-foreground) }
 .doing { color: var(--primary-text); font-weight: 600 }
 
-.moves { position: relative; max-height: 9rem; overflow-y: auto; scrollbar-width: thin }
+/* A row has room for two lines, which only a long name outgrows, and the list for five whole rows. */
+.moves { --row: 2.25rem; position: relative; grid-auto-rows: minmax(var(--row), auto); gap: 0 }
+.moves li { border-top: 1px solid var(--border) }
+.moves.scrolls { height: calc(5 * var(--row)); overflow-y: scroll; scrollbar-width: thin }
+.more { display: flex; align-items: center; justify-content: center; gap: 0.3rem; padding-top: 0.4rem; border-top: 1px solid var(--border) }
 .move { font-size: 0.82rem; line-height: 1.2; overflow-wrap: anywhere }

@@ -1,5 +1,6 @@
 // What there is to go on when guessing: who has helped which ruler, and every move so far.
 import avatar { Avatar }
+import icons { Icon }
 import ../../share/history
 import ../../share/limits { Seat }
 import ../../share/rulers { Ruler }
@@ -38,12 +39,17 @@ fn gains_by(shown: Board, seat: Seat) -> List<Int> {
   Ruler.all.map(ruler => history.gain_by(shown.shore.coast(), shown.moves, seat, ruler))
 }
 
+// clues.css gives the list room for this many.
+const moves_in_view = 5
+
 // The newest move is first.
 pub view MoveLog(shown: Board) {
+  live scrolls = shown.moves.size > moves_in_view
+
   <details class="card clues" open>
     <summary>"Moves ({shown.moves.size})"</summary>
     if shown.moves.is_empty() { <p class="muted">"Each push will be listed here."</p> }
-    <ol class="moves" tabindex="0" aria-label="Moves">
+    <ol class="moves" class.scrolls={@scrolls} tabindex="0" aria-label="Moves">
       for number in reverse 0..shown.moves.size {
         <li>
           <span class="move">{wording.described(shown, shown.moves[number])}</span>
@@ -51,6 +57,9 @@ pub view MoveLog(shown: Board) {
         </li>
       }
     </ol>
+    if @scrolls {
+      <p class="more muted"><Icon name={icons.chevrons_up_down}/>"Scroll the list for all {shown.moves.size} moves."</p>
+    }
   </details>
 }
 
