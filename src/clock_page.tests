@@ -92,6 +92,7 @@ test "when one of four never locks in, the rest finish, and that one forfeits" {
     expect winners_home.texts(css(".stats dd")) == ["1", "1", "2 of 3"]
 
     again = open_game(absent, code)
+    expect again.is_visible("Lantern Head · Live (2 minutes)")
     again.click("Play again")
     expect again.is_visible("{names[3]}'s game") and again.is_visible("Pace: Live (2 minutes).")
   })

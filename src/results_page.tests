@@ -107,6 +107,7 @@ test "someone who forfeited scores nothing, and it counts as finished in their r
     expect tab.texts(css("h1")) == ["{names[1]} wins"] and column(tab, 2) == ["8", "7", "0", "0"]
     expect tab.has_text(css(".player", showing: "You"), "Forfeited")
     expect tab.texts(css(".player .badge")) == ["Winner", "Forfeited"]
+    expect tab.texts(css(".player strong")) == [names[1], names[0], names[2], "You"]
     expect column(tab, 7).count(it => it.starts_with("Stand-in:")) == 1
     expect home.texts(css(".stats dd")) == ["1", "0", "0 of 0"]
     expect column(home, 3) == ["Forfeited"] and column(home, 4) == ["0"]

@@ -58,7 +58,9 @@ pub view MoveLog(shown: Board) {
       }
     </ol>
     if @scrolls {
-      <p class="more muted"><Icon name={icons.chevrons_up_down}/>"Scroll the list for all {shown.moves.size} moves."</p>
+      <p class="more muted">
+        <Icon name={icons.chevrons_up_down}/>"Scroll the list for all {shown.moves.size} moves."
+      </p>
     }
   </details>
 }

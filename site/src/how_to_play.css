@@ -20,7 +20,7 @@
 }
 
 .topics { display: grid; grid-template-columns: repeat(auto-fit, minmax(min(18rem, 100%), 1fr)); gap: 1.25rem 2rem }
-.topics h3 { margin: 0 0 0.3rem; font-size: 1.05rem }
+.topics h3 { margin: 0 0 0.3rem; font-size: 0.95rem }
 .topics p { color: var(--muted-foreground) }
 
 .card { padding: 0.9rem }

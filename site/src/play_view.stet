@@ -67,7 +67,9 @@ pub view PlayView(shown: Board) {
     </div>
     <div class="column">
       if @have_forfeited {
-        <p class="card" role="status">"You've forfeited. A stand-in pushes and guesses for you."</p>
+        <div class="card">
+          <p role="status">"You've forfeited. A stand-in pushes and guesses for you."</p>
+        </div>
       } else if @is_shaping {
         <TurnCard shown={shown} point={edit @point}/>
       } else if shown.actions.has(:guess) {

@@ -35,7 +35,9 @@ fn score_row(shown: Board, seat: Seat) -> ScoreRow {
 }
 
 pub view ScoreTable(shown: Board) {
-  live rows = List.filled_by(shown.standings.size, seat => score_row(shown, Seat(seat)))
+  live rows = List
+    .filled_by(shown.standings.size, seat => score_row(shown, Seat(seat)))
+    .sorted_by(row => shown.seats[row.seat].has_forfeited)
   live columns = [
     data_table.column("name", "Player"),
     data_table.column("total", "Total", numeric: true),

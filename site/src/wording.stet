@@ -40,6 +40,7 @@ fn verdict(shown: Board) -> Text {
 
 pub fn subtitle(shown: Board) -> Text {
   var parts: List<Text> = [shown.shore.title]
+  if shown.pace is not :no_clock { parts.push(shown.pace.title) }
   if shown.stage is :shaping { parts.push("Round {shown.round} of {rounds}") }
 
   if shown.my_seat is none and shown.stage is not :gathering { parts.push("You're watching") }
