@@ -11,6 +11,7 @@ import ../share/rulers { Ruler }
 import ./access
 import ./game { Game }
 import ./game_rules
+import ./invariants
 import ./secrets { Guesses }
 import ./state { database, State }
 import ./tactics
@@ -43,6 +44,10 @@ pub fn add_jobs(edit router: backend.Router) {
 }
 
 pub fn act(edit db: State, edit tx: Tx, reader: Reader) {
+  claim if invariants.is_valid(old db) { invariants.is_valid(db) }
+  claim moves_on(old db, db, reader.owner)
+
+  spec was_valid = invariants.is_valid(db)
   code = reader.owner
   saved = db.games.get(code) else panic("a game that's due is there")
   seat = saved.waiting_computer() else panic("a game is due only while it waits for a computer")
@@ -58,14 +63,25 @@ pub fn act(edit db: State, edit tx: Tx, reader: Reader) {
     }
 
     db.save_game(code, pushed, tx.now)
+    prove if was_valid { invariants.is_valid(db) }
   } else {
     guesses = Guesses { rulers: tactics.choose_guesses(saved, seat, own) }
     db.lock_guesses(code, saved, seat, guesses, tx.now)
+    prove if was_valid { invariants.guesses_are_complete(db, code, seat) }
+    prove if was_valid { invariants.is_valid(db) }
   }
 }
 
 // Makes a missed push. Missed guesses are left to `act`, since those people have now forfeited.
 pub fn enforce_deadline(edit db: State, edit tx: Tx, reader: Reader) {
+  claim moves_on(old db, db, reader.owner)
+  claim if db.games.row(reader.owner) is some(later)
+      and (old db).games.row(reader.owner)?.stage() == some(:guessing) {
+    every seat, player in later.players {
+      player is :computer(_) or later.locked.has(seat) or later.forfeited.has(seat)
+    }
+  }
+
   (code, now) = (reader.owner, tx.now)
   saved = db.games.get(code) else panic("a game that's due is there")
   if not saved.seats().any(seat => saved.is_late(seat, now)) {
@@ -79,6 +95,11 @@ pub fn enforce_deadline(edit db: State, edit tx: Tx, reader: Reader) {
   } else {
     db.save_game(code, changed, now)
   }
+}
+
+spec fn moves_on(before: State, after: State, code: Text) -> Bool {
+  (some(earlier), some(later)) = (before.games.row(code), after.games.row(code)) else return false
+  0 <= later.steps_left() < earlier.steps_left()
 }
 
 fn ruler_at(db: State, reader: Reader, seat: Seat) -> Ruler {

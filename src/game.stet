@@ -127,6 +127,27 @@ pub fn Game.is_forfeit_due(self, seat: Seat, now: Moment) -> Bool {
     and (@stage() is :guessing or @stand_in_moves.has(@moves.size - @players.size))
 }
 
+// Each push, lock and forfeit uses up one of these, so a game can't go on for ever.
+pub spec fn Game.steps_left(self) -> Int {
+  8 * @players.size
+    - @moves.size
+    + [0, 1, 2, 3].count(seat => seat < @players.size and not @locked.has(seat))
+    + [0, 1, 2, 3].count(seat => seat < @players.size and not @forfeited.has(seat))
+}
+
+// A game with a clock is never left waiting for people alone, since one of the jobs is due to act.
+pub proof fn a_clock_keeps_a_game_going(saved: Game) {
+  require saved.stage() is :shaping | :guessing and saved.deadline is not none
+
+  claim saved.waiting_computer() is not none or saved.running_deadline() is not none
+
+  spec awaited =
+    saved.turn() else ([0, 1, 2, 3].first_where(seat => not saved.locked.has(seat)) else 0)
+  prove awaited < saved.players.size
+    and saved.seats()[awaited] == awaited
+    and saved.waits_for(awaited)
+}
+
 // Everyone moves exactly once in each round.
 pub proof fn turns_are_shared(saved: Game, seat: Seat, round: Size) {
   require seat < saved.players.size and round < rounds

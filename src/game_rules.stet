@@ -1,7 +1,7 @@
 // How a saved game may change. rules.stet holds every change to these.
 // They don't use the checks that the mutations do, so that one slip can't defeat both.
 import ../share/coast
-import ../share/limits { min_players, rounds }
+import ../share/limits { Seat, min_players, rounds }
 import ./game { Game }
 
 pub fn begins_with_its_host(created: Game, user_id: Str) -> Bool {
@@ -74,11 +74,12 @@ pub fn is_moved_in_turn(before: Game, after: Game, user_id: Str, now: Moment) ->
   }
 }
 
-// A move is marked, for good, exactly when it's made for a person by anyone else.
-pub fn marks_stand_ins(before: Game, after: Game, user_id: Str) -> Bool {
+// A move is marked, for good, exactly when it's for a person who is out of time or has forfeited.
+pub fn marks_stand_ins(before: Game, after: Game, now: Moment) -> Bool {
   number = before.moves.size
-  mover = before.players[((before.first_seat else 0) + number) % before.players.size]
-  if after.moves != before.moves and mover is :person(id) and id != user_id {
+  seat = ((before.first_seat else 0) + number) % before.players.size
+  is_absent = is_past_deadline(before, now) or before.forfeited.has(seat)
+  if after.moves != before.moves and before.players[seat] is :person(_) and is_absent {
     after.stand_in_moves == before.stand_in_moves + [number]
   } else {
     after.stand_in_moves == before.stand_in_moves
@@ -184,6 +185,29 @@ fn acts_for(user_id: Str, saved: Game, seat: Int) -> Bool {
     :person(_) if saved.forfeited.has(seat) => user_id == computers_id
     :person(id) => id == user_id
     :computer(_) => user_id == computers_id
+  }
+}
+
+// While someone has time and hasn't forfeited, nobody else can push, guess or forfeit for them, or
+// move their deadline.
+pub proof fn someone_in_time_is_left_alone(
+  before: Game,
+  after: Game,
+  user_id: Str,
+  now: Moment,
+  seat: Seat,
+) {
+  require before.players.get(seat) is some(:person(id)) and id != user_id
+  require not before.forfeited.has(seat)
+    and (if before.deadline is some(deadline) { now < deadline })
+  require is_started_by_host(before, after, user_id) and coast_changes_by_one_push(before, after)
+  require is_moved_in_turn(before, after, user_id, now) and keeps_time(before, after, now)
+  require forfeits_fairly(before, after, user_id, now)
+    and seats_change_by_consent(before, after, user_id)
+
+  claim not after.forfeited.has(seat) and not may_lock(before, seat, user_id, now)
+  claim if before.waits_for(seat) {
+    after.moves == before.moves and after.deadline == before.deadline
   }
 }
 

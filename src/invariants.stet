@@ -7,8 +7,8 @@ import ../share/rulers { Ruler }
 import ./game { Game, Player }
 import ./state { State }
 
-// These four are inline so that a proof can see what they've tested.
-pub inline fn for_seats(before: State, after: State, edit checks: saved_state.Checks) {
+// These three are inline so that a proof can see what they've tested.
+pub inline fn for_games(before: State, after: State, edit checks: saved_state.Checks) {
   host_sits = after.games.all_new_values(before.games, saved => saved, host_has_first_seat)
   checks.guard_rule("the host keeps the first seat", host_sits)
 
@@ -17,6 +17,9 @@ pub inline fn for_seats(before: State, after: State, edit checks: saved_state.Ch
 
   kept_out = after.games.all_new_values(before.games, saved => saved, seats_nobody_removed)
   checks.guard_rule("someone whom the host removed has no seat", kept_out)
+
+  timed = after.games.all_new_values(before.games, saved => saved, has_deadline_if_timed)
+  checks.guard_rule("a game has a deadline exactly if it has a clock and has started", timed)
 }
 
 pub inline fn for_deals(before: State, after: State, edit checks: saved_state.Checks) {
@@ -43,11 +46,6 @@ pub inline fn for_guesses(before: State, after: State, edit checks: saved_state.
     )
 
   checks.guard_rule("a seat is locked exactly when its guesses are saved", locked)
-}
-
-pub inline fn for_clocks(before: State, after: State, edit checks: saved_state.Checks) {
-  timed = after.games.all_new_values(before.games, saved => saved, has_deadline_if_timed)
-  checks.guard_rule("a game has a deadline exactly if it has a clock and has started", timed)
 }
 
 // All of the above, for every row at once. state.stet proves that every change keeps this true.
@@ -92,7 +90,7 @@ fn is_dealt_if_started(db: State, code: Str) -> Bool {
 }
 
 // This is true if the seat hasn't guessed yet.
-fn guesses_are_complete(db: State, code: Str, seat: Int) -> Bool {
+pub fn guesses_are_complete(db: State, code: Str, seat: Int) -> Bool {
   stored = db.guesses.get((code, seat)) else return true
   (some(saved), some(deal)) = (db.games.get(code), db.deals.get(code)) else return false
   reader = private_rows.read_as(code)

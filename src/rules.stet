@@ -62,7 +62,7 @@ pub fn for_absences(before: State, after: State, edit tx: saved_state.Tx) {
     tx.keeps_rule("only the start or a push sets a deadline, by the game's pace", on_time)
   proved require kept_on_time
 
-  marked = all_edits(before, after, (a, b) => game_rules.marks_stand_ins(a, b, tx.user_id))
+  marked = all_edits(before, after, (a, b) => game_rules.marks_stand_ins(a, b, tx.now))
   kept_marked = tx.keeps_rule("a move is marked exactly when a stand-in made it", marked)
   proved require kept_marked
 

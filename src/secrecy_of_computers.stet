@@ -1,5 +1,5 @@
-// A proof that computer players and stand-ins don't cheat, though their job could unlock every
-// seat's hand. Nothing calls it.
+// Proofs that computer players and stand-ins don't cheat, though their jobs could unlock every
+// seat's hand. Nothing calls them.
 import server/backend { Tx }
 import server/private_rows { Reader }
 import ./computer_players
@@ -28,6 +28,34 @@ pub fn computer_knows_only_its_own_hand(
   proof_only(
     have_same_public_rows(first, second)
       and first.saved_hand(reader.owner, seat) == second.saved_hand(reader.owner, seat)
+  )
+}
+
+// The same for a missed deadline, where only the hand of whoever missed their turn may matter.
+pub fn stand_in_knows_only_its_own_hand(
+  edit first: State,
+  edit second: State,
+  edit first_tx: Tx,
+  edit second_tx: Tx,
+  reader: Reader,
+  seat: Int,
+) -> ProofOnly<Bool> fails nothing {
+  proved require same_in_public(first, second) and identical(first_tx, second_tx)
+  proved require first.games.row(reader.owner) is some(saved)
+    and if saved.moves.size < 8 * saved.players.size {
+      acts_next(saved, seat)
+        and first.saved_hand(reader.owner, seat) == second.saved_hand(reader.owner, seat)
+    }
+
+  claim result
+
+  spec earlier = first
+  computer_players.enforce_deadline(edit first, edit first_tx, reader)
+  computer_players.enforce_deadline(edit second, edit second_tx, reader)
+  proof_only(
+    have_same_public_rows(first, second)
+      and identical(first.deals, earlier.deals)
+      and identical(first.guesses, earlier.guesses)
   )
 }
 

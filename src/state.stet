@@ -124,10 +124,9 @@ pub State is saved_state.Stored {
   }
 
   fn invariants(before: State, after: State, edit checks: saved_state.Checks) {
-    invariants.for_seats(before, after, edit checks)
+    invariants.for_games(before, after, edit checks)
     invariants.for_deals(before, after, edit checks)
     invariants.for_guesses(before, after, edit checks)
-    invariants.for_clocks(before, after, edit checks)
 
     // Those tests are enough, so a server never starts on rows that aren't valid.
     proved require if invariants.is_valid(before) and checks.have_passed() {
