@@ -7,6 +7,15 @@ pub fn play(scene: fn()) {
   with_settings(settings => scenarios.run(main, settings: settings, scene))
 }
 
+// The same, with these files in the server's data folder.
+pub fn play_on_files(files: [(Str, [u8])], scene: fn()) {
+  with_settings(settings => scenarios.run(main, autostart: false, settings: settings, () => {
+    for (name, contents) in files { scenarios.write_file("data/{name}", contents) }
+    scenarios.start([])
+    scene()
+  }))
+}
+
 // Put any settings that the server needs here, as in "LIMIT=5".
 fn with_settings(run: fn([Str])) {
   run([

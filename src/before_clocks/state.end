@@ -1,0 +1,2 @@
+
+1185471028 22893 40 2 4949
