@@ -75,7 +75,7 @@ Scores:
 - Under Cover, the guessing form gives way to a line that says to press Show, and what was chosen is kept. Any ruler that was laid on the chart is lifted, though the player may lay one again. A finished game's results show in full.
 - A move from a screen that's behind is refused, even if it would be legal now.
 - The host may fill seats with computer players. Each waits a second and a half before it acts, and sometimes bluffs.
-- After a finished game, the first player to press Play again hosts the next, on the same shore and with the same computer players. The others join it by pressing that too, or watch if it's full or they've been removed from it. Once it has started or been called off, the next press hosts another.
+- After a finished game, the first player to press Play again hosts the next, on the same shore and with the same pace and computer players. The others join it by pressing that too, or watch if it's full or they've been removed from it. Once it has started or been called off, the next press hosts another.
 - Players whose names look alike are numbered, as in "Sam (2)". Case, spacing and invisible characters don't make a name different, but accents and another alphabet's letters do. Anyone called "You" or "Yours" is numbered too, and an invisible name shows as "Someone".
 - The limit of 200 goes by the day in UTC. It counts every game that someone hosts in which anything has happened that day, even one that's older or called off. At the limit they can still play, and join other people's games.
 - A game that's called off counts in nobody's record, and isn't listed at all if it never started.

@@ -1,6 +1,6 @@
 # Whose Ruler Is Longer
 
-A game for two to four friends, who shape one coastline and each measure it with a different secret ruler. After eight rounds they score for their average wiggle, and for guessing who held which ruler. Games can be played live or over days, and computer players can fill seats. [SPEC.md](SPEC.md) is the brief, and [NOTES.md](NOTES.md) has the rules and what was decided where the brief is silent.
+A game for two to four friends, who shape one coastline and each measure it with a different secret ruler. After eight rounds they score for their average wiggle, and for guessing who held which ruler. Games can be played live or over days, with or without a turn clock, and computer players can fill seats. [SPEC.md](SPEC.md) is the brief, and [NOTES.md](NOTES.md) has the rules and what was decided where the brief is silent.
 
     stet run --watch    # serves it at http://127.0.0.1:8081
     stet test           # needs Node 22.15 or later, and Chromium
@@ -8,33 +8,45 @@ A game for two to four friends, who shape one coastline and each measure it with
 
 It needs no settings. Create an account with the code that `stet run` prints in place of mail, host a game, and send its link to a friend or add a computer player. A built server needs the mail settings below before anyone can join, or SMTP=log to try it on your own machine.
 
+## The clock, and outages
+
+A game has no clock, or gives 2 minutes or 48 hours for each turn and for the guessing. A stand-in makes a missed push, and plays on for someone who forfeits.
+
+Clocks run while the server is down. **An outage costs at most the turn, or the guessing, that was under way.** Once the server is back, a stand-in makes the one push that's overdue, and the next player gets their whole time from then. That still counts as a miss, so it forfeits someone who had also missed their previous turn. An outage that outlasts the guessing forfeits everyone who hadn't locked in. A restart that ends before a deadline leaves it as it was.
+
 ## What's proved
 
 For every mutation and job, including any that's added later (src/rules.stet, src/invariants.stet):
-- Only the player whose turn it is can move, and nobody undoes the previous move. Only the computer players' job can move or guess for them.
+- Only the player whose turn it is can move, and nobody undoes the previous move. Only the computer players' jobs can move or guess for them.
+- Those jobs are also the stand-in. They push for a person only once that person's time has run out or they've forfeited, and guess for them only after a forfeit. Exactly those pushes are marked. Nobody pushes or guesses for themselves from the deadline on, or after a forfeit.
+- A game's pace never changes. Only the start or a push sets a deadline, which is then 2 minutes or 48 hours away, and a game with no clock has none.
+- A person forfeits only by missing two of their turns in a row, which always forfeits them, by missing the deadline for guesses, or by their own act in a game under way before they've locked in. A forfeit is final.
 - The coast changes only by one recorded push of one point by one step, and no move is taken back.
 - Nobody is seated by someone else or holds two seats, and the host keeps the first. Only the host starts a game, and the players don't change after that.
 - An account that the host removed never sits in that game again. Nobody else is recorded as removed, such as someone who left by choice.
-- Once a game with two or more people has started, it's only called off by a player whom it isn't waiting for, after a quiet day. Any other game is only called off by its host, or by another player after a quiet day. That day can't be backdated, or started again when nothing has happened. A game that's over never changes.
+- Once a game with two or more people has started, it's never called off if it has a clock, and otherwise only by a player whom it isn't waiting for, after a quiet day. Nobody calls a game off after forfeiting. Any other game is only called off by its host, or by another player after a quiet day. That day can't be backdated, or started again when nothing has happened. A game that's over never changes.
 - Nobody creates a game once 200 of theirs are counted for that day. Which games are counted is only tested.
-- A finished game's rematch is a new game on the same shore, with the same computer players, which one of its players creates as they name it. No game that was already there can be named, none is named for two games, and one that's still gathering isn't replaced. Play again leads only to the game that's named (src/rematch.stet).
+- A finished game's rematch is a new game on the same shore, with the same pace and computer players, which one of its players creates as they name it. No game that was already there can be named, none is named for two games, and one that's still gathering isn't replaced. Play again leads only to the game that's named (src/rematch.stet).
 - A game is dealt exactly as it starts, and the deal never changes.
-- A player saves only their own guesses, only once, and only after the last round. They name a ruler for each rival and never the guesser's own, and a seat is locked exactly when they're saved.
+- A seat's guesses are saved only by its player or their stand-in, only once, and only after the last round. They name a ruler for each rival and never the guesser's own, and a seat is locked exactly when they're saved.
 
 That the server does what it's asked (src/turns.stet, src/lobby.stet):
-- Joining, removing, starting, pushing, locking in guesses and calling off are refused exactly when the rules say so. Otherwise the seat, the removal, the deal, the push, the guesses or the call-off is saved as it was given.
+- Joining, removing, starting, pushing, locking in guesses, resigning and calling off are refused exactly when the rules say so. Otherwise the seat, the removal, the deal, the push, the guesses, the forfeit or the call-off is saved as it was given. A new game gets the pace that was asked for.
+
+That a game with a clock can't get stuck (src/game.stet, src/computer_players.stet):
+- While it's under way, it's always waiting for a computer player, a stand-in or a deadline. Each step that the jobs take uses up one of its pushes, locks or forfeits, of which it has at most 40. The step at the deadline for guesses forfeits every person who hasn't locked in. That the jobs do run when they're due, and don't panic, is only tested.
 
 About secrets, until a game is finished, which it is only when every guess is locked (src/secrecy*.stet):
 - No query's reply or refusal depends on another player's ruler or guesses, and nor does that of any mutation of a game.
 - What those mutations save for everyone to see depends on no ruler or guess, not even the sender's own. None of them saves one secret in the place of another.
-- A computer player's pushes and guesses don't depend on any other seat's ruler or guesses.
+- A computer player's or a stand-in's pushes and guesses don't depend on any other seat's ruler or guesses.
 - The hand that a player is given is the one that's saved for their seat.
-- Only four functions can unlock a saved ruler or guess (src/main.stet). One gives a player their own, one gives everyone's for a finished game, one is the computer players' job, and one tests the rows before they're saved. No index can read one, and only the two functions that save them can make one to compare with.
+- Only four functions can unlock a saved ruler or guess (src/main.stet). One gives a player their own, one gives everyone's for a finished game, one runs the computer players' jobs, and one tests the rows before they're saved. No index can read one, and only the two functions that save them can make one to compare with.
 
 About the scores (share/rulers.stet, src/scoring.stet, src/board.stet, src/games.stet):
 - Each ruler's wiggle is the sum that the brief describes, and two averages compare just as their exact fractions do.
-- A player gets 2 points for each rival with a lower average, 1 for each with the same, and 3 for each right guess. A higher average always earns more than a lower one, and the winners are exactly those with the most points.
-- The scores that the server sends, for a game's screen and for a person's list of games, come from the game's last coast, the rulers that were dealt and the guesses that were locked.
+- A player gets 2 points for each rival with a lower average, 1 for each with the same, and 3 for each right guess. Someone who forfeited gets 0 instead, and never wins. Among the rest, a higher average always earns more than a lower one, and the winners are exactly those with the most points, so there's no winner only if every seat forfeited.
+- The scores that the server sends, for a game's screen and for a person's list of games, come from the game's last coast, the rulers that were dealt, the guesses that were locked and the forfeits that were saved.
 
 About the game (share/, src/game.stet):
 - The turn comes to each player once in a round, and some push is always allowed. A push that stays on the chart is refused for undoing only if it would put the coast back as it was.
@@ -44,10 +56,11 @@ About the game (share/, src/game.stet):
 ### Where the proofs stop
 
 - They end at what the server's functions return. They take Stet's store, its sign-in and the machine's clock on trust, and say nothing about the page, how long a reply takes, or a call that panics.
-- The proofs about secrets name today's queries and the mutations of a game, so a new one has to be added to them, since it could call one of those functions. The mutations for accounts and passwords aren't among them.
-- They take the deal and the first player as they're drawn. A player's moves, and a computer player's, do hint at their own ruler, which is the game.
+- The proofs about secrets name today's queries and the mutations of a game, so a new one has to be added to them, since it could call one of those functions. The mutations for accounts and passwords aren't among them, and nor is the query for the server's time, which is given no data.
+- They take the deal and the first player as they're drawn. A player's moves, and a computer player's or a stand-in's, do hint at their own ruler, which is the game.
 - Being removed bars an account, and not a person. A removal that a build saved before games recorded them bars nobody.
-- The saved rules would let a new mutation reorder the guests before the start. None does today.
+- The saved rules would let a new mutation reorder the guests before the start, or forfeit its own sender as Resign does. None does today.
+- Calling off is also refused in the moment between missing a deadline that forfeits and the job's saving that. The claim about it uses the code's own test for that moment.
 
 ## What's checked as it runs
 
@@ -57,10 +70,12 @@ About the game (share/, src/game.stet):
 
 ## What's only tested
 
-- Everything on the page, whose figures and drawing are read back and compared with answers worked out by hand, and whose game screens are measured with the widest names. So is the rest of what a query sends, such as whose turn it is and which actions are offered.
+- Everything on the page, whose figures and drawing are read back and compared with answers worked out by hand, and whose game screens are measured with the widest names. So is the rest of what a query sends, such as whose turn it is, the deadline and which actions are offered, and so is a person's record.
 - That Cover lasts, and that a covered screen looks the same whatever the player holds and guesses. The server can't see Cover, so it draws a first screen uncovered, and Stet hides that on a device that has Cover saved. No test covers that moment, which was checked by hand in Chromium.
 - That creating, leaving, adding a computer player and playing again are accepted when they should be, and that a refusal says why.
 - That a visitor is refused everything but the ways to sign in, that no query or mutation, for accounts too, gives away a ruler or a guess, and that no request panics. These tests find each route by themselves, so they cover a new one too.
+- That a game which everyone leaves does finish, that a stand-in acts within five seconds, and what an outage costs. Drawn games are also compared with a plain model of who forfeits.
+- That games from before there were clocks carry on, using a small store that the older build saved (src/before_clocks/).
 - That the deal is fair and has nothing to do with who goes first, and that computer players play sensibly.
 - Races, in a few orders each. Lost replies, screens that are behind, crashes and restarts.
 
@@ -72,11 +87,11 @@ Nothing stops players from showing each other their rulers, or one person from s
 
 ## Where things are
 
-- share/ has what both sides use: the coast, the rulers and the shores.
+- share/ has what both sides use: the coast, the rulers, the shores and the paces.
 - src/ is the server. Start with game.stet, then access.stet for who may see and do what, and rules.stet and invariants.stet for what may be saved. The page's tests are src/*_page.tests and src/games.tests.
 - site/src/ is the page, and game_screen.stet is its center.
 
-The page uses Stet's look, data_table, dialog, toasts, avatar, icons and relative_time. It leaves out tabs, since all four rulers show at once, and shortcuts, since the points are radio buttons and already take the arrow keys.
+The page uses Stet's look, data_table, dialog, toasts, avatar, icons and relative_time. It leaves out tabs, since all four rulers show at once, and shortcuts, since the points are radio buttons and already take the arrow keys. The countdown doesn't use relative_time, which doesn't count minutes and seconds, and goes by the device's clock.
 
 ## Putting it online
 Stet's pages are experimental. For a hosting service, run `stet release --verify --target x86_64-linux-gnu` and then `stet deploy docker`, which adds a Dockerfile and out/backup. Ship everything in out/, and give it these settings. `stet doc DEPLOY BACKUPS` has the rest.

@@ -16,6 +16,7 @@ with scenarios, test_tabs
 fn timers(tab: BrowserTab) -> List<Text> { tab.texts(role(:timer)) }
 
 test "everyone sees the time count down, and a missed turn is marked as the stand-in's" {
+  set_time_limit(2m)
   play(() => {
     onlooker = joined("Cy")
     (code, people) = started([joined("Ann"), joined("Bo")], pace: :live)
