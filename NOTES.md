@@ -2,8 +2,7 @@
 
 ## Open questions about the spec
 
-- Should a forfeit count if the game is then called off? That can happen only with no clock. For now it doesn't: the game reads "Called off" and counts in nobody's record, as any other that's called off does.
-- Should an outage be able to forfeit someone? For now it can, since clocks run while the server is down. One that outlasts the guessing forfeits everyone who hadn't locked in, and the turn that one costs may be someone's second miss in a row.
+- Should the list of games show a player's ruler while they have Cover on? The ticket puts the line on every game under way and doesn't mention Cover, but a covered screen must never give the ruler away. For now Cover wins, and hides the whole line, since the average or the place would give the ruler away too.
 
 ## Rules that must always hold
 
@@ -25,12 +24,14 @@ Calling a game off:
 - Once a game with no clock and two or more people has started, only a player who has been kept waiting for a day can call it off. So it takes a quiet day, and the game mustn't be waiting for them, as it is on their turn, and during the guessing until they've locked in. The host is no exception.
 - A host whose rivals are all computer players may call the game off at any time until it's over.
 - Someone who has forfeited can never call the game off, but still counts as a person. Resigning restarts the quiet day.
+- A game that's called off counts in nobody's record, even after a forfeit.
 
 The clock and forfeits:
 
 - A game's pace is No clock, Live (2 minutes) or Relaxed (48 hours). The host chooses it in creating the game, and it never changes.
 - A person has that long for each turn, from the start or the previous push, and everyone has that long for the guessing, from the last push. From the deadline on, their push or guesses are refused.
 - Once someone's clock is running, nothing moves their deadline. Clocks run with no page open, and while the server is down.
+- An outage may forfeit someone, but costs at most the turn, or the guessing, that was under way, as README.md says.
 - A stand-in acts for someone only when their time has run out or they've forfeited. Its pushes are marked as its own.
 - A person forfeits only by missing two of their own turns in a row, by missing the deadline for guesses, or by resigning, which they may do in any game under way until they've locked in. With no clock, nobody forfeits for being slow.
 - A forfeit is final. That person keeps their seat and sees their own ruler, but can't push or guess.
@@ -40,7 +41,8 @@ Secrets:
 
 - Everyone is dealt a different ruler as the game starts, and keeps it for the whole game. So a game has two to four players.
 - Nobody learns another player's ruler or guesses until all guesses are locked. That includes the host, onlookers, computer players and stand-ins, and a forfeit reveals nothing sooner. A game that's called off never reveals them.
-- A covered screen gives away neither the player's ruler nor their guesses, even for a moment as a page loads.
+- A ruler or an average on a card in someone's list of games is their own, and is the one that the game's screen gives. The list tells them nothing about a rival's ruler or guesses before all guesses are locked.
+- A covered screen gives away neither the player's ruler nor their guesses, even for a moment as a page loads. That includes their list of games.
 
 Play:
 
@@ -78,7 +80,10 @@ Scores:
 - After a finished game, the first player to press Play again hosts the next, on the same shore and with the same pace and computer players. The others join it by pressing that too, or watch if it's full or they've been removed from it. Once it has started or been called off, the next press hosts another.
 - Players whose names look alike are numbered, as in "Sam (2)". Case, spacing and invisible characters don't make a name different, but accents and another alphabet's letters do. Anyone called "You" or "Yours" is numbered too, and an invisible name shows as "Someone".
 - The limit of 200 goes by the day in UTC. It counts every game that someone hosts in which anything has happened that day, even one that's older or called off. At the limit they can still play, and join other people's games.
-- A game that's called off counts in nobody's record, and isn't listed at all if it never started.
+- A game that's called off reads "Called off" in past games, even for someone who forfeited, and isn't listed at all if it never started.
+- In "Your games", the card of each game that has started and isn't over has a line such as "Ruler 3 · average 1 3/4 · 4th of 4", through the guessing and after a forfeit too. It has the player's own ruler in its color, and that ruler's exact average on the coast as it is now, and it follows each push.
+- The place in that line is among all four rulers, held or not. It's one more than the number of rulers with a higher average, and says "joint" if another ruler's is exactly equal.
+- Under Cover, that line reads "Your ruler is covered up". Show is on the game's screen.
 - With no clock, if a player stops moving or never locks in, the game stays unfinished until they go on or resign, or a rival calls it off. Games from before there were paces have no clock.
 - A stand-in plays as a computer player with that person's ruler would. It makes a missed push within five seconds. After a forfeit it waits a second and a half before each push and before its guesses.
 - Everyone who misses the deadline for guesses forfeits at once, and their stand-ins then lock in one after another.
