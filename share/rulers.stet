@@ -36,6 +36,19 @@ pub fn Ruler.average_twelfths(self, shape: Coast) -> Int {
   @wiggle(shape) * @stride
 }
 
+// Where a ruler's average stands among all four. It's joint if another's is exactly equal.
+pub data Place { number: Int, is_joint: Bool } where 1 <= number <= 4
+
+pub fn Ruler.place(self, shape: Coast) -> Place {
+  claim result.number == 1 + Ruler.all.count(other => lead_by_hand(other, self, shape) > 0)
+  claim result.is_joint
+    == any other: Ruler { other != self and lead_by_hand(other, self, shape) == 0 }
+
+  own = @average_twelfths(shape)
+  others = Ruler.all.filter(other => other != self).map(other => other.average_twelfths(shape))
+  Place { number: 1 + others.count(it => it > own), is_joint: others.has(own) }
+}
+
 // How much a push adds to the wiggle, which is less than 0 if it smooths the coast.
 pub fn Ruler.gain(self, shape: Coast, push: Push) -> Int {
   after = coast.pushed(shape, push) else return 0
@@ -61,6 +74,11 @@ spec fn wiggle_by_hand(ruler: Ruler, shape: Coast) -> Int {
   }
 }
 
+// Multiplying out the two averages' fractions compares them with nothing rounded.
+spec fn lead_by_hand(first: Ruler, second: Ruler, shape: Coast) -> Int {
+  wiggle_by_hand(first, shape) * second.gaps - wiggle_by_hand(second, shape) * first.gaps
+}
+
 spec fn apart(a: Int, b: Int) -> Int {
   if a > b { a - b } else { b - a }
 }
@@ -70,4 +88,10 @@ claim every ruler: Ruler { ruler.stride * ruler.gaps == point_count - 1 }
 // One person's bay is invisible to another.
 pub proof fn skipped_points_are_invisible(ruler: Ruler, shape: Coast, push: Push) {
   claim if not ruler.sees(push.point) { ruler.gain(shape, push) == 0 }
+}
+
+// Nobody is told that they're ahead of a ruler that beats theirs, or behind one that doesn't.
+pub proof fn places_follow_averages(first: Ruler, second: Ruler, shape: Coast) {
+  claim (first.place(shape).number < second.place(shape).number)
+    == (first.average_twelfths(shape) > second.average_twelfths(shape))
 }
