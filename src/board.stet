@@ -37,6 +37,7 @@ pub data Board {
 export query show(user: User, db: State, code: Text) -> Board {
   claim succeeds == db.games.has(code)
   claim if succeeds { are_right_standings(result.standings, db, code) }
+  claim if succeeds { db.games.row(code)?.coast == result.coast }
   spec own_seat = db.games.row(code)?.players.find(:person(user.id))
   claim if succeeds {
     result.my_hand == if own_seat is some(at) { db.saved_hand(code, at) } else { none }

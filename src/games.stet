@@ -1,6 +1,7 @@
 // The list of a person's own games.
 import server/backend { User }
 import ../share/coast { Coast }
+import ../share/rulers { Ruler }
 import ../share/shores { Shore }
 import ./access
 import ./board
@@ -20,6 +21,7 @@ pub data ListedGame {
   waits_for_me: Bool,
   my_deadline: Moment?,
   have_forfeited: Bool,
+  my_ruler: Ruler?,   // Only a game that's under way has one.
   outcome: Outcome?,  // Only a finished game has one.
   changed_at: Moment,
 }
@@ -44,6 +46,7 @@ pub fn listed(db: State, user: User, code: Str, saved: Game) -> ListedGame {
   seat = saved.seat_of(user.id) else panic("the index finds only their own games")
   rivals = saved.seats().filter(other => other != seat)
   seat_names = board.names_in(saved, db.names)
+  is_under_way = saved.stage() is :shaping | :guessing
   ListedGame {
     code,
     shore: saved.shore,
@@ -54,6 +57,7 @@ pub fn listed(db: State, user: User, code: Str, saved: Game) -> ListedGame {
     waits_for_me: saved.waits_for_person(seat),
     my_deadline: saved.deadline_for(seat),
     have_forfeited: saved.forfeited.has(seat),
+    my_ruler: if is_under_way { access.own_hand(db, user, code)?.ruler } else { none },
     outcome: board.standings(db, code, saved).get(seat).map(standing => outcome_of(standing)),
     changed_at: saved.changed_at,
   }
@@ -67,12 +71,16 @@ fn outcome_of(standing: Standing) -> Outcome {
   }
 }
 
-// The user has a seat in this game, and its outcome is the one that its screen gives that seat.
+// The user has a seat in this game, and its coast, ruler and outcome are the ones that its screen
+// gives that seat.
 spec fn is_own_game(shown: ListedGame, db: State, user_id: Text) -> Bool {
   saved = db.games.row(shown.code) else return false
   seat = saved.players.find(:person(user_id)) else return false
   standing = board.standings(db, shown.code, saved).get(seat)
-  shown.have_forfeited == saved.forfeited.has(seat)
+  is_under_way = saved.first_seat is not none and not saved.is_over()
+  shown.coast == saved.coast
+    and shown.my_ruler == (if is_under_way { db.saved_hand(shown.code, seat)?.ruler } else { none })
+    and shown.have_forfeited == saved.forfeited.has(seat)
     and shown.outcome?.is_winner == standing?.is_winner
     and shown.outcome?.points == standing?.score.total
     and shown.outcome?.right_guesses == standing?.score.right_guesses

@@ -1,8 +1,9 @@
 import test_tabs { css, open_tab }
-import server/scenarios { becomes_true, wait }
+import server/scenarios { TestClient, becomes_true, wait }
+import ../share/rulers { Ruler }
 import ./account { join_by_form, joined }
 import ./board { guessing, ruler_of }
-import ./lobby { gathered }
+import ./lobby { gathered, start_game }
 import ./main { play }
 import ./results_page { column, game_of_four, guess }
 import ./turns { out, play_out, started, take_turn }
@@ -60,5 +61,29 @@ test "a person's record counts finished games, and not one that was called off" 
     expect column(winner, 3) == ["Called off", "Won"] and column(winner, 4).last() == "13"
     expect loser.texts(css(".stats dd")) == ["1", "0", "1 of 3"]
     expect column(loser, 3) == ["Called off", "Lost"] and column(loser, 4).last() == "5"
+  })
+}
+
+fn listed_rulers(person: TestClient) -> List<Ruler?> {
+  person.send(Server.games.mine()).map(it => it.my_ruler)
+}
+
+test "a player's list has their own ruler from the start of a game until it's over" {
+  is_called_off = each(false, true)
+  play(() => {
+    (ann, bo) = (joined("Ann"), joined("Bo"))
+    code = gathered([ann, bo])
+    expect listed_rulers(ann) == [none] and listed_rulers(bo) == [none]
+
+    start_game(ann, code)
+    (anns, bos) = (ruler_of(ann, code), ruler_of(bo, code))
+    expect listed_rulers(ann) == [anns] and listed_rulers(bo) == [bos]
+    play_out([ann, bo], code)
+    ann.send(guessing(ann, code))
+    expect listed_rulers(ann) == [anns] and listed_rulers(bo) == [bos]
+
+    wait(24h)
+    if is_called_off { ann.send(Server.lobby.call_off(code)) } else { bo.send(guessing(bo, code)) }
+    expect listed_rulers(ann) == [none] and listed_rulers(bo) == [none]
   })
 }

@@ -15,6 +15,7 @@ import server/saved_state
 import ./access
 import ./board
 import ./computer_players
+import ./games
 import ./lobby
 import ./routes
 import ./secrecy  // so that its claims are proved, as with the next two
@@ -47,7 +48,7 @@ claim never uses private_rows.Private.read_for_index
 claim never uses private_rows.Private.new except [lobby.Start.save, state.State.lock_guesses]
 
 // Any other export that's given a player's own hand needs a proof that it doesn't pass it on.
-claim never uses access.own_hand except [board.show, turns.lock_guesses]
+claim never uses access.own_hand except [board.show, games.mine, turns.lock_guesses]
 
 // The saved rules go by whom a change is for, and only the computer players' jobs may choose that.
 claim never uses saved_state.Tx.act_for except [computer_players.add_jobs]
