@@ -1,41 +1,23 @@
 // A game that has started: the chart, and beside it what the person can do.
 import calls { Seen }
 import icons { Icon }
-import json { Json }
-import storage
-import tab
 import ../../share/coast { Point }
 import ../../share/rulers { Ruler }
 import ../../src/board { Board }
 import ../../src/turns
 import ./chart { Chart, PointPicker }
 import ./clues { MoveLog, PlayerClues }
+import ./cover
 import ./guess_card { GuessForm, WaitingForGuesses }
 import ./push_buttons { PushButtons }
 import ./tapes { Tapes }
 import ./wording
 
-// This is for playing in one room, where a rival could glance at the screen. It stays on the device
-// until a sign-out, and holds in every game and every tab.
-data Cover { is_on: Bool = false }
-
-Cover is Json
-
-live cover = storage.slot("cover", Cover {})
-
-// A tab that's frozen in the background may miss what the others save.
-task catch_up {
-  run while tab.visible
-
-  @cover.read_again()
-}
-
 pub view PlayView(shown: Board) {
   var point: Point? = none
   var chosen_ruler: Ruler? = none
 
-  live is_covered = @cover.value.is_on
-  live own_hand = if @is_covered { none } else { shown.my_hand }
+  live own_hand = if cover.is_on { none } else { shown.my_hand }
   live own_ruler = @own_hand?.ruler
   live laid = if @chosen_ruler is none { @own_ruler } else { @chosen_ruler }
   live last_push = shown.moves.last()?.push
@@ -44,7 +26,7 @@ pub view PlayView(shown: Board) {
 
   // The ruler that they last laid on the chart is likely their own, whichever tab covers it.
   task lift_ruler {
-    restart on @is_covered
+    restart on cover.is_on
 
     @chosen_ruler = none
   }
@@ -78,7 +60,7 @@ pub view PlayView(shown: Board) {
         <WaitingForGuesses shown={shown} guesses={@own_hand?.guesses else []}/>
       }
       if shown.my_hand is not none {
-        <SecretCard ruler={@own_ruler} on.toggle={@cover.set(Cover { is_on: not @is_covered })}/>
+        <SecretCard ruler={@own_ruler} on.toggle={cover.toggle()}/>
       }
       <div class="later column"><PlayerClues shown={shown}/><MoveLog shown={shown}/></div>
     </div>
