@@ -1,11 +1,13 @@
 // Covering a player's secrets up, for playing in one room.
 import test_tabs { BrowserTab, css, role }
 import server/scenarios { TestClient, becomes_true, wait }
-import ./account { joined, sign_in_by_form }
+import ./account { joined, people_called, sign_in_by_form }
 import ./board { guessing, ruler_of }
+import ./lobby { gathered }
 import ./main { play, play_with_stacked_deck }
 import ./play_page { open_game }
-import ./turns { play_out, started }
+import ./ruler_line_page { ruler_lines }
+import ./turns { out, play_out, started, take_turn }
 
 with scenarios, test_tabs
 
@@ -44,6 +46,29 @@ test "Cover lasts in all of a player's games, until they press Show or sign out"
     sign_in_by_form(tab, "Bo", "a-password")
     tab.visit("/games/{next}")
     expect ruler_shown(tab) == ruler_of(bo, next).title()
+  })
+}
+
+test "Cover hides the rulers in the list of games, until they press Show" {
+  play(() => {
+    (ann, bo) = (joined("Ann"), joined("Bo"))
+    codes = [started([ann, bo]).0, started([ann, bo]).0]
+    _ = gathered([ann, bo])
+    (tab, home) = (open_game(ann, codes[0]), ann.open_tab("/"))
+    uncovered = ruler_lines(home)
+    expect uncovered.size == 2 and uncovered.all(line => line.starts_with("Ruler "))
+
+    covered = List.filled(2, Text("Your ruler is covered up"))
+    tab.click("Cover")
+    expect becomes_true(1s, () => ruler_lines(home) == covered)
+    home.reload()
+    expect ruler_lines(home) == covered
+    tab.click("Games")
+    expect ruler_lines(tab) == covered
+
+    tab.back()
+    tab.click("Show")
+    expect becomes_true(1s, () => ruler_lines(home) == uncovered)
   })
 }
 
@@ -189,6 +214,25 @@ test "a covered screen looks the same at each stage of a guess, in every tab" {
   expect_cover_to_hide_everything(true, before + after)
 }
 
+// After G out, rulers 2 and 4 differ in their average and their place too.
+test "a covered list of games looks the same whatever the player holds" {
+  play_with_stacked_deck(() => {
+    ann = joined("Ann")
+    var devices = List<Device>()
+    for at, player in people_called(["Bo", "Bo"]) {
+      (code, people) = started([ann, player])
+      take_turn(people, code, out(6))
+      var device = device_of(player, "device-{at}", code, 1)
+      device.tabs[1].click("Games")
+      device.take_step(player, :cover)
+      device.tabs[0].click("Games")
+      devices.push(device)
+    }
+
+    expect devices[0].own != devices[1].own and devices[0].looks() == devices[1].looks()
+  })
+}
+
 // A phone freezes a tab that's in the background, and it may then hear nothing from the others.
 test "a tab that was frozen when Cover was pressed is covered as it wakes" {
   play(() => {
@@ -198,5 +242,17 @@ test "a tab that was frozen when Cover was pressed is covered as it wakes" {
     tab.store(:local, "cover", `{"is_on":true}`, is_heard: false)
     tab.show()
     expect is_covered(tab)
+  })
+}
+
+test "a list of games that was frozen when Cover was pressed is covered as it wakes" {
+  play(() => {
+    ann = joined("Ann")
+    _ = started([ann, joined("Bo")])
+    tab = ann.open_tab("/")
+    tab.hide()
+    tab.store(:local, "cover", `{"is_on":true}`, is_heard: false)
+    tab.show()
+    expect ruler_lines(tab) == ["Your ruler is covered up"]
   })
 }

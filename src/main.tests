@@ -48,3 +48,35 @@ fn main_with_dealer() -> u8 {
 pub fn play_with_stacked_deck(scene: fn()) {
   with_settings(settings => scenarios.run(main_with_dealer, settings: settings, scene))
 }
+
+// Gives these answers to the draws that start games, in order.
+locked type Draws { answers: List<Int> }
+
+Draws is Random {
+  forward bytes
+
+  fn below(edit self, n: Int) -> Int { if n <= 4 { @answers.remove(0) } else { Random.below(n) } }
+}
+
+// The host goes first in each game that this server starts, and each has the next of these deals,
+// which give the four rulers' strides by seat.
+pub fn play_with_deals(deals: [[Int; 4]], scene: fn()) {
+  answers = deals.flat_map(deal => [0] + swaps_that_deal(deal))
+  with_settings(settings => scenarios.run(
+    () => with Random = Draws { answers } { main() },
+    settings: settings,
+    scene,
+  ))
+}
+
+// Runs the shuffle backward, to find what it has to draw.
+fn swaps_that_deal(deal: [Int]) -> List<Int> {
+  var strides = deal.list(), swaps = List<Int>()
+  for last in reverse 1..4 {
+    other = strides.find(last + 1) else never
+    strides.swap(last, other)
+    swaps.insert(0, other)
+  }
+
+  swaps
+}

@@ -18,3 +18,7 @@
 .game.waiting { box-shadow: 0 0 0 1px var(--primary-text) }
 .game > * { margin: 0 }
 .about { display: grid; align-content: center; justify-items: start; gap: 0.3rem; padding: 0.75rem 0.9rem; overflow-wrap: anywhere }
+
+/* On a narrow card this wraps between its three parts, and never inside a fraction. */
+.own-ruler > * { white-space: nowrap }
+.own-ruler b { color: var(--ruler) }

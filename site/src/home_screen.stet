@@ -1,12 +1,16 @@
 // The first screen, with a person's own games and the ways into a new one.
 import widgets/relative_time { RelativeTime }
+import ../../share/coast { Coast }
 import ../../share/limits { rounds }
+import ../../share/rulers { Ruler }
 import ../../src/games { ListedGame }
 import ./countdown { Countdown }
+import ./cover
 import ./layout { Shell }
 import ./new_game { CodeForm, HostForm }
 import ./past_games { PastGames }
 import ./scenery { Scenery }
+import ./tapes { Fraction }
 import ./wording
 
 view HomeScreen() at "/" in Shell {
@@ -47,10 +51,27 @@ view GameCard(listed: ListedGame) {
         "{listed.shore.title} · "
         <RelativeTime at={listed.changed_at} is_past={true}/>
       </small>
+      if listed.my_ruler is some(own) { <RulerLine ruler={own} shape={listed.coast}/> }
       <span class="badge" class.primary={listed.waits_for_me}>{progress(listed)}</span>
       if listed.my_deadline is some(deadline) { <Countdown deadline={deadline}/> }
     </span>
   </a>
+}
+
+// Cover hides all of this, since the average or the place would give the ruler away too.
+view RulerLine(ruler: Ruler, shape: Coast) {
+  if cover.is_on {
+    <small class="own-ruler muted">"Your ruler is covered up"</small>
+    return
+  }
+
+  <small class="own-ruler">
+    <b class="ruler-{ruler.stride}">{ruler.title()}</b>
+    " · "
+    <span>"average " <Fraction twelfths={ruler.average_twelfths(shape)}/></span>
+    " · "
+    <span>{wording.place(ruler.place(shape))}</span>
+  </small>
 }
 
 fn progress(listed: ListedGame) -> Text {

@@ -28,21 +28,21 @@ pub view Tapes(shape: Coast, laid: Ruler?, holders: Map<Ruler, Text>, on.lay: Ru
   </div>
 }
 
+pub view Average(twelfths: Int) {<strong class="average"><Fraction twelfths={twelfths}/></strong>}
+
 // An average as an exact fraction, which is never rounded.
-pub view Average(twelfths: Int) {
-  <strong class="average">
-    for part in rulers.as_fraction(twelfths).words().list().map(word => Text(word)) {
-      (above, below) = part.cut('/')
-      if below is some(denominator) {
-        " "
-        <sup>{above}</sup>
-        "/"
-        <sub>{denominator}</sub>
-      } else {
-        {part}
-      }
+pub view Fraction(twelfths: Int) {
+  for part in rulers.as_fraction(twelfths).words().list().map(word => Text(word)) {
+    (above, below) = part.cut('/')
+    if below is some(denominator) {
+      " "
+      <sup>{above}</sup>
+      "/"
+      <sub>{denominator}</sub>
+    } else {
+      {part}
     }
-  </strong>
+  }
 }
 
 // What a push, or several, did to each ruler's wiggle. `gains` is in the order of `Ruler.all`.

@@ -2,6 +2,7 @@
 import ../../share/coast
 import ../../share/history { Move }
 import ../../share/limits { Seat, rounds }
+import ../../share/rulers { Place, Ruler }
 import ../../src/board { Board }
 
 pub fn headline(shown: Board) -> Text {
@@ -66,6 +67,12 @@ pub fn subject(shown: Board, seat: Seat) -> Text {
 
 fn stand_in(shown: Board, seat: Seat) -> Text {
   if seat == shown.my_seat { "Your stand-in" } else { "{shown.seats[seat].name}'s stand-in" }
+}
+
+// As in "joint 2nd of 4".
+pub fn place(found: Place) -> Text {
+  ordinal = ["1st", "2nd", "3rd", "4th"][found.number - 1]
+  "{if found.is_joint { "joint " } else { "" }}{ordinal} of {Ruler.all.size}"
 }
 
 // Joins names as in "Ann, Bo and Cy".
