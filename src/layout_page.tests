@@ -4,9 +4,10 @@ import server/scenarios { becomes_true, wait }
 import ./account { joined, people_called }
 import ./board { guessing }
 import ./lobby { gathered, start_game }
-import ./main { play }
+import ./main { play, play_with_deals }
 import ./rematch
-import ./turns { out, play_out, started, take_turn }
+import ./ruler_line_page { ruler_lines }
+import ./turns { back, out, play_out, started, take_turn }
 
 with scenarios, test_tabs
 
@@ -87,6 +88,28 @@ test "the clock, a stand-in and a forfeit fit beside the widest names" {
     people[1].send(Server.turns.resign(code))
     wait(30s)
     expect_to_fit(tab, "Nobody wins")
+  })
+}
+
+test "a card shows the whole of its ruler's line and the time left on the narrowest phone" {
+  set_time_limit(2m)
+  widest = "W".repeat(30)
+  play_with_deals([[1, 2, 3, 4]], () => {
+    (code, people) =
+      started(people_called(["Ann", widest, widest, widest]), :lantern_head, pace: :relaxed)
+    for push in [out(4), back(3), out(8), out(12)] { take_turn(people, code, push) }
+    tab = people[0].open_tab("/")
+    tab.resize(320, 640)
+    expect tab.is_visible("Your turn, round 2 of 8") and tab.has_text(css(".countdown"), " left")
+    expect ruler_lines(tab) == ["Ruler 1 · average 2 1/12 · 2nd of 4"]
+    expect not tab.overflows_horizontally(css("html, .game, .about"))
+
+    // The card hides whatever passes its edge, so everything has to stay clear of that.
+    card = tab.bounding_box(css(".game"))
+    for part in tab.bounding_boxes(css(".about > *, .own-ruler > *")) {
+      expect part.x + part.width <= card.x + card.width - 8.0
+      expect part.y + part.height <= card.y + card.height - 8.0
+    }
   })
 }
 

@@ -17,8 +17,13 @@
 .game:hover, .game.waiting { border-color: var(--primary-text) }
 .game.waiting { box-shadow: 0 0 0 1px var(--primary-text) }
 .game > * { margin: 0 }
-.about { display: grid; align-content: center; justify-items: start; gap: 0.3rem; padding: 0.75rem 0.9rem; overflow-wrap: anywhere }
+.about { display: grid; grid-template-columns: minmax(0, 1fr); align-content: center; justify-items: start; gap: 0.3rem; padding: 0.75rem 0.9rem; overflow-wrap: anywhere }
 
 /* On a narrow card this wraps between its three parts, and never inside a fraction. */
 .own-ruler > * { white-space: nowrap }
 .own-ruler b { color: var(--ruler) }
+
+/* The narrowest phones need some of the picture's room for the words. */
+@media (max-width: 22rem) {
+  .game { grid-template-columns: 6rem minmax(0, 1fr) }
+}
