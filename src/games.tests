@@ -64,6 +64,20 @@ test "a person's record counts finished games, and not one that was called off" 
   })
 }
 
+test "a game that's called off after a forfeit counts in nobody's record" {
+  play(() => {
+    (code, people) = started([joined("Ann"), joined("Bo"), joined("Cy")])
+    people[1].send(Server.turns.resign(code))
+    wait(24h)
+    people[2].send(Server.lobby.call_off(code))
+    for person in people {
+      tab = person.open_tab("/")
+      expect tab.texts(css(".stats dd")) == ["0", "0", "0 of 0"]
+        and column(tab, 3) == ["Called off"]
+    }
+  })
+}
+
 fn listed_rulers(person: TestClient) -> List<Ruler?> {
   person.send(Server.games.mine()).map(it => it.my_ruler)
 }
