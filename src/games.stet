@@ -74,6 +74,7 @@ fn outcome_of(standing: Standing) -> Outcome {
 // The user has a seat in this game, and its coast, ruler and outcome are the ones that its screen
 // gives that seat.
 spec fn is_own_game(shown: ListedGame, db: State, user_id: Text) -> Bool {
+  opaque
   saved = db.games.row(shown.code) else return false
   seat = saved.players.find(:person(user_id)) else return false
   standing = board.standings(db, shown.code, saved).get(seat)
