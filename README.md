@@ -40,11 +40,12 @@ About secrets, until a game is finished, which it is only when every guess is lo
 - No query's reply or refusal depends on another player's ruler or guesses, and nor does that of any mutation of a game.
 - What those mutations save for everyone to see depends on no ruler or guess, not even the sender's own. None of them saves one secret in the place of another.
 - A computer player's or a stand-in's pushes and guesses don't depend on any other seat's ruler or guesses.
-- The hand that a player is given is the one that's saved for their seat.
+- The hand that a player is given is the one that's saved for their seat. Their list of games is sent that same ruler for just the games that are under way, along with the same coast as each game's screen.
 - Only four functions can unlock a saved ruler or guess (src/main.stet). One gives a player their own, one gives everyone's for a finished game, one runs the computer players' jobs, and one tests the rows before they're saved. No index can read one, and only the two functions that save them can make one to compare with.
 
 About the scores (share/rulers.stet, src/scoring.stet, src/board.stet, src/games.stet):
 - Each ruler's wiggle is the sum that the brief describes, and two averages compare just as their exact fractions do.
+- A ruler's place is one more than the number of the four with a higher average, and is joint exactly when another's is equal. So of two rulers, one has the better place exactly when it has the higher average. That a game's card shows that place and average for the player's own ruler is only tested.
 - A player gets 2 points for each rival with a lower average, 1 for each with the same, and 3 for each right guess. Someone who forfeited gets 0 instead, and never wins. Among the rest, a higher average always earns more than a lower one, and the winners are exactly those with the most points, so there's no winner only if every seat forfeited.
 - The scores that the server sends, for a game's screen and for a person's list of games, come from the game's last coast, the rulers that were dealt, the guesses that were locked and the forfeits that were saved.
 
@@ -70,8 +71,8 @@ About the game (share/, src/game.stet):
 
 ## What's only tested
 
-- Everything on the page, whose figures and drawing are read back and compared with answers worked out by hand, and whose game screens are measured with the widest names. So is the rest of what a query sends, such as whose turn it is, the deadline and which actions are offered, and so is a person's record.
-- That Cover lasts, and that a covered screen looks the same whatever the player holds and guesses. The server can't see Cover, so it draws a first screen uncovered, and Stet hides that on a device that has Cover saved. No test covers that moment, which was checked by hand in Chromium.
+- Everything on the page, whose figures and drawing are read back and compared with answers worked out by hand, and whose game screens and cards are measured with the widest names. So is the rest of what a query sends, such as whose turn it is, the deadline and which actions are offered, and so is a person's record.
+- That Cover lasts, and that a covered game or list of games looks the same whatever the player holds and guesses. The server can't see Cover, so it draws a first screen uncovered, and Stet hides that on a device that has Cover saved. No test covers that moment, which was checked by hand in Chromium for both screens.
 - That creating, leaving, adding a computer player and playing again are accepted when they should be, and that a refusal says why.
 - That a visitor is refused everything but the ways to sign in, that no query or mutation, for accounts too, gives away a ruler or a guess, and that no request panics. These tests find each route by themselves, so they cover a new one too.
 - That a game which everyone leaves does finish, that a stand-in acts within five seconds, and what an outage costs. Drawn games are also compared with a plain model of who forfeits.
