@@ -55,18 +55,22 @@ locked type Draws { answers: List<Int> }
 Draws is Random {
   forward bytes
 
-  fn below(edit self, n: Int) -> Int { if n <= 4 { @answers.remove(0) } else { Random.below(n) } }
+  fn below(edit self, n: Int) -> Int {
+    if n <= 4 { @answers.remove(0) } else { Random.below(n) }
+  }
 }
 
 // The host goes first in each game that this server starts, and each has the next of these deals,
 // which give the four rulers' strides by seat.
 pub fn play_with_deals(deals: [[Int; 4]], scene: fn()) {
   answers = deals.flat_map(deal => [0] + swaps_that_deal(deal))
-  with_settings(settings => scenarios.run(
-    () => with Random = Draws { answers } { main() },
-    settings: settings,
-    scene,
-  ))
+  with_settings(
+    settings => scenarios.run(
+      () => with Random = Draws { answers } { main() },
+      settings: settings,
+      scene,
+    )
+  )
 }
 
 // Runs the shuffle backward, to find what it has to draw.

@@ -1,5 +1,5 @@
-// Cover hides a player's secrets, for playing in one room, where a rival could glance at the screen.
-// It stays on the device until a sign-out, and holds in every game and every tab.
+// Cover hides a player's secrets, for playing in one room, where a rival could glance at the
+// screen. It stays on the device until a sign-out, and holds in every game and every tab.
 import json { Json }
 import storage
 import tab

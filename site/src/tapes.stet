@@ -28,7 +28,9 @@ pub view Tapes(shape: Coast, laid: Ruler?, holders: Map<Ruler, Text>, on.lay: Ru
   </div>
 }
 
-pub view Average(twelfths: Int) {<strong class="average"><Fraction twelfths={twelfths}/></strong>}
+pub view Average(twelfths: Int) {
+  <strong class="average"><Fraction twelfths={twelfths}/></strong>
+}
 
 // An average as an exact fraction, which is never rounded.
 pub view Fraction(twelfths: Int) {
