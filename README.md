@@ -16,52 +16,59 @@ Clocks run while the server is down. **An outage costs at most the turn, or the 
 
 ## What's proved
 
-For every mutation and job, including any that's added later (src/rules.stet, src/invariants.stet):
-- Only the player whose turn it is can move, and nobody undoes the previous move. Only the computer players' jobs can move or guess for them.
-- Those jobs are also the stand-in. They push for a person only once that person's time has run out or they've forfeited, and guess for them only after a forfeit. Exactly those pushes are marked. Nobody pushes or guesses for themselves from the deadline on, or after a forfeit.
+The proofs are about the server. What the page draws from its replies is only tested. Below, a *query* is a request that reads, a *mutation* is one that saves, and the *jobs* play for computer players and stand-ins. A *quiet day* is 24 hours in which nothing has happened in a game.
+
+No mutation or job can break these rules, even one that's added later (src/rules.stet, src/invariants.stet):
+- Only the player whose turn it is can move, and nobody undoes the previous move. Only the jobs move or guess for a computer player.
+- A stand-in pushes for a person only once their time has run out or they've forfeited, and guesses for them only after a forfeit. Its pushes are marked as its own, and no others are. Nobody pushes or guesses for themselves from the deadline on, or after a forfeit.
 - A game's pace never changes. Only the start or a push sets a deadline, which is then 2 minutes or 48 hours away, and a game with no clock has none.
-- A person forfeits only by missing two of their turns in a row, which always forfeits them, by missing the deadline for guesses, or by their own act in a game under way before they've locked in. A forfeit is final.
+- A person forfeits only by missing two of their turns in a row, by missing the deadline for guesses, or by resigning from a game under way before they've locked in. A second missed turn in a row always forfeits them, and a forfeit is final.
 - The coast changes only by one recorded push of one point by one step, and no move is taken back.
-- Nobody is seated by someone else or holds two seats, and the host keeps the first. Only the host starts a game, and the players don't change after that.
-- An account that the host removed never sits in that game again. Nobody else is recorded as removed, such as someone who left by choice.
-- Once a game with two or more people has started, it's never called off if it has a clock, and otherwise only by a player whom it isn't waiting for, after a quiet day. Nobody calls a game off after forfeiting. Any other game is only called off by its host, or by another player after a quiet day. That day can't be backdated, or started again when nothing has happened. A game that's over never changes.
+- No person is seated by someone else or holds two seats, and the host keeps the first. Only the host starts a game, and the players don't change after that.
+- An account that the host removed never sits in that game again. Someone who left by choice isn't recorded as removed.
+- Once a game with two or more people has started, it's never called off if it has a clock. With no clock, only a player whom it isn't waiting for can call it off, after a quiet day.
+- Any other game is only called off by its host, or by another player after a quiet day. Nobody calls a game off after forfeiting, and a quiet day can't be cut short, or restarted when nothing has happened.
+- A game that's over never changes.
 - Nobody creates a game once 200 of theirs are counted for that day. Which games are counted is only tested.
-- A finished game's rematch is a new game on the same shore, with the same pace and computer players, which one of its players creates as they name it. No game that was already there can be named, none is named for two games, and one that's still gathering isn't replaced. Play again leads only to the game that's named (src/rematch.stet).
-- A game is dealt exactly as it starts, and the deal never changes.
-- A seat's guesses are saved only by its player or their stand-in, only once, and only after the last round. They name a ruler for each rival and never the guesser's own, and a seat is locked exactly when they're saved.
+- A rematch is a new game, hosted by one of the finished game's players, with the same shore, pace and computer players. It follows only that one game, and isn't replaced until it starts or is called off. Play again leads nowhere else (src/rematch.stet).
+- The rulers are dealt at the moment that a game starts, and never change.
+- A seat's guesses are saved only by its player or their stand-in, only once, and only after the last round. They name a ruler for each rival and never the guesser's own. A seat counts as locked in exactly when they're saved.
 
-That the server does what it's asked (src/turns.stet, src/lobby.stet):
-- Joining, removing, starting, pushing, locking in guesses, resigning and calling off are refused exactly when the rules say so. Otherwise the seat, the removal, the deal, the push, the guesses, the forfeit or the call-off is saved as it was given. A new game gets the pace that was asked for.
+The server does what it's asked (src/turns.stet, src/lobby.stet):
+- Joining, removing, starting, pushing, locking in guesses, resigning and calling off are refused exactly when the rules say so. Otherwise they're saved as they were given, and a new game is saved with the pace that it's given.
 
-That a game with a clock can't get stuck (src/game.stet, src/computer_players.stet):
-- While it's under way, it's always waiting for a computer player, a stand-in or a deadline. Each step that the jobs take uses up one of its pushes, locks or forfeits, of which it has at most 40. The step at the deadline for guesses forfeits every person who hasn't locked in. That the jobs do run when they're due, and don't panic, is only tested.
+A game with a clock always has a next step, and only so many (src/game.stet, src/computer_players.stet):
+- While it's under way, it's always waiting for a computer player, a stand-in or a deadline. Each time that a job acts, it uses up one of the game's pushes, locks or forfeits, of which there are at most 40. At the deadline for guesses, it forfeits every person who hasn't locked in.
+- That the jobs do run when they're due, and so that the game does finish, is only tested.
 
-About secrets, until a game is finished, which it is only when every guess is locked (src/secrecy*.stet):
-- No query's reply or refusal depends on another player's ruler or guesses, and nor does that of any mutation of a game.
-- What those mutations save for everyone to see depends on no ruler or guess, not even the sender's own. None of them saves one secret in the place of another.
+Rulers and guesses stay secret until every guess is locked (src/secrecy*.stet):
+- No reply or refusal depends on another player's ruler or guesses. That covers the queries, and the mutations of a game.
+- What those mutations save for everyone to see depends on no ruler or guess, not even the sender's own. None of them copies a secret to another seat or game.
 - A computer player's or a stand-in's pushes and guesses don't depend on any other seat's ruler or guesses.
-- The hand that a player is given is the one that's saved for their seat. Their list of games is sent that same ruler for just the games that are under way, along with the same coast as each game's screen.
-- Only four functions can unlock a saved ruler or guess (src/main.stet). One gives a player their own, one gives everyone's for a finished game, one runs the computer players' jobs, and one tests the rows before they're saved. No index can read one, and only the two functions that save them can make one to compare with.
+- A player's game screen is sent the ruler and guesses that are saved for their seat. Each game in their list comes with the same coast as its screen, and with that ruler exactly while it's under way. That the list leaves none of their games out is only tested.
+- Only four functions can read a saved ruler or guess (src/main.stet). One gives a player their own, one gives everyone's for a finished game, one runs the jobs, and one checks the rows before they're saved. Other code can't get at a secret through an index, or by comparing it with a row of its own making.
 
-About the scores (share/rulers.stet, src/scoring.stet, src/board.stet, src/games.stet):
+The scores are right (share/rulers.stet, src/scoring.stet, src/board.stet, src/games.stet):
 - Each ruler's wiggle is the sum that the brief describes, and two averages compare just as their exact fractions do.
-- A ruler's place is one more than the number of the four with a higher average, and is joint exactly when another's is equal. So of two rulers, one has the better place exactly when it has the higher average. That a game's card shows that place and average for the player's own ruler is only tested.
-- A player gets 2 points for each rival with a lower average, 1 for each with the same, and 3 for each right guess. Someone who forfeited gets 0 instead, and never wins. Among the rest, a higher average always earns more than a lower one, and the winners are exactly those with the most points, so there's no winner only if every seat forfeited.
+- A ruler's place is one more than the number of rulers with a higher average, and is joint exactly when another's is equal. So a higher average always has the better place.
+- A player gets 2 points for each rival with a lower average, 1 for each with the same, and 3 for each right guess. So a higher average always earns more wiggle points than a lower one, unless its player forfeited.
+- Someone who forfeited gets 0, and never wins. Among the rest, the winners are exactly those with the most points, so there's no winner only if every seat forfeited.
 - The scores that the server sends, for a game's screen and for a person's list of games, come from the game's last coast, the rulers that were dealt, the guesses that were locked and the forfeits that were saved.
 
-About the game (share/, src/game.stet):
+About the game (share/, src/game.stet, src/names.stet):
 - The turn comes to each player once in a round, and some push is always allowed. A push that stays on the chart is refused for undoing only if it would put the coast back as it was.
 - No starting shore gives one ruler a higher average than another.
-- No two seats on a game's screen are sent with names that look alike, and none with one that looks like "You" or "Yours" (src/names.stet). Which names look alike, and that each seat gets its own player's name, are only tested.
+- No two seats on a game's screen have names that the server counts as alike, and none has one that it counts as "You" or "Yours". That it counts the right names as alike, and gives each seat its own player's name, is only tested. It misses some invisible characters, so two names can still look the same ([REVIEWS.md](REVIEWS.md)).
 
 ### Where the proofs stop
 
-- They end at what the server's functions return. They take Stet's store, its sign-in and the machine's clock on trust, and say nothing about the page, how long a reply takes, or a call that panics.
-- The proofs about secrets name today's queries and the mutations of a game, so a new one has to be added to them, since it could call one of those functions. The mutations for accounts and passwords aren't among them, and nor is the query for the server's time, which is given no data.
-- They take the deal and the first player as they're drawn. A player's moves, and a computer player's or a stand-in's, do hint at their own ruler, which is the game.
-- Being removed bars an account, and not a person. A removal that a build saved before games recorded them bars nobody.
-- The saved rules would let a new mutation reorder the guests before the start, or forfeit its own sender as Resign does. None does today.
-- Calling off is also refused in the moment between missing a deadline that forfeits and the job's saving that. The claim about it uses the code's own test for that moment.
+- They end at what the server's functions return. They take Stet's store, its sign-in and the machine's clock on trust, and say nothing about how long a reply takes, or a call that panics.
+- Creating, starting and playing again first draw something at random: a game's code, or the deal and the first player. What's proved about their replies, and about saving what was asked for, begins after that draw. That the request is passed on unchanged is only tested, and so is the fairness of the deal.
+- The proofs about secrets name today's queries and the mutations of a game, so a new one has to be added to them. The mutations for accounts and passwords aren't among them, and nor is the query for the server's time, which is given no data.
+- A player's moves, and a computer player's or a stand-in's, do hint at their own ruler, which is the game.
+- Being removed bars an account, and not a person. Someone who was removed before the app began to record removals isn't barred.
+- The rules would let a new mutation reorder the guests before the start, or forfeit its own sender as Resign does. None does today.
+- Someone who has just missed a deadline that forfeits them can't call the game off, even before the forfeit is saved. The proof takes the code's own word for when that is.
 
 ## What's checked as it runs
 
