@@ -41,3 +41,37 @@ All of this was on the built server, and the page was in Chromium alone.
 - **Size:** the 201st game in a day, and a list of 2,400 games, which loaded in 1.6 seconds.
 
 I didn't try a real mail relay, a password reset, or the waits of 24 and 48 hours.
+
+## 2027-01-09, at 7be269f
+
+A second review of the same code, which looked where the first didn't. The two bugs above are still open. I found one more, which only affects people who use a high-contrast theme, and no leaked secret, lost data or panic.
+
+### Bugs
+
+**1. In a high-contrast theme, a player can't see which guesses they're about to lock, or read their own average.** Turn on forced colors, as Windows' contrast themes do. I used Chromium's emulation of `forced-colors: active`, both light and dark. Play a game of two to the guessing, holding ruler 1.
+
+- Click 2, then 3, then 4 beside "Bo holds ruler". The chosen one should be marked, as it is in ordinary colors, since locking in is final and a right guess is worth 3 points. Each click did change the choice, but nothing marked it. In the light theme, the three screenshots were identical.
+- Look at the four rulers under the chart, at any time after the start. The player's own should be as easy to read as the other three. Its average and its differences were white on near-white in the light theme, and black on near-black in the dark one, so its sum seemed to end at "wiggle 19 ÷ 12 =".
+
+### For the owner to decide
+
+I saw each of these, and no rule plainly forbids it.
+
+- **A guest can forfeit a game that they never saw start.** Bo takes a seat in a Live game and closes the page. Ann starts it later, and four minutes after that he has forfeited, which counts in his record. Nothing asks whether he's there, or tells him. Should a start need that?
+- **A name can pass for the game's own words.** Only "You" and "Yours" are numbered. A rival called `Your stand-in` shows in Ann's list of moves as "Your stand-in pushed M in", though she had missed no turn. When a player called `Nobody` won, the heading read "Nobody wins".
+- **Large text makes a phone scroll sideways.** At 360 pixels with the browser's text at 150%, the account button is pushed off the edge, and a game's screen is up to 481 pixels wide. At 125%, the list and a new game's screen fit.
+- **"Rows per page" can remove itself.** With 30 past games, choose 100. The chooser goes with the page numbers, so there's no control to set it back.
+
+### What I tried
+
+This was on the built server and in Chromium, apart from the long waits. Nothing else went wrong.
+
+- **Accounts and mail,** through a small SMTP relay on this machine: addresses that bounce, are deferred or hang among good ones, and `kill -9` with a mail unsent. Joining twice, a reload while waiting for the code, a reset link used twice, and a reset or a new password while another device has a covered game open.
+- **Upgrades:** stores saved by the builds at d9df5ee, 71890ee and b50a0d8, with games at every stage, an open rematch, and pages left open. Every game carried on. Cover and chosen guesses survived from the two builds that kept them.
+- **The store:** writes refused for over two minutes of a Live game, as on a full disk, which cost one push. A file cut short and a second server on the same folder were both refused, and a folder reached through a link worked.
+- **Waits,** on a simulated clock: a minute before and just after 24 and 48 hours, and a Relaxed game that both players abandon, as far as both forfeits.
+- **The page:** a push by keyboard alone, double clicks in the lobby, Back with Resign's question open, locking in or signing out while offline and covered, and plain http under a local name with an Arabic locale. Pages that stayed open through a three-minute outage caught up within about 8 seconds.
+- **Names** that hold NUL, line breaks, stacked accents, `</script>` or the page's own `%SCRIPTS%`.
+- **Load:** with 2,000 finished games and 300 requests waiting for changes to lists, a push took under 10 ms.
+
+I didn't try other browsers, a real contrast theme or screen reader, a relay with TLS or a login, or `stet release` and backups.
