@@ -1,6 +1,6 @@
 // The clock, through the page.
 import test_tabs { BrowserTab, css, role }
-import server/scenarios { becomes_true, move_clock, wait }
+import server/scenarios { becomes_true, wait }
 import ./account { joined }
 import ./board { guessing }
 import ./clock { out_of_time, too_late_to_guess }
@@ -13,7 +13,7 @@ import ./turns { board_of, out, pushing, started }
 
 with scenarios, test_tabs
 
-fn timers(tab: BrowserTab) -> List<Text> { tab.texts(role(:timer)) }
+pub fn timers(tab: BrowserTab) -> List<Text> { tab.texts(role(:timer)) }
 
 test "everyone sees the time count down, and a missed turn is marked as the stand-in's" {
   set_time_limit(2m)
@@ -56,17 +56,6 @@ test "no time shows before the start or with no clock, and a Relaxed game shows 
     (code, _) = started([ann, bo], pace: :relaxed)
     wait(25h + 200ms)
     expect timers(open_game(ann, code)) == ["23:00:00 left"]
-  })
-}
-
-test "the time left goes by the server's clock, and not the device's" {
-  play(() => {
-    (ann, bo) = (joined("Ann"), joined("Bo"))
-    move_clock(each(10m, -10m))
-    (code, people) = started([ann, bo], pace: :live)
-    tabs = [open_game(ann, code), people[0].open_tab("/")]
-    wait(20s + 200ms)
-    for tab in tabs { expect timers(tab) == ["1:40 left"] }
   })
 }
 

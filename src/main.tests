@@ -25,6 +25,24 @@ fn with_settings(run: fn([Str])) {
   ])
 }
 
+// Tells the date by how much time has passed, so `move_clock` doesn't move it.
+locked type SteadyClock { first_date: Moment, first_tick: MonotonicTime }
+
+SteadyClock is Clock {
+  forward monotonic, monotonic_micros
+
+  fn now(edit self) -> Moment { @first_date + (Clock.monotonic() - @first_tick) }
+}
+
+fn main_with_steady_clock() -> u8 {
+  with Clock = SteadyClock { first_date: Clock.now(), first_tick: Clock.monotonic() } { main() }
+}
+
+// `move_clock` usually moves the server's clock and the tabs' together. Here it moves only theirs.
+pub fn play_with_steady_server(scene: fn()) {
+  with_settings(settings => scenarios.run(main_with_steady_clock, settings: settings, scene))
+}
+
 // Stacks the deck. Only the shuffle and the choice of who goes first draw numbers this small.
 locked type Dealer { has_shuffled: Bool = false }
 
