@@ -1,4 +1,5 @@
 // The time left goes by the server's clock, whatever the device's clock and the network do.
+import test_server { NetworkMode }
 import test_tabs { BrowserTab }
 import server/scenarios { move_clock, wait }
 import ./account { joined }
@@ -52,4 +53,98 @@ test "the time left is right after the first answers about the time were held up
     wait(1s)
     expect board_of(people[0], code).moves.map(it => it.is_by_stand_in) == [true]
   })
+}
+
+type Seconds = Int where 1 <= it <= 40
+type Minutes = Int where -1500 <= it <= 1500
+
+type Trouble =
+  | move_device_clock(Minutes)
+  | late_answers(Seconds)
+  | late_questions(Seconds)
+  | lost_answers(Seconds)
+  | offline(Seconds)
+  | hidden(Seconds)
+  | reload_with_late_answers(Seconds)
+
+type Troubles = List<Trouble> where it.size <= 4
+
+// What the tab's countdown reads, or none if it gives no figure.
+fn time_shown(tab: BrowserTab) -> Duration? {
+  var seconds = 0
+  for part in (try timers(tab)[0].strip_suffix(" left")).split(':') {
+    seconds = 60 * seconds + (try part.to_int())
+  }
+
+  seconds * 1s
+}
+
+// Lets time pass with this fault on every question about the time. Meanwhile the countdown may fall
+// short or give no figure, but mustn't promise time that isn't there.
+fn watch(tab: BrowserTab, deadline: MonotonicTime, seconds: Seconds, fault: NetworkMode? = none) {
+  for _ in 0..seconds {
+    if fault is some(mode) { tab.set_network(mode, only: "server_time", optional: true) }
+    wait(1s)
+    if time_shown(tab) is some(shown) { expect shown <= deadline - Clock.monotonic() + 1s }
+  }
+}
+
+fn expect_to_recover(is_list: Bool, troubles: [Trouble]) {
+  play_with_steady_server(() => {
+    (code, people) = started([joined("Ann"), joined("Bo")], pace: :relaxed)
+    deadline = Clock.monotonic() + 48h
+    tab = if is_list { people[0].open_tab("/") } else { open_game(people[0], code) }
+    for trouble in troubles {
+      match trouble {
+        :move_device_clock(minutes) => move_clock(minutes * 1m)
+        :late_answers(seconds) => watch(tab, deadline, seconds, fault: :late_reply(seconds * 1s))
+        :late_questions(seconds) =>
+          watch(tab, deadline, seconds, fault: :late_request(seconds * 1s))
+        :lost_answers(seconds) => watch(tab, deadline, seconds, fault: :lost_reply(1))
+        :offline(seconds) => {
+          tab.set_network(:offline, optional: true)
+          watch(tab, deadline, seconds)
+        }
+        :hidden(seconds) => {
+          tab.hide()
+          wait(seconds * 1s)
+          tab.show()
+        }
+        :reload_with_late_answers(seconds) => {
+          tab.set_network(:late_reply(seconds * 1s), only: "server_time")
+          tab.reload()
+          watch(tab, deadline, seconds, fault: :late_reply(seconds * 1s))
+        }
+      }
+
+      tab.set_network(:ok)
+    }
+
+    watch(tab, deadline, 10)
+    shown = time_shown(tab) else panic("the countdown gives no figure")
+    expect shown >= deadline - Clock.monotonic() - 2s
+  })
+}
+
+test "the countdown is never too generous, and is right ten seconds after any troubles" (
+  is_list: Bool,
+  troubles: Troubles,
+) {
+  set_time_limit(2m)
+  expect_to_recover(is_list, troubles)
+}
+
+// Few troubles are drawn, so this makes sure of each kind.
+test "the countdown recovers from each trouble, on a device whose clock has just been changed" {
+  set_time_limit(2m)
+  seconds: Seconds = each(3, 7, 25)
+  trouble: Trouble = each(
+    :late_answers(seconds),
+    :late_questions(seconds),
+    :lost_answers(seconds),
+    :offline(seconds),
+    :hidden(seconds),
+    :reload_with_late_answers(seconds),
+  )
+  expect_to_recover(false, [:move_device_clock(-10), trouble])
 }

@@ -15,6 +15,9 @@ action ask_the_time() {
 }
 
 pub view Countdown(deadline: Moment) {
+  // The device's date may be wrong, and may be changed at any time.
+  claim never uses Clock.now
+
   var now = Clock.now()
 
   live seconds_left = max((deadline - (@now + @server_lead)).ms(), 0).ceil_div(1000)
