@@ -2,7 +2,7 @@
 
 ## Open questions about the spec
 
-- Should the list of games show a player's ruler while they have Cover on? The ticket puts the line on every game under way and doesn't mention Cover, but a covered screen must never give the ruler away. For now Cover wins, and hides the whole line, since the average or the place would give the ruler away too.
+None.
 
 ## Rules that must always hold
 
@@ -31,6 +31,7 @@ The clock and forfeits:
 - A game's pace is No clock, Live (2 minutes) or Relaxed (48 hours). The host chooses it in creating the game, and it never changes.
 - A person has that long for each turn, from the start or the previous push, and everyone has that long for the guessing, from the last push. From the deadline on, their push or guesses are refused.
 - Once someone's clock is running, nothing moves their deadline. Clocks run with no page open, and while the server is down.
+- The time left that someone sees goes by the server's clock, whatever their device's does. It's right to within two seconds, within ten seconds of the device's clock changing or of the network recovering. README.md gives the limit while answers are slow.
 - An outage may forfeit someone, but costs at most the turn, or the guessing, that was under way, as README.md says.
 - A stand-in acts for someone only when their time has run out or they've forfeited. Its pushes are marked as its own.
 - A person forfeits only by missing two of their own turns in a row, by missing the deadline for guesses, or by resigning, which they may do in any game under way until they've locked in. With no clock, nobody forfeits for being slow.
@@ -83,11 +84,11 @@ Scores:
 - A game that's called off reads "Called off" in past games, even for someone who forfeited, and isn't listed at all if it never started.
 - In "Your games", the card of each game that has started and isn't over has a line such as "Ruler 3 · average 1 3/4 · 4th of 4", through the guessing and after a forfeit too. It has the player's own ruler in its color, and that ruler's exact average on the coast as it is now, and it follows each push.
 - The place in that line is among all four rulers, held or not. It's one more than the number of rulers with a higher average, and says "joint" if another ruler's is exactly equal.
-- Under Cover, that line reads "Your ruler is covered up". Show is on the game's screen.
+- Cover hides the whole of that line, which then reads "Your ruler is covered up". Show is on the game's screen.
 - With no clock, if a player stops moving or never locks in, the game stays unfinished until they go on or resign, or a rival calls it off. Games from before there were paces have no clock.
 - A stand-in plays as a computer player with that person's ruler would. It makes a missed push within five seconds. After a forfeit it waits a second and a half before each push and before its guesses.
 - Everyone who misses the deadline for guesses forfeits at once, and their stand-ins then lock in one after another.
-- A game's pace shows before anyone takes a seat. Everyone watching sees the time left, and a person's list of games shows it for those that wait for them. It goes by the server's clock, even on a device whose own is wrong.
+- A game's pace shows before anyone takes a seat. Everyone watching sees the time left, and a person's list of games shows it for those that wait for them.
 - Resign asks first. Everyone then sees "Forfeited" by that name, as after any forfeit, and that person may still press Play again once the game is finished.
 - A stand-in's guesses show only in the results, where they're marked as its own and score nothing.
 - A finished game that someone forfeited reads "Forfeited" in their past games. It counts as finished and not won, and adds to neither number in "Rulers guessed".

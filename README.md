@@ -14,6 +14,8 @@ A game has no clock, or gives 2 minutes or 48 hours for each turn and for the gu
 
 Clocks run while the server is down. **An outage costs at most the turn, or the guessing, that was under way.** Once the server is back, a stand-in makes the one push that's overdue, and the next player gets their whole time from then. That still counts as a miss, so it forfeits someone who had also missed their previous turn. An outage that outlasts the guessing forfeits everyone who hadn't locked in. A restart that ends before a deadline leaves it as it was.
 
+The countdown goes by the server's clock, and never reads the device's. While one is showing, the page asks the server the time every 8 seconds, and counts on from the answer with the device's stopwatch. **A slow answer can make it show too little time, by at most as long as that answer took, but not too much.** An answer that takes over 8 seconds is dropped. While none comes, it counts on from the last, and before the first it reads "Checking…". The exception is a device that has been asleep, whose stopwatch may have stopped. That shows too much until its next answer.
+
 ## What's proved
 
 The proofs are about the server. What the page draws from its replies is only tested. Below, a *query* is a request that reads, a *mutation* is one that saves, and the *jobs* play for computer players and stand-ins. A *quiet day* is 24 hours in which nothing has happened in a game.
@@ -79,6 +81,7 @@ About the game (share/, src/game.stet, src/names.stet):
 ## What's only tested
 
 - Everything on the page, whose figures and drawing are read back and compared with answers worked out by hand, and whose game screens and cards are measured with the widest names. So is the rest of what a query sends, such as whose turn it is, the deadline and which actions are offered, and so is a person's record.
+- That the countdown is right within ten seconds of a changed clock, a sleep, or slow or lost answers. The compiler does check that it never reads the device's date (site/src/countdown.stet).
 - That Cover lasts, and that a covered game or list of games looks the same whatever the player holds and guesses. The server can't see Cover, so it draws a first screen uncovered, and Stet hides that on a device that has Cover saved. No test covers that moment, which was checked by hand in Chromium for both screens.
 - That creating, leaving, adding a computer player and playing again are accepted when they should be, and that a refusal says why.
 - That a visitor is refused everything but the ways to sign in, that no query or mutation, for accounts too, gives away a ruler or a guess, and that no request panics. These tests find each route by themselves, so they cover a new one too.

@@ -6,7 +6,7 @@ import ./account { joined }
 import ./clock_page { timers }
 import ./main { play, play_with_steady_server }
 import ./play_page { open_game }
-import ./turns { board_of, started }
+import ./turns { board_of, play_out, started }
 
 with scenarios, test_tabs
 
@@ -123,6 +123,9 @@ fn expect_to_recover(is_list: Bool, troubles: [Trouble]) {
     watch(tab, deadline, 10)
     shown = time_shown(tab) else panic("the countdown gives no figure")
     expect shown >= deadline - Clock.monotonic() - 2s
+
+    // Nor does a question that arrives long afterward upset it.
+    watch(tab, deadline, 30)
   })
 }
 
@@ -147,4 +150,61 @@ test "the countdown recovers from each trouble, on a device whose clock has just
     :reload_with_late_answers(seconds),
   )
   expect_to_recover(false, [:move_device_clock(-10), trouble])
+}
+
+test "until the server has given its time, the countdown gives no figure" {
+  play(() => {
+    (code, people) = started([joined("Ann"), joined("Bo")], pace: :live)
+    tab = people[0].open_tab("/how-to-play")
+    tab.set_network(:late_reply(5s), only: "server_time")
+    tab.visit("/games/{code}")
+    expect timers(tab) == ["Checking…"]
+    hold_answers(tab, 5)
+    wait(200ms)
+    expect timers(tab) == ["1:55 left"]
+  })
+}
+
+test "slow answers don't disturb a countdown that's right" {
+  play(() => {
+    (code, people) = started([joined("Ann"), joined("Bo")], pace: :live)
+    (tab, steady) = (open_game(people[0], code), open_game(people[1], code))
+    for second in 0..45 {
+      if second < 30 {
+        tab.set_network(:late_request(5s), only: "server_time", optional: true)
+      }
+
+      wait(1s)
+      expect time_shown(tab) is not none and timers(tab) == timers(steady)
+    }
+  })
+}
+
+// The date then moves on for the server and the device alike, and the device's stopwatch doesn't.
+test "the time left is right within ten seconds of a device waking from sleep" {
+  play(() => {
+    (code, people) = started([joined("Ann"), joined("Bo")], pace: :live)
+    tab = open_game(people[0], code)
+    move_clock(1m)
+    wait(10s + 200ms)
+    expect timers(tab) == ["0:50 left"]
+  })
+}
+
+// While no game changes, only the answers about the time have today's date in them.
+fn answers_in(tab: BrowserTab, time: Duration) -> Int {
+  before = tab.received_text().split_text("2027-03-01T").size
+  wait(time)
+  tab.received_text().split_text("2027-03-01T").size - before
+}
+
+test "a list's countdowns share one question, and a screen with none doesn't ask" {
+  play(() => {
+    (ann, bo) = (joined("Ann"), joined("Bo"))
+    for _ in 0..3 { play_out([ann, bo], started([ann, bo], pace: :relaxed).0) }
+    tab = ann.open_tab("/")
+    expect timers(tab).size == 3 and answers_in(tab, 20s) == 2
+    tab.click("How to play")
+    expect answers_in(tab, 20s) == 0
+  })
 }

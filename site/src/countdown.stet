@@ -1,48 +1,36 @@
 // The time that's left until a deadline.
 import icons { Icon }
 import tab
-import ../../src/board
-
-// How far the server's clock is ahead of this device's.
-var server_lead = 0s
-
-action ask_the_time() {
-  skip if running
-
-  // If there's no answer, the last one will do until the next turn.
-  server_time = await Server.board.server_time() catch _ { return }
-  @server_lead = server_time - Clock.now()
-}
+import ./server_clock
 
 pub view Countdown(deadline: Moment) {
   // The device's date may be wrong, and may be changed at any time.
   claim never uses Clock.now
 
-  var now = Clock.now()
+  var now = Clock.monotonic()
 
-  live seconds_left = max((deadline - (@now + @server_lead)).ms(), 0).ceil_div(1000)
+  live ms_left = server_clock.reading.map(reading => (deadline - reading.time_at(@now)).ms())
 
-  task keep_in_step {
-    run while tab.visible
-    restart on deadline
-
-    ask_the_time()
-  }
+  task keep_in_step { await server_clock.follow() }
 
   task tick {
     run while tab.visible
-    restart on deadline, @server_lead
+    restart on deadline, server_clock.reading
 
     loop {
-      @now = Clock.now()
-      ms_left = (deadline - (@now + @server_lead)).ms()
-      await sleep(Duration.from_ms((ms_left - 1).floor_mod(1000) + 1))
+      @now = Clock.monotonic()
+      ms = @ms_left else return
+      await sleep(Duration.from_ms((ms - 1).floor_mod(1000) + 1))
     }
   }
 
   <span class="countdown" role="timer">
     <Icon name={icons.timer}/>
-    <time>"{as_clock(@seconds_left)} left"</time>
+    if @ms_left is some(ms) {
+      <time>"{as_clock(max(ms, 0).ceil_div(1000))} left"</time>
+    } else {
+      "Checking…"
+    }
   </span>
 }
 
