@@ -223,6 +223,24 @@ class Tab:
         for step in ("mousePressed", "mouseReleased"):
             self.send("Input.dispatchMouseEvent", type=step, x=x, y=y, button="left", clickCount=1)
 
+    def texts(self, selector):
+        """Each piece of text that shows in the matches, with a box for each of its lines."""
+        return self.run(
+            """selector => {
+              const found = [], walker = document.createTreeWalker(document.body, NodeFilter.SHOW_TEXT)
+              for (let node; node = walker.nextNode();) {
+                const parent = node.parentElement, range = new Range()
+                if (!node.data.trim() || !parent.closest(selector) || parent.closest(".sr-only")) continue
+                if (!parent.checkVisibility({ visibilityProperty: true })) continue
+                range.selectNode(node)
+                const boxes = [...range.getClientRects()].filter(box => box.width >= 1).map(box => box.toJSON())
+                found.push({ text: node.data.trim(), boxes, isDisabled: !!parent.closest(":disabled, :disabled + *") })
+              }
+              return found
+            }""",
+            selector,
+        )
+
     def picture(self):
         """The whole page, as a PNG in base 64."""
         self.show_whole_page()
