@@ -1,6 +1,9 @@
 #!/usr/bin/env python3
 """In a high-contrast theme, words can be read and choices can be seen. This goes by the pixels."""
-from harness import Tab, play_out, running, started
+from harness import Tab, expect_all, play_out, running, started
+from screens import every_screen
+
+SCHEMES = ("light", "dark")
 
 # Both of these are WCAG's: the least contrast for text, and for anything else that has to be seen.
 TEXT_CONTRAST, MARK_CONTRAST = 4.5, 3
@@ -43,19 +46,22 @@ def faint_words(tab, selector):
     )
 
 
-def marked(tab, selector, before):
+def marked(tab, selector, before, margin=0):
     """Says of each match whether it looks plainly different from how it did in the picture `before`."""
     return tab.run(
-        "async (before, after, selector, least, size) => {" + PIXELS + """
+        "async (before, after, selector, margin, least, size) => {" + PIXELS + """
           const [readBefore, readAfter] = [await reader(before), await reader(after)]
           return [...document.querySelectorAll(selector)].map(element => {
-            const box = element.getBoundingClientRect(), [was, is] = [readBefore(box), readAfter(box)]
+            const { x, y, width, height } = element.getBoundingClientRect()
+            const box = { x: x - margin, y: y - margin, width: width + 2 * margin, height: height + 2 * margin }
+            const [was, is] = [readBefore(box), readAfter(box)]
             return is.filter((pixel, at) => contrast(pixel, was[at]) >= least).length >= size
           })
         }""",
         before,
         tab.picture(),
         selector,
+        margin,
         MARK_CONTRAST,
         MARK_SIZE,
     )
@@ -87,13 +93,39 @@ def the_laid_ruler_can_be_read(tab, people):
         yield f"faint words with ruler {ruler} laid", faint_words(tab, ".tapes"), []
 
 
-with running() as (server, chromium):
-    people, mistakes = [server.joined("Ann"), server.joined("Bo")], []
-    for scheme in ("light", "dark"):
+def every_screen_can_be_read_and_marks_each_choice(server, chromium):
+    for name, tab in every_screen(server, chromium, ["Ann", "Bo"]):
+        for scheme in SCHEMES:
+            tab.set_theme(scheme, forces_colors=True)
+
+            # This finds the first choice that hasn't been made in each group of toggles or radio buttons.
+            labels = tab.run(
+                """() => {
+                  const scope = document.querySelector("dialog[open]") ?? document, groups = new Set()
+                  return [...scope.querySelectorAll("[aria-pressed=false], [type=radio]:enabled:not(:checked)")]
+                    .filter(choice => !groups.has(choice.name) && groups.add(choice.name))
+                    .map(choice => choice.dataset.choice ??= crypto.randomUUID())
+                }"""
+            )
+            for label in labels:
+                choice = f"[data-choice='{label}']"
+                title = tab.run("it => (it = document.querySelector(it)).ariaLabel ?? it.className", choice)
+                before = tab.picture()
+                choose(tab, choice)
+                yield f"{scheme}, the mark of {title!r} on {name}", marked(tab, choice, before, margin=5), [True]
+
+            yield f"{scheme}, faint words on {name}", faint_words(tab, "body"), []
+
+
+def guesses_and_rulers(server, chromium):
+    people = [server.joined("Ann"), server.joined("Bo")]
+    for scheme in SCHEMES:
         for check in (only_the_chosen_guess_is_marked, the_laid_ruler_can_be_read):
             tab = Tab(chromium, people[0])
             tab.set_theme(scheme, forces_colors=True)
             for what, found, expected in check(tab, people):
-                if found != expected:
-                    mistakes.append(f"{scheme}, {what}: {found}, and not {expected}")
-    assert not mistakes, "\n" + "\n".join(mistakes)
+                yield f"{scheme}, {what}", found, expected
+
+
+with running() as (server, chromium):
+    expect_all(guesses_and_rulers(server, chromium), every_screen_can_be_read_and_marks_each_choice(server, chromium))

@@ -24,6 +24,15 @@ def wait_for(what, find):
     return found
 
 
+def expect_all(*checks):
+    """Each check yields what it looked at, what it found and what it expected. This reports every mistake."""
+    mistakes = [
+        f"{what}: {found}, and not {expected}" for check in checks for what, found, expected in check if found != expected
+    ]
+    if mistakes:
+        sys.exit("\n".join(mistakes))
+
+
 class Server:
     def __init__(self, folder):
         self.log_path = f"{folder}/log"
@@ -224,17 +233,27 @@ class Tab:
             self.send("Input.dispatchMouseEvent", type=step, x=x, y=y, button="left", clickCount=1)
 
     def texts(self, selector):
-        """Each piece of text that shows in the matches, with a box for each of its lines."""
+        """Each piece of text that shows in the matches, with a box for each of its lines. A dialog hides the rest."""
         return self.run(
             """selector => {
-              const found = [], walker = document.createTreeWalker(document.body, NodeFilter.SHOW_TEXT)
+              // This leaves out a row that a list has scrolled away, and what's only there for screen readers.
+              function isInView(box, element) {
+                if (element == document.body) return true
+                const frame = element.getBoundingClientRect(), clips = getComputedStyle(element).overflowY != "visible"
+                if (clips && (frame.height <= 1 || box.bottom <= frame.top || box.top >= frame.bottom)) return false
+                return isInView(box, element.parentElement)
+              }
+
+              const scope = document.querySelector("dialog[open]") ?? document.body
+              const found = [], walker = document.createTreeWalker(scope, NodeFilter.SHOW_TEXT)
               for (let node; node = walker.nextNode();) {
                 const parent = node.parentElement, range = new Range()
-                if (!node.data.trim() || !parent.closest(selector) || parent.closest(".sr-only")) continue
+                if (!node.data.trim() || !parent.closest(selector)) continue
                 if (!parent.checkVisibility({ visibilityProperty: true })) continue
                 range.selectNode(node)
-                const boxes = [...range.getClientRects()].filter(box => box.width >= 1).map(box => box.toJSON())
-                found.push({ text: node.data.trim(), boxes, isDisabled: !!parent.closest(":disabled, :disabled + *") })
+                const boxes = [...range.getClientRects()].filter(box => box.width >= 1 && isInView(box, parent)).map(box => box.toJSON())
+                const isDisabled = !!parent.closest(":disabled, :disabled + *")
+                if (boxes.length) found.push({ text: node.data.trim(), boxes, isDisabled })
               }
               return found
             }""",
