@@ -43,7 +43,7 @@ Secrets:
 - Everyone is dealt a different ruler as the game starts, and keeps it for the whole game. So a game has two to four players.
 - Nobody learns another player's ruler or guesses until all guesses are locked. That includes the host, onlookers, computer players and stand-ins, and a forfeit reveals nothing sooner. A game that's called off never reveals them.
 - A ruler or an average on a card in someone's list of games is their own, and is the one that the game's screen gives. The list tells them nothing about a rival's ruler or guesses before all guesses are locked.
-- A covered screen gives away neither the player's ruler nor their guesses, even for a moment as a page loads. That includes their list of games.
+- A covered screen gives away neither the player's ruler nor their guesses, in any theme or size of text, and even for a moment as a page loads. That includes their list of games.
 
 Play:
 
@@ -76,6 +76,7 @@ Scores:
 - Guesses that are chosen but not locked are kept on that device, until the player signs out.
 - Cover lasts on that device, in every tab and in all of that player's games, until they press Show or sign out. On a device that can store nothing, it holds only in that tab, until a reload.
 - Under Cover, the guessing form gives way to a line that says to press Show, and what was chosen is kept. Any ruler that was laid on the chart is lifted, though the player may lay one again. A finished game's results show in full.
+- In a high-contrast theme, a chosen guess is filled with the theme's highlight, and the laid ruler and the picked point are framed. Every ruler's figures are in the theme's own colors.
 - A move from a screen that's behind is refused, even if it would be legal now.
 - The host may fill seats with computer players. Each waits a second and a half before it acts, and sometimes bluffs.
 - After a finished game, the first player to press Play again hosts the next, on the same shore and with the same pace and computer players. The others join it by pressing that too, or watch if it's full or they've been removed from it. Once it has started or been called off, the next press hosts another.

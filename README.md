@@ -4,6 +4,7 @@ A game for two to four friends, who shape one coastline and each measure it with
 
     stet run --watch    # serves it at http://127.0.0.1:8081
     stet test           # needs Node 22.15 or later, and Chromium
+    stet test --scripts # also needs Python 3.10 or later
     stet prove
 
 It needs no settings. Create an account with the code that `stet run` prints in place of mail, host a game, and send its link to a friend or add a computer player. A built server needs the mail settings below before anyone can join, or SMTP=log to try it on your own machine.
@@ -83,6 +84,7 @@ About the game (share/, src/game.stet, src/names.stet):
 - Everything on the page, whose figures and drawing are read back and compared with answers worked out by hand, and whose game screens and cards are measured with the widest names. So is the rest of what a query sends, such as whose turn it is, the deadline and which actions are offered, and so is a person's record.
 - That the countdown is right within ten seconds of a changed clock, a sleep, or slow or lost answers. The compiler does check that it never reads the device's date (site/src/countdown.stet).
 - That Cover lasts, and that a covered game or list of games looks the same whatever the player holds and guesses. The server can't see Cover, so it draws a first screen uncovered, and Stet hides that on a device that has Cover saved. No test covers that moment, which was checked by hand in Chromium for both screens.
+- That in a high-contrast theme, light or dark, every screen's words can be read and each choice is plainly marked (test/contrast.py). That goes by the pixels, in Chromium's emulation of forced colors, and not in a real theme or another browser. A covered game is also the same picture whatever the player holds and guesses, in those themes and with large text (test/cover.py).
 - That creating, leaving, adding a computer player and playing again are accepted when they should be, and that a refusal says why.
 - That a visitor is refused everything but the ways to sign in, that no query or mutation, for accounts too, gives away a ruler or a guess, and that no request panics. These tests find each route by themselves, so they cover a new one too.
 - That a game which everyone leaves does finish, that a stand-in acts within five seconds, and what an outage costs. Drawn games are also compared with a plain model of who forfeits.
@@ -101,6 +103,7 @@ Nothing stops players from showing each other their rulers, or one person from s
 - share/ has what both sides use: the coast, the rulers, the shores and the paces.
 - src/ is the server. Start with game.stet, then access.stet for who may see and do what, and rules.stet and invariants.stet for what may be saved. The page's tests are src/*_page.tests and src/games.tests.
 - site/src/ is the page, and game_screen.stet is its center.
+- test/ has scripts that open the built server's page in Chromium, for what a scene's tabs can't do: contrast themes and large text.
 
 The page uses Stet's look, data_table, dialog, toasts, avatar, icons and relative_time. It leaves out tabs, since all four rulers show at once, and shortcuts, since the points are radio buttons and already take the arrow keys. The countdown doesn't use relative_time, which doesn't count minutes and seconds, and goes by the device's clock.
 

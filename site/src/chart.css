@@ -55,6 +55,12 @@ line { stroke: var(--ink); stroke-opacity: 0.13; stroke-dasharray: 2 5 }
 .picker input:hover { background: rgb(255 255 255 / 0.14) }
 .picker input:checked { background: rgb(255 255 255 / 0.18); box-shadow: inset 0 0 0 2px var(--ink) }
 
+/* A contrast theme takes away shadows, and every background but its own. */
+@media (forced-colors: active) {
+  .picker input:checked { border: 2px solid CanvasText }
+  .marker.checked { forced-color-adjust: none; border-color: Canvas; background: CanvasText; color: Canvas; outline-color: CanvasText }
+}
+
 @media (prefers-reduced-motion: no-preference) {
   .marker { transition: top 0.45s ease }
   path { transition: d 0.45s ease }

@@ -23,3 +23,8 @@ input:checked + span { background: var(--ruler); color: var(--card) }
 input:focus-visible + span { outline: 2px solid var(--foreground); outline-offset: 2px }
 input:disabled { cursor: not-allowed }
 input:disabled + span { border-style: dashed; opacity: 0.35 }
+
+/* A contrast theme would take away the background that marks a choice. */
+@media (forced-colors: active) {
+  input:checked + span { forced-color-adjust: none; border-color: Highlight; background: Highlight; color: HighlightText; outline-color: CanvasText }
+}

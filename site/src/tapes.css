@@ -61,3 +61,20 @@ sub { vertical-align: -0.1em }
 @media (max-width: 24rem) {
   .gains { grid-template-columns: repeat(4, minmax(2.45rem, 1fr)); gap: 0.1rem }
 }
+
+/* In a contrast theme, Stet's look would give the laid ruler text that only suits a highlight. It gets a frame instead. */
+@media (forced-colors: active) {
+  .tape[aria-pressed=true] {
+    forced-color-adjust: auto;
+    border-color: ButtonText;
+    outline: 4px solid Highlight;
+    outline-offset: -4px;
+    background: ButtonFace;
+    color: ButtonText;
+  }
+
+  .tape:focus-visible { outline-style: dashed }
+  .gaps { gap: 0; padding: 0 }
+  .gaps span { border-inline: 1px solid }
+  .holder { border: 1px solid }
+}
