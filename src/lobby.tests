@@ -123,6 +123,25 @@ test "no name passes for the viewer, shows as nothing or reads backward" {
   )
 }
 
+test "characters that are drawn as nothing don't make a name different" {
+  expect_names(
+    ["Sam", "Sam\u{fff9}", "Sam\u{fffc}", "You\u{fff9}"],
+    ["Sam", "Sam (2)", "Sam (3)", "You (2)"],
+  )
+}
+
+test "the Braille blank doesn't make a name different, and isn't a name by itself" {
+  expect_names(
+    ["Sam", "Sam\u{2800}", "\u{2800}", "\u{fffc}"],
+    ["Sam", "Sam (2)", "Someone", "Someone (2)"],
+  )
+}
+
+test "accents, other alphabets and emoji show as they were typed" {
+  astronaut = "👩\u{200d}🚀"
+  expect_names(["Zoë", "Zoe", "李明", astronaut], ["Zoë", "Zoe", "李明", astronaut])
+}
+
 test "only the host arranges a game, and the host stays in it" {
   play(() => {
     (ann, bo, cy) = (joined("Ann"), joined("Bo"), joined("Cy"))
