@@ -48,3 +48,29 @@ test "any text can be a name, and a later seat never renames an earlier one" (
 ) {
   expect told_apart(typed + [last])[..typed.size] == told_apart(typed)
 }
+
+// The first and last character of each run of those that Unicode gives no picture.
+fn undrawn_characters() -> List<Char> {
+  ["Other", "Separator", "Default_Ignorable_Code_Point"]
+    .flat_map(name => unicode.property_ranges(name) else never)
+    .filter_map(code => Char.of(u32(code)))
+}
+
+test "no character that lacks a picture makes a name different, wherever it is" {
+  for char in undrawn_characters() {
+    typed: List<Text> = ["Sam Li", "Sam{char}Li", "{char}S{char}am Li{char}", "Yo{char}u", "{char}"]
+    shown = told_apart(typed)
+    expect shown[1].ends_with(" (2)") and shown[2].ends_with(" (3)") and shown[3].ends_with(" (2)")
+    expect shown[4] == "Someone"
+  }
+}
+
+// After a right-to-left mark, "2 1" is drawn as "1 2".
+test "nothing invisible is left in a name that could change the order that it's drawn in" {
+  ends = unicode.property_ranges("Bidi_Control") else never
+  for range in ends.chunks(2) {
+    for code in range[0]..=range[1] {
+      expect told_apart(["Sam {Char(u32(code))}2 1"]) == ["Sam 2 1"]
+    }
+  }
+}
