@@ -13,6 +13,7 @@ Who may see and do what:
 - Nobody is put in a game by someone else. Before the start a player may leave, and only the host may remove someone or add a computer player.
 - Someone whom the host removed never sits in that game again, whether they come by its link, its code or Play again.
 - Nobody creates more than 200 games in a day.
+- No invisible character makes two players look the same, or makes a rival "You". README.md has the rule, and its limit.
 - Nobody holds two seats, and the host keeps the first.
 - Play again only leads to a game that was created by pressing Play again on that finished game, and that has its pace.
 - Only the host starts the game, and the players don't change after that.
@@ -80,7 +81,7 @@ Scores:
 - A move from a screen that's behind is refused, even if it would be legal now.
 - The host may fill seats with computer players. Each waits a second and a half before it acts, and sometimes bluffs.
 - After a finished game, the first player to press Play again hosts the next, on the same shore and with the same pace and computer players. The others join it by pressing that too, or watch if it's full or they've been removed from it. Once it has started or been called off, the next press hosts another.
-- Players whose names look alike are numbered, as in "Sam (2)". Case, spacing and invisible characters don't make a name different, but accents and another alphabet's letters do. Anyone called "You" or "Yours" is numbered too, and an invisible name shows as "Someone".
+- In a game, a name loses the characters that don't count, apart from single spaces and invisible ones such as an emoji's joiner. The account keeps it as it was typed. "Jo Ann" and "Joann" count as alike.
 - The limit of 200 goes by the day in UTC. It counts every game that someone hosts in which anything has happened that day, even one that's older or called off. At the limit they can still play, and join other people's games.
 - A game that's called off reads "Called off" in past games, even for someone who forfeited, and isn't listed at all if it never started.
 - In "Your games", the card of each game that has started and isn't over has a line such as "Ruler 3 · average 1 3/4 · 4th of 4", through the guessing and after a forfeit too. It has the player's own ruler in its color, and that ruler's exact average on the coast as it is now, and it follows each push.

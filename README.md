@@ -17,6 +17,12 @@ Clocks run while the server is down. **An outage costs at most the turn, or the 
 
 The countdown goes by the server's clock, and never reads the device's. While one is showing, the page asks the server the time every 8 seconds, and counts on from the answer with the device's stopwatch. **A slow answer can make it show too little time, by at most as long as that answer took, but not too much.** An answer that takes over 8 seconds is dropped. While none comes, it counts on from the last, and before the first it reads "Checking…". The exception is a device that has been asleep, whose stopwatch may have stopped. That shows too much until its next answer.
 
+## Names
+
+Players whose names look alike are numbered, as in "Sam (2)". **A character counts only if Unicode calls it a letter, an accent, a number, punctuation or a symbol, and doesn't mean it to be invisible or blank.** So case and spaces don't count, and nor do private or unassigned characters, though some fonts draw them. A name with nothing that counts shows as "Someone".
+
+The rule doesn't know what a font draws. Letters that only resemble each other, such as a Latin and a Cyrillic "a", make names different. So does an accent that's hard to see, or a letter that a device has no picture for. Of the game's own words only "You" and "Yours" are numbered, so a name such as "Nobody" or "Your stand-in" isn't.
+
 ## What's proved
 
 The proofs are about the server. What the page draws from its replies is only tested. Below, a *query* is a request that reads, a *mutation* is one that saves, and the *jobs* play for computer players and stand-ins. A *quiet day* is 24 hours in which nothing has happened in a game.
@@ -61,7 +67,7 @@ The scores are right (share/rulers.stet, src/scoring.stet, src/board.stet, src/g
 About the game (share/, src/game.stet, src/names.stet):
 - The turn comes to each player once in a round, and some push is always allowed. A push that stays on the chart is refused for undoing only if it would put the coast back as it was.
 - No starting shore gives one ruler a higher average than another.
-- No two seats on a game's screen have names that the server counts as alike, and none has one that it counts as "You" or "Yours". That it counts the right names as alike, and gives each seat its own player's name, is only tested. It misses some invisible characters, so two names can still look the same ([REVIEWS.md](REVIEWS.md)).
+- No two seats on a game's screen have names that the server counts as alike, and none has one that it counts as "You" or "Yours". That it counts the right names as alike, and gives each seat its own player's name, is only tested. One test tries every character that Chromium draws as nothing, with the fonts of the machine that it runs on (test/names.py).
 
 ### Where the proofs stop
 
@@ -103,7 +109,7 @@ Nothing stops players from showing each other their rulers, or one person from s
 - share/ has what both sides use: the coast, the rulers, the shores and the paces.
 - src/ is the server. Start with game.stet, then access.stet for who may see and do what, and rules.stet and invariants.stet for what may be saved. The page's tests are src/*_page.tests and src/games.tests.
 - site/src/ is the page, and game_screen.stet is its center.
-- test/ has scripts that open the built server's page in Chromium, for what a scene's tabs can't do: contrast themes and large text.
+- test/ has scripts that open the built server's page in Chromium, for what a scene's tabs can't do: contrast themes, large text and fonts.
 
 The page uses Stet's look, data_table, dialog, toasts, avatar, icons and relative_time. It leaves out tabs, since all four rulers show at once, and shortcuts, since the points are radio buttons and already take the arrow keys. The countdown doesn't use relative_time, which doesn't count minutes and seconds, and goes by the device's clock.
 

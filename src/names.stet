@@ -37,27 +37,48 @@ pub spec fn are_told_apart(shown: [Text]) -> Bool {
   }
 }
 
-// An override of the text's direction would also turn round the rest of any sentence that it's in.
+// Leaves out what may not be drawn, apart from single spaces and what shapes its neighbors.
 fn tidied(name: Str) -> Text {
-  spaced = unicode.words(name).join(" ")
-  plain = without(spaced, char => {
-    unicode.category(char) is :control or char is '\u{202a}'..='\u{202e}' | '\u{2066}'..='\u{2069}'
-  })
-
+  words = unicode.words(name).map(word => keeping(word, char => is_drawn(char) or is_shaping(char)))
+  plain = words.filter(word => not word.is_empty()).join(" ")
   if look(plain).is_empty() { "Someone" } else { plain }
 }
 
-// Two names have the same look if they differ only in case, spacing, invisible characters, or which
-// form of a letter was typed.
-fn look(name: Str) -> Text {
-  visible = without(unicode.nfkc(name), unicode.is_default_ignorable)
-  unicode.name_key(unicode.words(visible).join(" "))
+// Two names have the same look if what's drawn differs only in case, or in which form of a letter
+// was typed. Spaces don't count, since an invisible character may or may not leave a gap.
+fn look(name: Str) -> Text { unicode.name_key(keeping(unicode.nfkc(name), is_drawn)) }
+
+// Fonts differ, so this trusts only what Unicode calls a letter, an accent, a number, punctuation
+// or a symbol, and doesn't mean to be invisible.
+fn is_drawn(char: Char) -> Bool {
+  unicode.is_printable(char) and not unicode.is_default_ignorable(char) and not is_blank(char)
 }
 
-fn without(name: Str, is_dropped: fn(Char) -> Bool) -> Text {
+// Unicode calls these printable, though their picture is empty.
+table is_blank(char: Char) -> Bool {
+  ' '                       => true
+  '\u{2800}'                => true  // the Braille blank
+  '\u{303f}'                => true  // the ideographic half fill space
+  '\u{fffc}'                => true  // the place of an object
+  '\u{13441}'..='\u{13442}' => true  // the Egyptian blanks
+  '\u{16fe4}'               => true  // the Khitan filler
+  '\u{1d159}'               => true  // the null notehead
+  else                      => false
+}
+
+// Such as the joiner in an emoji or a Persian word. An invisible letter isn't one, and nor is what
+// sets the direction of text. They could turn round a name, or the rest of a sentence that it's in.
+fn is_shaping(char: Char) -> Bool {
+  unicode.is_default_ignorable(char)
+    and not unicode.is_letter(char)
+    and char is not '\u{61c}' | '\u{200e}' | '\u{200f}' | '\u{202a}'..='\u{202e}'
+      | '\u{2066}'..='\u{2069}'
+}
+
+fn keeping(name: Str, is_kept: fn(Char) -> Bool) -> Text {
   var kept = ""
   for char in name.chars {
-    if not is_dropped(char) { kept.push_char(char) }
+    if is_kept(char) { kept.push_char(char) }
   }
 
   kept

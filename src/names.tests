@@ -74,3 +74,32 @@ test "nothing invisible is left in a name that could change the order that it's 
     }
   }
 }
+
+test "a letter or a symbol whose picture is empty counts for nothing" {
+  blank = each(
+    '\u{3164}',
+    '\u{2800}',
+    '\u{303f}',
+    '\u{fffc}',
+    '\u{13441}',
+    '\u{13442}',
+    '\u{16fe4}',
+    '\u{1d159}',
+  )
+  expect told_apart(["Sam", "Sam{blank}", "{blank}"]) == ["Sam", "Sam (2)", "Someone"]
+}
+
+test "vowel signs, punctuation and symbols make names different, and the game's own words are names" {
+  typed: List<Text> = [
+    "राम",
+    "रीम",
+    "Sam",
+    "Sam!",
+    "★",
+    "❤\u{fe0f}",
+    "⠎⠁⠍",
+    "Nobody",
+    "Your stand-in",
+  ]
+  expect told_apart(typed) == typed
+}
