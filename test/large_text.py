@@ -1,6 +1,12 @@
 #!/usr/bin/env python3
 """With the browser's text at up to 150%, every screen fits and can be read."""
+import itertools
+
 from harness import Tab, expect_all, gathered, lock_guesses, play_out, running, started
+from screens import every_screen
+
+# Each is a window's width, and the size of the text. The style sheets go by the one over the other.
+SIZES = [(360, 100), (360, 113), (360, 125), (360, 150), (412, 150), (480, 150), (540, 150), (600, 150), (800, 150), (1280, 150)]
 
 
 def outside_the_window(tab):
@@ -18,14 +24,50 @@ def outside_the_window(tab):
 
 def run_together(texts):
     """Lists the texts that overlap. A line's box is taller than its letters, so this takes its middle."""
-    lines = [(text["text"], box) for text in texts for box in text["boxes"]]
     return [
-        (one, other)
-        for at, (one, a) in enumerate(lines)
-        for other, b in lines[:at]
+        (one["text"], other["text"])
+        for one, other in itertools.combinations(texts, 2)
+        for a, b in itertools.product(one["boxes"], other["boxes"])
         if min(a["right"], b["right"]) - max(a["left"], b["left"]) > 1
         and min(a["bottom"], b["bottom"]) - max(a["top"], b["top"]) > 0.4 * min(a["height"], b["height"])
     ]
+
+
+def cut_or_broken(tab):
+    """Lists each word that's split over lines, or that passes the edge of the window or of what holds it."""
+    return tab.run(
+        """() => {
+          const scope = document.querySelector("dialog[open]") ?? document.body
+          const found = new Set(), walker = document.createTreeWalker(scope, NodeFilter.SHOW_TEXT), range = new Range()
+          const holders = [...document.querySelectorAll("button, .button, .card, .badge, .gain, .chart, td, dialog, body")]
+          for (let node; node = walker.nextNode();) {
+            // The bar shortens a person's own name on purpose, and a table on a phone has no use for its headings.
+            const parent = node.parentElement
+            if (parent.closest(".sr-only, .own-name") || parent.closest("thead")?.offsetHeight <= 1) continue
+            const frames = holders.filter(holder => holder.contains(node)).map(holder => holder.getBoundingClientRect())
+            for (const { 0: word, index } of node.data.matchAll(/[^\\s-]+/g)) {
+              range.setStart(node, index)
+              range.setEnd(node, index + word.length)
+              const lines = [...range.getClientRects()]
+              const passes = frame => lines.some(line => line.left < frame.left - 1 || line.right > frame.right + 1)
+              if (frames.some(passes)) found.add(`${word} is cut`)
+
+              // Only a very long name may wrap, and then not to a sliver.
+              if (lines.length > (word.length < 20 ? 1 : word.length / 3)) found.add(`${word} is broken`)
+            }
+          }
+          return [...found]
+        }"""
+    )
+
+
+def every_screen_fits(server, chromium, names):
+    for name, tab in every_screen(server, chromium, names):
+        for width, text_percent in SIZES:
+            tab.set_size(width, text_percent)
+            tab.show_whole_page()
+            faults = outside_the_window(tab) + run_together(tab.texts("body")) + cut_or_broken(tab)
+            yield f"{name}, for {names[0]}, at {width} pixels and {text_percent}%", faults, []
 
 
 def a_game_on_a_phone(server, chromium):
@@ -62,4 +104,8 @@ def a_game_on_a_phone(server, chromium):
 
 
 with running() as (server, chromium):
-    expect_all(a_game_on_a_phone(server, chromium))
+    expect_all(
+        a_game_on_a_phone(server, chromium),
+        every_screen_fits(server, chromium, ["Ann", "Bo"]),
+        every_screen_fits(server, chromium, ["W" * 30] * 4),
+    )

@@ -45,10 +45,11 @@ def every_screen(server, chromium, names):
     tab.wait_for_text("Keep playing")
     yield "the question about resigning", tab
 
-    code = started(people)
-    host.call("turns/push", code=code, moves=0, push={"point": 1, "direction": "seaward"})
+    # This gives "Yours" the longest line that it can be on, with an average of 1 11/12.
+    code = started(people, ruler="one")
+    host.call("turns/push", code=code, moves=0, push={"point": 0, "direction": "seaward"})
     tab.visit(f"/games/{code}", "While you wait")
-    tab.click("[aria-label='Point B']")
+    tab.click("[aria-label='Point A']")
     tab.wait_for_text("That would undo")
     yield "a rival's turn", tab
     host.call("turns/resign", code=code)
