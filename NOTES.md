@@ -78,6 +78,7 @@ Scores:
 - Cover lasts on that device, in every tab and in all of that player's games, until they press Show or sign out. On a device that can store nothing, it holds only in that tab, until a reload.
 - Under Cover, the guessing form gives way to a line that says to press Show, and what was chosen is kept. Any ruler that was laid on the chart is lifted, though the player may lay one again. A finished game's results show in full.
 - In a high-contrast theme, a chosen guess is filled with the theme's highlight, and the laid ruler and the picked point are framed. Every ruler's figures are in the theme's own colors.
+- Where large text leaves a phone too little room, parts that are usually side by side go one above the other, such as a name and its figures.
 - A move from a screen that's behind is refused, even if it would be legal now.
 - The host may fill seats with computer players. Each waits a second and a half before it acts, and sometimes bluffs.
 - After a finished game, the first player to press Play again hosts the next, on the same shore and with the same pace and computer players. The others join it by pressing that too, or watch if it's full or they've been removed from it. Once it has started or been called off, the next press hosts another.

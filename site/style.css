@@ -40,6 +40,14 @@ main :is(h1, p, .name), dialog { overflow-wrap: anywhere }
   .play .later { order: 1 }
 }
 
+/*
+ * The usual layout needs about 22.5rem. Where large text leaves less, the views put one part above another, each with this
+ * same query. It leaves out phones of 320 to 359 pixels at the usual size of text.
+ */
+@media (width < 20rem), (360px <= width < 22.5rem) {
+  .brand { flex: 1 1 0; min-width: 0; line-height: 1.1; white-space: normal }
+}
+
 .sign-in { width: 100%; max-width: 24rem; margin-inline: auto }
 .sign-in button { width: 100% }
 .signed-out { visibility: hidden }

@@ -106,6 +106,6 @@ def a_game_on_a_phone(server, chromium):
 with running() as (server, chromium):
     expect_all(
         a_game_on_a_phone(server, chromium),
-        every_screen_fits(server, chromium, ["Ann", "Bo"]),
+        every_screen_fits(server, chromium, ["Annabel", "Bartholomew"]),
         every_screen_fits(server, chromium, ["W" * 30] * 4),
     )

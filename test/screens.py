@@ -78,3 +78,7 @@ def every_screen(server, chromium, names):
     yield "a game that's called off", tab
     tab.visit("/", " left")
     yield "the list of games", tab
+    tab.send("Network.clearBrowserCookies")
+    tab.click(".new-game .primary")
+    tab.wait_for_text("Your session has ended.")
+    yield "signing in again", tab

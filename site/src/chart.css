@@ -1,5 +1,6 @@
 .chart {
-  --marker: clamp(1.3rem, 3.6cqw, 1.85rem);
+  /* However large the text, a marker stays in its own column. */
+  --marker: min(clamp(1.3rem, 3.6cqw, 1.85rem), 100cqw / 13);
   position: relative;
   container-type: inline-size;
   height: clamp(17rem, min(42vw, 100dvh - 27rem), 28rem);
@@ -27,7 +28,7 @@ line { stroke: var(--ink); stroke-opacity: 0.13; stroke-dasharray: 2 5 }
   border: 1.5px solid var(--ink);
   background: var(--card);
   color: var(--ink);
-  font-size: calc(var(--marker) * 0.52);
+  font-size: calc(max(var(--marker), 1.3rem) * 0.52);
   line-height: 1;
 }
 

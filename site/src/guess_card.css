@@ -28,3 +28,9 @@ input:disabled + span { border-style: dashed; opacity: 0.35 }
 @media (forced-colors: active) {
   input:checked + span { forced-color-adjust: none; border-color: Highlight; background: Highlight; color: HighlightText; outline-color: CanvasText }
 }
+
+/* For large text on a phone, as style.css explains. */
+@media (width < 20rem), (360px <= width < 22.5rem) {
+  .rival { grid-template-columns: repeat(4, minmax(0, 1fr)) }
+  .name { grid-column: 1 / -1 }
+}

@@ -27,3 +27,8 @@
 @media (max-width: 22rem) {
   .game { grid-template-columns: 6rem minmax(0, 1fr) }
 }
+
+/* For large text on a phone, as style.css explains. */
+@media (width < 20rem), (360px <= width < 22.5rem) {
+  .game { grid-template-columns: minmax(0, 1fr); grid-template-rows: 4rem auto }
+}

@@ -9,3 +9,9 @@ li > div { overflow-wrap: anywhere }
 .invitation .stack { justify-items: center; align-items: center; padding: 1.25rem; --gap: 0.6rem }
 .code { font-size: 2.25rem; font-weight: 600; letter-spacing: 0.12em; line-height: 1.2 }
 .invitation button { align-self: center; justify-self: center }
+
+/* For large text on a phone, as style.css explains. */
+@media (width < 20rem), (360px <= width < 22.5rem) {
+  li { flex-wrap: wrap; row-gap: 0.25rem }
+  li > div { flex-basis: 4rem }
+}

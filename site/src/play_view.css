@@ -6,3 +6,8 @@
 
 .secret { display: flex; align-items: center; justify-content: space-between; gap: 0.5rem }
 .secret strong { color: var(--ruler) }
+
+/* For large text on a phone, as style.css explains. */
+@media (width < 20rem), (360px <= width < 22.5rem) {
+  .secret { flex-wrap: wrap }
+}

@@ -10,3 +10,9 @@
   .scores :global(th), .scores :global(td) { padding-inline: 0.35rem !important }
   .scores :global(th *) { white-space: normal }
 }
+
+/* For large text on a phone, as style.css explains. The guesses have names in them, so they go under their label. */
+@media (width < 20rem), (360px <= width < 22.5rem) {
+  .scores :global(td[data-label=Guesses]) { padding-inline-start: 0 !important }
+  .scores :global(td[data-label=Guesses])::before { float: none !important; margin-inline-start: 0 !important }
+}

@@ -78,3 +78,9 @@ sub { vertical-align: -0.1em }
   .gaps span { border-inline: 1px solid }
   .holder { border: 1px solid }
 }
+
+/* For large text on a phone, as style.css explains. */
+@media (width < 20rem), (360px <= width < 22.5rem) {
+  .caption { flex-wrap: wrap; row-gap: 0.1rem }
+  .gains { grid-template-columns: repeat(4, minmax(0, 1fr)) }
+}
