@@ -1,4 +1,4 @@
-import test_tabs { css, open_tab }
+import test_tabs { BrowserTab, css, open_tab, role }
 import server/scenarios { TestClient, becomes_true, wait }
 import ../share/rulers { Ruler }
 import ./account { join_by_form, joined }
@@ -75,6 +75,32 @@ test "a game that's called off after a forfeit counts in nobody's record" {
       expect tab.texts(css(".stats dd")) == ["0", "0", "0 of 0"]
         and column(tab, 3) == ["Called off"]
     }
+  })
+}
+
+// Returns the list of games of someone who has called off this many.
+fn tab_with_past_games(count: Int) -> BrowserTab {
+  ann = joined("Ann")
+  for _ in 0..count {
+    code = gathered([ann])
+    ann.send(Server.lobby.add_computer(code))
+    start_game(ann, code)
+    ann.send(Server.lobby.call_off(code))
+  }
+
+  ann.open_tab("/")
+}
+
+test "Rows per page stays when all the past games fit on one page" {
+  set_time_limit(2m)
+  play(() => {
+    tab = tab_with_past_games(30)
+    expect column(tab, 1).size == 25
+    tab.type("Rows per page", "100")
+    expect column(tab, 1).size == 30 and tab.is_visible(role(:field, "Rows per page"))
+    tab.type("Rows per page", "10")
+    expect column(tab, 1).size == 10 and tab.is_visible("1–10 of 30")
+    expect tab.texts(css("main nav button")).filter(it => not it.is_empty()) == ["1", "2", "3"]
   })
 }
 
