@@ -104,6 +104,31 @@ test "Rows per page stays when all the past games fit on one page" {
   })
 }
 
+test "whatever number of rows is chosen, any other can be chosen next" {
+  set_time_limit(2m)
+  count = each(26, 50, 51)
+  play(() => {
+    tab = tab_with_past_games(count)
+    sizes = [10, 25, 50, 100]
+    for first in sizes {
+      for second in sizes {
+        for size in [first, second] {
+          tab.type("Rows per page", "{size}")
+          expect column(tab, 1).size == min(size, count)
+        }
+      }
+    }
+  })
+}
+
+test "there's no Rows per page until there's more than the usual page of past games" {
+  set_time_limit(2m)
+  play(() => {
+    tab = tab_with_past_games(25)
+    expect column(tab, 1).size == 25 and not tab.is_visible(role(:field, "Rows per page"))
+  })
+}
+
 fn listed_rulers(person: TestClient) -> List<Ruler?> {
   person.send(Server.games.mine()).map(it => it.my_ruler)
 }
