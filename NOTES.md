@@ -85,6 +85,7 @@ Scores:
 - In a game, a name loses the characters that don't count, apart from single spaces and invisible ones such as an emoji's joiner. The account keeps it as it was typed. "Jo Ann" and "Joann" count as alike.
 - The limit of 200 goes by the day in UTC. It counts every game that someone hosts in which anything has happened that day, even one that's older or called off. At the limit they can still play, and join other people's games.
 - A game that's called off reads "Called off" in past games, even for someone who forfeited, and isn't listed at all if it never started.
+- Past games come 25 to a page. With more than 25, "Rows per page" shows, and stays whatever is chosen.
 - In "Your games", the card of each game that has started and isn't over has a line such as "Ruler 3 · average 1 3/4 · 4th of 4", through the guessing and after a forfeit too. It has the player's own ruler in its color, and that ruler's exact average on the coast as it is now, and it follows each push.
 - The place in that line is among all four rulers, held or not. It's one more than the number of rulers with a higher average, and says "joint" if another ruler's is exactly equal.
 - Cover hides the whole of that line, which then reads "Your ruler is covered up". Show is on the game's screen.

@@ -48,7 +48,9 @@ pub view PastGames(past: [ListedGame]) {
         }
       }
     </data_table.Table>
-    if @table.page_count > 1 { <data_table.Footer table={@table}/> }
+
+    // This goes by the usual page, and not the chosen one, so that the chooser can't remove itself.
+    if past.size > data_table.Query {}.page_size { <data_table.Footer table={@table}/> }
   </section>
 }
 
