@@ -1,5 +1,7 @@
 # Reviews
 
+Each review describes the commit that it names. The three bugs below have since been fixed, and so have large text and "Rows per page". The owner has left the other matters as they are.
+
 ## 2027-01-09, at fb9900c
 
 Two bugs, both small. I found no leaked ruler or guess, wrong score, lost data or panic.
