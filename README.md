@@ -15,7 +15,7 @@ A game has no clock, or gives 2 minutes or 48 hours for each turn and for the gu
 
 Clocks run while the server is down. **An outage costs at most the turn, or the guessing, that was under way.** Once the server is back, a stand-in makes the one push that's overdue, and the next player gets their whole time from then. That still counts as a miss, so it forfeits someone who had also missed their previous turn. An outage that outlasts the guessing forfeits everyone who hadn't locked in. A restart that ends before a deadline leaves it as it was.
 
-The countdown goes by the server's clock, and never reads the device's. While one is showing, the page asks the server the time every 8 seconds, and counts on from the answer with the device's stopwatch. **A slow answer can make it show too little time, by at most as long as that answer took, but not too much.** An answer that takes over 8 seconds is dropped. While none comes, it counts on from the last, and before the first it reads "Checking…". The exception is a device that has been asleep, whose stopwatch may have stopped. That shows too much until its next answer.
+The countdown goes by the server's clock, and never reads the device's. While one is showing, the page asks the server the time every 8 seconds, and counts on from the answer with the device's stopwatch. **A slow answer can make it show too little time, by at most as long as that answer took, but not too much.** An answer that takes over 8 seconds is dropped. While none comes, it counts on from the last, and before the first it reads "Checking…". The exception is a device that has been asleep, whose stopwatch may have stopped. That may show too much until its next quick answer.
 
 ## Names
 
