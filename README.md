@@ -91,7 +91,7 @@ About the game (share/, src/game.stet, src/names.stet):
 - That the countdown is right within ten seconds of a changed clock, a sleep, or slow or lost answers. The compiler does check that it never reads the device's date (site/src/countdown.stet).
 - That Cover lasts, and that a covered game or list of games looks the same whatever the player holds and guesses. The server can't see Cover, so it draws a first screen uncovered, and Stet hides that on a device that has Cover saved. No test covers that moment, which was checked by hand in Chromium for both screens.
 - That in a high-contrast theme, light or dark, every screen's words can be read and each choice is plainly marked (test/contrast.py). That goes by the pixels, in Chromium's emulation of forced colors, and not in a real theme or another browser. A covered game is also the same picture whatever the player holds and guesses, in those themes and with large text (test/cover.py).
-- That every screen fits and can be read with the browser's text at up to 150%, on a phone of 360 pixels or anything wider (test/large_text.py). No page scrolls sideways, and no word overlaps another, is cut off, or is split unless it's a very long name. That's checked in Chromium alone, with ordinary names and the widest: at 360 pixels with 100%, 113%, 125% and 150%, and with 150% at six more widths up to 1280. Larger text, a narrower phone with large text, and a phone's own way of enlarging text aren't checked.
+- That every screen fits and can be read with the browser's text at up to 150%, in a window 360 pixels wide or more (test/large_text.py). No page scrolls sideways, and no word overlaps another, is cut off, or is split unless it's a very long name. That's checked in Chromium alone, with ordinary names and the widest: at 360 pixels with 100%, 113%, 125% and 150%, and with 150% at six more widths up to 1280. Larger text, a narrower phone with large text, and a phone's own way of enlarging text aren't checked.
 - That creating, leaving, adding a computer player and playing again are accepted when they should be, and that a refusal says why.
 - That a visitor is refused everything but the ways to sign in, that no query or mutation, for accounts too, gives away a ruler or a guess, and that no request panics. These tests find each route by themselves, so they cover a new one too.
 - That a game which everyone leaves does finish, that a stand-in acts within five seconds, and what an outage costs. Drawn games are also compared with a plain model of who forfeits.

@@ -48,7 +48,9 @@ class Server:
         person, email = Person(), f"{uuid.uuid4()}@example.com"
         details = {"name": name, "email": email, "password": "a-password"}
         person.call("account/join", **details, code=None)
-        mail = wait_for("the mailed code", lambda: self.logged(rf'to "{email}".*\n.*mail: +(\S+)\n'))
+
+        # Other lines of the log may come between a mail's heading and its code.
+        mail = wait_for("the mailed code", lambda: self.logged(rf'(?s)to "{email}".*?mail: +(\S+)\n'))
         person.call("account/join", **details, code=mail[1])
         return person
 
@@ -120,6 +122,9 @@ class Chromium:
             os.dup2(copies[1], 4)
 
         flags = ["--headless", "--remote-debugging-pipe", "--hide-scrollbars", f"--user-data-dir={folder}/profile"]
+
+        # Repainting only part of a tile rounds a few colors differently, so the same screen could give two pictures.
+        flags.append("--disable-partial-raster")
         if os.environ.get("STET_NO_BROWSER_SANDBOX"):
             flags.append("--no-sandbox")
         self.process = subprocess.Popen(
