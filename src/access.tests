@@ -3,12 +3,12 @@ import server/access_test { Customer }
 import server/request_search
 import server/scenarios { TestClient, checkpoint }
 import ../share/rulers { Ruler }
-import ./account { joined, mailed_code }
 import ./lobby { gathered, start_game }
 import ./main { play }
-import ./turns { out, pushing }
 import ./rematch
 import ./reset
+import ./turns { out, pushing }
+import ./helpers/people { joined, mailed_code }
 
 // This fails if a user can see or change what's another's. It finds each export by itself, and
 // what's meant to be shared is listed here.

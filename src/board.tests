@@ -4,11 +4,11 @@ import tasks
 import server/scenarios { TestClient, anonymous, wait }
 import server/two_worlds
 import ../share/rulers { Ruler }
-import ./account { joined }
-import ./lobby { gathered, players_in, refusal }
+import ./lobby { gathered, players_in }
 import ./main { play, play_with_stacked_deck }
-import ./reset { reset_password }
 import ./turns { board_of, play_out, started }
+import ./helpers/people { joined, reset_password }
+import ./helpers/refusals { refusal }
 
 with scenarios
 

@@ -2,13 +2,14 @@
 import tasks
 import test_tabs { css }
 import server/scenarios { TestClient, becomes_true, wait }
-import ./account { joined }
 import ./board { guessing, played_out }
 import ./computer_players { against_computers, push_when_due }
-import ./lobby { gathered, refusal, start_game }
+import ./lobby { gathered, start_game }
 import ./main { play }
-import ./play_page { name_of, open_game }
 import ./turns { board_of, out, pushing, started, take_turn }
+import ./helpers/people { joined, name_of }
+import ./helpers/refusals { refusal }
+import ./helpers/tabs { open_game }
 
 with scenarios, test_tabs
 
@@ -18,7 +19,7 @@ const too_soon =
   "A game that has started can't be called off until nothing has happened in it for a day."
 
 // Returns the names of those who are offered the button, and checks that the rest are refused.
-pub fn offered_to(people: [TestClient], code: Str) -> Text {
+fn offered_to(people: [TestClient], code: Str) -> Text {
   var names = List<Text>()
   for person in people {
     if person.send(Server.board.may_call_off(code)) {

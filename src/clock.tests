@@ -3,18 +3,16 @@ import sim
 import tasks
 import server/scenarios { TestClient, kill, start, wait }
 import ../share/paces { Pace }
-import ./account { joined }
 import ./board { guessing }
 import ./computer_players { push_when_due }
-import ./forfeit { forfeited, forfeits }
-import ./lobby { gathered, refusal, start_game }
-import ./play_page { name_of }
+import ./forfeit { forfeits }
+import ./lobby { gathered, start_game }
 import ./main { play }
 import ./turns { board_of, out, play_out, pushing, started }
+import ./helpers/people { joined, name_of }
+import ./helpers/refusals { forfeited, out_of_time, refusal, too_late_to_guess }
 
 with scenarios
-
-pub const out_of_time = "Your time ran out, so that push is your stand-in's."
 
 // A letter for each move: S for a stand-in's, and p for a player's own.
 pub fn movers(viewer: TestClient, code: Str) -> Text {
@@ -126,8 +124,6 @@ test "an outage costs only the turn that was under way" {
     expect movers(people[0], code) == "SS"
   })
 }
-
-pub const too_late_to_guess = "The time for guesses ran out, and you've forfeited this game."
 
 test "an outage that outlasts the guessing forfeits just those who hadn't locked in" {
   play(() => {

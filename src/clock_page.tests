@@ -1,19 +1,16 @@
 // The clock, through the page.
 import test_tabs { BrowserTab, css, role }
 import server/scenarios { becomes_true, wait }
-import ./account { joined }
 import ./board { guessing }
-import ./clock { out_of_time, too_late_to_guess }
-import ./forfeit_page { shown_as_forfeited }
-import ./lobby { gathered, refusal }
+import ./lobby { gathered }
 import ./main { play }
-import ./play_page { name_of, open_game }
-import ./results_page { column, game_of_four, guess }
-import ./turns { board_of, out, pushing, started }
+import ./results_page { game_of_four, guess }
+import ./turns { out, pushing, started }
+import ./helpers/people { joined, name_of }
+import ./helpers/refusals { out_of_time, refusal, too_late_to_guess }
+import ./helpers/tabs { column, open_game, shown_as_forfeited, timers }
 
 with scenarios, test_tabs
-
-pub fn timers(tab: BrowserTab) -> List<Text> { tab.texts(role(:timer)) }
 
 test "everyone sees the time count down, and a missed turn is marked as the stand-in's" {
   set_time_limit(2m)

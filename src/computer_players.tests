@@ -1,10 +1,10 @@
 import server/scenarios { TestClient, becomes_true, kill, start, wait }
 import ../share/coast
-import ./account { joined }
 import ./board { guessing }
 import ./lobby { gathered, start_game }
 import ./main { play }
 import ./turns { back, board_of, out, take_turn }
+import ./helpers/people { joined }
 
 with scenarios
 

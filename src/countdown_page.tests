@@ -2,11 +2,10 @@
 import test_server { NetworkMode }
 import test_tabs { BrowserTab }
 import server/scenarios { move_clock, wait }
-import ./account { joined }
-import ./clock_page { timers }
 import ./main { play, play_with_steady_server }
-import ./play_page { open_game }
 import ./turns { board_of, play_out, started }
+import ./helpers/people { joined }
+import ./helpers/tabs { open_game, timers }
 
 with scenarios, test_tabs
 

@@ -1,13 +1,12 @@
 // Covering a player's secrets up, for playing in one room.
 import test_tabs { BrowserTab, css, role }
 import server/scenarios { TestClient, becomes_true, wait }
-import ./account { joined, people_called, sign_in_by_form }
 import ./board { guessing, ruler_of }
 import ./lobby { gathered }
 import ./main { play, play_with_stacked_deck }
-import ./play_page { open_game }
-import ./ruler_line_page { ruler_lines }
 import ./turns { out, play_out, started, take_turn }
+import ./helpers/people { joined, people_called, sign_in_by_form }
+import ./helpers/tabs { open_game, ruler_lines }
 
 with scenarios, test_tabs
 

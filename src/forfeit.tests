@@ -1,17 +1,16 @@
 // Resigning, and what follows a forfeit.
 import tasks
 import server/scenarios { TestClient, wait }
-import ./account { joined }
 import ./board { guessing, played_out }
 import ./computer_players { push_when_due }
-import ./lobby { gathered, refusal }
+import ./lobby { gathered }
 import ./main { play }
 import ./rematch { finished }
 import ./turns { board_of, out, pushing, started, take_turn }
+import ./helpers/people { joined }
+import ./helpers/refusals { forfeited, refusal }
 
 with scenarios
-
-pub const forfeited = "You've forfeited this game."
 
 // The names of those who have forfeited, in the order of their seats.
 pub fn forfeits(viewer: TestClient, code: Str) -> Text {

@@ -1,21 +1,14 @@
 // Resigning through the page.
 import test_tabs { BrowserTab, css }
 import server/scenarios { TestClient, becomes_true, wait }
-import ./account { joined }
 import ./board { ruler_of }
 import ./forfeit { forfeits }
 import ./main { play }
-import ./play_page { markers, name_of, open_game }
-import ./results_page { column }
 import ./turns { back, out, play_out, started, take_turn }
+import ./helpers/people { joined, name_of }
+import ./helpers/tabs { column, markers, open_game, shown_as_forfeited }
 
 with scenarios, test_tabs
-
-// The names that have "Forfeited" by them.
-pub fn shown_as_forfeited(tab: BrowserTab) -> List<Text> {
-  tab.texts(css(".who"))
-    .filter_map(it => it.strip_suffix("Forfeited").map(name => Text(name.trim())))
-}
 
 // Starts games on Lantern Head until one deals these people these rulers.
 fn dealt(people: [TestClient], strides: List<Int>) -> Text {

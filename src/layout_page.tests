@@ -1,13 +1,13 @@
 // How the screens fit, which takes a real browser.
 import test_tabs { BrowserTab, css, open_tab }
 import server/scenarios { becomes_true, wait }
-import ./account { joined, people_called }
 import ./board { guessing }
 import ./lobby { gathered, start_game }
 import ./main { play, play_with_deals }
 import ./rematch
-import ./ruler_line_page { ruler_lines }
 import ./turns { back, out, play_out, started, take_turn }
+import ./helpers/people { joined, people_called }
+import ./helpers/tabs { ruler_lines }
 
 with scenarios, test_tabs
 

@@ -1,10 +1,11 @@
 import calls { ExportCall }
 import tasks
 import server/scenarios { TestClient, anonymous, kill, wait }
-import ./account { joined, people_called }
 import ./board
-import ./main { play }
 import ./games
+import ./main { play }
+import ./helpers/people { joined, people_called }
+import ./helpers/refusals { hosted_too_many, refusal, was_removed }
 
 with scenarios
 
@@ -21,12 +22,6 @@ pub fn players_in(viewer: TestClient, code: Str) -> List<Player> {
 
 pub fn start_game(host: TestClient, code: Str) {
   host.send(Server.lobby.start(code, Seen.of(players_in(host, code))))
-}
-
-// Returns what the person is told, or "" if the call goes through.
-pub fn refusal(person: TestClient, call: ExportCall<()>) -> Text {
-  person.send(call) catch error { return error.message }
-  ""
 }
 
 fn names_in(viewer: TestClient, code: Str) -> List<Text> {
@@ -49,8 +44,6 @@ test "people join and leave, and the host adds and removes players" {
     expect bo.send(Server.games.mine()).is_empty()
   })
 }
-
-pub const was_removed = "The host has removed you from this game."
 
 test "a removed person never sits in that game again, and anyone else may come back" {
   play(() => {
@@ -231,8 +224,6 @@ test "removing someone who has already left doesn't start the quiet day again" {
     expect bo.send(Server.board.may_call_off(code))
   })
 }
-
-pub const hosted_too_many = "You've hosted 200 games today, which is the limit. Try again tomorrow."
 
 test "someone can host 200 games a day, and calling them off makes no room for more" {
   play(() => {

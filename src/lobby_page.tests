@@ -2,9 +2,10 @@
 import test_tabs { BrowserTab, css, open_tab }
 import server/scenarios { becomes_true, wait }
 import ../share/codes
-import ./account { join_by_form, joined }
-import ./lobby { gathered, was_removed }
+import ./lobby { gathered }
 import ./main { play }
+import ./helpers/people { join_by_form, joined }
+import ./helpers/refusals { was_removed }
 
 with scenarios, test_tabs
 

@@ -2,12 +2,11 @@
 // finished one game in it, and are three moves into another.
 import test_tabs { css }
 import server/scenarios { TestClient, anonymous, as_user, wait }
-import ./main { play_on_files }
-import ./play_page { open_game }
-import ./reset { reset_password }
-import ./results_page { column }
-import ./turns { board_of, out, take_turn }
 import ./account
+import ./main { play_on_files }
+import ./turns { board_of, out, take_turn }
+import ./helpers/people { reset_password }
+import ./helpers/tabs { column, open_game }
 
 with scenarios, test_tabs
 

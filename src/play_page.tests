@@ -1,18 +1,13 @@
 // Shaping the coast through the page. Every figure here was worked out by hand.
 import test_tabs { BrowserTab, css, open_tab }
 import server/scenarios { TestClient, becomes_true, wait }
-import ./account { joined, people_called, sign_in_by_form }
 import ./board { guessing, ruler_of }
 import ./main { play }
 import ./turns { back, board_of, out, play_out, started, take_turn }
+import ./helpers/people { joined, name_of, people_called, sign_in_by_form }
+import ./helpers/tabs { markers, open_game }
 
 with scenarios, test_tabs
-
-pub fn open_game(person: TestClient, code: Str) -> BrowserTab { person.open_tab("/games/{code}") }
-
-pub fn name_of(person: TestClient) -> Text { person.send(Server.account.my_name()) }
-
-pub fn markers(tab: BrowserTab) -> Text { tab.texts(css(".marker")).join(" ") }
 
 test "a move shows on everyone's chart, and passes the turn" {
   play(() => {

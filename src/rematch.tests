@@ -2,13 +2,14 @@ import tasks
 import test_tabs
 import server/scenarios { TestClient, becomes_true, wait }
 import ../share/paces { Pace }
-import ./account { joined, people_called }
 import ./board { guessing }
 import ./computer_players { against_computers, push_when_due }
-import ./lobby { gathered, hosted_too_many, players_in }
+import ./lobby { gathered, players_in }
 import ./main { play }
-import ./play_page { open_game }
 import ./turns { board_of, play_out, started }
+import ./helpers/people { joined, people_called }
+import ./helpers/refusals { hosted_too_many }
+import ./helpers/tabs { open_game }
 
 with scenarios
 

@@ -1,14 +1,8 @@
 import test_tabs { open_tab }
 import server/scenarios { TestClient, anonymous, checkpoint }
-import ./account { joined, mailed_code, sign_in_by_form }
+import ./account
 import ./main { play }
-
-// `sender` uses the link that's mailed to `name`, who is then signed out everywhere.
-pub fn reset_password(sender: TestClient, name: Str) {
-  since = checkpoint()
-  sender.send(Server.reset.send_link("{name}@example.com"))
-  sender.send(Server.reset.set_password(mailed_code(name, since), "another-password"))
-}
+import ./helpers/people { joined, mailed_code, sign_in_by_form }
 
 test "a mailed link replaces a forgotten password, and works once" with scenarios, test_tabs {
   play(() => {

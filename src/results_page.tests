@@ -3,12 +3,12 @@ import test_tabs { BrowserTab, css }
 import server/scenarios { TestClient, becomes_true, wait }
 import ../share/paces { Pace }
 import ../share/rulers { Ruler }
-import ./account { joined }
 import ./board { ruler_of }
 import ./main { play }
-import ./play_page { markers, name_of, open_game }
 import ./rematch { finished }
-import ./turns { back, out, play_out, started, take_turn }
+import ./turns { back, board_of, out, play_out, started, take_turn }
+import ./helpers/people { joined, name_of }
+import ./helpers/tabs { column, markers, open_game }
 
 with scenarios, test_tabs
 
@@ -26,15 +26,11 @@ pub fn game_of_four(pace: Pace = :no_clock) -> (Text, List<TestClient>) {
 pub fn guess(player: TestClient, code: Str, by_ruler: [TestClient], strides: [Int]) {
   var guesses: List<Ruler?> = List.filled(by_ruler.size, none)
   for place, rival in by_ruler {
-    seat = turns.board_of(rival, code).my_seat else never
+    seat = board_of(rival, code).my_seat else never
     guesses[seat] = Ruler.all.first_where(it => it.stride == strides[place])
   }
 
   player.send(Server.turns.lock_guesses(code, guesses))
-}
-
-pub fn column(tab: BrowserTab, number: Int) -> List<Text> {
-  tab.texts(css("tbody tr > :nth-child({number})"))
 }
 
 test "the last guess brings everyone the scores, with the winner first" {

@@ -2,16 +2,14 @@
 // hand.
 import test_tabs { BrowserTab, css }
 import server/scenarios { becomes_true, wait }
-import ./account { joined }
 import ./board { ruler_of }
 import ./lobby { gathered, start_game }
 import ./main { play, play_with_deals }
-import ./play_page { open_game }
 import ./turns { back, board_of, out, play_out, started, take_turn }
+import ./helpers/people { joined }
+import ./helpers/tabs { open_game, ruler_lines }
 
 with scenarios, test_tabs
-
-pub fn ruler_lines(tab: BrowserTab) -> List<Text> { tab.texts(css(".game .own-ruler")) }
 
 fn expect_line(tab: BrowserTab, line: Str) {
   _ = becomes_true(2s, () => ruler_lines(tab) == [line])

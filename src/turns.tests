@@ -4,10 +4,11 @@ import server/scenarios { TestClient, kill, start, wait }
 import ../share/coast { Point }
 import ../share/paces { Pace }
 import ../share/shores { Shore }
-import ./account { joined }
 import ./board { Board }
-import ./lobby { gathered, refusal, start_game }
+import ./lobby { gathered, start_game }
 import ./main { play }
+import ./helpers/people { joined }
+import ./helpers/refusals { refusal }
 
 with scenarios
 
