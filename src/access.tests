@@ -3,12 +3,14 @@ import server/access_test { Customer }
 import server/request_search
 import server/scenarios { TestClient, checkpoint }
 import ../share/rulers { Ruler }
-import ./lobby { gathered, start_game }
+import ./lobby
 import ./main { play }
 import ./rematch
 import ./reset
-import ./turns { out, pushing }
+import ./turns
+import ./helpers/moves { out, pushing }
 import ./helpers/people { joined, mailed_code }
+import ./helpers/stages { gathered, start_game }
 
 // This fails if a user can see or change what's another's. It finds each export by itself, and
 // what's meant to be shared is listed here.

@@ -1,37 +1,19 @@
 // What's hidden until all guesses are locked, and what's shown then.
-import calls { ExportCall, Seen }
+import calls { Seen }
 import tasks
 import server/scenarios { TestClient, anonymous, wait }
 import server/two_worlds
 import ../share/rulers { Ruler }
-import ./lobby { gathered, players_in }
+import ./lobby
 import ./main { play, play_with_stacked_deck }
-import ./turns { board_of, play_out, started }
+import ./turns
+import ./helpers/boards { board_of, players_in, ruler_of }
+import ./helpers/moves { guessing, play_out }
 import ./helpers/people { joined, reset_password }
 import ./helpers/refusals { refusal }
+import ./helpers/stages { gathered, played_out, started }
 
 with scenarios
-
-pub fn ruler_of(player: TestClient, code: Str) -> Ruler {
-  board_of(player, code).my_hand?.ruler else never
-}
-
-// Returns a game whose rounds have all been played.
-pub fn played_out(people: [TestClient]) -> Text {
-  (code, _) = started(people)
-  play_out(people, code)
-  code
-}
-
-// Guesses that every rival holds the same ruler: the first, second or third that isn't the
-// player's.
-pub fn guessing(player: TestClient, code: Str, choice: Int = 0) -> ExportCall<()> {
-  shown = board_of(player, code)
-  ruler = Ruler.all.filter(it => it != shown.my_hand?.ruler)[choice]
-  guesses =
-    List.filled_by(shown.seats.size, seat => if seat == shown.my_seat { none } else { some(ruler) })
-  Server.turns.lock_guesses(code, guesses)
-}
 
 test "the rulers and the scores come out with the last guess, and not before" {
   play(() => {

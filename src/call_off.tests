@@ -2,13 +2,15 @@
 import tasks
 import test_tabs { css }
 import server/scenarios { TestClient, becomes_true, wait }
-import ./board { guessing, played_out }
-import ./computer_players { against_computers, push_when_due }
-import ./lobby { gathered, start_game }
+import ./board
+import ./lobby
 import ./main { play }
-import ./turns { board_of, out, pushing, started, take_turn }
+import ./turns
+import ./helpers/boards { board_of }
+import ./helpers/moves { guessing, out, push_when_due, pushing, take_turn }
 import ./helpers/people { joined, name_of }
 import ./helpers/refusals { refusal }
+import ./helpers/stages { against_computers, gathered, played_out, start_game, started }
 import ./helpers/tabs { open_game }
 
 with scenarios, test_tabs

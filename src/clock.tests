@@ -1,23 +1,18 @@
 // Deadlines, and what happens to those who miss them.
 import sim
 import tasks
-import server/scenarios { TestClient, kill, start, wait }
+import server/scenarios { kill, start, wait }
 import ../share/paces { Pace }
-import ./board { guessing }
-import ./computer_players { push_when_due }
-import ./forfeit { forfeits }
-import ./lobby { gathered, start_game }
+import ./lobby
 import ./main { play }
-import ./turns { board_of, out, play_out, pushing, started }
+import ./turns
+import ./helpers/boards { board_of, forfeits, movers }
+import ./helpers/moves { guessing, out, play_out, push_when_due, pushing }
 import ./helpers/people { joined, name_of }
 import ./helpers/refusals { forfeited, out_of_time, refusal, too_late_to_guess }
+import ./helpers/stages { gathered, start_game, started }
 
 with scenarios
-
-// A letter for each move: S for a stand-in's, and p for a player's own.
-pub fn movers(viewer: TestClient, code: Str) -> Text {
-  board_of(viewer, code).moves.map(it => if it.is_by_stand_in { "S" } else { "p" }).join("")
-}
 
 test "a push is accepted until the deadline, and then the stand-in makes that one" {
   play(() => {

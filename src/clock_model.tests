@@ -1,12 +1,12 @@
 // A Live game of three, against a plain model of the rules for missed turns and forfeits.
 import server/scenarios { kill, start, wait }
-import ./board { guessing }
-import ./clock { movers }
-import ./computer_players { push_when_due }
 import ./main { play }
-import ./turns { board_of, started }
+import ./turns
+import ./helpers/boards { board_of, movers }
+import ./helpers/moves { guessing, push_when_due }
 import ./helpers/people { joined }
 import ./helpers/refusals { refusal }
+import ./helpers/stages { started }
 
 with scenarios
 

@@ -1,13 +1,11 @@
 // The clock, through the page.
-import test_tabs { BrowserTab, css, role }
+import test_tabs { css }
 import server/scenarios { becomes_true, wait }
-import ./board { guessing }
-import ./lobby { gathered }
 import ./main { play }
-import ./results_page { game_of_four, guess }
-import ./turns { out, pushing, started }
+import ./helpers/moves { guess, guessing, out, pushing }
 import ./helpers/people { joined, name_of }
 import ./helpers/refusals { out_of_time, refusal, too_late_to_guess }
+import ./helpers/stages { game_of_four, gathered, started }
 import ./helpers/tabs { column, open_game, shown_as_forfeited, timers }
 
 with scenarios, test_tabs
@@ -57,6 +55,7 @@ test "no time shows before the start or with no clock, and a Relaxed game shows 
 }
 
 test "when one of four never locks in, the rest finish, and that one forfeits" {
+  set_time_limit(2m)
   play(() => {
     (code, holders) = game_of_four(pace: :live)
     (absent, names) = (holders[3], holders.map(it => name_of(it)))

@@ -1,29 +1,12 @@
-import server/scenarios { TestClient, becomes_true, kill, start, wait }
-import ../share/coast
-import ./board { guessing }
-import ./lobby { gathered, start_game }
+import server/scenarios { kill, start, wait }
+import ./lobby
 import ./main { play }
-import ./turns { back, board_of, out, take_turn }
+import ./helpers/boards { board_of }
+import ./helpers/moves { guessing, push_when_due }
 import ./helpers/people { joined }
+import ./helpers/stages { against_computers }
 
 with scenarios
-
-pub fn against_computers(host: TestClient, count: Int) -> Text {
-  code = gathered([host])
-  for _ in 0..count { host.send(Server.lobby.add_computer(code)) }
-  start_game(host, code)
-  code
-}
-
-// Waits for the player's turn, and makes a push that's allowed.
-pub fn push_when_due(player: TestClient, code: Str) {
-  expect becomes_true(10s, () => board_of(player, code).actions.has(:push))
-  shown = board_of(player, code)
-  push = [out(1), back(1), out(7), back(7)].first_where(
-    it => coast.push_refusal(shown.coast, shown.moves.last()?.push, it) is none
-  )
-  take_turn([player], code, push else never)
-}
 
 test "one person plays a whole game against computer players" {
   play(() => {

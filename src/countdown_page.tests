@@ -3,8 +3,10 @@ import test_server { NetworkMode }
 import test_tabs { BrowserTab }
 import server/scenarios { move_clock, wait }
 import ./main { play, play_with_steady_server }
-import ./turns { board_of, play_out, started }
+import ./helpers/boards { board_of }
+import ./helpers/moves { play_out }
 import ./helpers/people { joined }
+import ./helpers/stages { started }
 import ./helpers/tabs { open_game, timers }
 
 with scenarios, test_tabs

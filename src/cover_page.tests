@@ -1,11 +1,11 @@
 // Covering a player's secrets up, for playing in one room.
 import test_tabs { BrowserTab, css, role }
 import server/scenarios { TestClient, becomes_true, wait }
-import ./board { guessing, ruler_of }
-import ./lobby { gathered }
 import ./main { play, play_with_stacked_deck }
-import ./turns { out, play_out, started, take_turn }
+import ./helpers/boards { ruler_of }
+import ./helpers/moves { guessing, out, play_out, take_turn }
 import ./helpers/people { joined, people_called, sign_in_by_form }
+import ./helpers/stages { gathered, started }
 import ./helpers/tabs { open_game, ruler_lines }
 
 with scenarios, test_tabs

@@ -1,21 +1,16 @@
 // Resigning, and what follows a forfeit.
 import tasks
-import server/scenarios { TestClient, wait }
-import ./board { guessing, played_out }
-import ./computer_players { push_when_due }
-import ./lobby { gathered }
+import server/scenarios { wait }
+import ./lobby
 import ./main { play }
-import ./rematch { finished }
-import ./turns { board_of, out, pushing, started, take_turn }
+import ./turns
+import ./helpers/boards { board_of, forfeits }
+import ./helpers/moves { guessing, out, push_when_due, pushing, take_turn }
 import ./helpers/people { joined }
 import ./helpers/refusals { forfeited, refusal }
+import ./helpers/stages { finished, gathered, played_out, started }
 
 with scenarios
-
-// The names of those who have forfeited, in the order of their seats.
-pub fn forfeits(viewer: TestClient, code: Str) -> Text {
-  board_of(viewer, code).seats.filter(it => it.has_forfeited).map(it => it.name).join(" ")
-}
 
 test "a stand-in plays on for someone who resigns, at a computer player's speed" {
   play(() => {

@@ -1,11 +1,12 @@
 // Resigning through the page.
-import test_tabs { BrowserTab, css }
+import test_tabs { css }
 import server/scenarios { TestClient, becomes_true, wait }
-import ./board { ruler_of }
-import ./forfeit { forfeits }
 import ./main { play }
-import ./turns { back, out, play_out, started, take_turn }
+import ./turns
+import ./helpers/boards { forfeits, ruler_of }
+import ./helpers/moves { back, out, play_out, take_turn }
 import ./helpers/people { joined, name_of }
+import ./helpers/stages { started }
 import ./helpers/tabs { column, markers, open_game, shown_as_forfeited }
 
 with scenarios, test_tabs

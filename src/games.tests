@@ -1,12 +1,13 @@
 import test_tabs { BrowserTab, css, open_tab, role }
 import server/scenarios { TestClient, becomes_true, wait }
 import ../share/rulers { Ruler }
-import ./board { guessing, ruler_of }
-import ./lobby { gathered, start_game }
+import ./lobby
 import ./main { play }
-import ./results_page { game_of_four, guess }
-import ./turns { out, play_out, started, take_turn }
+import ./turns
+import ./helpers/boards { ruler_of }
+import ./helpers/moves { guess, guessing, out, play_out, take_turn }
 import ./helpers/people { join_by_form, joined }
+import ./helpers/stages { game_of_four, gathered, start_game, started }
 import ./helpers/tabs { column }
 
 with scenarios, test_tabs

@@ -1,12 +1,12 @@
 // How the screens fit, which takes a real browser.
 import test_tabs { BrowserTab, css, open_tab }
 import server/scenarios { becomes_true, wait }
-import ./board { guessing }
-import ./lobby { gathered, start_game }
 import ./main { play, play_with_deals }
 import ./rematch
-import ./turns { back, out, play_out, started, take_turn }
+import ./turns
+import ./helpers/moves { back, guessing, out, play_out, take_turn }
 import ./helpers/people { joined, people_called }
+import ./helpers/stages { gathered, start_game, started }
 import ./helpers/tabs { ruler_lines }
 
 with scenarios, test_tabs

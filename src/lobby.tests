@@ -1,28 +1,14 @@
-import calls { ExportCall }
 import tasks
 import server/scenarios { TestClient, anonymous, kill, wait }
 import ./board
 import ./games
 import ./main { play }
+import ./helpers/boards { players_in }
 import ./helpers/people { joined, people_called }
 import ./helpers/refusals { hosted_too_many, refusal, was_removed }
+import ./helpers/stages { gathered, start_game }
 
 with scenarios
-
-// Returns the code of a game that the first of these people hosts, and the others have joined.
-pub fn gathered(people: [TestClient], shore: Shore = :long_strand, pace: Pace = :no_clock) -> Text {
-  code = people[0].send(Server.lobby.create(shore, pace: pace))
-  for guest in people[1..] { guest.send(Server.lobby.join(code)) }
-  code
-}
-
-pub fn players_in(viewer: TestClient, code: Str) -> List<Player> {
-  viewer.send(Server.board.show(code)).seats.map(it => it.player)
-}
-
-pub fn start_game(host: TestClient, code: Str) {
-  host.send(Server.lobby.start(code, Seen.of(players_in(host, code))))
-}
 
 fn names_in(viewer: TestClient, code: Str) -> List<Text> {
   viewer.send(Server.board.show(code)).seats.map(it => it.name)

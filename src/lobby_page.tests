@@ -2,10 +2,11 @@
 import test_tabs { BrowserTab, css, open_tab }
 import server/scenarios { becomes_true, wait }
 import ../share/codes
-import ./lobby { gathered }
+import ./lobby
 import ./main { play }
 import ./helpers/people { join_by_form, joined }
 import ./helpers/refusals { was_removed }
+import ./helpers/stages { gathered }
 
 with scenarios, test_tabs
 

@@ -4,7 +4,8 @@ import test_tabs { css }
 import server/scenarios { TestClient, anonymous, as_user, wait }
 import ./account
 import ./main { play_on_files }
-import ./turns { board_of, out, take_turn }
+import ./helpers/boards { board_of }
+import ./helpers/moves { out, take_turn }
 import ./helpers/people { reset_password }
 import ./helpers/tabs { column, open_game }
 

@@ -1,10 +1,11 @@
 // Shaping the coast through the page. Every figure here was worked out by hand.
-import test_tabs { BrowserTab, css, open_tab }
-import server/scenarios { TestClient, becomes_true, wait }
-import ./board { guessing, ruler_of }
+import test_tabs { css, open_tab }
+import server/scenarios { becomes_true, wait }
 import ./main { play }
-import ./turns { back, board_of, out, play_out, started, take_turn }
+import ./helpers/boards { board_of, ruler_of }
+import ./helpers/moves { back, guessing, out, play_out, take_turn }
 import ./helpers/people { joined, name_of, people_called, sign_in_by_form }
+import ./helpers/stages { started }
 import ./helpers/tabs { markers, open_game }
 
 with scenarios, test_tabs

@@ -1,24 +1,16 @@
 import tasks
 import test_tabs
-import server/scenarios { TestClient, becomes_true, wait }
+import server/scenarios { becomes_true, wait }
 import ../share/paces { Pace }
-import ./board { guessing }
-import ./computer_players { against_computers, push_when_due }
-import ./lobby { gathered, players_in }
 import ./main { play }
-import ./turns { board_of, play_out, started }
+import ./helpers/boards { board_of, players_in }
+import ./helpers/moves { guessing, push_when_due }
 import ./helpers/people { joined, people_called }
 import ./helpers/refusals { hosted_too_many }
+import ./helpers/stages { against_computers, finished, gathered, started }
 import ./helpers/tabs { open_game }
 
 with scenarios
-
-pub fn finished(people: [TestClient], pace: Pace = :no_clock) -> Text {
-  (code, _) = started(people, :the_teeth, pace: pace)
-  play_out(people, code)
-  for person in people { person.send(guessing(person, code)) }
-  code
-}
 
 test "one player asks for another game, and the other is invited to it" with test_tabs {
   play(() => {

@@ -1,37 +1,14 @@
 // The end of a game, through the page. Every figure here was worked out by hand.
-import test_tabs { BrowserTab, css }
-import server/scenarios { TestClient, becomes_true, wait }
-import ../share/paces { Pace }
-import ../share/rulers { Ruler }
-import ./board { ruler_of }
+import test_tabs { css }
+import server/scenarios { becomes_true, wait }
 import ./main { play }
-import ./rematch { finished }
-import ./turns { back, board_of, out, play_out, started, take_turn }
+import ./turns
+import ./helpers/moves { guess }
 import ./helpers/people { joined, name_of }
+import ./helpers/stages { finished, game_of_four, started }
 import ./helpers/tabs { column, markers, open_game }
 
 with scenarios, test_tabs
-
-// Four people play on Lantern Head, and leave the averages at 2 1/12, 1 5/6, 1 3/4 and 2 1/3. They
-// are returned in the order of their rulers.
-pub fn game_of_four(pace: Pace = :no_clock) -> (Text, List<TestClient>) {
-  (code, people) =
-    started(["Ann", "Bo", "Cy", "Di"].map(name => joined(name)), :lantern_head, pace: pace)
-  for push in [out(4), back(3), out(8), out(12)] { take_turn(people, code, push) }
-  play_out(people, code)
-  (code, people.sorted_by(person => ruler_of(person, code).stride))
-}
-
-// `strides` has the guess about the holder of each ruler, in order.
-pub fn guess(player: TestClient, code: Str, by_ruler: [TestClient], strides: [Int]) {
-  var guesses: List<Ruler?> = List.filled(by_ruler.size, none)
-  for place, rival in by_ruler {
-    seat = board_of(rival, code).my_seat else never
-    guesses[seat] = Ruler.all.first_where(it => it.stride == strides[place])
-  }
-
-  player.send(Server.turns.lock_guesses(code, guesses))
-}
 
 test "the last guess brings everyone the scores, with the winner first" {
   play(() => {

@@ -2,11 +2,12 @@
 // hand.
 import test_tabs { BrowserTab, css }
 import server/scenarios { becomes_true, wait }
-import ./board { ruler_of }
-import ./lobby { gathered, start_game }
 import ./main { play, play_with_deals }
-import ./turns { back, board_of, out, play_out, started, take_turn }
+import ./turns
+import ./helpers/boards { board_of, ruler_of }
+import ./helpers/moves { back, out, play_out, take_turn }
 import ./helpers/people { joined }
+import ./helpers/stages { gathered, start_game, started }
 import ./helpers/tabs { open_game, ruler_lines }
 
 with scenarios, test_tabs

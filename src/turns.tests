@@ -1,51 +1,14 @@
-import calls { ExportCall }
 import tasks
-import server/scenarios { TestClient, kill, start, wait }
-import ../share/coast { Point }
-import ../share/paces { Pace }
-import ../share/shores { Shore }
-import ./board { Board }
-import ./lobby { gathered, start_game }
+import server/scenarios { kill, start, wait }
+import ./lobby
 import ./main { play }
+import ./helpers/boards { board_of }
+import ./helpers/moves { back, out, pushing, take_turn }
 import ./helpers/people { joined }
 import ./helpers/refusals { refusal }
+import ./helpers/stages { gathered, started }
 
 with scenarios
-
-pub fn out(point: Point) -> Push { Push { point, direction: :seaward } }
-pub fn back(point: Point) -> Push { Push { point, direction: :inland } }
-
-pub fn board_of(viewer: TestClient, code: Str) -> Board { viewer.send(Server.board.show(code)) }
-
-// Returns a new game's code, and its players in the order that they'll move.
-pub fn started(
-  people: [TestClient],
-  shore: Shore = :long_strand,
-  pace: Pace = :no_clock,
-) -> (Text, List<TestClient>) {
-  code = gathered(people, shore, pace: pace)
-  start_game(people[0], code)
-  first = board_of(people[0], code).turn else never
-  (code, List.filled_by(people.size, at => copy people[(first + at) % people.size]))
-}
-
-// Has whichever of these people is next make the push.
-pub fn take_turn(people: [TestClient], code: Str, push: Push) {
-  mover = people.first_where(person => board_of(person, code).actions.has(:push)) else never
-  mover.send(pushing(code, board_of(mover, code).moves.size, push))
-}
-
-// Plays what's left of the eight rounds, by pushing B and F out and then in. Only ruler 1 sees
-// them.
-pub fn play_out(people: [TestClient], code: Str) {
-  for number in board_of(people[0], code).moves.size..8 * people.size {
-    take_turn(people, code, [out(1), out(5), back(1), back(5)][number % 4])
-  }
-}
-
-pub fn pushing(code: Str, moves_seen: Int, push: Push) -> ExportCall<()> {
-  Server.turns.push(code, Seen.of(moves_seen), push)
-}
 
 test "everyone is dealt a different ruler, and an onlooker none" {
   play(() => {
