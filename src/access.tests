@@ -10,7 +10,7 @@ import ./reset
 import ./turns
 import ./helpers/moves { out, pushing }
 import ./helpers/people { joined, mailed_code }
-import ./helpers/stages { gathered, start_game }
+import ./helpers/stages { gathered, started }
 
 // This fails if a user can see or change what's another's. It finds each export by itself, and
 // what's meant to be shared is listed here.
@@ -43,8 +43,7 @@ fn set_up_users(name: Str) -> Customer {
   waiting = gathered([user, friend])
   user.send(Server.lobby.add_computer(waiting))
   user.send(Server.lobby.remove(waiting, :computer(:gull)))
-  code = gathered([user, friend])
-  start_game(user, code)
+  code = started([user, friend])
 
   // Every set-up has to send the same requests, and the deal is random. So each player tries each
   // move and two guesses, and just one of each goes through.

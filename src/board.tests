@@ -8,7 +8,7 @@ import ./lobby
 import ./main { play, play_with_stacked_deck }
 import ./turns
 import ./helpers/boards { board_of, players_in, ruler_of }
-import ./helpers/moves { guessing, play_out }
+import ./helpers/moves { locking_in, play_out }
 import ./helpers/people { joined, reset_password }
 import ./helpers/refusals { refusal }
 import ./helpers/stages { gathered, played_out, started }
@@ -39,10 +39,10 @@ test "the rulers and the scores come out with the last guess, and not before" {
 test "a player guesses once, for every rival, after the last round" {
   play(() => {
     (ann, bo, cy) = (joined("Ann"), joined("Bo"), joined("Cy"))
-    (code, _) = started([ann, bo, cy])
-    expect refusal(ann, guessing(ann, code)) == "Guessing begins after the eighth round."
+    code = started([ann, bo, cy])
+    expect refusal(ann, locking_in(ann, code)) == "Guessing begins after the eighth round."
     play_out([ann, bo, cy], code)
-    expect refusal(joined("Di"), guessing(ann, code)) == "You aren't playing in this game."
+    expect refusal(joined("Di"), locking_in(ann, code)) == "You aren't playing in this game."
 
     (own, other) = (ruler_of(ann, code), ruler_of(bo, code))
     incomplete: List<List<Ruler?>> = [
@@ -59,8 +59,8 @@ test "a player guesses once, for every rival, after the last round" {
 
     expect refusal(ann, Server.turns.lock_guesses(code, [none, other, own]))
       .starts_with("You hold that ruler")
-    ann.send(guessing(ann, code))
-    expect refusal(ann, guessing(ann, code, 1)) == "Your guesses are already locked."
+    ann.send(locking_in(ann, code))
+    expect refusal(ann, locking_in(ann, code, 1)) == "Your guesses are already locked."
   })
 }
 
@@ -68,7 +68,7 @@ test "when everyone locks in at once, every guess counts" {
   play(() => {
     people = [joined("Ann"), joined("Bo"), joined("Cy")]
     code = played_out(people)
-    calls = people.map(person => guessing(person, code))
+    calls = people.map(person => locking_in(person, code))
     simulate(only: [], () => {
       expect tasks.map_index(3, seat => refusal(people[seat], calls[seat])) == ["", "", ""]
       expect board_of(people[0], code).standings.map(it => it.hand.guesses.size) == [3, 3, 3]
@@ -80,11 +80,11 @@ test "calling a game off reveals nothing" {
   play(() => {
     (ann, bo) = (joined("Ann"), joined("Bo"))
     code = played_out([ann, bo])
-    bo.send(guessing(bo, code))
+    bo.send(locking_in(bo, code))
     wait(24h)
     bo.send(Server.lobby.call_off(code))
     expect board_of(ann, code).standings.is_empty()
-    expect refusal(ann, guessing(ann, code)) == "This game has been called off."
+    expect refusal(ann, locking_in(ann, code)) == "This game has been called off."
   })
 }
 
@@ -92,9 +92,9 @@ test "when the last guess races a call-off, the rulers come out only if the gues
   play(() => {
     (ann, bo) = (joined("Ann"), joined("Bo"))
     code = played_out([ann, bo])
-    ann.send(guessing(ann, code))
+    ann.send(locking_in(ann, code))
     wait(24h)
-    last_guess = guessing(bo, code)
+    last_guess = locking_in(bo, code)
     simulate(only: [], () => {
       answers =
         tasks.all(() => refusal(bo, last_guess), () => refusal(ann, Server.lobby.call_off(code)))
@@ -114,7 +114,7 @@ test "nobody can tell what a player has guessed while a guess is still open" {
   two_worlds.run(play, worlds => {
     (ann, bo, cy, onlooker) = (joined("Ann"), joined("Bo"), joined("Cy"), joined("Di"))
     code = played_out([ann, bo, cy])
-    (first, second) = (guessing(bo, code, 0), guessing(bo, code, 1))
+    (first, second) = (locking_in(bo, code, 0), locking_in(bo, code, 1))
     _ = worlds.secretly_either(
       owner: bo,
       outsiders: [ann, onlooker, anonymous()],

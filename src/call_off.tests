@@ -7,10 +7,12 @@ import ./lobby
 import ./main { play }
 import ./turns
 import ./helpers/boards { board_of }
-import ./helpers/moves { guessing, out, push_when_due, pushing, take_turn }
+import ./helpers/moves { locking_in, out, push_when_due, pushing, take_turn }
 import ./helpers/people { joined, name_of }
 import ./helpers/refusals { refusal }
-import ./helpers/stages { against_computers, gathered, played_out, start_game, started }
+import ./helpers/stages {
+  against_computers, gathered, played_out, start_game, started, started_in_order,
+}
 import ./helpers/tabs { open_game }
 
 with scenarios, test_tabs
@@ -36,7 +38,7 @@ fn offered_to(people: [TestClient], code: Str) -> Text {
 
 // Returns a game that the first person hosts, in which it's their turn.
 fn at_hosts_turn(people: [TestClient]) -> Text {
-  (code, _) = started(people)
+  code = started(people)
   while board_of(people[0], code).turn != 0 { take_turn(people, code, out(12)) }
   code
 }
@@ -73,12 +75,12 @@ test "during the guessing, only those who have locked in may, after a quiet day"
     (ann, bo, cy) = (joined("Ann"), joined("Bo"), joined("Cy"))
     people = [ann, bo, cy]
     code = played_out(people)
-    bo.send(guessing(bo, code))
+    bo.send(locking_in(bo, code))
     expect offered_to(people, code) == ""
     wait(24h)
     expect offered_to(people, code) == "Bo"
     expect refusal(ann, Server.lobby.call_off(code)) == waiting_for_you
-    ann.send(guessing(ann, code))
+    ann.send(locking_in(ann, code))
     expect offered_to(people, code) == ""
     wait(24h)
     expect offered_to(people, code) == "Ann Bo"
@@ -172,7 +174,7 @@ test "the host may call off a Live game before it starts, or against Gull until 
 
 test "when a late move races a call-off, only one of them happens" {
   play(() => {
-    (code, people) = started([joined("Ann"), joined("Bo")])
+    (code, people) = started_in_order([joined("Ann"), joined("Bo")])
     wait(24h)
     simulate(only: [], () => {
       answers = tasks.all(

@@ -7,17 +7,17 @@ import ./lobby
 import ./main { play }
 import ./turns
 import ./helpers/boards { board_of, forfeits, movers }
-import ./helpers/moves { guessing, out, play_out, push_when_due, pushing }
+import ./helpers/moves { locking_in, out, push_when_due, pushing }
 import ./helpers/people { joined, name_of }
 import ./helpers/refusals { forfeited, out_of_time, refusal, too_late_to_guess }
-import ./helpers/stages { gathered, start_game, started }
+import ./helpers/stages { gathered, played_out, start_game, started_in_order }
 
 with scenarios
 
 test "a push is accepted until the deadline, and then the stand-in makes that one" {
   play(() => {
     (pace, limit) = each((Pace.live, 2m), (Pace.relaxed, 48h))
-    (code, people) = started([joined("Ann"), joined("Bo")], pace: pace)
+    (code, people) = started_in_order([joined("Ann"), joined("Bo")], pace: pace)
     wait(limit - 1s)
     people[0].send(pushing(code, 0, out(0)))
     wait(limit)
@@ -35,7 +35,7 @@ test "a push is accepted until the deadline, and then the stand-in makes that on
 
 test "someone forfeits by missing two turns in a row, and not two with one between" {
   play(() => {
-    (code, people) = started([joined("Ann"), joined("Bo")], pace: :live)
+    (code, people) = started_in_order([joined("Ann"), joined("Bo")], pace: :live)
     (keen, slow) = (people[0], people[1])
     for is_missed in [true, false, true, true] {
       expect forfeits(keen, code) == ""
@@ -53,8 +53,8 @@ test "someone forfeits by missing two turns in a row, and not two with one betwe
 
     for _ in 5..8 { push_when_due(keen, code) }
     wait(2s)
-    expect refusal(slow, guessing(slow, code)) == forfeited
-    keen.send(guessing(keen, code))
+    expect refusal(slow, locking_in(slow, code)) == forfeited
+    keen.send(locking_in(keen, code))
     expect people.all(it => board_of(it, code).standings.is_empty())
     wait(2s)
     expect movers(keen, code) == "pSpppSpSpSpSpSpS" and board_of(keen, code).standings.size == 2
@@ -63,12 +63,12 @@ test "someone forfeits by missing two turns in a row, and not two with one betwe
 
 test "someone who misses only their eighth turn is scored as usual" {
   play(() => {
-    (code, people) = started([joined("Ann"), joined("Bo")], pace: :live)
+    (code, people) = started_in_order([joined("Ann"), joined("Bo")], pace: :live)
     for number in 0..15 { push_when_due(people[number % 2], code) }
     wait(2m + 1s)
     expect refusal(people[1], pushing(code, 15, out(0))) == out_of_time
     wait(118s)
-    for person in people { person.send(guessing(person, code)) }
+    for person in people { person.send(locking_in(person, code)) }
     expect movers(people[0], code) == "pppppppppppppppS" and forfeits(people[0], code) == ""
     expect board_of(people[0], code).standings.sum(it => it.score.wiggle_points) == 2
   })
@@ -91,7 +91,7 @@ test "a game that everyone walks away from finishes, and only a computer player 
 
 test "a deadline stays as it was when someone resigns, or the server restarts" {
   play(() => {
-    (code, people) = started([joined("Ann"), joined("Bo"), joined("Cy")], pace: :relaxed)
+    (code, people) = started_in_order([joined("Ann"), joined("Bo"), joined("Cy")], pace: :relaxed)
     deadline = board_of(people[0], code).deadline else never
     wait(25h)
     people[1].send(Server.turns.resign(code))
@@ -107,7 +107,7 @@ test "a deadline stays as it was when someone resigns, or the server restarts" {
 
 test "an outage costs only the turn that was under way" {
   play(() => {
-    (code, people) = started([joined("Ann"), joined("Bo")], pace: :live)
+    (code, people) = started_in_order([joined("Ann"), joined("Bo")], pace: :live)
     wait(30s)
     kill()
     wait(1h)
@@ -123,13 +123,12 @@ test "an outage costs only the turn that was under way" {
 test "an outage that outlasts the guessing forfeits just those who hadn't locked in" {
   play(() => {
     people = [joined("Ann"), joined("Bo"), joined("Cy")]
-    (code, _) = started(people, pace: :live)
-    play_out(people, code)
-    people[1].send(guessing(people[1], code))
+    code = played_out(people, pace: :live)
+    people[1].send(locking_in(people[1], code))
     kill()
     wait(1h)
     start([])
-    expect refusal(people[0], guessing(people[0], code)) == too_late_to_guess
+    expect refusal(people[0], locking_in(people[0], code)) == too_late_to_guess
     wait(5s)
     expect forfeits(people[0], code) == "Ann Cy" and board_of(people[0], code).stage is :finished
   })
@@ -137,7 +136,7 @@ test "an outage that outlasts the guessing forfeits just those who hadn't locked
 
 test "when a push races its deadline, the turn gets just one push" {
   play(() => {
-    (code, people) = started([joined("Ann"), joined("Bo")], pace: :live)
+    (code, people) = started_in_order([joined("Ann"), joined("Bo")], pace: :live)
     wait(2m - 1s)
     simulate(only: [], () => {
       wait(1s - 1ms * Sim.below(40))

@@ -3,10 +3,10 @@ import server/scenarios { kill, start, wait }
 import ./main { play }
 import ./turns
 import ./helpers/boards { board_of, movers }
-import ./helpers/moves { guessing, push_when_due }
+import ./helpers/moves { locking_in, push_when_due }
 import ./helpers/people { joined }
 import ./helpers/refusals { refusal }
-import ./helpers/stages { started }
+import ./helpers/stages { started_in_order }
 
 with scenarios
 
@@ -62,7 +62,7 @@ test "the server agrees with a plain model of who forfeits, and the game always 
 ) {
   set_time_limit(2m)
   play(() => {
-    (code, people) = started([joined("Ann"), joined("Bo"), joined("Cy")], pace: :live)
+    (code, people) = started_in_order([joined("Ann"), joined("Bo"), joined("Cy")], pace: :live)
     seats = people.map(it => board_of(it, code).my_seat else never)
     var model = Model {}
     while is_near_the_end and model.movers.size < 20 {
@@ -77,7 +77,7 @@ test "the server agrees with a plain model of who forfeits, and the game always 
           model.movers.add("p")
           model.misses[mover] = 0
         } else {
-          is_accepted = refusal(people[place], guessing(people[place], code)) == ""
+          is_accepted = refusal(people[place], locking_in(people[place], code)) == ""
           expect is_accepted == not model.is_locked[place]
           model.is_locked[place] = true
         }

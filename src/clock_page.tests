@@ -2,10 +2,10 @@
 import test_tabs { css }
 import server/scenarios { becomes_true, wait }
 import ./main { play }
-import ./helpers/moves { guess, guessing, out, pushing }
+import ./helpers/moves { guess_holders, locking_in, out, pushing }
 import ./helpers/people { joined, name_of }
 import ./helpers/refusals { out_of_time, refusal, too_late_to_guess }
-import ./helpers/stages { game_of_four, gathered, started }
+import ./helpers/stages { game_of_four, gathered, started, started_in_order }
 import ./helpers/tabs { column, open_game, shown_as_forfeited, timers }
 
 with scenarios, test_tabs
@@ -14,7 +14,7 @@ test "everyone sees the time count down, and a missed turn is marked as the stan
   set_time_limit(2m)
   play(() => {
     onlooker = joined("Cy")
-    (code, people) = started([joined("Ann"), joined("Bo")], pace: :live)
+    (code, people) = started_in_order([joined("Ann"), joined("Bo")], pace: :live)
     (first, second) = (people[0], people[1])
     tabs = [first, second, onlooker].map(it => open_game(it, code))
     (first_home, second_home) = (first.open_tab("/"), second.open_tab("/"))
@@ -41,14 +41,14 @@ test "everyone sees the time count down, and a missed turn is marked as the stan
 test "no time shows before the start or with no clock, and a Relaxed game shows hours" {
   play(() => {
     (ann, bo) = (joined("Ann"), joined("Bo"))
-    for code in [gathered([ann, bo], pace: :live), started([ann, bo]).0] {
+    for code in [gathered([ann, bo], pace: :live), started([ann, bo])] {
       for tab in [open_game(ann, code), ann.open_tab("/")] {
         expect timers(tab).is_empty()
         tab.close()
       }
     }
 
-    (code, _) = started([ann, bo], pace: :relaxed)
+    code = started([ann, bo], pace: :relaxed)
     wait(25h + 200ms)
     expect timers(open_game(ann, code)) == ["23:00:00 left"]
   })
@@ -59,17 +59,17 @@ test "when one of four never locks in, the rest finish, and that one forfeits" {
   play(() => {
     (code, holders) = game_of_four(pace: :live)
     (absent, names) = (holders[3], holders.map(it => name_of(it)))
-    guess(holders[0], code, holders, [0, 3, 2, 4])
-    guess(holders[1], code, holders, [1, 0, 1, 4])
+    guess_holders(holders[0], code, holders, [0, 3, 2, 4])
+    guess_holders(holders[1], code, holders, [1, 0, 1, 4])
     (tab, home, winners_home) =
       (open_game(holders[0], code), absent.open_tab("/"), holders[1].open_tab("/"))
     expect becomes_true(2m, () => timers(tab) == ["0:01 left"])
     expect timers(home).size == 1 and timers(winners_home).is_empty()
-    guess(holders[2], code, holders, [2, 1, 0, 1])
+    guess_holders(holders[2], code, holders, [2, 1, 0, 1])
     wait(1s)
-    expect refusal(absent, guessing(absent, code)) == too_late_to_guess
+    expect refusal(absent, locking_in(absent, code)) == too_late_to_guess
     wait(4s)
-    expect refusal(absent, guessing(absent, code)) == too_late_to_guess
+    expect refusal(absent, locking_in(absent, code)) == too_late_to_guess
 
     expect tab.texts(css("h1")) == ["{names[1]} wins"] and timers(tab).is_empty()
     expect column(tab, 2) == ["8", "7", "0", "0"]

@@ -2,7 +2,7 @@ import server/scenarios { kill, start, wait }
 import ./lobby
 import ./main { play }
 import ./helpers/boards { board_of }
-import ./helpers/moves { guessing, push_when_due }
+import ./helpers/moves { locking_in, push_when_due }
 import ./helpers/people { joined }
 import ./helpers/stages { against_computers }
 
@@ -17,7 +17,7 @@ test "one person plays a whole game against computer players" {
     waiting = board_of(ann, code)
     expect waiting.seats.count(it => it.has_locked) == computers and waiting.standings.is_empty()
 
-    ann.send(guessing(ann, code))
+    ann.send(locking_in(ann, code))
     for seat, standing in board_of(ann, code).standings {
       expect standing.hand.guesses.find(none) == seat
       expect standing.hand.guesses.count(it => it is not none and it != standing.hand.ruler)

@@ -4,9 +4,8 @@ import test_tabs { BrowserTab }
 import server/scenarios { move_clock, wait }
 import ./main { play, play_with_steady_server }
 import ./helpers/boards { board_of }
-import ./helpers/moves { play_out }
 import ./helpers/people { joined }
-import ./helpers/stages { started }
+import ./helpers/stages { played_out, started_in_order }
 import ./helpers/tabs { open_game, timers }
 
 with scenarios, test_tabs
@@ -14,7 +13,7 @@ with scenarios, test_tabs
 test "the time left goes by the server's clock, and not the device's" {
   (lead, change) = each((10m, 0s), (-10m, 0s), (10m, -10m), (-10m, 10m), (0s, -10m), (0s, 10m))
   play_with_steady_server(() => {
-    (code, people) = started([joined("Ann"), joined("Bo")], pace: :live)
+    (code, people) = started_in_order([joined("Ann"), joined("Bo")], pace: :live)
     move_clock(lead)
     (screen, home) = (open_game(people[0], code), people[0].open_tab("/"))
     wait(5s + 200ms)
@@ -41,7 +40,7 @@ fn hold_answers(tab: BrowserTab, seconds: Int) {
 
 test "the time left is right after the first answers about the time were held up" {
   play(() => {
-    (code, people) = started([joined("Ann"), joined("Bo")], pace: :live)
+    (code, people) = started_in_order([joined("Ann"), joined("Bo")], pace: :live)
     tab = people[0].open_tab("/how-to-play")
     tab.set_network(:late_reply(7s), only: "server_time")
     tab.visit("/games/{code}")
@@ -92,7 +91,7 @@ fn watch(tab: BrowserTab, deadline: MonotonicTime, seconds: Seconds, fault: Netw
 
 fn expect_to_recover(is_list: Bool, troubles: [Trouble]) {
   play_with_steady_server(() => {
-    (code, people) = started([joined("Ann"), joined("Bo")], pace: :relaxed)
+    (code, people) = started_in_order([joined("Ann"), joined("Bo")], pace: :relaxed)
     deadline = Clock.monotonic() + 48h
     tab = if is_list { people[0].open_tab("/") } else { open_game(people[0], code) }
     for trouble in troubles {
@@ -155,7 +154,7 @@ test "the countdown recovers from each trouble, on a device whose clock has just
 
 test "until the server has given its time, the countdown gives no figure" {
   play(() => {
-    (code, people) = started([joined("Ann"), joined("Bo")], pace: :live)
+    (code, people) = started_in_order([joined("Ann"), joined("Bo")], pace: :live)
     tab = people[0].open_tab("/how-to-play")
     tab.set_network(:late_reply(5s), only: "server_time")
     tab.visit("/games/{code}")
@@ -168,7 +167,7 @@ test "until the server has given its time, the countdown gives no figure" {
 
 test "slow answers don't disturb a countdown that's right" {
   play(() => {
-    (code, people) = started([joined("Ann"), joined("Bo")], pace: :live)
+    (code, people) = started_in_order([joined("Ann"), joined("Bo")], pace: :live)
     (tab, steady) = (open_game(people[0], code), open_game(people[1], code))
     for second in 0..45 {
       if second < 30 {
@@ -184,7 +183,7 @@ test "slow answers don't disturb a countdown that's right" {
 // The date then moves on for the server and the device alike, and the device's stopwatch doesn't.
 test "the time left is right within ten seconds of a device waking from sleep" {
   play(() => {
-    (code, people) = started([joined("Ann"), joined("Bo")], pace: :live)
+    (code, people) = started_in_order([joined("Ann"), joined("Bo")], pace: :live)
     tab = open_game(people[0], code)
     move_clock(1m)
     wait(10s + 200ms)
@@ -202,7 +201,7 @@ fn answers_in(tab: BrowserTab, time: Duration) -> Int {
 test "a list's countdowns share one question, and a screen with none doesn't ask" {
   play(() => {
     (ann, bo) = (joined("Ann"), joined("Bo"))
-    for _ in 0..3 { play_out([ann, bo], started([ann, bo], pace: :relaxed).0) }
+    for _ in 0..3 { _ = played_out([ann, bo], pace: :relaxed) }
     tab = ann.open_tab("/")
     expect timers(tab).size == 3 and answers_in(tab, 20s) == 2
     tab.click("How to play")

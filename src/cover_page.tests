@@ -3,9 +3,9 @@ import test_tabs { BrowserTab, css, role }
 import server/scenarios { TestClient, becomes_true, wait }
 import ./main { play, play_with_stacked_deck }
 import ./helpers/boards { ruler_of }
-import ./helpers/moves { guessing, out, play_out, take_turn }
+import ./helpers/moves { locking_in, out, take_turn }
 import ./helpers/people { joined, people_called, sign_in_by_form }
-import ./helpers/stages { gathered, started }
+import ./helpers/stages { gathered, played_out, started, started_in_order }
 import ./helpers/tabs { open_game, ruler_lines }
 
 with scenarios, test_tabs
@@ -20,7 +20,7 @@ fn ruler_shown(tab: BrowserTab) -> Text { tab.texts(css(".secret strong")).join(
 test "Cover lasts in all of a player's games, until they press Show or sign out" {
   play(() => {
     (ann, bo) = (joined("Ann"), joined("Bo"))
-    (code, _) = started([ann, bo])
+    code = started([ann, bo])
     var tab = open_game(ann, code)
     tab.click("Cover")
     tab.reload()
@@ -31,7 +31,7 @@ test "Cover lasts in all of a player's games, until they press Show or sign out"
     tab.close()
     tab = open_game(ann, code)
     expect is_covered(tab)
-    (next, _) = started([ann, bo])
+    next = started([ann, bo])
     tab.visit("/games/{next}")
     expect is_covered(tab)
 
@@ -51,7 +51,7 @@ test "Cover lasts in all of a player's games, until they press Show or sign out"
 test "Cover hides the rulers in the list of games, until they press Show" {
   play(() => {
     (ann, bo) = (joined("Ann"), joined("Bo"))
-    codes = [started([ann, bo]).0, started([ann, bo]).0]
+    codes = [started([ann, bo]), started([ann, bo])]
     _ = gathered([ann, bo])
     (tab, home) = (open_game(ann, codes[0]), ann.open_tab("/"))
     uncovered = ruler_lines(home)
@@ -74,8 +74,7 @@ test "Cover hides the rulers in the list of games, until they press Show" {
 test "Cover hides a player's guesses and keeps them, and the results show in full" {
   play(() => {
     (ann, bo) = (joined("Ann"), joined("Bo"))
-    (code, _) = started([ann, bo])
-    play_out([ann, bo], code)
+    code = played_out([ann, bo])
     (tab, anns, bos) = (open_game(ann, code), ruler_of(ann, code), ruler_of(bo, code))
     tab.click("Bo holds ruler {bos.stride}")
     tab.click("Cover")
@@ -89,7 +88,7 @@ test "Cover hides a player's guesses and keeps them, and the results show in ful
     wait(1s)
     tab.click("Cover")
     expect is_covered(tab)
-    bo.send(guessing(bo, code))
+    bo.send(locking_in(bo, code))
     expect becomes_true(2s, () => tab.is_visible("Play again"))
     expect tab.texts(css(".tape.ruler-{anns.stride} .holder")) == ["Yours"]
     expect tab.texts(css(".tape.ruler-{bos.stride} .holder")) == ["Bo"]
@@ -100,8 +99,7 @@ test "Cover hides a player's guesses and keeps them, and the results show in ful
 test "Cover hides a player's guesses and keeps them on a device that can store nothing" {
   play(() => {
     (ann, bo) = (joined("Ann"), joined("Bo"))
-    (code, _) = started([ann, bo])
-    play_out([ann, bo], code)
+    code = played_out([ann, bo])
     (tab, bos) = (open_game(ann, code), ruler_of(bo, code))
     tab.set_storage_full(true)
     tab.click("Bo holds ruler {bos.stride}")
@@ -176,12 +174,9 @@ fn Device.looks(self) -> List<(Text, List<Int>)> {
 fn expect_cover_to_hide_everything(is_played_out: Bool, steps: [Step]) {
   play_with_stacked_deck(() => {
     (ann, bo) = (joined("Ann"), joined("Bo"))
-    (first, second) = (started([ann, bo]).0, started([ann, bo]).0)
-    if is_played_out {
-      for code in [copy first, copy second] { play_out([ann, bo], code) }
-    }
-
-    var phone = device_of(bo, "phone", first, 1), laptop = device_of(bo, "laptop", second, 3)
+    codes =
+      List.filled_by(2, _ => if is_played_out { played_out([ann, bo]) } else { started([ann, bo]) })
+    var phone = device_of(bo, "phone", codes[0], 1), laptop = device_of(bo, "laptop", codes[1], 3)
     expect phone.own != laptop.own
     var wants_cover = false
     for step in steps.list() + [Step.cover] {
@@ -219,7 +214,7 @@ test "a covered list of games looks the same whatever the player holds" {
     ann = joined("Ann")
     var devices = List<Device>()
     for at, player in people_called(["Bo", "Bo"]) {
-      (code, people) = started([ann, player])
+      (code, people) = started_in_order([ann, player])
       take_turn(people, code, out(6))
       var device = device_of(player, "device-{at}", code, 1)
       device.tabs[1].click("Games")
@@ -236,7 +231,7 @@ test "a covered list of games looks the same whatever the player holds" {
 test "a tab that was frozen when Cover was pressed is covered as it wakes" {
   play(() => {
     ann = joined("Ann")
-    tab = open_game(ann, started([ann, joined("Bo")]).0)
+    tab = open_game(ann, started([ann, joined("Bo")]))
     tab.hide()
     tab.store(:local, "cover", `{"is_on":true}`, is_heard: false)
     tab.show()

@@ -5,16 +5,16 @@ import ./lobby
 import ./main { play }
 import ./turns
 import ./helpers/boards { board_of, forfeits }
-import ./helpers/moves { guessing, out, push_when_due, pushing, take_turn }
+import ./helpers/moves { locking_in, out, push_when_due, pushing, take_turn }
 import ./helpers/people { joined }
 import ./helpers/refusals { forfeited, refusal }
-import ./helpers/stages { finished, gathered, played_out, started }
+import ./helpers/stages { finished, gathered, played_out, started_in_order }
 
 with scenarios
 
 test "a stand-in plays on for someone who resigns, at a computer player's speed" {
   play(() => {
-    (code, people) = started([joined("Ann"), joined("Bo")])
+    (code, people) = started_in_order([joined("Ann"), joined("Bo")])
     (stayer, leaver) = (people[0], people[1])
     hand = board_of(leaver, code).my_hand
     leaver.send(Server.turns.resign(code))
@@ -30,10 +30,10 @@ test "a stand-in plays on for someone who resigns, at a computer player's speed"
 
     for _ in 1..8 { push_when_due(stayer, code) }
     wait(2s)
-    expect refusal(leaver, guessing(leaver, code)) == forfeited
+    expect refusal(leaver, locking_in(leaver, code)) == forfeited
     wait(2s)
     expect board_of(leaver, code).standings.is_empty()
-    stayer.send(guessing(stayer, code))
+    stayer.send(locking_in(stayer, code))
     shown = board_of(leaver, code)
     expect shown.stage is :finished and shown.moves.count(it => it.is_by_stand_in) == 8
     expect shown.actions == [:play_again]
@@ -49,7 +49,7 @@ test "only a player in a game under way resigns, once, and before they've locked
     code = played_out([ann, bo, cy])
     resign = Server.turns.resign(code)
     expect refusal(joined("Di"), resign) == "You aren't playing in this game."
-    ann.send(guessing(ann, code))
+    ann.send(locking_in(ann, code))
     expect refusal(ann, resign) == "Your guesses are already locked."
     bo.send(resign)
     expect refusal(bo, resign) == forfeited and forfeits(cy, code) == "Bo"
@@ -65,7 +65,7 @@ test "someone who resigns and locks in at once does just one of them" {
   play(() => {
     (ann, bo) = (joined("Ann"), joined("Bo"))
     code = played_out([ann, bo])
-    lock = guessing(bo, code)
+    lock = locking_in(bo, code)
     simulate(only: [], () => {
       answers = tasks.all(() => refusal(bo, lock), () => refusal(bo, Server.turns.resign(code)))
       if forfeits(ann, code) == "Bo" {

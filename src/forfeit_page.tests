@@ -4,9 +4,9 @@ import server/scenarios { TestClient, becomes_true, wait }
 import ./main { play }
 import ./turns
 import ./helpers/boards { forfeits, ruler_of }
-import ./helpers/moves { back, out, play_out, take_turn }
+import ./helpers/moves { lantern_head_pushes, play_out, take_turns }
 import ./helpers/people { joined, name_of }
-import ./helpers/stages { started }
+import ./helpers/stages { started, started_in_order }
 import ./helpers/tabs { column, markers, open_game, shown_as_forfeited }
 
 with scenarios, test_tabs
@@ -14,7 +14,7 @@ with scenarios, test_tabs
 // Starts games on Lantern Head until one deals these people these rulers.
 fn dealt(people: [TestClient], strides: List<Int>) -> Text {
   loop {
-    (code, _) = started(people, :lantern_head)
+    code = started(people, :lantern_head)
     if people.map(it => ruler_of(it, code).stride) == strides { return code }
   }
 }
@@ -23,7 +23,7 @@ test "Resign asks first, and the rival then wins alone even with no points" {
   play(() => {
     (ann, bo) = (joined("Ann"), joined("Bo"))
     code = dealt([ann, bo], [3, 4])
-    for push in [out(4), back(3), out(8), out(12)] { take_turn([ann, bo], code, push) }
+    take_turns([ann, bo], code, lantern_head_pushes)
     play_out([ann, bo], code)
     (anns, bos) = (open_game(ann, code), open_game(bo, code))
     expect markers(anns) == "2 6 5 4 4 2 6 3 6 4 2 4 3" and anns.is_visible("Resign")
@@ -46,7 +46,7 @@ test "Resign asks first, and the rival then wins alone even with no points" {
 
 test "everyone sees a forfeit and the stand-in's pushes, and whoever forfeited can only watch" {
   play(() => {
-    (code, people) = started([joined("Ann"), joined("Bo")])
+    (code, people) = started_in_order([joined("Ann"), joined("Bo")])
     name = name_of(people[0])
     (leaver, stayer) = (open_game(people[0], code), open_game(people[1], code))
     onlooker = open_game(joined("Cy"), code)

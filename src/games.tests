@@ -5,9 +5,11 @@ import ./lobby
 import ./main { play }
 import ./turns
 import ./helpers/boards { ruler_of }
-import ./helpers/moves { guess, guessing, out, play_out, take_turn }
+import ./helpers/moves { guess_holders, locking_in, out, play_out, take_turn }
 import ./helpers/people { join_by_form, joined }
-import ./helpers/stages { game_of_four, gathered, start_game, started }
+import ./helpers/stages {
+  against_computers, game_of_four, gathered, played_out, start_game, started_in_order,
+}
 import ./helpers/tabs { column }
 
 with scenarios, test_tabs
@@ -26,11 +28,10 @@ test "a newcomer has no games until they host one, which nobody else is shown" {
 
 test "the games that wait for someone come first, and then the most recent" {
   play(() => {
-    (shaping, people) = started([joined("Ann"), joined("Bo")])
+    (shaping, people) = started_in_order([joined("Ann"), joined("Bo")])
     for _ in 0..2 { take_turn(people, shaping, out(6)) }
-    (guessed, _) = started(people)
-    play_out(people, guessed)
-    people[0].send(guessing(people[0], guessed))
+    guessed = played_out(people)
+    people[0].send(locking_in(people[0], guessed))
     wait(1m)
     _ = gathered([people[0], joined("Cy"), joined("Di")])
     people[0].send(Server.lobby.call_off(gathered(people)))
@@ -50,11 +51,11 @@ test "the games that wait for someone come first, and then the most recent" {
 test "a person's record counts finished games, and not one that was called off" {
   play(() => {
     (code, holders) = game_of_four()
-    guess(holders[0], code, holders, [0, 2, 3, 4])
-    guess(holders[1], code, holders, [1, 0, 4, 3])
-    guess(holders[2], code, holders, [2, 1, 0, 1])
-    guess(holders[3], code, holders, [2, 1, 1, 0])
-    (stalled, in_turn) = started(holders)
+    guess_holders(holders[0], code, holders, [0, 2, 3, 4])
+    guess_holders(holders[1], code, holders, [1, 0, 4, 3])
+    guess_holders(holders[2], code, holders, [2, 1, 0, 1])
+    guess_holders(holders[3], code, holders, [2, 1, 1, 0])
+    (stalled, in_turn) = started_in_order(holders)
     wait(24h)
     in_turn[1].send(Server.lobby.call_off(stalled))
 
@@ -68,7 +69,7 @@ test "a person's record counts finished games, and not one that was called off" 
 
 test "a game that's called off after a forfeit counts in nobody's record" {
   play(() => {
-    (code, people) = started([joined("Ann"), joined("Bo"), joined("Cy")])
+    (code, people) = started_in_order([joined("Ann"), joined("Bo"), joined("Cy")])
     people[1].send(Server.turns.resign(code))
     wait(24h)
     people[2].send(Server.lobby.call_off(code))
@@ -83,13 +84,7 @@ test "a game that's called off after a forfeit counts in nobody's record" {
 // Returns the list of games of someone who has called off this many.
 fn tab_with_past_games(count: Int) -> BrowserTab {
   ann = joined("Ann")
-  for _ in 0..count {
-    code = gathered([ann])
-    ann.send(Server.lobby.add_computer(code))
-    start_game(ann, code)
-    ann.send(Server.lobby.call_off(code))
-  }
-
+  for _ in 0..count { ann.send(Server.lobby.call_off(against_computers(ann, 1))) }
   ann.open_tab("/")
 }
 
@@ -146,11 +141,16 @@ test "a player's list has their own ruler from the start of a game until it's ov
     (anns, bos) = (ruler_of(ann, code), ruler_of(bo, code))
     expect listed_rulers(ann) == [anns] and listed_rulers(bo) == [bos]
     play_out([ann, bo], code)
-    ann.send(guessing(ann, code))
+    ann.send(locking_in(ann, code))
     expect listed_rulers(ann) == [anns] and listed_rulers(bo) == [bos]
 
     wait(24h)
-    if is_called_off { ann.send(Server.lobby.call_off(code)) } else { bo.send(guessing(bo, code)) }
+    if is_called_off {
+      ann.send(Server.lobby.call_off(code))
+    } else {
+      bo.send(locking_in(bo, code))
+    }
+
     expect listed_rulers(ann) == [none] and listed_rulers(bo) == [none]
   })
 }

@@ -4,9 +4,9 @@ import server/scenarios { becomes_true, wait }
 import ./main { play, play_with_deals }
 import ./rematch
 import ./turns
-import ./helpers/moves { back, guessing, out, play_out, take_turn }
+import ./helpers/moves { lantern_head_pushes, locking_in, out, play_out, take_turn, take_turns }
 import ./helpers/people { joined, people_called }
-import ./helpers/stages { gathered, start_game, started }
+import ./helpers/stages { gathered, start_game, started_in_order }
 import ./helpers/tabs { ruler_lines }
 
 with scenarios, test_tabs
@@ -40,10 +40,10 @@ test "the widest names are shown whole at every stage of a game, on any screen" 
     expect_to_fit(tab, "Round 1 of 8")
     play_out(people, code)
     expect_to_fit(tab, "Whose ruler is which?")
-    people[1].send(guessing(people[1], code))
+    people[1].send(locking_in(people[1], code))
     expect_to_fit(tab, "You guessed that")
 
-    for seat in [0, 2, 3] { people[seat].send(guessing(people[seat], code)) }
+    for seat in [0, 2, 3] { people[seat].send(locking_in(people[seat], code)) }
     _ = people[0].send(Server.rematch.play_again(code))
     expect_to_fit(tab, "wants to play again.")
   })
@@ -79,7 +79,7 @@ test "the clock, a stand-in and a forfeit fit beside the widest names" {
   set_time_limit(3m)
   widest = "W".repeat(30)
   play(() => {
-    (code, people) = started(people_called([widest, widest]), pace: :relaxed)
+    (code, people) = started_in_order(people_called([widest, widest]), pace: :relaxed)
     (tab, home) = (people[1].open_tab("/games/{code}"), people[1].open_tab("/"))
     expect_to_fit(tab, " left")
     people[0].send(Server.turns.resign(code))
@@ -95,9 +95,12 @@ test "a card shows the whole of its ruler's line and the time left on the narrow
   set_time_limit(2m)
   widest = "W".repeat(30)
   play_with_deals([[1, 2, 3, 4]], () => {
-    (code, people) =
-      started(people_called(["Ann", widest, widest, widest]), :lantern_head, pace: :relaxed)
-    for push in [out(4), back(3), out(8), out(12)] { take_turn(people, code, push) }
+    (code, people) = started_in_order(
+      people_called(["Ann", widest, widest, widest]),
+      :lantern_head,
+      pace: :relaxed,
+    )
+    take_turns(people, code, lantern_head_pushes)
     tab = people[0].open_tab("/")
     tab.resize(320, 640)
     expect tab.is_visible("Your turn, round 2 of 8") and tab.has_text(css(".countdown"), " left")
@@ -116,7 +119,7 @@ test "a card shows the whole of its ruler's line and the time left on the narrow
 test "the list of moves shows five whole rows, and says when it scrolls" {
   set_time_limit(2m)
   play(() => {
-    (code, people) = started([joined("Annabel"), joined("Bartholomew")])
+    (code, people) = started_in_order([joined("Annabel"), joined("Bartholomew")])
     for point in 0..5 { take_turn(people, code, out(point)) }
     tab = joined("Cy").open_tab("/games/{code}")
     expect tab.count(css(".moves li")) == 5 and not tab.has_text(css("main"), "Scroll")

@@ -3,16 +3,16 @@ import test_tabs { css, open_tab }
 import server/scenarios { becomes_true, wait }
 import ./main { play }
 import ./helpers/boards { board_of, ruler_of }
-import ./helpers/moves { back, guessing, out, play_out, take_turn }
+import ./helpers/moves { back, lantern_head_pushes, locking_in, out, take_turn, take_turns }
 import ./helpers/people { joined, name_of, people_called, sign_in_by_form }
-import ./helpers/stages { started }
+import ./helpers/stages { played_out, started, started_in_order }
 import ./helpers/tabs { markers, open_game }
 
 with scenarios, test_tabs
 
 test "a move shows on everyone's chart, and passes the turn" {
   play(() => {
-    (code, people) = started([joined("Ann"), joined("Bo")], :lantern_head)
+    (code, people) = started_in_order([joined("Ann"), joined("Bo")], :lantern_head)
     (first, second) = (open_game(people[0], code), open_game(people[1], code))
     onlooker = open_game(joined("Cy"), code)
     expect first.is_visible("Your turn") and second.is_visible("{name_of(people[0])}'s turn")
@@ -40,8 +40,8 @@ test "a move shows on everyone's chart, and passes the turn" {
 
 test "each ruler shows its differences, its exact average and its line" {
   play(() => {
-    (code, people) = started([joined("Ann"), joined("Bo")], :lantern_head)
-    for push in [out(4), back(3), out(8), out(12)] { take_turn(people, code, push) }
+    (code, people) = started_in_order([joined("Ann"), joined("Bo")], :lantern_head)
+    take_turns(people, code, lantern_head_pushes)
     tab = open_game(people[0], code)
     expect markers(tab) == "2 6 5 4 4 2 6 3 6 4 2 4 3"
     expect tab.texts(css(".ruler-1 > .gaps span")).join(" ") == "4 1 1 0 2 4 3 3 2 2 2 1"
@@ -65,7 +65,7 @@ test "each ruler shows its differences, its exact average and its line" {
 
 test "the markers and the beach are drawn at each point's distance, with the sea above" {
   play(() => {
-    (code, people) = started([joined("Ann"), joined("Bo")], :lantern_head)
+    (code, people) = started_in_order([joined("Ann"), joined("Bo")], :lantern_head)
     take_turn(people, code, out(1))
     tab = open_game(people[0], code)
     expect (tab.attribute(css(".sand"), "d") else never).starts_with(
@@ -84,7 +84,7 @@ test "the markers and the beach are drawn at each point's distance, with the sea
 
 test "a player sees their own ruler, and can cover it up" {
   play(() => {
-    (code, people) = started([joined("Ann"), joined("Bo")])
+    (code, people) = started_in_order([joined("Ann"), joined("Bo")])
     (tab, own) = (open_game(people[1], code), ruler_of(people[1], code))
     expect tab.texts(css(".secret strong")) == [own.title()]
     expect tab.texts(css(".tape.ruler-{own.stride} .holder")) == ["Yours"]
@@ -99,7 +99,7 @@ test "a player sees their own ruler, and can cover it up" {
 
 test "a push is made once, whatever the network does" {
   play(() => {
-    (code, people) = started([joined("Ann"), joined("Bo")])
+    (code, people) = started_in_order([joined("Ann"), joined("Bo")])
     tab = open_game(people[0], code)
     tab.click("Point A")
     tab.set_network(each(:lost_request(1), :lost_reply(1), :repeat(5s)))
@@ -111,7 +111,7 @@ test "a push is made once, whatever the network does" {
 
 test "a push that arrives a round late is refused, and the player is told" {
   play(() => {
-    (code, people) = started([joined("Ann"), joined("Bo")])
+    (code, people) = started_in_order([joined("Ann"), joined("Bo")])
     tab = open_game(people[0], code)
     tab.click("Point A")
     tab.set_network(:late_request(3s))
@@ -129,13 +129,10 @@ test "a push that arrives a round late is refused, and the player is told" {
 test "the clues credit each push to its player, and the log has the newest first" {
   play(() => {
     (ann, bo) = (joined("Ann"), joined("Bo"))
-    (code, people) = started([ann, bo])
+    (code, people) = started_in_order([ann, bo])
     tab = open_game(joined("Cy"), code)
     expect tab.is_visible("Each push will be listed here.")
-    for push in [back(4), out(3), back(4), out(12), out(1), out(4)] {
-      take_turn(people, code, push)
-    }
-
+    take_turns(people, code, [back(4), out(3), back(4), out(12), out(1), out(4)])
     expect becomes_true(2s, () => tab.is_visible("Moves (6)"))
 
     (first, second) = (name_of(people[0]), name_of(people[1]))
@@ -150,7 +147,7 @@ test "the clues credit each push to its player, and the log has the newest first
 
 test "the clues show the whole of two names that begin alike" {
   play(() => {
-    (code, _) = started(people_called(["Christopher Lee", "Christopher Lim"]))
+    code = started(people_called(["Christopher Lee", "Christopher Lim"]))
     tab = open_game(joined("Cy"), code)
     for row in 1..=2 {
       expect not tab.overflows_horizontally(css(".players li:nth-of-type({row}) .name"))
@@ -161,8 +158,7 @@ test "the clues show the whole of two names that begin alike" {
 test "a player guesses each rival's ruler, and then waits for the rest" {
   play(() => {
     (ann, bo, cy) = (joined("Ann"), joined("Bo"), joined("Cy"))
-    (code, _) = started([ann, bo, cy])
-    play_out([ann, bo, cy], code)
+    code = played_out([ann, bo, cy])
     (anns, bos, cys) =
       (ruler_of(ann, code).stride, ruler_of(bo, code).stride, ruler_of(cy, code).stride)
 
@@ -176,7 +172,7 @@ test "a player guesses each rival's ruler, and then waits for the rest" {
       == ["You guessed that Ann holds ruler {cys}.", "You guessed that Cy holds ruler {anns}."]
     expect tab.has_text(css("main"), "Waiting for Ann and Cy.")
 
-    cy.send(guessing(cy, code))
+    cy.send(locking_in(cy, code))
     expect becomes_true(2s, () => tab.has_text(css("main"), "Waiting for Ann."))
     expect tab.texts(css(".who small")) == ["Guessing", "Locked in", "Locked in"]
     tab.click("Cover")
@@ -190,13 +186,12 @@ test "guesses that aren't locked yet are still chosen after an interruption" {
   (interruption, has_rival_locked) = (each(Interruption.all), each(false, true))
   play(() => {
     (ann, bo, cy) = (joined("Ann"), joined("Bo"), joined("Cy"))
-    (code, _) = started([ann, bo, cy])
-    play_out([ann, bo, cy], code)
+    code = played_out([ann, bo, cy])
     (anns, cys) = (ruler_of(ann, code), ruler_of(cy, code))
     var tab = open_game(bo, code)
     tab.click("Ann holds ruler {cys.stride}")
     tab.click("Ann holds ruler {anns.stride}")
-    if has_rival_locked { cy.send(guessing(cy, code)) }
+    if has_rival_locked { cy.send(locking_in(cy, code)) }
     match interruption {
       :reload => tab.reload()
       :look_at_the_rules => {
@@ -220,8 +215,7 @@ test "guesses that aren't locked yet are still chosen after an interruption" {
 test "a chosen guess isn't shown in another game, or to the next person at the device" {
   play(() => {
     people = [joined("Ann"), joined("Bo"), joined("Cy")]
-    (first, second) = (started(people).0, started(people).0)
-    for code in [copy first, copy second] { play_out(people, code) }
+    (first, second) = (played_out(people), played_out(people))
     tab = open_game(people[0], first)
     tab.click("Cy holds ruler {ruler_of(people[2], first).stride}")
     tab.visit("/games/{second}")
@@ -238,8 +232,7 @@ test "a chosen guess isn't shown in another game, or to the next person at the d
 test "a player can guess on a device that can store nothing" {
   play(() => {
     (ann, bo, cy) = (joined("Ann"), joined("Bo"), joined("Cy"))
-    (code, _) = started([ann, bo, cy])
-    play_out([ann, bo, cy], code)
+    code = played_out([ann, bo, cy])
     (tab, bos, cys) = (open_game(ann, code), ruler_of(bo, code), ruler_of(cy, code))
     tab.set_storage_full(true)
     tab.click("Bo holds ruler {bos.stride}")
@@ -251,7 +244,7 @@ test "a player can guess on a device that can store nothing" {
 
 test "a hidden tab's title says when it's your turn" {
   play(() => {
-    (code, people) = started([joined("Ann"), joined("Bo")])
+    (code, people) = started_in_order([joined("Ann"), joined("Bo")])
     tab = open_game(people[1], code)
     tab.hide()
     take_turn(people, code, out(0))

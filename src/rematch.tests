@@ -4,7 +4,7 @@ import server/scenarios { becomes_true, wait }
 import ../share/paces { Pace }
 import ./main { play }
 import ./helpers/boards { board_of, players_in }
-import ./helpers/moves { guessing, push_when_due }
+import ./helpers/moves { locking_in, push_when_due }
 import ./helpers/people { joined, people_called }
 import ./helpers/refusals { hosted_too_many }
 import ./helpers/stages { against_computers, finished, gathered, started }
@@ -15,7 +15,7 @@ with scenarios
 test "one player asks for another game, and the other is invited to it" with test_tabs {
   play(() => {
     (ann, bo) = (joined("Ann"), joined("Bo"))
-    code = finished([ann, bo])
+    code = finished([ann, bo], :the_teeth)
     (anns, bos) = (open_game(ann, code), open_game(bo, code))
     bos.click("Play again")
     expect bos.title() == "Bo's game · The Teeth"
@@ -49,7 +49,7 @@ test "players who all ask at once end up in one game" {
 test "only a finished game's players are offered another, and a new one if that's called off" {
   play(() => {
     (ann, bo, cy) = (joined("Ann"), joined("Bo"), joined("Cy"))
-    expect ann.send(Server.rematch.play_again(started([ann, bo]).0)) fails e
+    expect ann.send(Server.rematch.play_again(started([ann, bo]))) fails e
       and e.message == "This game isn't finished yet."
 
     code = finished([ann, bo])
@@ -102,7 +102,7 @@ test "computer players come along to the next game" {
     code = against_computers(ann, 2)
     for _ in 0..8 { push_when_due(ann, code) }
     wait(20s)
-    ann.send(guessing(ann, code))
+    ann.send(locking_in(ann, code))
     next = ann.send(Server.rematch.play_again(code))
     expect board_of(ann, next).seats.map(it => it.name) == ["Ann", "Gull", "Puffin"]
   })

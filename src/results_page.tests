@@ -3,9 +3,9 @@ import test_tabs { css }
 import server/scenarios { becomes_true, wait }
 import ./main { play }
 import ./turns
-import ./helpers/moves { guess }
+import ./helpers/moves { guess_holders }
 import ./helpers/people { joined, name_of }
-import ./helpers/stages { finished, game_of_four, started }
+import ./helpers/stages { finished, game_of_four, started_in_order }
 import ./helpers/tabs { column, markers, open_game }
 
 with scenarios, test_tabs
@@ -15,12 +15,12 @@ test "the last guess brings everyone the scores, with the winner first" {
     (code, holders) = game_of_four()
     names = holders.map(it => name_of(it))
     (winner, loser) = (open_game(holders[0], code), open_game(holders[2], code))
-    guess(holders[0], code, holders, [0, 2, 3, 4])
-    guess(holders[1], code, holders, [1, 0, 4, 3])
-    guess(holders[2], code, holders, [2, 1, 0, 1])
+    guess_holders(holders[0], code, holders, [0, 2, 3, 4])
+    guess_holders(holders[1], code, holders, [1, 0, 4, 3])
+    guess_holders(holders[2], code, holders, [2, 1, 0, 1])
     wait(2s)
     expect not loser.is_visible("Scores")
-    guess(holders[3], code, holders, [2, 2, 2, 0])
+    guess_holders(holders[3], code, holders, [2, 2, 2, 0])
 
     expect becomes_true(
       2s,
@@ -42,7 +42,7 @@ test "the last guess brings everyone the scores, with the winner first" {
 test "at every width, a score is under its heading or has room for its label" {
   set_time_limit(3m)
   play(() => {
-    tab = open_game(joined("Cy"), finished([joined("Ann"), joined("Bo")]))
+    tab = open_game(joined("Cy"), finished([joined("Ann"), joined("Bo")], :the_teeth))
     for width in 320..=1280 by 32 {
       tab.resize(width, 900)
       (name, total) = (tab.bounding_boxes(css(".player"))[0], tab.bounding_boxes(css(".total"))[0])
@@ -54,10 +54,10 @@ test "at every width, a score is under its heading or has room for its label" {
 test "players who tie share the win" {
   play(() => {
     (code, holders) = game_of_four()
-    guess(holders[0], code, holders, [0, 3, 2, 2])
-    guess(holders[1], code, holders, [3, 0, 1, 1])
-    guess(holders[2], code, holders, [1, 2, 0, 1])
-    guess(holders[3], code, holders, [2, 1, 1, 0])
+    guess_holders(holders[0], code, holders, [0, 3, 2, 2])
+    guess_holders(holders[1], code, holders, [3, 0, 1, 1])
+    guess_holders(holders[2], code, holders, [1, 2, 0, 1])
+    guess_holders(holders[3], code, holders, [2, 1, 1, 0])
     tab = open_game(holders[3], code)
     expect tab.texts(css("h1")) == ["You and {name_of(holders[2])} share the win"]
     expect column(tab, 2) == ["6", "6", "4", "2"] and tab.count(css(".player .badge")) == 2
@@ -71,9 +71,9 @@ test "someone who forfeited scores nothing, and it counts as finished in their r
     holders[3].send(Server.turns.resign(code))
     home = holders[3].open_tab("/")
     expect home.texts(css(".game .badge")) == ["Forfeited"] and home.count(css(".waiting")) == 0
-    guess(holders[0], code, holders, [0, 3, 2, 4])
-    guess(holders[1], code, holders, [1, 0, 1, 4])
-    guess(holders[2], code, holders, [2, 1, 0, 1])
+    guess_holders(holders[0], code, holders, [0, 3, 2, 4])
+    guess_holders(holders[1], code, holders, [1, 0, 1, 4])
+    guess_holders(holders[2], code, holders, [2, 1, 0, 1])
     wait(3s)
 
     tab = open_game(holders[3], code)
@@ -90,7 +90,7 @@ test "someone who forfeited scores nothing, and it counts as finished in their r
 
 test "if every seat forfeited, nobody wins" {
   play(() => {
-    (code, people) = started([joined("Ann"), joined("Bo")])
+    (code, people) = started_in_order([joined("Ann"), joined("Bo")])
     for person in people { person.send(Server.turns.resign(code)) }
     wait(30s)
     tab = open_game(people[0], code)
@@ -103,7 +103,11 @@ test "the replay shows the coast after any move, and leaves the scores alone" {
   play(() => {
     (code, holders) = game_of_four()
     for place, holder in holders {
-      guess(holder, code, holders, List.filled_by(4, at => if at == place { 0 } else { at + 1 }))
+      guess_holders(holder, code, holders, List.filled_by(4, at => if at == place {
+        0
+      } else {
+        at + 1
+      }))
     }
 
     tab = open_game(holders[0], code)

@@ -5,9 +5,9 @@ import server/scenarios { becomes_true, wait }
 import ./main { play, play_with_deals }
 import ./turns
 import ./helpers/boards { board_of, ruler_of }
-import ./helpers/moves { back, out, play_out, take_turn }
+import ./helpers/moves { lantern_head_pushes, out, play_out, take_turn, take_turns }
 import ./helpers/people { joined }
-import ./helpers/stages { gathered, start_game, started }
+import ./helpers/stages { gathered, start_game, started, started_in_order }
 import ./helpers/tabs { open_game, ruler_lines }
 
 with scenarios, test_tabs
@@ -36,16 +36,17 @@ test "the line comes as the game starts, with each player's own ruler in its col
 
 test "everyone's line follows each push, and agrees with the game's screen" {
   play(() => {
-    (code, people) = started(["Ann", "Bo", "Cy", "Di"].map(name => joined(name)), :lantern_head)
+    (code, people) =
+      started_in_order(["Ann", "Bo", "Cy", "Di"].map(name => joined(name)), :lantern_head)
     holders = people.sorted_by(person => ruler_of(person, code).stride)
     tabs = holders.map(person => person.open_tab("/"))
-    take_turn(people, code, out(4))
+    take_turn(people, code, lantern_head_pushes[0])
     expect_line(tabs[1], "Ruler 2 · average 1 2/3 · 4th of 4")
     for at in [0, 2, 3] {
       expect_line(tabs[at], "Ruler {at + 1} · average 2 · joint 1st of 4")
     }
 
-    for push in [back(3), out(8), out(12)] { take_turn(people, code, push) }
+    take_turns(people, code, lantern_head_pushes[1..])
     expect_line(tabs[0], "Ruler 1 · average 2 1/12 · 2nd of 4")
     expect_line(tabs[1], "Ruler 2 · average 1 5/6 · 3rd of 4")
     expect_line(tabs[2], "Ruler 3 · average 1 3/4 · 4th of 4")
@@ -62,7 +63,7 @@ test "everyone's line follows each push, and agrees with the game's screen" {
 
 test "the place is among all four rulers, whichever one a rival holds" {
   play_with_deals([each([3, 1, 2, 4], [3, 2, 1, 4], [3, 4, 1, 2])], () => {
-    (code, people) = started([joined("Ann"), joined("Bo")])
+    (code, people) = started_in_order([joined("Ann"), joined("Bo")])
     tab = people[0].open_tab("/")
     expect_line(tab, "Ruler 3 · average 0 · joint 1st of 4")
     take_turn(people, code, out(1))
@@ -75,9 +76,9 @@ test "the place is among all four rulers, whichever one a rival holds" {
 test "each card has its own game's line, and a game that's only watched has no card" {
   play_with_deals([[1, 2, 3, 4], [2, 4, 1, 3], [3, 2, 1, 4]], () => {
     (ann, bo) = (joined("Ann"), joined("Bo"))
-    (strand, _) = started([ann, bo])
+    strand = started([ann, bo])
     _ = started([bo, ann], :the_teeth)
-    (watched, _) = started([bo, joined("Cy")])
+    watched = started([bo, joined("Cy")])
     wait(1m)
     take_turn([ann], strand, out(6))
     tab = open_game(ann, watched)
@@ -90,9 +91,9 @@ test "each card has its own game's line, and a game that's only watched has no c
 
 test "the line stays through the guessing, and goes with its card" {
   play_with_deals([[2, 4, 1, 3]], () => {
-    (code, people) = started([joined("Ann"), joined("Bo")], :lantern_head)
+    (code, people) = started_in_order([joined("Ann"), joined("Bo")], :lantern_head)
     (ann, bo) = (people[0], people[1])
-    for push in [out(4), back(3), out(8), out(12)] { take_turn(people, code, push) }
+    take_turns(people, code, lantern_head_pushes)
     play_out(people, code)
     expect board_of(ann, code).coast == [2, 6, 5, 4, 4, 2, 6, 3, 6, 4, 2, 4, 3]
     tab = ann.open_tab("/")
@@ -111,7 +112,7 @@ test "the line stays through the guessing, and goes with its card" {
 test "someone who has forfeited still gets the line" {
   play_with_deals([[1, 2, 3, 4]], () => {
     (ann, bo, cy) = (joined("Ann"), joined("Bo"), joined("Cy"))
-    (code, _) = started([ann, cy, bo])
+    code = started([ann, cy, bo])
     take_turn([ann], code, out(6))
     bo.send(Server.turns.resign(code))
     tab = bo.open_tab("/")

@@ -9,6 +9,11 @@ import ./boards { board_of }
 pub fn out(point: Point) -> Push { Push { point, direction: :seaward } }
 pub fn back(point: Point) -> Push { Push { point, direction: :inland } }
 
+// These leave Lantern Head at 2 6 5 4 4 2 6 3 6 4 2 4 3, where every ruler has a different average.
+// From ruler 1 to ruler 4, they're 2 1/12, 1 5/6, 1 3/4 and 2 1/3.
+pub const lantern_head_pushes: List<Push> = [out(4), back(3), out(8), out(12)]
+
+// Returns the call, without sending it.
 pub fn pushing(code: Str, moves_seen: Int, push: Push) -> ExportCall<()> {
   Server.turns.push(code, Seen.of(moves_seen), push)
 }
@@ -17,6 +22,10 @@ pub fn pushing(code: Str, moves_seen: Int, push: Push) -> ExportCall<()> {
 pub fn take_turn(people: [TestClient], code: Str, push: Push) {
   mover = people.first_where(person => board_of(person, code).actions.has(:push)) else never
   mover.send(pushing(code, board_of(mover, code).moves.size, push))
+}
+
+pub fn take_turns(people: [TestClient], code: Str, pushes: [Push]) {
+  for push in pushes { take_turn(people, code, push) }
 }
 
 // Waits for the player's turn, and makes a push that's allowed.
@@ -37,9 +46,9 @@ pub fn play_out(people: [TestClient], code: Str) {
   }
 }
 
-// Guesses that every rival holds the same ruler: the first, second or third that isn't the
-// player's.
-pub fn guessing(player: TestClient, code: Str, choice: Int = 0) -> ExportCall<()> {
+// Returns a call that guesses the same ruler for every rival, without sending it. That's the first,
+// second or third ruler that isn't the player's.
+pub fn locking_in(player: TestClient, code: Str, choice: Int = 0) -> ExportCall<()> {
   shown = board_of(player, code)
   ruler = Ruler.all.filter(it => it != shown.my_hand?.ruler)[choice]
   guesses =
@@ -47,10 +56,11 @@ pub fn guessing(player: TestClient, code: Str, choice: Int = 0) -> ExportCall<()
   Server.turns.lock_guesses(code, guesses)
 }
 
-// `strides` has the guess about the holder of each ruler, in order.
-pub fn guess(player: TestClient, code: Str, by_ruler: [TestClient], strides: [Int]) {
-  var guesses: List<Ruler?> = List.filled(by_ruler.size, none)
-  for place, rival in by_ruler {
+// Sends the player's guesses. `holders` are the players in the order of their rulers, and `strides`
+// has the guess about each of them, with 0 for the player's own.
+pub fn guess_holders(player: TestClient, code: Str, holders: [TestClient], strides: [Int]) {
+  var guesses: List<Ruler?> = List.filled(holders.size, none)
+  for place, rival in holders {
     seat = board_of(rival, code).my_seat else never
     guesses[seat] = Ruler.all.first_where(it => it.stride == strides[place])
   }
