@@ -1,18 +1,14 @@
 import tasks
-import server/scenarios { TestClient, anonymous, kill, wait }
+import server/scenarios { anonymous, kill, wait }
 import ./board
 import ./games
 import ./main { play }
-import ./helpers/boards { players_in }
-import ./helpers/people { joined, people_called }
+import ./helpers/boards { players_in, seat_names }
+import ./helpers/people { joined }
 import ./helpers/refusals { hosted_too_many, refusal, was_removed }
 import ./helpers/stages { gathered, start_game }
 
 with scenarios
-
-fn names_in(viewer: TestClient, code: Str) -> List<Text> {
-  viewer.send(Server.board.show(code)).seats.map(it => it.name)
-}
 
 test "people join and leave, and the host adds and removes players" {
   play(() => {
@@ -20,13 +16,13 @@ test "people join and leave, and the host adds and removes players" {
     code = gathered([ann, bo, cy])
     expect refusal(bo, Server.lobby.join(code)) == "You're already in this game."
     ann.send(Server.lobby.add_computer(code))
-    expect names_in(bo, code) == ["Ann", "Bo", "Cy", "Gull"]
+    expect seat_names(bo, code) == ["Ann", "Bo", "Cy", "Gull"]
     expect refusal(ann, Server.lobby.add_computer(code)) == "This game is full."
 
     bo.send(Server.lobby.leave(code))
     ann.send(Server.lobby.remove(code, players_in(ann, code)[1]))
     ann.send(Server.lobby.add_computer(code))
-    expect names_in(bo, code) == ["Ann", "Gull", "Puffin"]
+    expect seat_names(bo, code) == ["Ann", "Gull", "Puffin"]
     expect bo.send(Server.games.mine()).is_empty()
   })
 }
@@ -48,9 +44,9 @@ test "a removed person never sits in that game again, and anyone else may come b
     ann.send(Server.lobby.add_computer(code))
     ann.send(Server.lobby.remove(code, :computer(:gull)))
     ann.send(Server.lobby.add_computer(code))
-    expect names_in(cy, code) == ["Ann", "Bo", "Gull"]
+    expect seat_names(cy, code) == ["Ann", "Bo", "Gull"]
     expect refusal(cy, Server.lobby.join(code)) == was_removed
-    expect names_in(cy, gathered([ann, cy])) == ["Ann", "Cy"]
+    expect seat_names(cy, gathered([ann, cy])) == ["Ann", "Cy"]
   })
 }
 
@@ -66,59 +62,6 @@ test "someone who leaves just as they're removed may come back only if they left
       expect refusal(bo, Server.lobby.join(code)) == if answers.1 == "" { "" } else { was_removed }
     })
   })
-}
-
-test "players who share a name can be told apart" {
-  play(() => {
-    host = joined("Gull")
-    code = gathered([host])
-    host.send(Server.lobby.add_computer(code))
-    expect names_in(host, code) == ["Gull", "Gull (2)"]
-  })
-}
-
-fn expect_names(typed: [Str], shown: List<Text>) {
-  play(() => {
-    people = people_called(typed)
-    expect names_in(people[0], gathered(people)) == shown
-  })
-}
-
-test "names that differ only in spaces, case or invisible characters are numbered" {
-  expect_names(
-    ["Sam Li", "Sam  Li ", "sam li", "Sam\u{ad} Li"],
-    ["Sam Li", "Sam Li (2)", "sam li (3)", "Sam\u{ad} Li (4)"],
-  )
-}
-
-test "a name that already has a number isn't given to someone else too" {
-  expect_names(["Sam (2)", "Sam", "Sam", "Sam (3)"], ["Sam (2)", "Sam", "Sam (3)", "Sam (3) (2)"])
-}
-
-test "no name passes for the viewer, shows as nothing or reads backward" {
-  expect_names(
-    ["You", "yours", "\u{200e}", "\u{202e}maS"],
-    ["You (2)", "yours (2)", "Someone", "maS"],
-  )
-}
-
-test "characters that are drawn as nothing don't make a name different" {
-  expect_names(
-    ["Sam", "Sam\u{fff9}", "Sam\u{fffc}", "You\u{fff9}"],
-    ["Sam", "Sam (2)", "Sam (3)", "You (2)"],
-  )
-}
-
-test "the Braille blank doesn't make a name different, and isn't a name by itself" {
-  expect_names(
-    ["Sam", "Sam\u{2800}", "\u{2800}", "\u{fffc}"],
-    ["Sam", "Sam (2)", "Someone", "Someone (2)"],
-  )
-}
-
-test "accents, other alphabets and emoji show as they were typed" {
-  astronaut = "👩\u{200d}🚀"
-  expect_names(["Zoë", "Zoe", "李明", astronaut], ["Zoë", "Zoe", "李明", astronaut])
 }
 
 test "only the host arranges a game, and the host stays in it" {

@@ -1,3 +1,10 @@
+import server/scenarios
+import ./lobby
+import ./main { play }
+import ./helpers/boards { seat_names }
+import ./helpers/people { joined, people_called }
+import ./helpers/stages { gathered }
+
 // Each of these leaves a name looking much as it did.
 type Disguise =
   | capitals
@@ -102,4 +109,59 @@ test "vowel signs, punctuation and symbols make names different, and the game's 
     "Your stand-in",
   ]
   expect told_apart(typed) == typed
+}
+
+// ## On a game's screen
+
+test "players who share a name can be told apart" with scenarios {
+  play(() => {
+    host = joined("Gull")
+    code = gathered([host])
+    host.send(Server.lobby.add_computer(code))
+    expect seat_names(host, code) == ["Gull", "Gull (2)"]
+  })
+}
+
+fn expect_names(typed: [Str], shown: List<Text>) {
+  play(() => {
+    people = people_called(typed)
+    expect seat_names(people[0], gathered(people)) == shown
+  })
+}
+
+test "names that differ only in spaces, case or invisible characters are numbered" with scenarios {
+  expect_names(
+    ["Sam Li", "Sam  Li ", "sam li", "Sam\u{ad} Li"],
+    ["Sam Li", "Sam Li (2)", "sam li (3)", "Sam\u{ad} Li (4)"],
+  )
+}
+
+test "a name that already has a number isn't given to someone else too" with scenarios {
+  expect_names(["Sam (2)", "Sam", "Sam", "Sam (3)"], ["Sam (2)", "Sam", "Sam (3)", "Sam (3) (2)"])
+}
+
+test "no name passes for the viewer, shows as nothing or reads backward" with scenarios {
+  expect_names(
+    ["You", "yours", "\u{200e}", "\u{202e}maS"],
+    ["You (2)", "yours (2)", "Someone", "maS"],
+  )
+}
+
+test "characters that are drawn as nothing don't make a name different" with scenarios {
+  expect_names(
+    ["Sam", "Sam\u{fff9}", "Sam\u{fffc}", "You\u{fff9}"],
+    ["Sam", "Sam (2)", "Sam (3)", "You (2)"],
+  )
+}
+
+test "the Braille blank doesn't make a name different, and isn't a name by itself" with scenarios {
+  expect_names(
+    ["Sam", "Sam\u{2800}", "\u{2800}", "\u{fffc}"],
+    ["Sam", "Sam (2)", "Someone", "Someone (2)"],
+  )
+}
+
+test "accents, other alphabets and emoji show as they were typed" with scenarios {
+  astronaut = "👩\u{200d}🚀"
+  expect_names(["Zoë", "Zoe", "李明", astronaut], ["Zoë", "Zoe", "李明", astronaut])
 }

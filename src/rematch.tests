@@ -3,7 +3,7 @@ import test_tabs
 import server/scenarios { becomes_true, wait }
 import ../share/paces { Pace }
 import ./main { play }
-import ./helpers/boards { board_of, players_in }
+import ./helpers/boards { board_of, players_in, seat_names }
 import ./helpers/moves { locking_in, push_when_due }
 import ./helpers/people { joined, people_called }
 import ./helpers/refusals { hosted_too_many }
@@ -79,7 +79,7 @@ test "Play again hosts a new game, whatever other games are gathering" {
     (ann, bo) = (joined("Ann"), joined("Bo"))
     others = [gathered([ann]), gathered([joined("Di")])]
     next = bo.send(Server.rematch.play_again(finished([ann, bo])))
-    expect not others.has(next) and board_of(bo, next).seats.map(it => it.name) == ["Bo"]
+    expect not others.has(next) and seat_names(bo, next) == ["Bo"]
   })
 }
 
@@ -104,7 +104,7 @@ test "computer players come along to the next game" {
     wait(20s)
     ann.send(locking_in(ann, code))
     next = ann.send(Server.rematch.play_again(code))
-    expect board_of(ann, next).seats.map(it => it.name) == ["Ann", "Gull", "Puffin"]
+    expect seat_names(ann, next) == ["Ann", "Gull", "Puffin"]
   })
 }
 

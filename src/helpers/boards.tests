@@ -11,7 +11,11 @@ pub fn ruler_of(player: TestClient, code: Str) -> Ruler {
 }
 
 pub fn players_in(viewer: TestClient, code: Str) -> List<Player> {
-  viewer.send(Server.board.show(code)).seats.map(it => it.player)
+  board_of(viewer, code).seats.map(it => it.player)
+}
+
+pub fn seat_names(viewer: TestClient, code: Str) -> List<Text> {
+  board_of(viewer, code).seats.map(it => it.name)
 }
 
 // A letter for each move: S for a stand-in's, and p for a player's own.
