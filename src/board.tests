@@ -5,7 +5,7 @@ import server/scenarios { TestClient, anonymous, wait }
 import server/two_worlds
 import ../share/rulers { Ruler }
 import ./lobby
-import ./main { play, play_with_stacked_deck }
+import ./main { play, play_with_deals }
 import ./turns
 import ./helpers/boards { board_of, players_in, ruler_of }
 import ./helpers/moves { locking_in, play_out }
@@ -125,16 +125,20 @@ test "nobody can tell what a player has guessed while a guess is still open" {
   })
 }
 
+fn play_with_two_deals(scene: fn()) {
+  play_with_deals([[1, 2, 3, 4], [1, 4, 3, 2]], first_seat: 1, scene)
+}
+
 // The same with different deals, in which Ann's ruler stays and Bo's doesn't.
 test "nobody can tell a rival's ruler while a guess is still open" {
   set_time_limit(5m)
   is_played_out = each(false, true)
-  two_worlds.run(play_with_stacked_deck, worlds => {
+  two_worlds.run(play_with_two_deals, worlds => {
     (ann, bo, onlooker) = (joined("Ann"), joined("Bo"), joined("Cy"))
     code = gathered([ann, bo])
     start = Server.lobby.start(code, Seen.of(players_in(ann, code)))
 
-    // Bo's try at starting is refused, but it uses up the first shuffle.
+    // Bo's try at starting is refused, but it uses up the first deal.
     _ = worlds.secretly(owner: bo, outsiders: [ann, onlooker, anonymous()], () => {
       expect refusal(bo, start) == "Only the host can do that."
       bo.post_call(Server.board.show(code))

@@ -1,7 +1,7 @@
 // Covering a player's secrets up, for playing in one room.
 import test_tabs { BrowserTab, css, role }
 import server/scenarios { TestClient, becomes_true, wait }
-import ./main { play, play_with_stacked_deck }
+import ./main { play, play_with_deals }
 import ./helpers/boards { ruler_of }
 import ./helpers/moves { locking_in, out, take_turn }
 import ./helpers/people { joined, people_called, sign_in_by_form }
@@ -170,9 +170,12 @@ fn Device.looks(self) -> List<(Text, List<Int>)> {
   @tabs.map(tab => (tab.screen().replace(@code, ""), marks.map(mark => tab.count(css(mark)))))
 }
 
+// The guest holds ruler 2 in the first game, and ruler 4 in the second.
+const two_deals = [[1, 2, 3, 4], [1, 4, 3, 2]]
+
 // Bo does the same things in two games that differ only in his ruler and his guess.
 fn expect_cover_to_hide_everything(is_played_out: Bool, steps: [Step]) {
-  play_with_stacked_deck(() => {
+  play_with_deals(two_deals, first_seat: 1, () => {
     (ann, bo) = (joined("Ann"), joined("Bo"))
     codes =
       List.filled_by(2, _ => if is_played_out { played_out([ann, bo]) } else { started([ann, bo]) })
@@ -210,7 +213,7 @@ test "a covered screen looks the same at each stage of a guess, in every tab" {
 
 // After G out, rulers 2 and 4 differ in their average and their place too.
 test "a covered list of games looks the same whatever the player holds" {
-  play_with_stacked_deck(() => {
+  play_with_deals(two_deals, first_seat: 1, () => {
     ann = joined("Ann")
     var devices = List<Device>()
     for at, player in people_called(["Bo", "Bo"]) {

@@ -1,7 +1,7 @@
 // Resigning through the page.
 import test_tabs { css }
-import server/scenarios { TestClient, becomes_true, wait }
-import ./main { play }
+import server/scenarios { becomes_true, wait }
+import ./main { play, play_with_deals }
 import ./turns
 import ./helpers/boards { forfeits, ruler_of }
 import ./helpers/moves { lantern_head_pushes, play_out, take_turns }
@@ -11,18 +11,10 @@ import ./helpers/tabs { column, markers, open_game, shown_as_forfeited }
 
 with scenarios, test_tabs
 
-// Starts games on Lantern Head until one deals these people these rulers.
-fn dealt(people: [TestClient], strides: List<Int>) -> Text {
-  loop {
-    code = started(people, :lantern_head)
-    if people.map(it => ruler_of(it, code).stride) == strides { return code }
-  }
-}
-
 test "Resign asks first, and the rival then wins alone even with no points" {
-  play(() => {
+  play_with_deals([[3, 4, 1, 2]], () => {
     (ann, bo) = (joined("Ann"), joined("Bo"))
-    code = dealt([ann, bo], [3, 4])
+    code = started([ann, bo], :lantern_head)
     take_turns([ann, bo], code, lantern_head_pushes)
     play_out([ann, bo], code)
     (anns, bos) = (open_game(ann, code), open_game(bo, code))

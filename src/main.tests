@@ -43,52 +43,32 @@ pub fn play_with_steady_server(scene: fn()) {
   with_settings(settings => scenarios.run(main_with_steady_clock, settings: settings, scene))
 }
 
-// Stacks the deck. Only the shuffle and the choice of who goes first draw numbers this small.
-locked type Dealer { has_shuffled: Bool = false }
+// Runs a scene on a server whose games have these deals, in order. Each gives the four rulers'
+// strides by seat, and the last one repeats. Even a start that's refused uses one up.
+pub fn play_with_deals(deals: [[Int; 4]], scene: fn(), first_seat: Int = 0) {
+  with_settings(
+    settings => scenarios.run(
+      () => with Random = Dealer { deals, first_seat } { main() },
+      settings: settings,
+      scene,
+    )
+  )
+}
+
+// A start draws who goes first, and then the shuffle's three swaps. Nothing else draws numbers this
+// small.
+locked type Dealer { deals: List<[Int; 4]>, first_seat: Int, swaps: List<Int> = [] }
 
 Dealer is Random {
   forward bytes
 
   fn below(edit self, n: Int) -> Int {
-    match n {
-      1..=3 => n - 1
-      4 => if replace(edit @has_shuffled, true) { 1 } else { 3 }
-      else => Random.below(n)
-    }
+    if n > 4 { return Random.below(n) }
+    if not @swaps.is_empty() { return @swaps.remove(0) }
+    @swaps = swaps_that_deal(@deals[0])
+    if @deals.size > 1 { @deals.remove(0) }
+    @first_seat % n  // A host may try to start alone.
   }
-}
-
-fn main_with_dealer() -> u8 {
-  with Random = Dealer {} { main() }
-}
-
-// This server's first shuffle gives rulers 1, 2, 3 and 4, and every later one gives 1, 4, 3 and 2.
-pub fn play_with_stacked_deck(scene: fn()) {
-  with_settings(settings => scenarios.run(main_with_dealer, settings: settings, scene))
-}
-
-// Gives these answers to the draws that start games, in order.
-locked type Draws { answers: List<Int> }
-
-Draws is Random {
-  forward bytes
-
-  fn below(edit self, n: Int) -> Int {
-    if n <= 4 { @answers.remove(0) } else { Random.below(n) }
-  }
-}
-
-// The host goes first in each game that this server starts, and each has the next of these deals,
-// which give the four rulers' strides by seat.
-pub fn play_with_deals(deals: [[Int; 4]], scene: fn()) {
-  answers = deals.flat_map(deal => [0] + swaps_that_deal(deal))
-  with_settings(
-    settings => scenarios.run(
-      () => with Random = Draws { answers } { main() },
-      settings: settings,
-      scene,
-    )
-  )
 }
 
 // Runs the shuffle backward, to find what it has to draw.

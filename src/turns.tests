@@ -1,8 +1,8 @@
 import tasks
 import server/scenarios { kill, start, wait }
 import ./lobby
-import ./main { play }
-import ./helpers/boards { board_of }
+import ./main { play, play_with_deals }
+import ./helpers/boards { board_of, ruler_of }
 import ./helpers/moves { back, out, pushing, take_turn }
 import ./helpers/people { joined }
 import ./helpers/refusals { refusal }
@@ -16,6 +16,18 @@ test "everyone is dealt a different ruler, and an onlooker none" {
     expect people.map(it => board_of(it, code).my_hand?.ruler.stride else 0).sorted()
       == [1, 2, 3, 4]
     expect board_of(joined("Ed"), code).my_hand is none
+  })
+}
+
+// The tests of secrets would pass for nothing if both of their deals were the same.
+test "a scene gets the deals and the first player that it asks for" {
+  play_with_deals([[3, 1, 4, 2], [2, 4, 1, 3]], first_seat: 2, () => {
+    people = ["Ann", "Bo", "Cy", "Di"].map(name => joined(name))
+    for strides in [[3, 1, 4, 2], [2, 4, 1, 3], [2, 4, 1, 3]] {
+      code = started(people)
+      expect people.map(it => ruler_of(it, code).stride) == strides
+      expect board_of(people[0], code).turn == 2
+    }
   })
 }
 
