@@ -7,7 +7,7 @@ import ./turns
 import ./helpers/boards { board_of, forfeits }
 import ./helpers/moves { locking_in, out, push_when_due, pushing, take_turn }
 import ./helpers/people { joined }
-import ./helpers/refusals { forfeited, refusal }
+import ./helpers/refusals { forfeited, refusal, too_late_to_guess }
 import ./helpers/stages { finished, gathered, played_out, started_in_order }
 
 with scenarios
@@ -74,5 +74,21 @@ test "someone who resigns and locks in at once does just one of them" {
         expect answers == ("", "Your guesses are already locked.")
       }
     })
+  })
+}
+
+test "someone who resigned is told that the time for guesses ran out, but only once it has" {
+  play(() => {
+    (ann, bo, onlooker) = (joined("Ann"), joined("Bo"), joined("Cy"))
+    code = played_out([ann, bo], pace: :live)
+    bo.send(Server.turns.resign(code))
+    ann.send(locking_in(ann, code))
+    for (time, told) in [(119s, forfeited), (1s, too_late_to_guess), (24h, too_late_to_guess)] {
+      wait(time)
+      expect board_of(ann, code).stage is :finished
+      expect refusal(bo, locking_in(bo, code)) == told
+      expect refusal(ann, locking_in(ann, code)) == "Your guesses are already locked."
+      expect refusal(onlooker, locking_in(ann, code)) == "You aren't playing in this game."
+    }
   })
 }

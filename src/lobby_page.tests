@@ -7,6 +7,7 @@ import ./main { play }
 import ./helpers/people { join_by_form, joined }
 import ./helpers/refusals { was_removed }
 import ./helpers/stages { gathered }
+import ./helpers/tabs { open_game }
 
 with scenarios, test_tabs
 
@@ -34,6 +35,55 @@ test "a host picks a shore, and a newcomer signs up at its link and sits down" {
     expect seated(ann) == ["Ann (you)", "Gull"] and ann.count(css(".free")) == 2
     expect becomes_true(2s, () => seated(bo) == ["Ann", "Gull"])
     expect not bo.is_visible("Take a seat")
+  })
+}
+
+test "a visitor at a game's link is told that they're invited, and that a name is too long" {
+  play(() => {
+    tab = open_tab("/games/{gathered([joined("Ann")])}", browser: "phone")
+    expect tab.is_visible(
+      "You've been invited to a game. Sign in or create an account, and you'll go straight to it."
+    )
+    tab.click("Create an account")
+    tab.type("Email", "bo@example.com")
+    tab.type("Name", "b".repeat(31))
+    tab.type("Password", "a-password")
+    tab.click("Join")
+    expect tab.is_visible("Enter a name of up to 30 characters.")
+  })
+}
+
+test "a computer player who is removed and added again takes the last seat" {
+  play(() => {
+    ann = joined("Ann")
+    tab = open_game(ann, gathered([ann]))
+    for _ in 0..3 {
+      tab.click("Add a computer player")
+      wait(1s)
+    }
+
+    expect seated(tab) == ["Ann (you)", "Gull", "Puffin", "Heron"]
+    tab.click("Remove Puffin")
+    wait(1s)
+    tab.click("Add a computer player")
+    expect seated(tab) == ["Ann (you)", "Gull", "Heron", "Puffin"]
+  })
+}
+
+test "if the link can't be copied, the page's whole address works as a game's code" {
+  play(() => {
+    ann = joined("Ann")
+    anns = open_game(ann, gathered([ann]))
+
+    // A browser refuses the clipboard to a click that no person made.
+    wait(10s)
+    anns.fire_event("Copy link", "click")
+    expect anns.is_visible("Your browser wouldn't copy it. Send this page's address instead.")
+
+    bos = joined("Bo").open_tab("/")
+    bos.paste("Game code", "https://app.example{anns.address()}")
+    bos.click("Find game")
+    expect bos.texts(css("h1")) == ["Ann's game"]
   })
 }
 

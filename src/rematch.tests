@@ -1,5 +1,5 @@
 import tasks
-import test_tabs
+import test_tabs { css }
 import server/scenarios { becomes_true, wait }
 import ../share/paces { Pace }
 import ./main { play }
@@ -7,7 +7,7 @@ import ./helpers/boards { board_of, players_in, seat_names }
 import ./helpers/moves { locking_in, push_when_due }
 import ./helpers/people { joined, people_called }
 import ./helpers/refusals { hosted_too_many }
-import ./helpers/stages { against_computers, finished, gathered, started }
+import ./helpers/stages { against_computers, finished, gathered, start_game, started }
 import ./helpers/tabs { open_game }
 
 with scenarios
@@ -23,6 +23,25 @@ test "one player asks for another game, and the other is invited to it" with tes
     wait(1s)
     anns.click("Play again")
     expect anns.address() == bos.address() and anns.is_visible("Waiting for Bo to start.")
+  })
+}
+
+test "someone who finds the next game full watches it, and hosts another once it starts"
+    with test_tabs {
+  play(() => {
+    (ann, bo) = (joined("Ann"), joined("Bo"))
+    code = finished([ann, bo, joined("Cy")])
+    next = ann.send(Server.rematch.play_again(code))
+    for name in ["Di", "Ed", "Flo"] { joined(name).send(Server.lobby.join(next)) }
+    tab = open_game(bo, code)
+    tab.click("Play again")
+    expect tab.is_visible("This game is full, but you can stay and watch.")
+
+    start_game(ann, next)
+    tab.visit("/games/{code}")
+    tab.click("Play again")
+    expect tab.title() == "Bo's game · Long Strand"
+    expect tab.texts(css(".taken > div, .taken .badge")) == ["Bo (you)", "Host"]
   })
 }
 

@@ -1,11 +1,12 @@
 // The end of a game, through the page. Every figure here was worked out by hand.
 import test_tabs { css }
-import server/scenarios { becomes_true, wait }
-import ./main { play }
+import server/scenarios { TestClient, becomes_true, wait }
+import ./lobby
+import ./main { play, play_with_deals }
 import ./turns
-import ./helpers/moves { guess_holders }
+import ./helpers/moves { guess_holders, locking_in }
 import ./helpers/people { joined, name_of }
-import ./helpers/stages { finished, game_of_four, started_in_order }
+import ./helpers/stages { against_computers, finished, game_of_four, played_out, started_in_order }
 import ./helpers/tabs { column, markers, open_game }
 
 with scenarios, test_tabs
@@ -122,5 +123,56 @@ test "the replay shows the coast after any move, and leaves the scores alone" {
     expect markers(tab) == "2 6 5 5 3 2 6 3 5 4 2 4 2"
     wait(1m)
     expect markers(tab) == "2 6 5 4 4 2 6 3 6 4 2 4 3" and tab.is_visible("Replay")
+  })
+}
+
+// Ann, Bo and Cy hold rulers 3, 1 and 2, and leave Long Strand as it was. All their guesses are
+// wrong.
+fn play_three_way_tie(scene: fn(Str, [TestClient])) {
+  play_with_deals([[3, 1, 2, 4]], first_seat: 1, () => {
+    people = [joined("Ann"), joined("Bo"), joined("Cy")]
+    code = played_out(people)
+    for person in people { person.send(locking_in(person, code, 2)) }
+    scene(code, people)
+  })
+}
+
+test "when three share the win, the viewer is named first, and the first seat's ruler is laid" {
+  play_three_way_tie((code, people) => {
+    (bos, onlookers) = (open_game(people[1], code), open_game(joined("Di"), code))
+    expect bos.texts(css("h1")) == ["You, Ann and Cy share the win"]
+    expect onlookers.texts(css("h1")) == ["Ann, Bo and Cy share the win"]
+    for tab in [bos, onlookers] {
+      expect column(tab, 2) == ["2", "2", "2"]
+      expect tab.texts(css(".tape[aria-pressed=true] .holder")) == ["Ann"]
+      expect tab.count(css(".chart.ruler-3 .measured")) == 1
+    }
+  })
+}
+
+test "the replay goes back to before the first move, and stays where it's paused" {
+  play_three_way_tie((code, people) => {
+    tab = open_game(people[1], code)
+    tab.type("Moves made", "0")
+    expect tab.is_visible("The shore before anyone moved.")
+    tab.click("Replay")
+    wait(2s)
+    tab.click("Pause")
+    wait(1m)
+    expect tab.has_text(css(".replay"), "Move 2 of 24")
+    expect tab.texts(css(".replay button")) == ["Replay"]
+  })
+}
+
+test "a game that was called off shows its coast, with no ruler laid on it" {
+  play(() => {
+    flo = joined("Flo")
+    flo.send(Server.lobby.call_off(against_computers(flo, 1, :the_teeth)))
+    tab = flo.open_tab("/")
+    tab.click(css("tbody a", text: "The Teeth"))
+    expect tab.texts(css("h1")) == ["This game was called off"]
+    expect tab.has_text(css("main"), "Nobody scored, and the rulers stay secret.")
+    expect markers(tab) == "2 4 2 5 6 3 4 2 6 6 3 2 4"
+    expect tab.count(css(".measured, .marker.checked, .tape")) == 0
   })
 }

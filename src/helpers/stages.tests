@@ -53,8 +53,8 @@ pub fn started_in_order(
   (code, List.filled_by(people.size, at => copy people[(first + at) % people.size]))
 }
 
-pub fn against_computers(host: TestClient, count: Int) -> Text {
-  code = gathered([host])
+pub fn against_computers(host: TestClient, count: Int, shore: Shore = :long_strand) -> Text {
+  code = gathered([host], shore)
   for _ in 0..count { host.send(Server.lobby.add_computer(code)) }
   start_game(host, code)
   code
