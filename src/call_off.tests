@@ -10,7 +10,9 @@ import ./helpers/boards { board_of }
 import ./helpers/moves { locking_in, out, push_when_due, pushing, take_turn }
 import ./helpers/people { joined, name_of }
 import ./helpers/refusals { refusal }
-import ./helpers/stages { against_computers, gathered, played_out, start_game, started, started_in_order }
+import ./helpers/stages {
+  against_computers, gathered, played_out, start_game, started, started_in_order,
+}
 import ./helpers/tabs { open_game }
 
 with scenarios, test_tabs

@@ -7,7 +7,9 @@ import ./turns
 import ./helpers/boards { ruler_of }
 import ./helpers/moves { guess_holders, locking_in, out, play_out, take_turn }
 import ./helpers/people { join_by_form, joined }
-import ./helpers/stages { against_computers, game_of_four, gathered, played_out, start_game, started_in_order }
+import ./helpers/stages {
+  against_computers, game_of_four, gathered, played_out, start_game, started_in_order,
+}
 import ./helpers/tabs { column }
 
 with scenarios, test_tabs
