@@ -3,7 +3,7 @@
 import calls
 import server/backend { User }
 import server/private_rows { Reader }
-import ../share/limits { Seat, max_players }
+import ../share/limits { Seat }
 import ./game { Game, Stage }
 import ./secrets { Hand }
 import ./state { State }
@@ -27,119 +27,143 @@ pub fn open_rematch(db: State, user: User, code: Str) -> (Text, Game)? {
   if next.stage() is :gathering { (next_code, next) } else { none }
 }
 
+pub fn is_removed(saved: Game, user: User) -> Bool { saved.removed.has(user.id) }
+
+// ## Refusals
+// An onlooker can only join. Apart from that, all of an action's refusals are in one function or
+// table, and the first that applies is the one that's given.
+
 // `arrange` is adding a computer player, removing a player or starting.
 pub type Action = join | leave | arrange | push | guess | resign | play_again
 
 // Returns the game if the user may do `action` to it now. Otherwise the page shows why they may
-// not.
-pub fn game_for(db: State, user: User, code: Str, action: Action) -> Game {
+// not. A push also says how many moves its sender had seen.
+pub fn game_for(
+  db: State,
+  user: User,
+  code: Str,
+  action: Action,
+  now: Moment,
+  moves_seen: Int? = none,
+) -> Game {
   saved = game_to_watch(db, code)
-  if refusal(saved, user, action) is some(reason) { fail calls.forbidden(reason) }
+  if refusal(saved, user, action, now, moves_seen) is some(reason) { fail calls.forbidden(reason) }
   saved
 }
 
-// The same for a push by someone who has seen that many moves, which also has to be in time.
-pub fn game_to_push(db: State, user: User, code: Str, moves_seen: Int, now: Moment) -> Game {
-  saved = game_to_watch(db, code)
-  if saved.seat_of(user.id) is some(seat) and not saved.forfeited.has(seat) {
-    was_stood_in =
-      saved.history().get(moves_seen) is some(move) and move.seat == seat and move.is_by_stand_in
-    if was_stood_in or (saved.turn() == seat and saved.is_late(seat, now)) {
-      fail calls.forbidden("Your time ran out, so that push is your stand-in's.")
-    }
-  }
-
-  game_for(db, user, code, :push)
-}
-
-// The same for guesses, which have to be in time too.
-pub fn game_to_guess(db: State, user: User, code: Str, now: Moment) -> Game {
-  saved = game_to_watch(db, code)
-  has_closed =
-    saved.stage() is :guessing | :finished and saved.deadline is some(deadline) and now >= deadline
-  if has_closed
-      and saved.seat_of(user.id) is some(seat)
-      and (saved.forfeited.has(seat) or not saved.locked.has(seat)) {
-    fail calls.forbidden("The time for guesses ran out, and you've forfeited this game.")
-  }
-
-  game_for(db, user, code, :guess)
-}
-
-// The page offers just these.
+// The page offers these, and calling off, which it asks about separately since that goes by the
+// time. These don't, so a push or guesses are offered until a job has acted on the deadline.
 pub fn allowed_actions(saved: Game, user: User) -> List<Action> {
-  Action.all.filter(action => refusal(saved, user, action) is none)
+  Action.all.filter(action => refusal(saved, user, action, none, none) is none)
 }
 
-type Role = host | player | onlooker
-
-fn role_in(saved: Game, user: User) -> Role {
-  if saved.seat_of(user.id) is none { return :onlooker }
-  if saved.host_id == user.id { :host } else { :player }
-}
-
-pub fn is_removed(saved: Game, user: User) -> Bool { saved.removed.has(user.id) }
-
+const called_off = "This game has been called off."
+const already_over = "This game is already over."
+const already_started = "This game has already started."
+const not_started = "This game hasn't started yet."
+const not_playing = "You aren't playing in this game."
+const already_locked = "Your guesses are already locked."
 const has_forfeited = "You've forfeited this game."
 
-fn refusal(saved: Game, user: User, action: Action) -> Str? {
-  if action is :push | :guess | :resign
-      and saved.seat_of(user.id) is some(seat)
-      and saved.forfeited.has(seat) {
-    return has_forfeited
+// If `now` is none, the clock is left out.
+fn refusal(saved: Game, user: User, action: Action, now: Moment?, moves_seen: Int?) -> Str? {
+  is_host = saved.host_id == user.id
+  match (action, saved.seat_of(user.id)) {
+    (:join, seat) => refusal_to_join(saved, user, seat)
+    (_, none) => if saved.is_called_off { called_off } else { not_playing }
+    (:leave, some(_)) => refusal_to_leave(saved.stage(), is_host)
+    (:arrange, some(_)) => refusal_to_arrange(saved.stage(), is_host)
+    (:push, some(seat)) => refusal_to_push(saved, seat, now, moves_seen)
+    (:guess, some(seat)) => refusal_to_guess(saved, seat, now)
+    (:resign, some(seat)) => refusal_to_resign(saved, seat)
+    (:play_again, some(_)) => refusal_to_play_again(saved.stage())
   }
-
-  if refusal_for_role(action, role_in(saved, user), saved.stage()) is some(reason) { return reason }
-  if action is :join and is_removed(saved, user) {
-    return "The host has removed you from this game."
-  }
-
-  if action is :join and saved.players.size == max_players { return "This game is full." }
-  if action is :push and saved.turn() != saved.seat_of(user.id) { return "It isn't your turn." }
-  if action is :guess | :resign
-      and saved.seat_of(user.id) is some(seat)
-      and saved.locked.has(seat) {
-    return "Your guesses are already locked."
-  }
-
-  none
 }
 
-// The first row that matches wins.
-table refusal_for_role(action: Action, role: Role, stage: Stage) -> Str? {
-  _                  | _                | :called_off            => "This game has been called off."
-  :join              | :host or :player | _                      => "You're already in this game."
-  :join              | :onlooker        | :gathering             => none
-  :join              | :onlooker        | _                      => "This game has already started."
-  _                  | :onlooker        | _                      => "You aren't playing in this game."
-  :leave             | :host            | :gathering             => "The host can't leave, but can call the game off."
-  :leave             | :player          | :gathering             => none
-  :arrange           | :player          | _                      => "Only the host can do that."
-  :arrange           | :host            | :gathering             => none
-  :leave or :arrange | _                | _                      => "This game has already started."
-  :push or :resign   | _                | :gathering             => "This game hasn't started yet."
-  :push              | _                | :shaping               => none
-  :push              | _                | _                      => "All eight rounds have been played."
-  :guess             | _                | :gathering or :shaping => "Guessing begins after the eighth round."
-  :guess             | _                | :guessing              => none
-  :guess             | _                | _                      => "Your guesses are already locked."
-  :resign            | _                | :finished              => "This game is already over."
-  :resign            | _                | _                      => none
-  :play_again        | _                | :finished              => none
-  :play_again        | _                | _                      => "This game isn't finished yet."
+fn refusal_to_join(saved: Game, user: User, seat: Seat?) -> Str? {
+  if saved.is_called_off { return called_off }
+  if seat is not none { return "You're already in this game." }
+  if saved.stage() is not :gathering { return already_started }
+  if is_removed(saved, user) { return "The host has removed you from this game." }
+  saved.seating_refusal()
+}
+
+table refusal_to_leave(stage: Stage, is_host: Bool) -> Str? {
+  :called_off | _     => called_off
+  :gathering  | true  => "The host can't leave, but can call the game off."
+  :gathering  | false => none
+  _           | _     => already_started
+}
+
+table refusal_to_arrange(stage: Stage, is_host: Bool) -> Str? {
+  :called_off | _     => called_off
+  _           | false => "Only the host can do that."
+  :gathering  | true  => none
+  _           | true  => already_started
+}
+
+fn refusal_to_push(saved: Game, seat: Seat, now: Moment?, moves_seen: Int?) -> Str? {
+  if saved.forfeited.has(seat) { return has_forfeited }
+  is_late = now is some(time) and saved.turn() == seat and saved.is_late(seat, time)
+  was_stood_in = moves_seen is some(number)
+    and saved.history().get(number) is some(move)
+    and move.seat == seat
+    and move.is_by_stand_in
+  if is_late or was_stood_in { return "Your time ran out, so that push is your stand-in's." }
+
+  match saved.stage() {
+    :called_off => called_off
+    :gathering => not_started
+    :shaping => if saved.turn() == seat { none } else { "It isn't your turn." }
+    :guessing | :finished => "All eight rounds have been played."
+  }
+}
+
+fn refusal_to_guess(saved: Game, seat: Seat, now: Moment?) -> Str? {
+  (is_forfeited, is_locked) = (saved.forfeited.has(seat), saved.locked.has(seat))
+  has_closed = saved.stage() is :guessing | :finished
+    and (now, saved.deadline) is (some(time), some(deadline))
+    and time >= deadline
+  if has_closed and (is_forfeited or not is_locked) {
+    return "The time for guesses ran out, and you've forfeited this game."
+  }
+
+  if is_forfeited { return has_forfeited }
+  match saved.stage() {
+    :called_off => called_off
+    :gathering | :shaping => "Guessing begins after the eighth round."
+    :guessing => if is_locked { already_locked } else { none }
+    :finished => already_locked
+  }
+}
+
+fn refusal_to_resign(saved: Game, seat: Seat) -> Str? {
+  if saved.forfeited.has(seat) { return has_forfeited }
+  match saved.stage() {
+    :called_off => called_off
+    :gathering => not_started
+    :shaping | :guessing => if saved.locked.has(seat) { already_locked } else { none }
+    :finished => already_over
+  }
+}
+
+table refusal_to_play_again(stage: Stage) -> Str? {
+  :called_off => called_off
+  :finished   => none
+  else        => "This game isn't finished yet."
 }
 
 pub fn game_to_call_off(db: State, user: User, code: Str, now: Moment) -> Game {
   saved = game_to_watch(db, code)
-  if call_off_refusal(saved, user, now) is some(reason) { fail calls.forbidden(reason) }
+  if refusal_to_call_off(saved, user, now) is some(reason) { fail calls.forbidden(reason) }
   saved
 }
 
-pub fn call_off_refusal(saved: Game, user: User, now: Moment) -> Str? {
-  if saved.is_over() { return "This game is already over." }
-  seat = saved.seat_of(user.id) else return "You aren't playing in this game."
+pub fn refusal_to_call_off(saved: Game, user: User, now: Moment) -> Str? {
+  if saved.is_over() { return already_over }
+  seat = saved.seat_of(user.id) else return not_playing
   if saved.forfeited.has(seat) or saved.is_forfeit_due(seat, now) { return has_forfeited }
-  (is_host, has_stalled) = (role_in(saved, user) is :host, now >= saved.stalls_at())
+  (is_host, has_stalled) = (saved.host_id == user.id, now >= saved.stalls_at())
   if saved.stage() is :gathering {
     if is_host or has_stalled { return none }
     return "Only the host can call a game off, until nothing has happened in it for a day."

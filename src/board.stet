@@ -71,7 +71,7 @@ export query show(user: User, db: State, code: Text) -> Board {
 
 // This is apart from `show` because a query that takes the time is run every few seconds.
 export query may_call_off(user: User, db: State, now: Now, code: Text) -> Bool {
-  access.call_off_refusal(access.game_to_watch(db, code), user, now) is none
+  access.refusal_to_call_off(access.game_to_watch(db, code), user, now) is none
 }
 
 // A countdown goes by this, since the device's own clock may be wrong.

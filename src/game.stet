@@ -156,6 +156,11 @@ pub proof fn turns_are_shared(saved: Game, seat: Seat, round: Size) {
   claim [0, 1, 2, 3].count(at => at < size and saved.mover(round * size + at) == seat) == 1
 }
 
+// Why neither a person nor a computer player can be given a seat, or none if one can.
+pub fn Game.seating_refusal(self) -> Str? {
+  if @players.size == max_players { "This game is full." } else { none }
+}
+
 pub fn Game.push_refusal(self, push: Push) -> Str? {
   coast.push_refusal(@coast, @moves.last(), push)
 }

@@ -59,18 +59,18 @@ export mutation join(user: User, edit db: State, edit tx: Tx, code: Text) {
     earlier is some(was) and db.games.row(code)?.players == was.players + [:person(user.id)]
   }
 
-  saved = access.game_for(db, user, code, :join)
+  saved = access.game_for(db, user, code, :join, tx.now)
   db.save_game(code, saved.with_player(:person(user.id)), tx.now)
 }
 
 export mutation leave(user: User, edit db: State, edit tx: Tx, code: Text) {
-  saved = access.game_for(db, user, code, :leave)
+  saved = access.game_for(db, user, code, :leave, tx.now)
   db.save_game(code, saved.without_player(:person(user.id)), tx.now)
 }
 
 export mutation add_computer(user: User, edit db: State, edit tx: Tx, code: Text) {
-  saved = access.game_for(db, user, code, :arrange)
-  if saved.players.size == max_players { fail calls.invalid("This game is full.") }
+  saved = access.game_for(db, user, code, :arrange, tx.now)
+  if saved.seating_refusal() is some(reason) { fail calls.invalid(reason) }
   bot = Bot.all.first_where(it => not saved.players.has(:computer(it)))
     else panic("there's a bot for each seat but the host's")
   db.save_game(code, saved.with_player(:computer(bot)), tx.now)
@@ -83,7 +83,7 @@ export mutation remove(user: User, edit db: State, edit tx: Tx, code: Text, play
     db.games.row(code)?.players == earlier?.players.filter(it => it != player)
   }
 
-  saved = access.game_for(db, user, code, :arrange)
+  saved = access.game_for(db, user, code, :arrange, tx.now)
   if player == :person(saved.host_id) { fail calls.invalid("The host can't be removed.") }
   if not saved.players.has(player) { return }  // They've just left, so nothing happens.
   db.save_game(code, saved.after_removing(player), tx.now)
@@ -111,7 +111,7 @@ pub Start is backend.Change {
         and db.deals.row(@code) == Private(@code, @deal)
     }
 
-    saved = access.game_for(db, user, @code, :arrange)
+    saved = access.game_for(db, user, @code, :arrange, tx.now)
     @players.check_unchanged(saved.players, "Someone has just joined or left. Check who's playing.")
     if saved.players.size < min_players { fail calls.invalid("It takes two to play.") }
     db.deals.insert(@code, Private(@code, @deal))

@@ -18,7 +18,7 @@ pub Rematch is backend.Change {
     // one.
     claim if succeeds { db.rematches.row(@code) == result }
 
-    finished = access.game_for(db, user, @code, :play_again)
+    finished = access.game_for(db, user, @code, :play_again, tx.now)
     if access.open_rematch(db, user, @code) is some((next_code, next)) {
       if access.allowed_actions(next, user).has(:join) {
         db.save_game(next_code, next.with_player(:person(user.id)), tx.now)

@@ -29,7 +29,7 @@ export mutation push(
     earlier is some(was) and db.games.row(code)?.moves == was.moves + [push]
   }
 
-  saved = access.game_to_push(db, user, code, moves.value, tx.now)
+  saved = access.game_for(db, user, code, :push, tx.now, moves_seen: moves.value)
   moves.check_unchanged(
     saved.moves.size,
     "The coast has changed since you saw it. Take another look.",
@@ -55,7 +55,7 @@ export mutation lock_guesses(
     own_seat is some(at) and db.saved_hand(code, at)?.guesses == rulers
   }
 
-  saved = access.game_to_guess(db, user, code, tx.now)
+  saved = access.game_for(db, user, code, :guess, tx.now)
   seat = saved.seat_of(user.id) else panic("only a player may guess")
   is_complete = rulers.size == saved.players.size
     and saved.seats().all(other => (rulers[other] is none) == (other == seat))
@@ -81,7 +81,7 @@ export mutation resign(user: User, edit db: State, edit tx: Tx, code: Text) {
       and db.games.row(code)?.forfeited == was.forfeited + [at]
   }
 
-  saved = access.game_for(db, user, code, :resign)
+  saved = access.game_for(db, user, code, :resign, tx.now)
   seat = saved.seat_of(user.id) else panic("only a player may resign")
   db.save_game(code, saved.after_forfeits([seat]), tx.now)
 }
