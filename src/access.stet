@@ -163,9 +163,9 @@ pub fn refusal_to_call_off(saved: Game, user: User, now: Moment) -> Str? {
   if saved.is_over() { return already_over }
   seat = saved.seat_of(user.id) else return not_playing
   if saved.forfeited.has(seat) or saved.is_forfeit_due(seat, now) { return has_forfeited }
-  (is_host, has_stalled) = (saved.host_id == user.id, now >= saved.stalls_at())
+  (is_host, is_quiet) = (saved.host_id == user.id, now >= saved.quiet_day_ends_at())
   if saved.stage() is :gathering {
-    if is_host or has_stalled { return none }
+    if is_host or is_quiet { return none }
     return "Only the host can call a game off, until nothing has happened in it for a day."
   }
 
@@ -178,7 +178,7 @@ pub fn refusal_to_call_off(saved: Game, user: User, now: Moment) -> Str? {
     return "You can't call a game off while it's waiting for you."
   }
 
-  if has_stalled { return none }
+  if is_quiet { return none }
   "A game that has started can't be called off until nothing has happened in it for a day."
 }
 

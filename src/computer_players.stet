@@ -1,5 +1,5 @@
-// The jobs that play for computer players, and as the stand-in for a person who is out of time or
-// has forfeited.
+// The jobs for autoplay. They play for computer players, and as the stand-in for a person who is
+// out of time or has forfeited.
 import random
 import sha256
 import server/backend { Tx }
@@ -22,9 +22,9 @@ pub fn add_jobs(edit router: backend.Router) {
     edit router,
     operator => jobs.when_due(
       database,
-      db => db.games.times(it => it.computer_is_due),
+      db => db.games.times(it => it.autoplay_is_due),
       (db, tx, code) => {
-        tx.act_for(operator, game_rules.computers_id)
+        tx.act_for(operator, game_rules.autoplay_id)
         act(edit db, edit tx, private_rows.read_as(code))
       },
     ),
@@ -36,7 +36,7 @@ pub fn add_jobs(edit router: backend.Router) {
       database,
       db => db.games.times(it => it.time_runs_out),
       (db, tx, code) => {
-        tx.act_for(operator, game_rules.computers_id)
+        tx.act_for(operator, game_rules.autoplay_id)
         enforce_deadline(edit db, edit tx, private_rows.read_as(code))
       },
     ),
@@ -50,7 +50,8 @@ pub fn act(edit db: State, edit tx: Tx, reader: Reader) {
   spec was_valid = invariants.is_valid(db)
   code = reader.owner
   saved = db.games.get(code) else panic("a game that's due is there")
-  seat = saved.waiting_computer() else panic("a game is due only while it waits for a computer")
+  seat = saved.awaited_autoplay_seat()
+    else panic("a game is due only while it waits for a seat on autoplay")
   own = ruler_at(db, reader, seat)
 
   if saved.stage() is :shaping {

@@ -95,17 +95,17 @@ pub fn Game.waits_for(self, seat: Seat) -> Bool {
   @turn() == seat or (@stage() is :guessing and not @locked.has(seat))
 }
 
-// Whether a computer player has this seat, or a stand-in has taken it over for good.
-pub fn Game.is_played_by_computer(self, seat: Seat) -> Bool {
+// A seat is on autoplay if a computer player has it, or a stand-in has taken it over for good.
+pub fn Game.is_on_autoplay(self, seat: Seat) -> Bool {
   @players[seat] is :computer(_) or @forfeited.has(seat)
 }
 
 pub fn Game.waits_for_person(self, seat: Seat) -> Bool {
-  @waits_for(seat) and not @is_played_by_computer(seat)
+  @waits_for(seat) and not @is_on_autoplay(seat)
 }
 
-pub fn Game.waiting_computer(self) -> Seat? {
-  @seats().first_where(seat => @is_played_by_computer(seat) and @waits_for(seat))
+pub fn Game.awaited_autoplay_seat(self) -> Seat? {
+  @seats().first_where(seat => @is_on_autoplay(seat) and @waits_for(seat))
 }
 
 // A clock only runs for a person whom the game is waiting for.
@@ -139,7 +139,7 @@ pub spec fn Game.steps_left(self) -> Int {
 pub proof fn a_clock_keeps_a_game_going(saved: Game) {
   require saved.stage() is :shaping | :guessing and saved.deadline is not none
 
-  claim saved.waiting_computer() is not none or saved.running_deadline() is not none
+  claim saved.awaited_autoplay_seat() is not none or saved.running_deadline() is not none
 
   spec awaited =
     saved.turn() else ([0, 1, 2, 3].first_where(seat => not saved.locked.has(seat)) else 0)
@@ -206,5 +206,5 @@ pub fn Game.after_removing(self, player: Player) -> Game {
   changed
 }
 
-// From this time on, whoever the game is waiting for seems to have left for good.
-pub fn Game.stalls_at(self) -> Moment { @changed_at + 24h }
+// Once a whole day has been quiet, whoever the game is waiting for seems to have left for good.
+pub fn Game.quiet_day_ends_at(self) -> Moment { @changed_at + 24h }

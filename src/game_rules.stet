@@ -68,7 +68,7 @@ pub fn is_moved_in_turn(before: Game, after: Game, user_id: Str, now: Moment) ->
   first_seat = before.first_seat else return false
   seat = (first_seat + before.moves.size) % before.players.size
   if is_past_deadline(before, now) {
-    user_id == computers_id
+    user_id == autoplay_id
   } else {
     acts_for(user_id, before, seat)
   }
@@ -177,14 +177,14 @@ pub fn locks_only_with_guesses(
 
 // Computer players and stand-ins act as this user, which no account's id can be. Any other job, and
 // a visitor, acts as "".
-pub const computers_id = "computer players"
+pub const autoplay_id = "computer players"
 
 fn acts_for(user_id: Str, saved: Game, seat: Int) -> Bool {
   player = saved.players.get(seat) else return false
   match player {
-    :person(_) if saved.forfeited.has(seat) => user_id == computers_id
+    :person(_) if saved.forfeited.has(seat) => user_id == autoplay_id
     :person(id) => id == user_id
-    :computer(_) => user_id == computers_id
+    :computer(_) => user_id == autoplay_id
   }
 }
 

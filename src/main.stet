@@ -50,7 +50,7 @@ claim never uses private_rows.Private.new except [lobby.Start.save, state.State.
 // Any other export that's given a player's own hand needs a proof that it doesn't pass it on.
 claim never uses access.own_hand except [board.show, games.mine, turns.lock_guesses]
 
-// The saved rules go by whom a change is for, and only the computer players' jobs may choose that.
+// The saved rules go by whom a change is for, and only the jobs for autoplay may choose that.
 claim never uses saved_state.Tx.act_for except [computer_players.add_jobs]
 
 fn main() {

@@ -59,7 +59,7 @@ pub fn stand_in_knows_only_its_own_hand(
   )
 }
 
-// This doesn't ask `Game.waiting_computer`, which might then give one seat another's ruler
+// This doesn't ask `Game.awaited_autoplay_seat`, which might then give one seat another's ruler
 // unnoticed.
 spec fn acts_next(saved: Game, seat: Int) -> Bool {
   size = saved.players.size

@@ -17,7 +17,7 @@ pub type UserName = Text
 // By user id. Show these to others, and not email addresses.
 pub type Names = store.Table<Text, UserName>
 
-// A computer player waits this long, so that people can follow each move.
+// A seat that's on autoplay waits this long, so that people can follow each move.
 const thinking_time = 1.5s
 
 pub data TimeRunsOut {}
@@ -25,7 +25,7 @@ pub data TimeRunsOut {}
 pub data GameIndexes {
   player: store.Index<Text>,
   host_and_day: store.Index<(Text, time.Date)>,
-  computer_is_due: store.Due,
+  autoplay_is_due: store.Due,
   time_runs_out: store.Due<TimeRunsOut>,
 }
 
@@ -37,8 +37,8 @@ pub GameIndexes is store.Indexes<Text, Game> {
 
     @host_and_day.add((saved.host_id, time.date(saved.changed_at)))
     @time_runs_out.add(saved.running_deadline())
-    if saved.waiting_computer() is not none {
-      @computer_is_due.add(saved.changed_at + thinking_time)
+    if saved.awaited_autoplay_seat() is not none {
+      @autoplay_is_due.add(saved.changed_at + thinking_time)
     }
   }
 }

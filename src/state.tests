@@ -5,7 +5,7 @@ import ../share/coast { Push }
 import ../share/rulers { Ruler }
 import ../share/shores { Shore }
 import ./game { Player }
-import ./game_rules { computers_id }
+import ./game_rules { autoplay_id }
 
 const ann = Player.person("ann")
 const bo = Player.person("bo")
@@ -163,12 +163,12 @@ test "the coast changes only by one recorded push at a time" {
 test "only the player whose turn it is can move" {
   rule = "only the player whose turn it is can move"
   moved = forced(started(), out)
-  expect breaks(each("bo", "cy", "", computers_id), started(), moved) == rule
+  expect breaks(each("bo", "cy", "", autoplay_id), started(), moved) == rule
   expect breaks("ann", moved, forced(moved, out)) == rule
   expect breaks("ann", gathering(), forced(gathering(), out)) == rule
 
   gulls_turn = Game { ..moved, players: [ann, gull] }
-  expect breaks(computers_id, gulls_turn, forced(gulls_turn, out)) is none
+  expect breaks(autoplay_id, gulls_turn, forced(gulls_turn, out)) is none
   expect breaks(each("ann", ""), gulls_turn, forced(gulls_turn, out)) == rule
 }
 
@@ -178,10 +178,10 @@ fn marked(saved: Game) -> Game {
 
 test "once someone has forfeited, only their stand-in moves or guesses for them" {
   resigned = started().after_forfeits([0])
-  expect breaks(computers_id, resigned, marked(forced(resigned, out))) is none
+  expect breaks(autoplay_id, resigned, marked(forced(resigned, out))) is none
   expect breaks(each("ann", "bo", ""), resigned, marked(forced(resigned, out)))
     == "only the player whose turn it is can move"
-  expect lock_breaks(computers_id, played_out().after_forfeits([1])) is none
+  expect lock_breaks(autoplay_id, played_out().after_forfeits([1])) is none
   expect lock_breaks(each("ann", "bo", ""), played_out().after_forfeits([1]))
     == "a player saves their own guesses, once, after the last round"
 }
@@ -189,13 +189,13 @@ test "once someone has forfeited, only their stand-in moves or guesses for them"
 test "a move is marked exactly when a stand-in made it" {
   rule = "a move is marked exactly when a stand-in made it"
   (resigned, moved) = (started().after_forfeits([0]), forced(started(), out))
-  expect breaks(computers_id, resigned, forced(resigned, out)) == rule
+  expect breaks(autoplay_id, resigned, forced(resigned, out)) == rule
   expect breaks("ann", started(), marked(moved)) == rule
   expect breaks("ann", moved, marked(moved)) == rule
   expect breaks("ann", marked(moved), moved) == rule
 
   gulls_turn = Game { ..moved, players: [ann, gull] }
-  expect breaks(computers_id, gulls_turn, marked(forced(gulls_turn, out))) == rule
+  expect breaks(autoplay_id, gulls_turn, marked(forced(gulls_turn, out))) == rule
 }
 
 const forfeit_rule = "a person forfeits just as the rules say, and for good"
@@ -203,7 +203,7 @@ const forfeit_rule = "a person forfeits just as the rules say, and for good"
 test "a person resigns only for themselves, in a game under way, and for good" {
   saved = each(started(), played_out())
   expect breaks("bo", saved, saved.after_forfeits([1])) is none
-  expect breaks(each("ann", "cy", "", computers_id), saved, saved.after_forfeits([1]), later: 100h)
+  expect breaks(each("ann", "cy", "", autoplay_id), saved, saved.after_forfeits([1]), later: 100h)
     == forfeit_rule
   expect breaks("bo", saved.after_forfeits([1]), saved) == forfeit_rule
   expect breaks("bo", gathering(), gathering().after_forfeits([1])) == forfeit_rule
@@ -240,11 +240,11 @@ fn stood_in(saved: Game, later: Duration) -> Game { due_in(marked(forced(saved, 
 
 test "from the deadline on only a stand-in moves, and nobody guesses until they've forfeited" {
   (rule, saved) = ("only the player whose turn it is can move", live(started()))
-  expect breaks(computers_id, saved, stood_in(saved, 2m), later: 2m) is none
-  expect breaks(computers_id, saved, stood_in(saved, 2m - 1ms), later: 2m - 1ms) == rule
+  expect breaks(autoplay_id, saved, stood_in(saved, 2m), later: 2m) is none
+  expect breaks(autoplay_id, saved, stood_in(saved, 2m - 1ms), later: 2m - 1ms) == rule
   expect breaks(each("ann", "bo", ""), saved, stood_in(saved, 2m), later: 2m) == rule
   expect lock_breaks("bo", due_in(live(played_out()), 1ms)) is none
-  expect lock_breaks(each("bo", computers_id), due_in(live(played_out()), 0s))
+  expect lock_breaks(each("bo", autoplay_id), due_in(live(played_out()), 0s))
     == "a player saves their own guesses, once, after the last round"
 }
 
@@ -252,19 +252,19 @@ test "a person forfeits for a second missed turn in a row, and for no other" {
   third_move = live(Game { ..started(), moves: [out, out] })
   (hers, his) =
     (Game { ..third_move, stand_in_moves: [0] }, Game { ..third_move, stand_in_moves: [1] })
-  expect breaks(computers_id, hers, stood_in(hers, 2m).after_forfeits([0]), later: 2m) is none
-  expect breaks(computers_id, hers, stood_in(hers, 2m), later: 2m) == forfeit_rule
-  expect breaks(computers_id, hers, stood_in(hers, 2m).after_forfeits([0, 1]), later: 2m)
+  expect breaks(autoplay_id, hers, stood_in(hers, 2m).after_forfeits([0]), later: 2m) is none
+  expect breaks(autoplay_id, hers, stood_in(hers, 2m), later: 2m) == forfeit_rule
+  expect breaks(autoplay_id, hers, stood_in(hers, 2m).after_forfeits([0, 1]), later: 2m)
     == forfeit_rule
-  expect breaks(computers_id, his, stood_in(his, 2m).after_forfeits([0]), later: 2m) == forfeit_rule
+  expect breaks(autoplay_id, his, stood_in(his, 2m).after_forfeits([0]), later: 2m) == forfeit_rule
 }
 
 test "only a person who hasn't locked in forfeits at the deadline for guesses" {
   saved = live(played_out())
-  expect breaks(computers_id, saved, saved.after_forfeits([0, 1]), later: 2m) is none
-  expect breaks(computers_id, saved, saved.after_forfeits([1]), later: 2m - 1ms) == forfeit_rule
+  expect breaks(autoplay_id, saved, saved.after_forfeits([0, 1]), later: 2m) is none
+  expect breaks(autoplay_id, saved, saved.after_forfeits([1]), later: 2m - 1ms) == forfeit_rule
   other = each(Game { ..saved, locked: [1] }, Game { ..saved, players: [ann, gull] })
-  expect breaks(computers_id, other, other.after_forfeits([1]), later: 2m) == forfeit_rule
+  expect breaks(autoplay_id, other, other.after_forfeits([1]), later: 2m) == forfeit_rule
 }
 
 test "nobody undoes the previous move" {
@@ -285,9 +285,9 @@ fn lock_breaks(
 test "a player saves their own guesses, once, after the last round" {
   rule = "a player saves their own guesses, once, after the last round"
   expect lock_breaks("bo", played_out()) is none
-  expect lock_breaks(each("ann", "cy", "", computers_id), played_out()) == rule
+  expect lock_breaks(each("ann", "cy", "", autoplay_id), played_out()) == rule
   against_gull = Game { ..played_out(), players: [ann, gull] }
-  expect lock_breaks(computers_id, against_gull) is none
+  expect lock_breaks(autoplay_id, against_gull) is none
   expect lock_breaks(each("ann", ""), against_gull) == rule
   expect lock_breaks("bo", Game { ..started(), moves: List.filled(15, out) }) == rule
 
@@ -323,7 +323,7 @@ test "a game's time is when something last happened in it" {
 // Returns whoever can call the game off after that long.
 fn callers(saved: Game, later: Duration) -> Text {
   rule = "a game is only called off by a player who may"
-  ["ann", "bo", "cy", "", computers_id]
+  ["ann", "bo", "cy", "", autoplay_id]
     .filter(id => {
       broken = breaks(id, saved, Game { ..saved, is_called_off: true }, later: later)
       expect broken is none or broken == rule
