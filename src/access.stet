@@ -3,8 +3,9 @@
 import calls
 import server/backend { User }
 import server/private_rows { Reader }
+import ../share/game_stages { Stage }
 import ../share/limits { Seat }
-import ./game { Game, Stage }
+import ./game { Game }
 import ./secrets { Hand }
 import ./state { State }
 

@@ -1,13 +1,14 @@
 // One game, as a player or an onlooker is shown it.
 import server/backend { Now, User }
 import ../share/coast { Coast }
+import ../share/game_stages { Stage }
 import ../share/history { Move }
 import ../share/limits { Seat }
 import ../share/paces { Pace }
 import ../share/shores { Shore }
 import ./access { Action }
 import ./account
-import ./game { Game, Player, Stage }
+import ./game { Game, Player }
 import ./names
 import ./scoring { Standing }
 import ./secrets { Hand }

@@ -1,5 +1,6 @@
 // One game, as it's saved. Everything here may be shown to anyone who has the game's code.
 import ../share/coast { Coast, Push }
+import ../share/game_stages { Stage }
 import ../share/history { Move }
 import ../share/limits { Seat, max_players, rounds }
 import ../share/paces { Pace }
@@ -12,8 +13,6 @@ pub table Bot | title: Str {
 }
 
 pub type Player = person(id: Text) | computer(Bot)
-
-pub type Stage = gathering | shaping | guessing | finished | called_off
 
 pub data Game {
   host_id: Text,
@@ -56,7 +55,7 @@ pub fn Game.is_over(self) -> Bool {
   // Both the code and its rules ask this too.
   claim result == (@is_called_off or @stage() is :finished)
 
-  @stage() is :finished | :called_off
+  @stage().is_over
 }
 
 pub fn Game.seat_of(self, user_id: Str) -> Seat? {

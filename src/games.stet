@@ -1,11 +1,12 @@
 // The list of a person's own games.
 import server/backend { User }
 import ../share/coast { Coast }
+import ../share/game_stages { Stage }
 import ../share/rulers { Ruler }
 import ../share/shores { Shore }
 import ./access
 import ./board
-import ./game { Game, Stage }
+import ./game { Game }
 import ./scoring { Standing }
 import ./state { State }
 
@@ -46,7 +47,6 @@ pub fn listed(db: State, user: User, code: Str, saved: Game) -> ListedGame {
   seat = saved.seat_of(user.id) else panic("the index finds only their own games")
   rivals = saved.seats().filter(other => other != seat)
   seat_names = board.names_in(saved, db.names)
-  is_under_way = saved.stage() is :shaping | :guessing
   ListedGame {
     code,
     shore: saved.shore,
@@ -57,7 +57,11 @@ pub fn listed(db: State, user: User, code: Str, saved: Game) -> ListedGame {
     waits_for_me: saved.waits_for_person(seat),
     my_deadline: saved.deadline_for(seat),
     have_forfeited: saved.forfeited.has(seat),
-    my_ruler: if is_under_way { access.own_hand(db, user, code)?.ruler } else { none },
+    my_ruler: if saved.stage().is_under_way {
+      access.own_hand(db, user, code)?.ruler
+    } else {
+      none
+    },
     outcome: board.standings(db, code, saved).get(seat).map(standing => outcome_of(standing)),
     changed_at: saved.changed_at,
   }

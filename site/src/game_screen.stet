@@ -20,7 +20,7 @@ view GameScreen(code: Text) at "/games/{code}" in Shell {
 
   // A hidden tab doesn't follow changes, but its title should still say when it's your turn.
   task refresh_title {
-    run while not tab.visible and @shown.stage is not :finished | :called_off
+    run while not tab.visible and not @shown.stage.is_over
 
     loop {
       await sleep(15s)
@@ -35,7 +35,7 @@ view GameScreen(code: Text) at "/games/{code}" in Shell {
         <h1 aria-live="polite">{wording.headline(@shown)}</h1>
         <p>{wording.subtitle(@shown)}</p>
       </hgroup>
-      if @shown.pace is not :no_clock and @shown.stage is :shaping | :guessing {
+      if @shown.pace is not :no_clock and @shown.stage.is_under_way {
         <p class="clock">
           if @shown.deadline is some(deadline) { <Countdown deadline={deadline}/> }
         </p>

@@ -15,9 +15,8 @@ import ./wording
 
 view HomeScreen() at "/" in Shell {
   live mine = await Server.games.mine()
-  live current =
-    @mine.filter(it => it.stage is not :finished | :called_off).sorted_by(it => not it.waits_for_me)
-  live past = @mine.filter(it => it.stage is :finished | :called_off)
+  live current = @mine.filter(it => not it.stage.is_over).sorted_by(it => not it.waits_for_me)
+  live past = @mine.filter(it => it.stage.is_over)
 
   <main class="flow">
     <hgroup>
