@@ -50,8 +50,24 @@ view GameScreen(code: Text) at "/games/{code}" in Shell {
     }
     if @shown.actions.has(:resign) or @may_call_off {
       <div class="row" style.column-gap="2rem">
-        if @shown.actions.has(:resign) { <ResignButton code={code}/> }
-        if @may_call_off { <CallOffButton code={code}/> }
+        if @shown.actions.has(:resign) {
+          <QuitButton
+            label="Resign"
+            question="Resign from this game?"
+            detail="You forfeit, and score nothing. A stand-in plays on for you, and you can't take over again."
+            accept="Resign and forfeit"
+            on.confirm={await Server.turns.resign(code)}
+          />
+        }
+        if @may_call_off {
+          <QuitButton
+            label="Call off this game"
+            question="Call off this game?"
+            detail="It ends for everyone. Nobody scores, and the rulers stay secret."
+            accept="Call it off"
+            on.confirm={await Server.lobby.call_off(code)}
+          />
+        }
       </div>
     }
   </main>
@@ -79,42 +95,23 @@ view CalledOff(shown: Board) {
   <Chart shape={shown.coast} ruler={none} last_push={none}></Chart>
 }
 
-view ResignButton(code: Str) {
+// A way out of a game, which asks first.
+view QuitButton(label: Str, question: Str, detail: Str, accept: Str, on.confirm) {
   <p>
     <button
       class="link muted"
       on.click={
         is_sure = await dialog.confirm(
-          "Resign from this game?",
-          detail: "You forfeit, and score nothing. A stand-in plays on for you, and you can't take over again.",
-          accept: "Resign and forfeit",
+          question,
+          detail: detail,
+          accept: accept,
           decline: "Keep playing",
           is_destructive: true,
         )
-        if is_sure { await Server.turns.resign(code) }
+        if is_sure { await on.confirm() }
       }
     >
-      "Resign"
-    </button>
-  </p>
-}
-
-view CallOffButton(code: Str) {
-  <p>
-    <button
-      class="link muted"
-      on.click={
-        is_sure = await dialog.confirm(
-          "Call off this game?",
-          detail: "It ends for everyone. Nobody scores, and the rulers stay secret.",
-          accept: "Call it off",
-          decline: "Keep playing",
-          is_destructive: true,
-        )
-        if is_sure { await Server.lobby.call_off(code) }
-      }
-    >
-      "Call off this game"
+      {label}
     </button>
   </p>
 }

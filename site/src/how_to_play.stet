@@ -5,22 +5,26 @@ import ../../share/paces { Pace }
 import ../../share/points
 import ../../share/rulers { Ruler }
 import ../../share/shores { Shore }
-import ./chart { Chart, PointPicker }
+import ./chart { PointPicker }
+import ./chart_with_rulers { ChartWithRulers }
 import ./layout { Shell }
 import ./push_buttons { PushButtons }
-import ./tapes { Tapes }
 
 view HowToPlayScreen() at "/how-to-play" in Shell {
   <title>"How to play"</title>
   <main class="flow">
     <h1>"How to play"</h1>
-    <RuleSteps/>
-    <ClockRules/>
-    <section>
-      <h2>"Try it"</h2>
-      <Practice/>
-    </section>
+    <HowToPlay/>
   </main>
+}
+
+pub view HowToPlay() {
+  <RuleSteps/>
+  <ClockRules/>
+  <section>
+    <h2>"Try it"</h2>
+    <Practice/>
+  </section>
 }
 
 pub view RuleSteps() {
@@ -53,7 +57,7 @@ pub view RuleSteps() {
   </ol>
 }
 
-pub view ClockRules() {
+view ClockRules() {
   <section>
     <h2>"If someone is slow, or walks away"</h2>
     <div class="topics">
@@ -98,7 +102,7 @@ pub view ClockRules() {
 }
 
 // Nothing here is sent to the server.
-pub view Practice() {
+view Practice() {
   var shape: Coast = Shore.smugglers_cove.coast()
   var last_push: Push? = none
   var point: Point? = 6
@@ -110,14 +114,15 @@ pub view Practice() {
   }
 
   <div class="play">
-    <div class="column">
-      <Chart shape={@shape} ruler={@laid} last_push={@last_push}>
-        <PointPicker shape={@shape} last_push={@last_push} chosen={edit @point}/>
-      </Chart>
-      <div class="later">
-        <Tapes shape={@shape} laid={@laid} holders={Map()} on.lay={@laid = value}/>
-      </div>
-    </div>
+    <ChartWithRulers
+      shape={@shape}
+      last_push={@last_push}
+      laid={@laid}
+      holders={Map()}
+      on.lay={@laid = value}
+    >
+      <PointPicker shape={@shape} last_push={@last_push} chosen={edit @point}/>
+    </ChartWithRulers>
     <div class="card stack">
       <p>
         "Pick a point and push it. Then press each ruler under the chart, to see the coast as its holder would."

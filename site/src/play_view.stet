@@ -5,12 +5,12 @@ import ../../share/coast { Point }
 import ../../share/rulers { Ruler }
 import ../../src/board { Board }
 import ../../src/turns
-import ./chart { Chart, PointPicker }
+import ./chart { PointPicker }
+import ./chart_with_rulers { ChartWithRulers }
 import ./clues { MoveLog, PlayerClues }
 import ./cover
 import ./guess_card { GuessForm, WaitingForGuesses }
 import ./push_buttons { PushButtons }
-import ./tapes { Tapes }
 import ./wording
 
 pub view PlayView(shown: Board) {
@@ -32,21 +32,17 @@ pub view PlayView(shown: Board) {
   }
 
   <div class="play">
-    <div class="column">
-      <Chart shape={shown.coast} ruler={@laid} last_push={@last_push}>
-        if @is_shaping {
-          <PointPicker shape={shown.coast} last_push={@last_push} chosen={edit @point}/>
-        }
-      </Chart>
-      <div class="later">
-        <Tapes
-          shape={shown.coast}
-          laid={@laid}
-          holders={marked_yours(@own_ruler)}
-          on.lay={@chosen_ruler = value}
-        />
-      </div>
-    </div>
+    <ChartWithRulers
+      shape={shown.coast}
+      last_push={@last_push}
+      laid={@laid}
+      holders={marked_yours(@own_ruler)}
+      on.lay={@chosen_ruler = value}
+    >
+      if @is_shaping {
+        <PointPicker shape={shown.coast} last_push={@last_push} chosen={edit @point}/>
+      }
+    </ChartWithRulers>
     <div class="column">
       if @have_forfeited {
         <div class="card">

@@ -4,10 +4,9 @@ import ../../share/history
 import ../../share/points
 import ../../share/rulers { Ruler }
 import ../../src/board { Board }
-import ./chart { Chart }
+import ./chart_with_rulers { ChartWithRulers }
 import ./clues { MoveLog, PlayerClues }
 import ./score_table { ScoreTable }
-import ./tapes { Tapes }
 import ./wording
 
 pub view ResultsView(shown: Board) {
@@ -26,12 +25,13 @@ pub view ResultsView(shown: Board) {
     </small>
   </div>
   <div class="play">
-    <div class="column">
-      <Chart shape={@shape} ruler={@laid} last_push={@moves.last()?.push}></Chart>
-      <div class="later">
-        <Tapes shape={@shape} laid={@laid} holders={holders(shown)} on.lay={@laid = value}/>
-      </div>
-    </div>
+    <ChartWithRulers
+      shape={@shape}
+      last_push={@moves.last()?.push}
+      laid={@laid}
+      holders={holders(shown)}
+      on.lay={@laid = value}
+    ></ChartWithRulers>
     <div class="column">
       <Replay shown={shown} moves_made={edit @moves_made}/>
       <div class="later column"><PlayerClues shown={shown}/><MoveLog shown={shown}/></div>

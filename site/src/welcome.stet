@@ -1,7 +1,7 @@
 // What a visitor sees in place of any screen that needs an account.
 import router
 import ../../share/shores { Shore }
-import ./how_to_play { ClockRules, Practice, RuleSteps }
+import ./how_to_play { HowToPlay }
 import ./scenery { Scenery }
 import ./sign_in { SignInForm }
 
@@ -21,11 +21,6 @@ pub view Welcome() {
       </div>
       <SignInForm/>
     </div>
-    <RuleSteps/>
-    <ClockRules/>
-    <section>
-      <h2>"Try it"</h2>
-      <Practice/>
-    </section>
+    <HowToPlay/>
   </main>
 }
