@@ -55,13 +55,14 @@ pub fn Ruler.gain(self, shape: Coast, push: Push) -> Int {
   @wiggle(after) - @wiggle(shape)
 }
 
-// Writes a number of twelfths exactly, as in "2 5/12" or "1/3".
-pub fn as_fraction(twelfths: Int) -> Text {
-  (whole, rest) = (twelfths / 12, twelfths % 12)
-  if rest == 0 { return "{whole}" }
-  factor = [6, 4, 3, 2].first_where(it => rest % it == 0) else 1
-  fraction = "{rest / factor}/{12 / factor}"
-  if whole == 0 { fraction } else { "{whole} {fraction}" }
+// Such as 2 5/12. A whole number's fraction is 0/1.
+pub data MixedNumber { whole: Int, numerator: Int, denominator: Int }
+
+// Gives a number of twelfths exactly, in its lowest terms.
+pub fn mixed_number(twelfths: Int) -> MixedNumber {
+  rest = twelfths % 12
+  factor = [12, 6, 4, 3, 2].first_where(it => rest % it == 0) else 1
+  MixedNumber { whole: twelfths / 12, numerator: rest / factor, denominator: 12 / factor }
 }
 
 // The spec's definition, with the points that each ruler checks written out.

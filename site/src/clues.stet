@@ -5,7 +5,7 @@ import ../../share/history
 import ../../share/limits { Seat }
 import ../../share/rulers { Ruler }
 import ../../src/board { Board }
-import ./tapes { Gains }
+import ./figures { Gains }
 import ./wording
 
 pub view PlayerClues(shown: Board) {

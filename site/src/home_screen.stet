@@ -6,11 +6,11 @@ import ../../share/rulers { Ruler }
 import ../../src/games { ListedGame }
 import ./countdown { Countdown }
 import ./cover
+import ./figures { Fraction }
 import ./layout { Shell }
 import ./new_game { CodeForm, HostForm }
 import ./past_games { PastGames }
 import ./scenery { Scenery }
-import ./tapes { Fraction }
 import ./wording
 
 view HomeScreen() at "/" in Shell {

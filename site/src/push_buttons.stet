@@ -2,7 +2,7 @@
 import icons { Icon }
 import ../../share/coast { Coast, Direction, Point, Push }
 import ../../share/rulers { Ruler }
-import ./tapes { Gains }
+import ./figures { Gains }
 
 pub view PushButtons(shape: Coast, last_push: Push?, point: Point, may_push: Bool, on.push: Push) {
   <div class="pushes">

@@ -6,7 +6,7 @@ import extra/data_table
 import ../../share/limits { Seat }
 import ../../share/rulers { Ruler }
 import ../../src/board { Board }
-import ./tapes { Average }
+import ./figures { Average }
 import ./wording
 
 data ScoreRow {

@@ -16,10 +16,6 @@
 .caption { display: flex; align-items: center; gap: 0.6rem; font-size: 0.875rem; line-height: 1.3; white-space: nowrap }
 .caption > strong { color: var(--ruler) }
 .sum { margin-inline-start: auto }
-.average { font-size: 1.05rem; white-space: nowrap }
-sup, sub { position: static; font-size: 0.72em; line-height: 0 }
-sup { vertical-align: 0.35em }
-sub { vertical-align: -0.1em }
 
 .holder {
   padding: 0 0.55rem;
@@ -42,26 +38,6 @@ sub { vertical-align: -0.1em }
   text-align: center;
 }
 
-.gains { display: inline-grid; grid-template-columns: repeat(4, minmax(2.9rem, 1fr)); gap: 0.2rem }
-
-.gain {
-  padding: 0.1rem 0;
-  border-radius: 0.35rem;
-  background: color-mix(in srgb, var(--ruler) 13%, var(--card));
-  color: var(--ruler);
-  font-size: 0.82rem;
-  text-align: center;
-  white-space: nowrap;
-}
-
-.gain small { color: inherit; font-size: 0.68rem }
-.gain.unmoved { background: none; color: var(--muted-foreground) }
-.gain.unmoved b { font-weight: 400 }
-
-@media (max-width: 24rem) {
-  .gains { grid-template-columns: repeat(4, minmax(2.45rem, 1fr)); gap: 0.1rem }
-}
-
 /* In a contrast theme, Stet's look would give the laid ruler text that only suits a highlight. It gets a frame instead. */
 @media (forced-colors: active) {
   .tape[aria-pressed=true] {
@@ -82,5 +58,4 @@ sub { vertical-align: -0.1em }
 /* For large text on a phone, as style.css explains. */
 @media (width < 20rem), (360px <= width < 22.5rem) {
   .caption { flex-wrap: wrap; row-gap: 0.1rem }
-  .gains { grid-template-columns: repeat(4, minmax(0, 1fr)) }
 }
