@@ -41,8 +41,10 @@ main :is(h1, p, .name), dialog { overflow-wrap: anywhere }
 }
 
 /*
- * The usual layout needs about 22.5rem. Where large text leaves less, the views put one part above another, each with this
- * same query. It leaves out phones of 320 to 359 pixels at the usual size of text.
+ * For large text on a phone. The usual layout needs about 22.5rem, and where large text leaves less, the views put one part
+ * above another. The query leaves out phones of 320 to 359 pixels at the usual size of text.
+ *
+ * Each view's sheet has a copy of it. Change it here first, and src/style_sheets.tests fails until they all match.
  */
 @media (width < 20rem), (360px <= width < 22.5rem) {
   .brand { flex: 1 1 0; min-width: 0; line-height: 1.1; white-space: normal }
