@@ -2,7 +2,7 @@
 """With the browser's text at up to 150%, every screen fits and can be read."""
 import itertools
 
-from harness import Tab, expect_all, gathered, lock_guesses, play_out, running, started
+from harness import Tab, expect_all, running, started
 from screens import every_screen
 
 # Each is a window's width, and the size of the text. The style sheets go by the one over the other.
@@ -70,28 +70,9 @@ def every_screen_fits(server, chromium, names):
             yield f"{name}, for {names[0]}, at {width} pixels and {text_percent}%", faults, []
 
 
-def a_game_on_a_phone(server, chromium):
+def each_point_can_be_pushed_on_a_phone(server, chromium):
     people = [server.joined("Ann"), server.joined("Bo")]
-    finished = play_out(people, started(people))
-    for person in people:
-        lock_guesses(person, finished)
-    turn = started(people, pace="relaxed")
     tab = Tab(chromium, people[0])
-    tab.set_size(360, 150)
-    for path, showing in [
-        (f"/games/{gathered(people)}", "Deal rulers"),
-        (f"/games/{play_out(people, started(people))}", "Bo holds ruler"),
-        (f"/games/{finished}", "Play again"),
-        ("/", "Your games"),
-        (f"/games/{turn}", "Your turn"),
-    ]:
-        tab.visit(path, showing)
-        tab.show_whole_page()
-        texts = tab.texts("body")
-        yield f"{showing!r}, outside the window", outside_the_window(tab), []
-        yield f"{showing!r}, run together", run_together(texts), []
-        yield f"{showing!r}, broken", [it["text"] for it in texts if it["text"] in ("Yours", "Bo") and it["boxes"][1:]], []
-
     tab.set_size(360, 150)
     for point, letter in enumerate("ABCDEFGHJKLMN"):
         code = started(people)
@@ -105,7 +86,7 @@ def a_game_on_a_phone(server, chromium):
 
 with running() as (server, chromium):
     expect_all(
-        a_game_on_a_phone(server, chromium),
+        each_point_can_be_pushed_on_a_phone(server, chromium),
         every_screen_fits(server, chromium, ["Annabel", "Bartholomew"]),
         every_screen_fits(server, chromium, ["W" * 30] * 4),
     )

@@ -27,6 +27,9 @@ def every_screen(server, chromium, names):
         tab.visit(path, heading)
         yield path, tab
 
+    tab.visit(f"/games/{gathered(people)}", "Take as long as you like.")
+    yield "a lobby with no clock", tab
+
     if len(people) < 4:
         host.call("lobby/add_computer", code=code)
     tab.visit(f"/games/{code}", "Deal rulers")
@@ -56,6 +59,14 @@ def every_screen(server, chromium, names):
     tab.wait_for_text("You've forfeited.")
     yield "a forfeit", tab
 
+    code = play_out(people, started(people))
+    tab.visit(f"/games/{code}", "holds ruler")
+    yield "the guessing with no clock", tab
+    for person in people:
+        lock_guesses(person, code)
+    tab.visit(f"/games/{code}", "Play again")
+    yield "the results", tab
+
     code = play_out(people, started(people, pace="relaxed"))
     tab.visit(f"/games/{code}", " left")
     yield "the guessing", tab
@@ -66,7 +77,7 @@ def every_screen(server, chromium, names):
         lock_guesses(person, code)
     guest.call("rematch/play_again", code=code)
     tab.visit(f"/games/{code}", "wants to play again.")
-    yield "the results", tab
+    yield "the results with a rematch", tab
 
     # That's enough past games for a second page.
     for _ in range(25):
