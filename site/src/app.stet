@@ -2,6 +2,7 @@
 // import that file here.
 import calls { CallError }
 import site
+import widgets/relative_time
 import ./layout { Layout }
 import ./account_screen
 import ./game_screen
@@ -9,6 +10,10 @@ import ./home_screen
 import ./how_to_play
 import ./reset_screens
 import ./welcome { Welcome }
+
+// The device's date may be wrong, so a countdown mustn't get it from any task or helper. Only a
+// game's age, as in "5 minutes ago", goes by it.
+claim never uses Clock.now except [relative_time.RelativeTime]
 
 // The page's settings, which an ordinary app leaves as they are.
 const config = site.Config {}
