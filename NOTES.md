@@ -42,7 +42,7 @@ The clock and forfeits:
 
 - A game's pace is No clock, Live (2 minutes) or Relaxed (48 hours). The host chooses it in creating the game, and it never changes.
 - A person has that long for each turn, from the start or the previous push, and everyone has that long for the guessing, from the last push. From the deadline on, their push or guesses are refused.
-- Nothing moves a deadline. Clocks run with no page open, and while the server is down, but an outage costs at most the turn, or the guessing, that was under way.
+- Once someone's clock is running, nothing moves their deadline. Clocks run with no page open, and while the server is down, but an outage costs at most the turn, or the guessing, that was under way.
 - The time left that someone sees goes by the server's clock, whatever their device's does. It's right to within two seconds, within ten seconds of the device's clock changing or of the network recovering. README.md gives the limit while answers are slow.
 - A stand-in acts for someone only when their time has run out or they've forfeited. Its pushes are marked as its own.
 - A person forfeits only by missing two of their own turns in a row, by missing the deadline for guesses, or by resigning, which they may do in any game under way until they've locked in.
@@ -77,7 +77,7 @@ Playing:
 - All four measurements show throughout the game, since anyone could work them out from the chart.
 - A player may name one ruler for several rivals. Guesses that are chosen but not locked are kept on that device, until the player signs out.
 - A computer player waits a second and a half before it acts, and sometimes bluffs. A stand-in plays as one with that person's ruler would, and after a forfeit it waits as long. It makes a missed push within five seconds.
-- Everyone who misses the deadline for guesses forfeits at once, and their stand-ins then lock in one after another. Those guesses show only in the results, where they're marked as the stand-in's, like any that it makes.
+- Everyone who misses the deadline for guesses forfeits at once, and their stand-ins then lock in one after another. A stand-in's guesses show only in the results, where they're marked as its own.
 - Everyone watching sees the time left, and "Forfeited" by the name of anyone who has forfeited.
 - Resign asks first. The button that calls a game off shows just when it would work, and a refusal says why.
 
