@@ -88,7 +88,7 @@ A few things are checked as the server runs instead. Each deal holds all four ru
 
 - The server is in src/. Start with game.stet, and then read access.stet for who may see and do what.
 - The page is in site/src/, and game_screen.stet is its center. What both sides use is in share/.
-- Most tests are in src/, including the page's, and the helpers that they share are in src/helpers/. The scripts in test/ open the built server in Chromium, for contrast themes, large text and fonts.
+- Most tests are in src/, including the page's, and the helpers that they share are in src/helpers/. The scripts in test/ open the built server in Chromium, for contrast themes, large text and fonts. test/play.sh starts Chromium through scripts/chromium_for_play.sh, which avoids a race in cleaning up.
 - [AGENTS.md](AGENTS.md) says what to keep in mind when you change something.
 
 The page uses Stet's look, data_table, dialog, toasts, avatar, icons and relative_time. It leaves out tabs, since all four rulers show at once, and shortcuts, since the points are radio buttons and already take the arrow keys. The countdown doesn't use relative_time, which doesn't count minutes and seconds, and goes by the device's clock.
